@@ -1,0 +1,17 @@
+# Notes
+## Open questions
+SPEC.md is silent on these. Each has the answer that the program gives today.
+- **Do rolled-over hours go before the month's own?** Yes. All hours are used oldest first, so the client loses as few as possible.
+- **Who bears a switch?** The client that she switches to, whenever the entry before it on the same day was another client's.
+- **When is a fixed fee earned?** In step with the project's billable time. Until its last month, that's measured against the estimate, so that the first hour doesn't seem to earn the whole fee.
+- **Does a month without work continue a run of bad months?** No. It has no rate, so it ends the run, and clears the flag.
+
+## Rules that must always hold
+1. Rolled-over hours are used oldest first, and never after they expire.
+2. A client never pays overage while hours that they've paid for are left, and no hour is used twice.
+3. Billing increments change what is charged, but never the minutes recorded as worked.
+4. Every minute that I spend and every cent that I earn is counted once in my true rate.
+5. A client is flagged as underpaying only after enough consecutive months below my target rate.
+6. A client sees only their own billable usage, and another freelancer sees nothing of mine.
+
+## Other rules
