@@ -1,24 +1,47 @@
 // Who is calling, and which rows they may reach. A statement takes each table from one of these
 // functions, and the library adds the owner's condition, so a handler can't forget it.
 
+import error
 import keys
-import sql
+import sql { Row }
 import server/auth
-import server/http { Staff }
+import server/http { SignedIn, Staff }
+import server/row_ids
 import server/tables
+import server/verbs
 
 // ## Callers
 
 // In order of rank, since the library knows a role by its number.
 pub type Role = client | freelancer | admin
 
-// The admin's token is a setting.
+data TokenOwner is Row { id: Int }
+
+// The admin's token is a setting. Every other is stored, as its hash.
 pub fn sign_in(request: http.SignInRequest, admin_token: keys.Key) -> auth.SignIn<Text> {
   proof = auth.verify_key("ADMIN_TOKEN", request.bearer(), admin_token) catch e {
     return auth.key_unavailable(e)
   }
 
-  auth.by_proof_lookup(proof, _ => :found("admin", Int(Role.admin)))
+  if proof is not none {
+    return auth.by_proof_lookup(proof, _ => :found("admin", Int(Role.admin)))
+  }
+
+  auth.by_hash(request.bearer(), hash => {
+    owner = Freelancers.whole().find_by_token<TokenOwner>("token_hash", hash) else return :unknown
+    :found("{owner.id}", Int(Role.freelancer))
+  })
+}
+
+// A freelancer, who reaches all of her own rows. The admin isn't one.
+pub check Freelancer { owner: auth.Owner }
+
+pub Freelancer is verbs.Caller<Text> {
+  checks = ["freelancer"]
+  fn admit(take by: SignedIn<Text>, _given: (), edit _tx: verbs.NoDatabase) -> Freelancer {
+    if by.role != Int(Role.freelancer) { fail error.forbidden() }
+    Freelancer { owner: by.owner() }
+  }
 }
 
 // ## Tables
@@ -29,6 +52,13 @@ Freelancers is tables.OfMember {
   name = "freelancer"
   member_column = "id"
 }
+
+pub Freelancers is row_ids.Table {
+  Key = Int
+  fn column() -> row_ids.Column { Freelancers.whole().ids_in("id") }
+}
+
+pub fn Freelancer.account(self) -> sql.Writable<Freelancers> { Freelancers.writable(@owner) }
 
 pub fn all_freelancers(admin: Staff<Text>) -> sql.Writable<Freelancers, sql.Everyone> {
   Freelancers.whole().for_staff(admin)

@@ -1,4 +1,5 @@
 // A freelancer's account, and the settings by which her clients are judged.
+import format { Flat }
 import json { Json }
 import sql { Row }
 import tzdata
@@ -6,13 +7,18 @@ import server/auth
 import server/db { Tx }
 import server/http { Staff }
 import server/row
+import server/row_ids { Id }
 import server/verbs { Verbs }
-import ./access
+import ./access { Freelancer, Freelancers }
 import ./rules/money { Price }
 
 pub fn add_routes(edit router: http.Router<Text>) {
-  // A token is never stored, so a retry can't be sent the same one.
   router.change("POST /freelancers", add_freelancer)
+  router.query("GET /me", show_account)
+  router.change("PATCH /me", change_account)
+
+  // A token is never stored, so a retry can't be sent the same one. It gets a new one.
+  router.change("POST /freelancers/:id/token", replace_token, key: :ignored)
 }
 
 pub type Name = Text where 1 <= it.char_count() <= 200
@@ -28,6 +34,8 @@ pub data Profile is Json, Row {
   time_zone: ZoneName = "UTC",
 }
 
+data Account is Json, Row { id: Id<Freelancers>, profile: Flat<Profile> }
+
 fn add_freelancer(admin: Staff<Text>, edit tx: Tx, new: Profile) -> http.Response {
   token = auth.new_token()
   id = row.required(tx.execute_one<Int>("""
@@ -38,4 +46,24 @@ fn add_freelancer(admin: Staff<Text>, edit tx: Tx, new: Profile) -> http.Respons
     returning id
     """))
   http.json(201, json.object().put("id", id).finish()).with_token("token", token)
+}
+
+// The last token stops working.
+fn replace_token(admin: Staff<Text>, edit tx: Tx, id: Int) -> http.Response {
+  token = auth.new_token()
+  tx.must_change(
+    "update {access.all_freelancers(admin)} set token_hash = {token.hash} where id = {id}"
+  )
+  http.json_with_token(201, "token", token)
+}
+
+fn show_account(me: Freelancer, edit tx: Tx) -> Account {
+  row.required(tx.one<Account>("select * from {me.account()}"))
+}
+
+fn change_account(me: Freelancer, edit tx: Tx, patch: http.Patch<Profile>) -> Account {
+  account = show_account(me, edit tx)
+  changed = Account { id: account.id, profile: Flat(patch.applied_to(account.profile.value)) }
+  tx.save(me.account(), account, changed)
+  changed
 }

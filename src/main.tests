@@ -1,5 +1,6 @@
 // These tests run the real server beside an empty database, on a simulated network and clock. The
 // clock starts on 2027-03-01, just after 09:00 UTC.
+import json
 import keys { FakeKeys }
 import server/db { Schema }
 import server/scenarios { TestClient, anonymous, as_user }
@@ -21,6 +22,12 @@ fn with_token(name: Str, token: Str) -> TestClient {
 
 fn admin() -> TestClient { with_token("admin", admin_token) }
 
+// Her target is 100 an hour, a switch costs 15 minutes, and three bad months flag a client.
+fn add_freelancer(name: Str) -> TestClient {
+  body = json.object().put("name", name).put("target_rate", 100).finish()
+  with_token(name, admin().post("/freelancers", body).text_at("token"))
+}
+
 // ## Freelancers
 
 test "only the admin adds a freelancer, whose settings have to make sense" {
@@ -37,5 +44,29 @@ test "only the admin adds a freelancer, whose settings have to make sense" {
     ] {
       expect admin().post("/freelancers", bad).status() == 400
     }
+  })
+}
+
+test "a freelancer changes just the settings that she sends" {
+  with_server(() => {
+    (ann, bo) = (add_freelancer("ann"), add_freelancer("bo"))
+    expect ann.patch("/me", `{"target_rate":95.5,"time_zone":"Asia/Tokyo"}`).status() == 200
+    expect ann.patch("/me", `{"switch_minutes":-1}`).status() == 400
+    expect ann.get("/me").body
+      == `{"id":1,"name":"ann","target_rate":95.50,"switch_minutes":15,`
+        + `"months_to_flag":3,"time_zone":"Asia/Tokyo"}`
+    expect bo.get("/me").json_at("target_rate") == "100.00"
+    expect admin().get("/me").status() == 403
+  })
+}
+
+test "only the admin replaces a freelancer's token, which ends the last one" {
+  with_server(() => {
+    ann = add_freelancer("ann")
+    expect ann.post("/freelancers/1/token", "").status() == 403
+    expect admin().post("/freelancers/2/token", "").status() == 404
+    token = admin().post("/freelancers/1/token", "").text_at("token")
+    expect ann.get("/me").status() == 401
+    expect with_token("ann", token).get("/me").status() == 200
   })
 }
