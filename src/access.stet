@@ -63,3 +63,17 @@ pub fn Freelancer.account(self) -> sql.Writable<Freelancers> { Freelancers.writa
 pub fn all_freelancers(admin: Staff<Text>) -> sql.Writable<Freelancers, sql.Everyone> {
   Freelancers.whole().for_staff(admin)
 }
+
+pub type Clients {}
+
+Clients is tables.OfMember {
+  name = "client"
+  member_column = "freelancer_id"
+}
+
+pub Clients is row_ids.Table {
+  Key = Int
+  fn column() -> row_ids.Column { Clients.whole().ids_in("id") }
+}
+
+pub fn Freelancer.clients(self) -> sql.Writable<Clients> { Clients.writable(@owner) }

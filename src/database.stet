@@ -24,5 +24,15 @@ pub Migrations is db.Schema {
           token_hash bytea not null unique)
         """,
     ),
+    db.step(
+      "create_client",
+      """
+        create table client (
+          id bigserial primary key,
+          freelancer_id bigint not null references freelancer,
+          name text not null,
+          unique (freelancer_id, id))
+        """,
+    ),
   ]
 }

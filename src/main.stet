@@ -10,11 +10,13 @@ import server/config
 import server/db { Db }
 import server/http
 import ./access { Role }
+import ./clients
 import ./database
 import ./freelancers
 
 fn add_routes(edit router: http.Router<Text>) {
   freelancers.add_routes(edit router)
+  clients.add_routes(edit router)
   router.health("/healthz", () => true)
 }
 

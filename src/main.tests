@@ -28,6 +28,10 @@ fn add_freelancer(name: Str) -> TestClient {
   with_token(name, admin().post("/freelancers", body).text_at("token"))
 }
 
+fn add_client(me: TestClient, name: Str) -> Int {
+  me.post("/clients", json.object().put("name", name).finish()).int_at("id")
+}
+
 // ## Freelancers
 
 test "only the admin adds a freelancer, whose settings have to make sense" {
@@ -68,5 +72,21 @@ test "only the admin replaces a freelancer's token, which ends the last one" {
     token = admin().post("/freelancers/1/token", "").text_at("token")
     expect ann.get("/me").status() == 401
     expect with_token("ann", token).get("/me").status() == 200
+  })
+}
+
+// ## Clients
+
+test "a freelancer adds, renames and deletes her own clients, and nobody else's" {
+  with_server(() => {
+    (ann, bo) = (add_freelancer("ann"), add_freelancer("bo"))
+    id = add_client(ann, "Acme")
+    expect ann.patch("/clients/{id}", `{"name":"Acme Ltd"}`).status() == 200
+    expect bo.patch("/clients/{id}", `{"name":"Mine"}`).status() == 404
+    expect bo.delete("/clients/{id}").status() == 404
+    expect bo.get("/clients").int_at("items.size") == 0
+    expect ann.get("/clients").text_at("items.0.name") == "Acme Ltd"
+    expect ann.delete("/clients/{id}").status() == 204
+    expect ann.get("/clients").int_at("items.size") == 0
   })
 }
