@@ -1,0 +1,32 @@
+// How a contract turns the minutes of one entry into the minutes that are billed.
+import json { Json }
+import sql { Row }
+
+pub const minutes_in_a_day = 1440
+
+// The length of an entry, or of a billing increment.
+pub type Length = Int where 1 <= it <= minutes_in_a_day
+
+pub type Direction = up | nearest | down
+pub data Rounding is Json, Row { increment_minutes: Length = 1, direction: Direction = :up }
+pub Direction is Row
+
+pub fn Rounding.billed_minutes(self, worked: Length) -> Size {
+  claim result % @increment_minutes == 0
+  claim match @direction {
+    :up => worked <= result < worked + @increment_minutes
+    :down => worked - @increment_minutes < result <= worked
+    :nearest => -@increment_minutes < 2 * (result - worked) <= @increment_minutes
+  }
+
+  // However it's rounded, work that fills its increments is billed as it is.
+  claim if worked % @increment_minutes == 0 { result == worked }
+
+  slack = match @direction {
+    :up => @increment_minutes - 1
+    :nearest => @increment_minutes / 2
+    :down => 0
+  }
+
+  (worked + slack) / @increment_minutes * @increment_minutes
+}
