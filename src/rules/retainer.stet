@@ -1,0 +1,193 @@
+// The hours that a retainer covers. Each month grants a lot of minutes, which that month's work may
+// use, and so may later months' until it expires. Months are numbered from the retainer's first.
+
+pub data Allowance {
+  included_minutes: Size,
+  rollover_months: Size,        // How many months after its own a lot can still be used.
+  rollover_cap_minutes: Size?,  // The most that can roll over out of one month's lot.
+}
+
+// What one month did with one lot. Whatever it neither used nor carried forward has expired.
+pub data Lot { granted_in: Size, available: Size, used: Size, carried: Size }
+  where used + carried <= available
+
+pub fn Lot.expired(self) -> Size { @available - @used - @carried }
+
+// One month's lots, oldest first, and the billed minutes that they didn't cover.
+pub data Usage { lots: List<Lot>, overage: Size }
+
+// What's left of a lot as a month begins.
+data Balance { granted_in: Size, minutes: Size }
+
+// Settles each month in turn, given the minutes billed in it. If the retainer `ends` with the last
+// of them, nothing is carried out of that one.
+pub fn Allowance.settle(self, billed: [Size], ends: Bool) -> List<Usage> {
+  claim result.size == billed.size
+  claim every month, usage in result {
+    is_settled(self, usage, month, ends and month == billed.size - 1, billed[month])
+  }
+
+  // A month has exactly its own minutes and those that were carried into it.
+  claim every month, usage in result {
+    available(usage) == @included_minutes + carried_into(result, month)
+  }
+
+  // No minute is used twice, and a client who keeps within the monthly hours never pays overage.
+  claim result.sum(usage => used(usage)) <= @included_minutes * billed.size
+  claim every month, usage in result { usage.overage <= max(billed[month] - @included_minutes, 0) }
+
+  var months = List<Usage>(), balances = List<Balance>()
+  for month, minutes in billed {
+    invariant months.size == month
+    invariant is_in_order(balances)
+    invariant every balance in balances {
+      balance.granted_in < month <= balance.granted_in + @rollover_months
+    }
+
+    invariant balances.sum(balance => balance.minutes) == carried_into(months, month)
+    invariant months.sum(usage => used(usage)) + carried_into(months, month)
+      <= @included_minutes * month
+    invariant every at, usage in months {
+      is_settled(self, usage, at, ends and at == billed.size - 1, billed[at])
+    }
+
+    invariant every at, usage in months {
+      available(usage) == @included_minutes + carried_into(months, at)
+    }
+
+    invariant every at, usage in months { usage.overage <= max(billed[at] - @included_minutes, 0) }
+
+    balances.push(Balance { granted_in: month, minutes: @included_minutes })
+    usage = @spend(balances, month, ends and month == billed.size - 1, minutes)
+    prove used(usage) + carried(usage) <= available(usage)
+    balances = carried_forward(usage.lots)
+    months.push(usage)
+  }
+
+  months
+}
+
+fn Allowance.spend(self, balances: [Balance], month: Size, is_last: Bool, billed: Size) -> Usage {
+  proved require is_in_order(balances)
+  proved require every balance in balances { is_unexpired(self, balance.granted_in, month) }
+  claim is_settled(self, result, month, is_last, billed)
+  claim result.lots.size == balances.size
+  claim every at, lot in result.lots { lot.granted_in == balances[at].granted_in }
+  claim available(result) == balances.sum(balance => balance.minutes)
+  claim result.overage == max(billed - available(result), 0)
+
+  var lots = List<Lot>(), left = billed
+  for at, balance in balances {
+    invariant lots.size == at
+    invariant every i, lot in lots { lot.granted_in == balances[i].granted_in }
+    invariant every lot in lots { rolls_over(self, lot, month, is_last) }
+    invariant if left > 0 {
+      every lot in lots { lot.used == lot.available }
+    }
+
+    invariant is_oldest_first(lots)
+    invariant lots.sum(lot => lot.used) + left == billed
+    invariant lots.sum(lot => lot.available) == balances[..at].sum(each => each.minutes)
+    invariant left == max(billed - lots.sum(lot => lot.available), 0)
+    invariant lots.sum(lot => lot.used) + lots.sum(lot => lot.carried)
+      <= lots.sum(lot => lot.available)
+
+    taken = min(balance.minutes, left)
+    left -= taken
+    unused = balance.minutes - taken
+    expires = is_last or month - balance.granted_in >= @rollover_months
+    lots.push(Lot {
+      granted_in: balance.granted_in,
+      available: balance.minutes,
+      used: taken,
+      carried: if expires { 0 } else { min(unused, @rollover_cap_minutes else unused) },
+    })
+  }
+
+  Usage { lots, overage: left }
+}
+
+fn carried_forward(lots: [Lot]) -> List<Balance> {
+  proved require every i in 0..lots.size {
+    every j in i + 1..lots.size { lots[i].granted_in < lots[j].granted_in }
+  }
+
+  claim is_in_order(result)
+  claim result.sum(balance => balance.minutes) == lots.sum(lot => lot.carried)
+
+  // Minutes keep the month that granted them, so they can't be made to look younger.
+  claim every balance in result {
+    any lot in lots {
+      lot.granted_in == balance.granted_in and lot.carried == balance.minutes > 0
+    }
+  }
+
+  var balances = List<Balance>()
+  for at, lot in lots {
+    invariant is_in_order(balances)
+    invariant balances.sum(balance => balance.minutes) == lots[..at].sum(each => each.carried)
+    invariant every balance in balances {
+      any each in lots[..at] {
+        each.granted_in == balance.granted_in and each.carried == balance.minutes > 0
+      }
+    }
+
+    if lot.carried > 0 {
+      balances.push(Balance { granted_in: lot.granted_in, minutes: lot.carried })
+    }
+  }
+
+  balances
+}
+
+// ## The terms of the claims
+
+spec fn is_settled(
+  allowance: Allowance,
+  usage: Usage,
+  month: Int,
+  is_last: Bool,
+  billed: Int,
+) -> Bool {
+  is_oldest_first(usage.lots)
+    and (every lot in usage.lots { is_unexpired(allowance, lot.granted_in, month) })
+    and (every lot in usage.lots { rolls_over(allowance, lot, month, is_last) })
+    and used(usage) + usage.overage == billed
+    and (usage.overage == 0 or every lot in usage.lots { lot.used == lot.available })
+}
+
+// A lot is touched only once every older one is used up.
+spec fn is_oldest_first(lots: [Lot]) -> Bool {
+  every older in lots {
+    every newer in lots {
+      if older.granted_in < newer.granted_in and newer.used > 0 { older.used == older.available }
+    }
+  }
+}
+
+spec fn is_unexpired(allowance: Allowance, granted_in: Int, month: Int) -> Bool {
+  granted_in <= month <= granted_in + allowance.rollover_months
+}
+
+// Unused minutes are carried, up to the cap, exactly if they can be used next month.
+spec fn rolls_over(allowance: Allowance, lot: Lot, month: Int, is_last: Bool) -> Bool {
+  if is_last or not is_unexpired(allowance, lot.granted_in, month + 1) { return lot.carried == 0 }
+  match allowance.rollover_cap_minutes {
+    some(cap) => lot.carried == min(lot.available - lot.used, cap)
+    none => lot.carried == lot.available - lot.used
+  }
+}
+
+spec fn is_in_order(balances: [Balance]) -> Bool {
+  every i in 0..balances.size {
+    every j in i + 1..balances.size { balances[i].granted_in < balances[j].granted_in }
+  }
+}
+
+spec fn available(usage: Usage) -> Int { usage.lots.sum(lot => lot.available) }
+spec fn used(usage: Usage) -> Int { usage.lots.sum(lot => lot.used) }
+spec fn carried(usage: Usage) -> Int { usage.lots.sum(lot => lot.carried) }
+
+spec fn carried_into(months: [Usage], month: Int) -> Int {
+  if 0 < month <= months.size { carried(months[month - 1]) } else { 0 }
+}
