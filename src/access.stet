@@ -77,3 +77,18 @@ pub Clients is row_ids.Table {
 }
 
 pub fn Freelancer.clients(self) -> sql.Writable<Clients> { Clients.writable(@owner) }
+
+pub type Contracts {}
+
+Contracts is tables.OfMember {
+  name = "contract"
+  member_column = "freelancer_id"
+  fixed = ["client_id"]
+}
+
+pub Contracts is row_ids.Table {
+  Key = Int
+  fn column() -> row_ids.Column { Contracts.whole().ids_in("id") }
+}
+
+pub fn Freelancer.contracts(self) -> sql.Writable<Contracts> { Contracts.writable(@owner) }

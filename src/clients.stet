@@ -52,5 +52,9 @@ fn rename_client(me: Freelancer, edit tx: Tx, id: Int, new: ClientName) -> Clien
 }
 
 fn delete_client(me: Freelancer, edit tx: Tx, id: Int) {
+  if tx.one<Int>("select id from {me.contracts()} where client_id = {id} limit 1") is not none {
+    fail error.conflict("That client still has a contract.", code: "in_use")
+  }
+
   tx.must_change("delete from {me.clients()} where id = {id}")
 }

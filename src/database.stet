@@ -34,5 +34,23 @@ pub Migrations is db.Schema {
           unique (freelancer_id, id))
         """,
     ),
+    db.step(
+      "create_contract",
+      """
+        create table contract (
+          id bigserial primary key,
+          freelancer_id bigint not null,
+          client_id bigint not null,
+          title text not null,
+          terms jsonb not null,
+          increment_minutes int not null,
+          direction text not null,
+          first_month text not null,
+          last_month text check (last_month >= first_month),
+          unique (freelancer_id, id),
+          foreign key (freelancer_id, client_id) references client (freelancer_id, id));
+        create index contract_by_client on contract (freelancer_id, client_id, id)
+        """,
+    ),
   ]
 }

@@ -11,12 +11,14 @@ import server/db { Db }
 import server/http
 import ./access { Role }
 import ./clients
+import ./contracts
 import ./database
 import ./freelancers
 
 fn add_routes(edit router: http.Router<Text>) {
   freelancers.add_routes(edit router)
   clients.add_routes(edit router)
+  contracts.add_routes(edit router)
   router.health("/healthz", () => true)
 }
 

@@ -32,6 +32,22 @@ fn add_client(me: TestClient, name: Str) -> Int {
   me.post("/clients", json.object().put("name", name).finish()).int_at("id")
 }
 
+const hourly: Str = `{"kind":"hourly","rate":120}`
+const project: Str = `{"kind":"fixed","fee":900,"estimated_minutes":600}`
+
+// Ten hours a month, which roll over for one more.
+const monthly: Str = `{"kind":"retainer","monthly_fee":1000,"included_minutes":600,"overage_rate":90,"rollover_months":1}`
+
+fn contract_json(terms: Str, first_month: Str = "2026-10") -> Text {
+  `{"title":"Work","first_month":"` + first_month + `","terms":` + terms + "}"
+}
+
+fn add_contract(me: TestClient, client: Int, terms: Str, first_month: Str = "2026-10") -> Int {
+  me.post("/clients/{client}/contracts", contract_json(terms, first_month)).int_at("id")
+}
+
+fn change(me: TestClient, path: Str, body: Str) { expect me.patch(path, body).status() == 200 }
+
 // ## Freelancers
 
 test "only the admin adds a freelancer, whose settings have to make sense" {
@@ -88,5 +104,55 @@ test "a freelancer adds, renames and deletes her own clients, and nobody else's"
     expect ann.get("/clients").text_at("items.0.name") == "Acme Ltd"
     expect ann.delete("/clients/{id}").status() == 204
     expect ann.get("/clients").int_at("items.size") == 0
+  })
+}
+
+// ## Contracts
+
+test "a contract of each kind is kept, and can be corrected or ended" {
+  with_server(() => {
+    ann = add_freelancer("ann")
+    acme = add_client(ann, "Acme")
+    for terms in [hourly, project, monthly] { _ = add_contract(ann, acme, terms) }
+    change(ann, "/contracts/1", `{"rounding":{"increment_minutes":15},"terms":{"rate":125}}`)
+    change(ann, "/contracts/1", `{"last_month":"2026-10"}`)
+
+    listed = ann.get("/clients/{acme}/contracts")
+    expect listed.json_at("items.0")
+      == `{"id":1,"client_id":1,"title":"Work",`
+        + `"terms":{"kind":"hourly","rate":125.00},"rounding":{"increment_minutes":15,"direction":"up"},`
+        + `"first_month":"2026-10","last_month":"2026-10"}`
+    expect listed.text_at("items.1.terms.kind") == "fixed"
+    expect listed.int_at("items.2.terms.rollover_months") == 1
+  })
+}
+
+test "terms that make no sense are refused" {
+  with_server(() => {
+    ann = add_freelancer("ann")
+    acme = add_client(ann, "Acme")
+    for bad in [
+      contract_json(`{"kind":"barter"}`),
+      contract_json(`{"kind":"hourly","fee":100}`),
+      contract_json(`{"kind":"hourly","rate":100000000.01}`),
+      contract_json(hourly, "1999-12"),
+    ] {
+      expect ann.post("/clients/{acme}/contracts", bad).status() == 400
+    }
+
+    id = add_contract(ann, acme, hourly)
+    expect ann.patch("/contracts/{id}", `{"last_month":"2026-09"}`).status() == 400
+    expect ann.patch("/contracts/{id}", `{"rounding":{"increment_minutes":0}}`).status() == 400
+  })
+}
+
+test "a client can't be deleted before their contracts" {
+  with_server(() => {
+    ann = add_freelancer("ann")
+    acme = add_client(ann, "Acme")
+    id = add_contract(ann, acme, hourly)
+    expect ann.delete("/clients/{acme}").text_at("code") == "in_use"
+    expect ann.delete("/contracts/{id}").status() == 204
+    expect ann.delete("/clients/{acme}").status() == 204
   })
 }
