@@ -15,3 +15,6 @@ SPEC.md is silent on these. Each has the answer that the program gives today.
 6. A client sees only their own billable usage, and another freelancer sees nothing of mine.
 
 ## Other rules
+- A minute is logged once, so entries can't overlap. An entry can't run past midnight, or be on a day that hasn't come in the freelancer's time zone.
+- Billable time has to be within its contract's months. Unbilled time, such as a pitch or chasing an invoice, can be outside them.
+- A contract with entries can't be deleted, and nor can a client with contracts.

@@ -92,3 +92,17 @@ pub Contracts is row_ids.Table {
 }
 
 pub fn Freelancer.contracts(self) -> sql.Writable<Contracts> { Contracts.writable(@owner) }
+
+pub type Entries {}
+
+Entries is tables.OfMember {
+  name = "entry"
+  member_column = "freelancer_id"
+}
+
+pub Entries is row_ids.Table {
+  Key = Int
+  fn column() -> row_ids.Column { Entries.whole().ids_in("id") }
+}
+
+pub fn Freelancer.entries(self) -> sql.Writable<Entries> { Entries.writable(@owner) }

@@ -70,5 +70,9 @@ fn change_contract(me: Freelancer, edit tx: Tx, id: Int, patch: http.Patch<Agree
 }
 
 fn delete_contract(me: Freelancer, edit tx: Tx, id: Int) {
+  if tx.one<Int>("select id from {me.entries()} where contract_id = {id} limit 1") is not none {
+    fail error.conflict("That contract has time logged against it.", code: "in_use")
+  }
+
   tx.must_change("delete from {me.contracts()} where id = {id}")
 }

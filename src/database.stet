@@ -1,5 +1,6 @@
 // The tables.
 import server/db
+import server/db_rules
 import server/idempotency_sql
 
 pub type Migrations {}
@@ -51,6 +52,40 @@ pub Migrations is db.Schema {
           foreign key (freelancer_id, client_id) references client (freelancer_id, id));
         create index contract_by_client on contract (freelancer_id, client_id, id)
         """,
+    ),
+    db.step(
+      "create_entry",
+      """
+        create table entry (
+          id bigserial primary key,
+          freelancer_id bigint not null,
+          contract_id bigint not null,
+          day date not null,
+          start time not null,
+          start_minute int not null generated always as (extract(epoch from start) / 60) stored,
+          minutes int not null check (minutes > 0),
+          billable boolean not null,
+          note text not null,
+          foreign key (freelancer_id, contract_id) references contract (freelancer_id, id),
+          constraint entries_never_overlap exclude using gist (
+            int8range(freelancer_id, freelancer_id, '[]') with &&,
+            tsrange(day + start, day + start + minutes * interval '1 minute') with &&));
+        create index entry_by_time on entry (freelancer_id, day, start, id);
+        create index entry_by_contract on entry (contract_id, day)
+        """,
+    ),
+
+    // Otherwise that time would never be charged. Unbilled time, such as a pitch, may be any time.
+    db_rules.always(
+      "billable_time_is_in_term",
+      "contract",
+      """
+        not exists (select 1 from entry where contract_id = contract.id and billable
+          and day < to_date(contract.first_month, 'YYYY-MM'))
+        and not exists (select 1 from entry where contract_id = contract.id and billable
+          and day >= to_date(contract.last_month, 'YYYY-MM') + interval '1 month')
+        """,
+      message: "Billable time has to be within its contract's months.",
     ),
   ]
 }

@@ -2,6 +2,7 @@
 import format { Flat }
 import json { Json }
 import sql { Row }
+import time { Date }
 import tzdata
 import server/auth
 import server/db { Tx }
@@ -33,6 +34,13 @@ pub data Profile is Json, Row {
   months_to_flag: MonthsToFlag = 3,
   time_zone: ZoneName = "UTC",
 }
+
+pub fn Profile.today(self) -> Date {
+  local = tzdata.load(@time_zone) else panic("a profile's time zone exists")
+  local.to_local(Clock.now()).date
+}
+
+pub fn profile(me: Freelancer, edit tx: Tx) -> Profile { show_account(me, edit tx).profile.value }
 
 data Account is Json, Row { id: Id<Freelancers>, profile: Flat<Profile> }
 

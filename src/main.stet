@@ -13,12 +13,14 @@ import ./access { Role }
 import ./clients
 import ./contracts
 import ./database
+import ./entries
 import ./freelancers
 
 fn add_routes(edit router: http.Router<Text>) {
   freelancers.add_routes(edit router)
   clients.add_routes(edit router)
   contracts.add_routes(edit router)
+  entries.add_routes(edit router)
   router.health("/healthz", () => true)
 }
 

@@ -2,8 +2,9 @@
 // clock starts on 2027-03-01, just after 09:00 UTC.
 import json
 import keys { FakeKeys }
+import tasks
 import server/db { Schema }
-import server/scenarios { TestClient, anonymous, as_user }
+import server/scenarios { Reply, TestClient, anonymous, as_user }
 import server/test_db
 
 with scenarios
@@ -44,6 +45,23 @@ fn contract_json(terms: Str, first_month: Str = "2026-10") -> Text {
 
 fn add_contract(me: TestClient, client: Int, terms: Str, first_month: Str = "2026-10") -> Int {
   me.post("/clients/{client}/contracts", contract_json(terms, first_month)).int_at("id")
+}
+
+// `at` is a day and a start, as in "2026-10-05 09:00".
+fn try_log(me: TestClient, contract: Int, at: Str, minutes: Int, billable: Bool = true) -> Reply {
+  entry = json.object().put("contract_id", contract).put("day", at[..10]).put("start", at[11..])
+  me.post("/entries", entry.put("minutes", minutes).put("billable", billable).finish())
+}
+
+fn log(me: TestClient, contract: Int, at: Str, minutes: Int, billable: Bool = true) {
+  expect try_log(me, contract, at, minutes, billable).status() == 201
+}
+
+// A freelancer who has one client, with one contract. All three have the id 1.
+fn ann_with(terms: Str) -> TestClient {
+  ann = add_freelancer("ann")
+  expect add_contract(ann, add_client(ann, "Acme"), terms) == 1
+  ann
 }
 
 fn change(me: TestClient, path: Str, body: Str) { expect me.patch(path, body).status() == 200 }
@@ -154,5 +172,89 @@ test "a client can't be deleted before their contracts" {
     expect ann.delete("/clients/{acme}").text_at("code") == "in_use"
     expect ann.delete("/contracts/{id}").status() == 204
     expect ann.delete("/clients/{acme}").status() == 204
+  })
+}
+
+// ## Entries
+
+test "entries are listed in order of time, and can be corrected or deleted" {
+  with_server(() => {
+    ann = ann_with(hourly)
+    other = add_contract(ann, 1, project)
+    log(ann, 1, "2026-10-06 09:00", 30)
+    log(ann, 1, "2026-10-05 14:00", 45)
+    log(ann, other, "2026-10-05 09:00", 60)
+    change(ann, "/entries/1", `{"start":"09:15","billable":false,"note":"A call"}`)
+    expect ann.get("/entries").json_at("items.2")
+      == `{"id":1,"contract_id":1,"day":"2026-10-06",`
+        + `"start":"09:15:00","minutes":30,"billable":false,"note":"A call"}`
+    expect ann.get("/entries?to=2026-10-05").int_at("items.size") == 2
+    expect ann.get("/entries?from=2026-10-06").int_at("items.size") == 1
+    expect ann.get("/entries?contract_id={other}").int_at("items.size") == 1
+    expect ann.get("/entries?after={ann.get("/entries?limit=1").text_at("next")}")
+        .int_at("items.0.id")
+      == 2
+
+    expect ann.delete("/contracts/{other}").text_at("code") == "in_use"
+    expect ann.delete("/entries/3").status() == 204
+    expect ann.delete("/contracts/{other}").status() == 204
+  })
+}
+
+test "a minute is logged once, within a day that has come" {
+  with_server(() => {
+    ann = ann_with(hourly)
+    log(ann, 1, "2026-10-05 09:00", 60)
+    log(ann, 1, "2026-10-05 10:00", 840)
+    expect try_log(ann, 1, "2026-10-05 08:00", 61).text_at("code") == "overlap"
+    expect ann.patch("/entries/1", `{"minutes":61}`).text_at("code") == "overlap"
+    expect ann.patch("/entries/2", `{"minutes":841}`).status() == 400
+    expect try_log(ann, 1, "2026-10-06 09:00:30", 1).status() == 400
+
+    expect try_log(ann, 1, "2027-03-02 09:00", 60).text_at("code") == "in_future"
+    log(ann, 1, "2027-03-01 08:00", 60)
+    change(ann, "/me", `{"time_zone":"Pacific/Honolulu"}`)  // It's still February there.
+    expect try_log(ann, 1, "2027-03-01 07:00", 60).text_at("code") == "in_future"
+  })
+}
+
+test "only unbilled time can be outside a contract's months" {
+  with_server(() => {
+    ann = ann_with(hourly)
+    expect try_log(ann, 1, "2026-09-30 09:00", 60).status() == 409
+    pitch = try_log(ann, 1, "2026-09-30 09:00", 60, billable: false).int_at("id")
+    expect ann.patch("/entries/{pitch}", `{"billable":true}`).status() == 409
+
+    log(ann, 1, "2026-10-01 09:00", 60)
+    log(ann, 1, "2026-11-30 09:00", 60)
+    expect ann.patch("/contracts/1", `{"first_month":"2026-11"}`).status() == 409
+    expect ann.patch("/contracts/1", `{"last_month":"2026-10"}`).status() == 409
+    change(ann, "/contracts/1", `{"last_month":"2026-11"}`)
+    expect try_log(ann, 1, "2026-12-01 09:00", 60).status() == 409
+  })
+}
+
+test "of requests that race for the same minutes, or with the contract's end, only one wins" {
+  with_server(() => {
+    ann = ann_with(hourly)
+    simulate(only: [], () => {
+      statuses = tasks.map_index(3, i => try_log(ann, 1, "2026-10-05 09:0{i}", 60).status())
+      expect statuses.sorted() == [201, 409, 409]
+
+      outcome = tasks.all(
+        () => try_log(ann, 1, "2026-11-05 09:00", 60).status(),
+        () => ann.patch("/contracts/1", `{"last_month":"2026-10"}`).status(),
+      )
+      expect outcome is (201, 409) | (409, 200)
+    })
+  })
+}
+
+test "a retry gets the first reply, even if that was lost" {
+  with_server(() => {
+    ann = ann_with(hourly).with_header("idempotency-key", "k")
+    _ = simulate(only: [:lost_reply], () => try_log(ann, 1, "2026-10-05 09:00", 60))
+    log(ann, 1, "2026-10-05 09:00", 60)
+    expect ann.get("/entries").int_at("items.size") == 1
   })
 }

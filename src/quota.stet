@@ -3,6 +3,7 @@ import error
 
 pub const max_clients = 1_000
 pub const max_contracts = 1_000
+pub const max_entries = 100_000
 
 // Fails if there's no room for one more row.
 pub fn check_room(stored: Int, most: Int) {
