@@ -1,0 +1,68 @@
+// Adds up logged time by month.
+import sql { Row }
+import time { Date, YearMonth }
+import ./rounding { Length, Rounding }
+
+// All that the arithmetic needs of an entry.
+pub data Work is Row { contract_id: Int, day: Date, minutes: Length, billable: Bool }
+
+// `worked` and `unbilled` are minutes as they were logged, and `billed` is minutes after rounding.
+pub data Tally { worked: Size = 0, unbilled: Size = 0, billed: Size = 0 }
+
+// A tally for each of `count` months, beginning with `first`. Work in other months is left out.
+pub fn by_month(work: [Work], rounding: Rounding, first: YearMonth, count: Size) -> List<Tally> {
+  claim result.size == count
+
+  // Rounding has no part in the minutes worked.
+  claim every month, tally in result { tally.worked == worked_in(work, first, month) }
+  claim every month, tally in result { tally.unbilled == unbilled_in(work, first, month) }
+  claim every month, tally in result { tally.billed == billed_in(work, rounding, first, month) }
+
+  var months = List.filled(count, Tally {})
+  for at, entry in work {
+    invariant months.size == count
+    invariant every month, tally in months {
+      tally.worked == worked_in(work[..at], first, month)
+        and tally.unbilled == unbilled_in(work[..at], first, month)
+        and tally.billed == billed_in(work[..at], rounding, first, month)
+    }
+
+    edit tally = months.get(first.months_until(entry.day.year_month())) else continue
+    tally.worked += entry.minutes
+    if entry.billable {
+      tally.billed += rounding.billed_minutes(entry.minutes)
+    } else {
+      tally.unbilled += entry.minutes
+    }
+  }
+
+  months
+}
+
+// ## The terms of the claims
+
+spec fn is_in(entry: Work, first: YearMonth, month: Int) -> Bool {
+  entry.day.year * 12 + entry.day.month == first.year * 12 + first.month + month
+}
+
+pub spec fn worked_in(work: [Work], first: YearMonth, month: Int) -> Int {
+  work.sum(entry => if is_in(entry, first, month) { entry.minutes } else { 0 })
+}
+
+spec fn unbilled_in(work: [Work], first: YearMonth, month: Int) -> Int {
+  work.sum(entry => if is_in(entry, first, month) and not entry.billable {
+    entry.minutes
+  } else {
+    0
+  })
+}
+
+spec fn billed_in(work: [Work], rounding: Rounding, first: YearMonth, month: Int) -> Int {
+  work.sum(entry => {
+    if is_in(entry, first, month) and entry.billable {
+      rounding.billed_minutes(entry.minutes)
+    } else {
+      0
+    }
+  })
+}
