@@ -18,3 +18,7 @@ SPEC.md is silent on these. Each has the answer that the program gives today.
 - A minute is logged once, so entries can't overlap. An entry can't run past midnight, or be on a day that hasn't come in the freelancer's time zone.
 - Billable time has to be within its contract's months. Unbilled time, such as a pitch or chasing an invoice, can be outside them.
 - A contract with entries can't be deleted, and nor can a client with contracts.
+- Each billable entry is rounded by itself, and a contract's charge for a month is rounded to the nearest cent.
+- A retainer runs for whole calendar months, with no proration. Its unused hours expire when it ends, and don't pass to another contract.
+- A fixed fee is charged in the project's last month.
+- Nothing is locked. A correction to an entry, a contract or a setting applies to past months too, so to change a price from now on, end the contract and add another.

@@ -5,10 +5,13 @@ import error
 import keys
 import sql { Row }
 import server/auth
+import server/db { Tx }
 import server/http { SignedIn, Staff }
 import server/row_ids
 import server/tables
 import server/verbs
+import ./contracts { Contract }
+import ./rules/timesheet { Work }
 
 // ## Callers
 
@@ -106,3 +109,25 @@ pub Entries is row_ids.Table {
 }
 
 pub fn Freelancer.entries(self) -> sql.Writable<Entries> { Entries.writable(@owner) }
+
+// ## What a client may see
+
+// Reaches one client's contracts and billable time, and can change nothing.
+pub check Viewer { client_id: Int }
+
+// A freelancer can see what each of her own clients sees.
+pub fn Freelancer.as_viewer(self, edit tx: Tx, client_id: Int) -> Viewer {
+  Viewer {
+    client_id: error.found(tx.one<Int>("select id from {@clients()} where id = {client_id}")),
+  }
+}
+
+pub fn Viewer.contracts(self) -> sql.Rows<Contract> {
+  Contracts.whole().any_owner_read<Contract>("client_id = {@client_id}")
+}
+
+pub fn Viewer.billable_work(self) -> sql.Rows<Work> {
+  Entries.whole().any_owner_read<Work>(
+    "billable and contract_id in (select id from {@contracts()})"
+  )
+}

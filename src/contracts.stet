@@ -2,7 +2,7 @@
 // so a correction to its terms applies to all of its months.
 import error
 import format { Flat }
-import json { AsText, Json }
+import json { Json }
 import sql { Row }
 import server/db { Page, Tx }
 import server/http { Created }
@@ -12,11 +12,8 @@ import server/row_ids { Id }
 import server/verbs { Verbs }
 import ./access { Contracts, Freelancer }
 import ./clients
-import ./freelancers { Name }
 import ./quota
-import ./rules/calendar { Month }
-import ./rules/rounding { Rounding }
-import ./rules/terms { Terms }
+import ./rules/agreement { Agreement }
 
 pub fn add_routes(edit router: http.Router<Text>) {
   router.change("POST /clients/:id/contracts", add_contract)
@@ -24,14 +21,6 @@ pub fn add_routes(edit router: http.Router<Text>) {
   router.change("PATCH /contracts/:id", change_contract)
   router.change("DELETE /contracts/:id", delete_contract)
 }
-
-pub data Agreement is Json, Row {
-  title: Name,
-  terms: AsText<Terms>,
-  rounding: Rounding = Rounding {},
-  first_month: Month,
-  last_month: Month? = none,
-} where (last_month else first_month) >= first_month, "last_month can't be before first_month"
 
 pub data Contract is Json, Row { id: Id<Contracts>, client_id: Int, agreement: Flat<Agreement> }
 

@@ -87,5 +87,9 @@ pub Migrations is db.Schema {
         """,
       message: "Billable time has to be within its contract's months.",
     ),
+    db.step(
+      "index_contracts_for_viewers",
+      "create index contract_by_viewer on contract (client_id)",
+    ),
   ]
 }

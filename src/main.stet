@@ -15,12 +15,14 @@ import ./contracts
 import ./database
 import ./entries
 import ./freelancers
+import ./usage
 
 fn add_routes(edit router: http.Router<Text>) {
   freelancers.add_routes(edit router)
   clients.add_routes(edit router)
   contracts.add_routes(edit router)
   entries.add_routes(edit router)
+  usage.add_routes(edit router)
   router.health("/healthz", () => true)
 }
 

@@ -258,3 +258,56 @@ test "a retry gets the first reply, even if that was lost" {
     expect ann.get("/entries").int_at("items.size") == 1
   })
 }
+
+// ## Usage
+
+test "a retainer's statement shows hours rolling over, expiring and running out" {
+  with_server(() => {
+    ann = ann_with(monthly)
+    log(ann, 1, "2026-10-05 09:00", 200)
+    log(ann, 1, "2026-11-05 09:00", 300)
+    log(ann, 1, "2026-12-05 01:00", 1260)
+    expect ann.get("/clients/1/usage/2026-11").json_at("contracts.0.allowance")
+      == "["
+        + `{"granted_in":"2026-10","available_minutes":400,"used_minutes":300,"carried_minutes":0,"expiring_minutes":100},`
+        + `{"granted_in":"2026-11","available_minutes":600,"used_minutes":0,"carried_minutes":600,"expiring_minutes":0}]`
+
+    december = ann.get("/clients/1/usage/2026-12")
+    expect december.int_at("contracts.0.overage_minutes") == 60
+    expect december.json_at("charge") == "1090.00"
+
+    change(ann, "/contracts/1", `{"last_month":"2027-01"}`)
+    expect ann.get("/clients/1/usage/2027-01").int_at("contracts.0.allowance.0.expiring_minutes")
+      == 600
+    for month in ["2026-09", "2027-02"] {
+      expect ann.get("/clients/1/usage/{month}").int_at("contracts.size") == 0
+    }
+  })
+}
+
+test "a billing increment changes the charge, and not the minutes recorded" {
+  with_server(() => {
+    ann = ann_with(hourly)
+    log(ann, 1, "2026-10-05 09:00", 20)
+    recorded = ann.get("/entries").body
+    expect ann.get("/clients/1/usage/2026-10").json_at("charge") == "40.00"
+
+    change(ann, "/contracts/1", `{"rounding":{"increment_minutes":15}}`)
+    expect ann.get("/clients/1/usage/2026-10").body
+      == `{"month":"2026-10","charge":60.00,"contracts":[`
+        + `{"contract_id":1,"title":"Work","kind":"hourly","billed_minutes":30,"charge":60.00}]}`
+    expect ann.get("/entries").body == recorded
+  })
+}
+
+test "a fixed fee is charged in the project's last month, beside the client's other contracts" {
+  with_server(() => {
+    ann = ann_with(project)
+    _ = add_contract(ann, 1, monthly)
+    log(ann, 1, "2026-10-05 09:00", 60)
+    change(ann, "/contracts/1", `{"last_month":"2026-11"}`)
+    charges =
+      ["10", "11", "12"].map(month => ann.get("/clients/1/usage/2026-{month}").json_at("charge"))
+    expect charges == ["1000.00", "1900.00", "1000.00"]
+  })
+}
