@@ -22,3 +22,4 @@ SPEC.md is silent on these. Each has the answer that the program gives today.
 - A retainer runs for whole calendar months, with no proration. Its unused hours expire when it ends, and don't pass to another contract.
 - A fixed fee is charged in the project's last month.
 - Nothing is locked. A correction to an entry, a contract or a setting applies to past months too, so to change a price from now on, end the contract and add another.
+- A client's statement has their contracts' titles, so a title isn't private. An entry's note is.

@@ -18,6 +18,9 @@ import ./rules/timesheet { Work }
 // In order of rank, since the library knows a role by its number.
 pub type Role = client | freelancer | admin
 
+// A freelancer is known by her row's id, so this keeps a client from being taken for one.
+const client_prefix: Str = "client:"
+
 data TokenOwner is Row { id: Int }
 
 // The admin's token is a setting. Every other is stored, as its hash.
@@ -31,8 +34,12 @@ pub fn sign_in(request: http.SignInRequest, admin_token: keys.Key) -> auth.SignI
   }
 
   auth.by_hash(request.bearer(), hash => {
-    owner = Freelancers.whole().find_by_token<TokenOwner>("token_hash", hash) else return :unknown
-    :found("{owner.id}", Int(Role.freelancer))
+    if Freelancers.whole().find_by_token<TokenOwner>("token_hash", hash) is some(freelancer) {
+      return :found("{freelancer.id}", Int(Role.freelancer))
+    }
+
+    client = Clients.whole().find_by_token<TokenOwner>("token_hash", hash) else return :unknown
+    :found("{client_prefix}{client.id}", Int(Role.client))
   })
 }
 
@@ -114,6 +121,15 @@ pub fn Freelancer.entries(self) -> sql.Writable<Entries> { Entries.writable(@own
 
 // Reaches one client's contracts and billable time, and can change nothing.
 pub check Viewer { client_id: Int }
+
+pub Viewer is verbs.Caller<Text> {
+  checks = ["client"]
+  may_write = false
+  fn admit(take by: SignedIn<Text>, _given: (), edit _tx: verbs.NoDatabase) -> Viewer {
+    id = by.id.strip_prefix(client_prefix) else fail error.forbidden()
+    Viewer { client_id: id.to_int() else panic("sign_in puts a number after the prefix") }
+  }
+}
 
 // A freelancer can see what each of her own clients sees.
 pub fn Freelancer.as_viewer(self, edit tx: Tx, client_id: Int) -> Viewer {

@@ -2,6 +2,7 @@
 import error
 import json { Json }
 import sql { Row }
+import server/auth
 import server/db { Page, Tx }
 import server/http { Created }
 import server/owned
@@ -17,6 +18,8 @@ pub fn add_routes(edit router: http.Router<Text>) {
   router.read("GET /clients", list_clients)
   router.change("PATCH /clients/:id", rename_client)
   router.change("DELETE /clients/:id", delete_client)
+  router.change("POST /clients/:id/token", replace_token, key: :ignored)
+  router.change("DELETE /clients/:id/token", revoke_token)
 }
 
 pub data Client is Json, Row { id: Id<Clients>, name: Text }
@@ -57,4 +60,15 @@ fn delete_client(me: Freelancer, edit tx: Tx, id: Int) {
   }
 
   tx.must_change("delete from {me.clients()} where id = {id}")
+}
+
+// The token lets the client see their own usage. Their last one stops working.
+fn replace_token(me: Freelancer, edit tx: Tx, id: Int) -> http.Response {
+  token = auth.new_token()
+  tx.must_change("update {me.clients()} set token_hash = {token.hash} where id = {id}")
+  http.json_with_token(201, "token", token)
+}
+
+fn revoke_token(me: Freelancer, edit tx: Tx, id: Int) {
+  tx.must_change("update {me.clients()} set token_hash = null where id = {id}")
 }

@@ -91,5 +91,6 @@ pub Migrations is db.Schema {
       "index_contracts_for_viewers",
       "create index contract_by_viewer on contract (client_id)",
     ),
+    db.step("add_client_token", "alter table client add column token_hash bytea unique"),
   ]
 }

@@ -3,6 +3,7 @@
 import json
 import keys { FakeKeys }
 import tasks
+import server/access_test { Customer }
 import server/db { Schema }
 import server/scenarios { Reply, TestClient, anonymous, as_user }
 import server/test_db
@@ -62,6 +63,10 @@ fn ann_with(terms: Str) -> TestClient {
   ann = add_freelancer("ann")
   expect add_contract(ann, add_client(ann, "Acme"), terms) == 1
   ann
+}
+
+fn as_client(me: TestClient, id: Int, name: Str = "client") -> TestClient {
+  with_token(name, me.post("/clients/{id}/token", "").text_at("token"))
 }
 
 fn change(me: TestClient, path: Str, body: Str) { expect me.patch(path, body).status() == 200 }
@@ -310,4 +315,78 @@ test "a fixed fee is charged in the project's last month, beside the client's ot
       ["10", "11", "12"].map(month => ann.get("/clients/1/usage/2026-{month}").json_at("charge"))
     expect charges == ["1000.00", "1900.00", "1000.00"]
   })
+}
+
+// ## Who sees what
+
+test "nothing that's private changes what a client sees" {
+  with_server(() => {
+    ann = ann_with(monthly)
+    for terms in [hourly, project] { _ = add_contract(ann, 1, terms) }
+    for contract in 1..=3 { log(ann, contract, "2026-10-05 1{contract}:00", 20) }
+    acme = as_client(ann, 1)
+    seen = acme.get("/usage/2026-10")
+    expect seen.json_at("charge") == "1040.00"
+    expect seen.body == ann.get("/clients/1/usage/2026-10").body
+
+    for contract in 1..=3 {
+      log(ann, contract, "2026-10-06 1{contract}:00", 50, billable: false)
+    }
+
+    log(ann, add_contract(ann, add_client(ann, "Bolt"), hourly), "2026-10-05 11:30", 20)
+    change(ann, "/entries/1", `{"note":"Rude again"}`)
+    change(ann, "/me", `{"target_rate":500,"switch_minutes":60}`)
+    expect acme.get("/usage/2026-10").body == seen.body
+  })
+}
+
+test "a client's token isn't a freelancer's, and stops working when it's replaced or revoked" {
+  with_server(() => {
+    ann = ann_with(hourly)
+    first = as_client(ann, 1)
+    expect first.get("/me").status() == 403 and first.get("/entries").status() == 403
+    expect ann.get("/usage/2026-10").status() == 403
+
+    second = as_client(ann, 1)
+    expect first.get("/usage/2026-10").status() == 401
+    expect second.get("/usage/2026-10").status() == 200
+    expect ann.delete("/clients/1/token").status() == 204
+    expect second.get("/usage/2026-10").status() == 401
+  })
+}
+
+fn set_up_freelancer(name: Str) -> Customer {
+  me = add_freelancer(name)
+  client = add_client(me, "{name}'s client")
+  contract = add_contract(me, client, monthly)
+  change(
+    me,
+    "/contracts/{contract}",
+    `{"title":"`
+      + name
+      + `'s retainer","last_month":"2027-12",`
+      + `"rounding":{"increment_minutes":6,"direction":"nearest"}}`,
+  )
+  entry = try_log(me, contract, "2026-10-05 09:00", 60).int_at("id")
+  change(me, "/entries/{entry}", json.object().put("note", "{name}'s private note").finish())
+  _ = me.get("/clients/{client}/usage/2026-10")
+  viewer = as_client(me, client, "{name}-client")
+  _ = viewer.get("/usage/2026-10")
+  Customer {
+    people: [me, viewer],
+    refused: [(viewer, "/* except /usage/:month /healthz")],
+    never_sees: [([viewer], "select note from entry")],
+  }
+}
+
+// This finds each route by itself, and fails if one freelancer, or a client of hers, can see or
+// change another's data.
+test "each route keeps freelancers apart" {
+  set_time_limit(5m)
+  access_test.run(
+    with_server,
+    set_up_freelancer,
+    [:untested("/freelancers/*")],
+    read_rows: test_db.rows,
+  )
 }

@@ -14,6 +14,7 @@ import ./rules/terms { Kind }
 import ./rules/timesheet { Work }
 
 pub fn add_routes(edit router: http.Router<Text>) {
+  router.read("GET /usage/:month", show_to_client)
   router.read("GET /clients/:id/usage/:month", show_to_freelancer)
 }
 
@@ -39,6 +40,11 @@ data LotLine {
 }
 
 data Records { contracts: List<Contract>, work: List<Work> }
+
+fn show_to_client(viewer: Viewer, request: http.Request, month: Month) -> Statement {
+  records = db.snapshot(tx => load(viewer, edit tx))
+  request.compute(() => statement(records, month))
+}
 
 fn show_to_freelancer(me: Freelancer, request: http.Request, id: Int, month: Month) -> Statement {
   records = db.snapshot(tx => load(me.as_viewer(edit tx, id), edit tx))
