@@ -1,13 +1,56 @@
-// Adds up logged time by month.
+// Finds the switches between clients, and adds up logged time by month.
 import sql { Row }
 import time { Date, YearMonth }
 import ./rounding { Length, Rounding }
 
 // All that the arithmetic needs of an entry.
-pub data Work is Row { contract_id: Int, day: Date, minutes: Length, billable: Bool }
+pub data Work {
+  contract_id: Int,
+  day: Date,
+  minutes: Length,
+  billable: Bool,
+  is_switch: Bool = false,
+}
+
+pub Work is Row { skip is_switch }
+
+pub data ClientWork is Row { client_id: Int, work: Work }
+
+// Marks each entry that follows another client's on the same day. `timeline` is all of a
+// freelancer's entries, in order of time.
+pub fn with_switches(timeline: [ClientWork]) -> List<Work> {
+  claim result.size == timeline.size
+  claim every at, entry in result {
+    Work { ..timeline[at].work, is_switch: entry.is_switch } == entry
+  }
+
+  claim every at, entry in result {
+    entry.is_switch
+      == (at > 0
+        and timeline[at - 1].work.day == entry.day
+        and timeline[at - 1].client_id != timeline[at].client_id)
+  }
+
+  // A client who had the day to themselves bears no switch.
+  claim every at, entry in result {
+    if entry.is_switch {
+      any other in timeline {
+        other.work.day == entry.day and other.client_id != timeline[at].client_id
+      }
+    }
+  }
+
+  List.filled_by(timeline.size, at => {
+    ClientWork { client_id, work } = timeline[at]
+    is_switch = timeline.get(at - 1) is some(last)
+      and last.work.day == work.day
+      and last.client_id != client_id
+    Work { ..work, is_switch }
+  })
+}
 
 // `worked` and `unbilled` are minutes as they were logged, and `billed` is minutes after rounding.
-pub data Tally { worked: Size = 0, unbilled: Size = 0, billed: Size = 0 }
+pub data Tally { worked: Size = 0, unbilled: Size = 0, billed: Size = 0, switches: Size = 0 }
 
 // A tally for each of `count` months, beginning with `first`. Work in other months is left out.
 pub fn by_month(work: [Work], rounding: Rounding, first: YearMonth, count: Size) -> List<Tally> {
@@ -17,6 +60,7 @@ pub fn by_month(work: [Work], rounding: Rounding, first: YearMonth, count: Size)
   claim every month, tally in result { tally.worked == worked_in(work, first, month) }
   claim every month, tally in result { tally.unbilled == unbilled_in(work, first, month) }
   claim every month, tally in result { tally.billed == billed_in(work, rounding, first, month) }
+  claim every month, tally in result { tally.switches == switches_in(work, first, month) }
 
   var months = List.filled(count, Tally {})
   for at, entry in work {
@@ -25,10 +69,12 @@ pub fn by_month(work: [Work], rounding: Rounding, first: YearMonth, count: Size)
       tally.worked == worked_in(work[..at], first, month)
         and tally.unbilled == unbilled_in(work[..at], first, month)
         and tally.billed == billed_in(work[..at], rounding, first, month)
+        and tally.switches == switches_in(work[..at], first, month)
     }
 
     edit tally = months.get(first.months_until(entry.day.year_month())) else continue
     tally.worked += entry.minutes
+    if entry.is_switch { tally.switches += 1 }
     if entry.billable {
       tally.billed += rounding.billed_minutes(entry.minutes)
     } else {
@@ -65,4 +111,8 @@ spec fn billed_in(work: [Work], rounding: Rounding, first: YearMonth, month: Int
       0
     }
   })
+}
+
+pub spec fn switches_in(work: [Work], first: YearMonth, month: Int) -> Int {
+  work.count(entry => is_in(entry, first, month) and entry.is_switch)
 }

@@ -16,3 +16,16 @@ test "each billable entry is rounded by itself, in its own month" {
   expect by_month(logged, Rounding { increment_minutes: 15 }, december, 2)
     == [Tally { worked: 10, billed: 30 }, Tally { worked: 20, unbilled: 20 }]
 }
+
+test "a switch is a change of client within a day, even for unbilled time" {
+  marked = with_switches([
+    ClientWork { client_id: 1, work: work("2026-12-01", 60) },
+    ClientWork { client_id: 1, work: Work { ..work("2026-12-01", 60), contract_id: 2 } },
+    ClientWork { client_id: 2, work: work("2026-12-01", 5, billable: false) },
+    ClientWork { client_id: 1, work: work("2026-12-01", 60) },
+    ClientWork { client_id: 2, work: work("2026-12-02", 60) },
+  ])
+
+  expect marked.map(entry => entry.is_switch) == [false, false, true, true, false]
+  expect by_month(marked, Rounding {}, december, 1)[0].switches == 2
+}
