@@ -1,0 +1,39 @@
+test "unbilled time and switching lower the true rate, and raise the break-even rate" {
+  totals = Totals {
+    earned: 240,
+    worked: 150,
+    unbilled: 30,
+    billed: 120,
+    switches: 2,
+    switching: 30,
+  }
+
+  expect totals.billed_rate() == 120.00 and totals.true_rate() == 80.00
+  expect totals.break_even_rate(100) == 150.00
+  expect totals.shortfall(100) == 60.00 and totals.shortfall(50) == 0
+  expect totals.is_below(80.01) and not totals.is_below(80)
+}
+
+test "a fee for no time has no rate, and isn't below the target" {
+  idle = Totals { earned: 1000 }
+  expect idle.true_rate() is none and idle.break_even_rate(100) is none
+  expect not idle.is_below(100) and not Totals {}.is_below(100)
+}
+
+test "rounding a charge to the cent doesn't put it below the target" {
+  expect not Totals { earned: 83.33, worked: 50 }.is_below(100)
+  expect Totals { earned: 83.32, worked: 50 }.is_below(100)
+}
+
+test "a ranking goes by rate and not by size, and keeps ties in order" {
+  items = [
+    ("idle", Totals { earned: 5000 }),
+    ("large", Totals { earned: 6000, worked: 6000 }),
+    ("unpaid", Totals { worked: 60 }),
+    ("small", Totals { earned: 100, worked: 60 }),
+    ("tied", Totals { earned: 60, worked: 60 }),
+  ]
+
+  expect rank(items, item => item.1).map(item => item.0)
+    == ["small", "large", "tied", "unpaid", "idle"]
+}
