@@ -4,3 +4,11 @@ import time { Date, YearMonth }
 
 pub type Month = YearMonth where 2000 <= it.year <= 2099, "must be in the years 2000 to 2099"
 pub type Day = Date where 2000 <= it.year <= 2099, "must be in the years 2000 to 2099"
+
+pub const first_month = YearMonth { year: 2000, month: 1 }
+
+// Months are numbered from `first_month`, which is 0.
+pub fn number(month: Month) -> Size { first_month.months_until(month) }
+
+// Includes both of its ends.
+pub data Period { from: Month, to: Month } where from <= to
