@@ -23,3 +23,4 @@ SPEC.md is silent on these. Each has the answer that the program gives today.
 - A fixed fee is charged in the project's last month.
 - Nothing is locked. A correction to an entry, a contract or a setting applies to past months too, so to change a price from now on, end the contract and add another.
 - A client's statement has their contracts' titles, so a title isn't private. An entry's note is.
+- Clients with the same true rate are ranked in the order that they were added. Those who took no time have no rate, and come last.

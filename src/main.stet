@@ -15,6 +15,7 @@ import ./contracts
 import ./database
 import ./entries
 import ./freelancers
+import ./reports
 import ./usage
 
 fn add_routes(edit router: http.Router<Text>) {
@@ -23,6 +24,7 @@ fn add_routes(edit router: http.Router<Text>) {
   contracts.add_routes(edit router)
   entries.add_routes(edit router)
   usage.add_routes(edit router)
+  reports.add_routes(edit router)
   router.health("/healthz", () => true)
 }
 

@@ -317,6 +317,52 @@ test "a fixed fee is charged in the project's last month, beside the client's ot
   })
 }
 
+// ## Reports
+
+// Acme's retainer brings in the most, but Acme breaks up Bolt's days with calls that aren't billed.
+fn ann_with_three_clients() -> TestClient {
+  ann = ann_with(monthly)
+  bolt = add_contract(ann, add_client(ann, "Bolt"), hourly)
+  change(ann, "/contracts/{bolt}", `{"rounding":{"increment_minutes":30}}`)
+  _ = add_client(ann, "Idle")
+
+  log(ann, 1, "2026-10-05 08:00", 600)
+  log(ann, bolt, "2026-10-06 13:00", 55)  // It's logged first, but worked last.
+  log(ann, bolt, "2026-10-06 09:00", 50)
+  log(ann, 1, "2026-10-06 10:00", 135, billable: false)
+  ann
+}
+
+test "the largest client is ranked below one that pays more for each hour spent" {
+  with_server(() => {
+    ranking = ann_with_three_clients().get("/ranking?from=2026-10&to=2026-10")
+    expect [0, 1, 2].map(at => ranking.text_at("clients.{at}.name")) == ["Bolt", "Acme", "Idle"]
+    expect ranking.json_at("clients.0.true_rate") == "120.00"
+    expect ranking.json_at("clients.1").contains(
+      `"true_rate":80.00,"billed_rate":100.00,"break_even_rate":125.00,"shortfall":250.00,`
+        + `"earned":1000.00,"spent_minutes":750,"worked_minutes":735,"unbilled_minutes":135,`
+        + `"billed_minutes":600,"switches":1,"switching_minutes":15`
+    )
+    expect ranking.json_at("clients.2.true_rate") == "null"
+    expect ranking.json_at("overall.earned") == "1240.00"
+    expect ranking.int_at("overall.spent_minutes") == 870
+  })
+}
+
+test "a ranking covers the last twelve finished months, unless it's asked for others" {
+  with_server(() => {
+    ann = ann_with(monthly)
+    usual = ann.get("/ranking")
+    expect (usual.text_at("from"), usual.text_at("to")) == ("2026-03", "2027-02")
+    expect usual.json_at("overall.earned") == "5000.00"
+    expect ann.get("/ranking?from=2027-02&to=2027-03").json_at("overall.earned") == "2000.00"
+    expect ann.get("/ranking?to=2000-02").text_at("from") == "2000-01"
+    for query in ["to=2027-04", "from=2027-02&to=2027-01", "from=1999-12", "to=soon"] {
+      expect ann.get("/ranking?{query}").status() == 400
+    }
+  })
+}
+
 // ## Who sees what
 
 test "nothing that's private changes what a client sees" {
@@ -370,6 +416,7 @@ fn set_up_freelancer(name: Str) -> Customer {
   entry = try_log(me, contract, "2026-10-05 09:00", 60).int_at("id")
   change(me, "/entries/{entry}", json.object().put("note", "{name}'s private note").finish())
   _ = me.get("/clients/{client}/usage/2026-10")
+  _ = me.get("/ranking?from=2026-10&to=2026-12")
   viewer = as_client(me, client, "{name}-client")
   _ = viewer.get("/usage/2026-10")
   Customer {

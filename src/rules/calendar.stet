@@ -10,5 +10,11 @@ pub const first_month = YearMonth { year: 2000, month: 1 }
 // Months are numbered from `first_month`, which is 0.
 pub fn number(month: Month) -> Size { first_month.months_until(month) }
 
+// The month that's `count` earlier, or else the calendar's first.
+pub fn months_before(month: Month, count: Size) -> Month {
+  if count > number(month) { return first_month }
+  month.plus_months(-count) else panic("that's within the calendar")
+}
+
 // Includes both of its ends.
 pub data Period { from: Month, to: Month } where from <= to

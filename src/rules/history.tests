@@ -1,6 +1,5 @@
 import json { AsText }
 import time { Date, YearMonth }
-import ./money { Money, Price }
 import ./rounding { Length, Rounding }
 import ./terms { Terms }
 
