@@ -363,6 +363,49 @@ test "a ranking covers the last twelve finished months, unless it's asked for ot
   })
 }
 
+test "kinds of contract are compared, and each has a price that would meet the target" {
+  with_server(() => {
+    ann = ann_with_three_clients()
+    log(ann, add_contract(ann, 1, project), "2026-10-07 09:00", 120)
+    log(ann, 3, "2026-10-07 11:00", 60, billable: false)
+    _ = add_contract(ann, 1, hourly)  // It has nothing to show.
+    october = "/ranking?from=2026-10&to=2026-10"
+
+    ranking = ann.get(october)
+    expect [0, 1, 2].map(at => ranking.text_at("kinds.{at}.kind"))
+      == ["hourly", "retainer", "fixed"]
+    expect ranking.json_at("kinds.2.true_rate") == "60.00"  // A fifth of 900, in three hours
+    expect ranking.int_at("clients.1.contracts.size") == 2
+    expect ranking.json_at("clients.0.contracts.0.break_even_rate") == "100.00"
+    expect ranking.json_at("clients.1.contracts.0.break_even_fee") == "1250.00"
+
+    // 3 hours, and 8 to go
+    expect ranking.json_at("clients.1.contracts.1.break_even_fee") == "1100.00"
+
+    change(ann, "/contracts/3", `{"last_month":"2026-10"}`)
+    finished = ann.get(october)  // The whole fee is now earned, which puts Acme first.
+    expect finished.json_at("clients.0.contracts.0.break_even_fee") == "300.00"
+
+    for (id, price) in [(1, `"monthly_fee":1250`), (2, `"rate":100`), (3, `"fee":300`)] {
+      change(ann, "/contracts/{id}", `{"terms":{` + price + "}}")
+    }
+
+    repriced = ann.get(october)
+    for at in 0..3 { expect repriced.json_at("kinds.{at}.true_rate") == "100.00" }
+  })
+}
+
+test "a retainer's break-even fee allows for its overage, and for only its own months" {
+  with_server(() => {
+    ann = ann_with(monthly)
+    log(ann, 1, "2026-10-05 00:00", 1200)  // 900 of overage, and 2,000 at the target rate
+    log(ann, 1, "2026-09-05 09:00", 60, billable: false)
+    expect ann.get("/ranking?to=2026-11").json_at("clients.0.contracts.0.break_even_fee")
+      == "600.00"
+    expect not ann.get("/ranking?to=2026-09").contains("break_even_fee")
+  })
+}
+
 // ## Who sees what
 
 test "nothing that's private changes what a client sees" {

@@ -8,9 +8,11 @@ import server/http
 import server/verbs { Verbs }
 import ./access { Freelancer }
 import ./books { Books, ContractHistory }
+import ./rules/break_even
 import ./rules/calendar { Month, Period }
 import ./rules/history
 import ./rules/money { Money, Price }
+import ./rules/terms { Kind }
 import ./rules/totals { Totals }
 
 pub fn add_routes(edit router: http.Router<Text>) { router.read("GET /ranking", show_ranking) }
@@ -69,9 +71,20 @@ data Ranking is Json {
   target_rate: Money,
   overall: Figures,
   clients: List<ClientLine>,
+  kinds: List<KindLine>,
 }
 
-data ClientLine { id: Int, name: Text, figures: Flat<Figures> }
+data ClientLine { id: Int, name: Text, figures: Flat<Figures>, contracts: List<ContractLine> }
+
+data ContractLine {
+  id: Int,
+  title: Text,
+  kind: Kind,
+  figures: Flat<Figures>,
+  break_even_fee: Money?,
+}
+
+data KindLine { kind: Kind, figures: Flat<Figures> }
 
 fn show_ranking(me: Freelancer, request: http.Request, wanted: Wanted) -> Ranking {
   loaded = db.snapshot(tx => books.load(me, edit tx))
@@ -79,30 +92,56 @@ fn show_ranking(me: Freelancer, request: http.Request, wanted: Wanted) -> Rankin
   request.compute(() => ranking(loaded, period))
 }
 
+// What one contract came to in the period.
+data Outcome { client_id: Int, totals: Totals, line: ContractLine }
+
 fn ranking(loaded: Books, period: Period) -> Ranking {
   target = loaded.profile.target_rate
-  histories = loaded.histories()
-  by_client = histories.group_by(each => each.contract.client_id)
+  outcomes = loaded.histories()
+    .map(each => outcome(loaded, each, period))
+    .filter(each => each.totals != Totals {})
+  by_client = outcomes.group_by(each => each.client_id)
   clients = loaded.clients.map(client => {
-    sum = total(by_client.get(client.id.value) else [], period)
-    (
-      sum,
-      ClientLine { id: client.id.value, name: client.name, figures: Flat(figures(sum, target)) },
-    )
+    own = by_client.get(client.id.value) else []
+    line = ClientLine {
+      id: client.id.value,
+      name: client.name,
+      figures: Flat(figures(total(own), target)),
+      contracts: best_first(own.map(each => (each.totals, each.line))),
+    }
+
+    (total(own), line)
+  })
+
+  kinds = outcomes.group_by(each => each.line.kind).map((kind, own) => {
+    (total(own), KindLine { kind, figures: Flat(figures(total(own), target)) })
   })
 
   Ranking {
     from: period.from,
     to: period.to,
     target_rate: target,
-    overall: figures(total(histories, period), target),
+    overall: figures(total(outcomes), target),
     clients: best_first(clients),
+    kinds: best_first(kinds),
   }
 }
 
-fn total(histories: [ContractHistory], period: Period) -> Totals {
-  totals.add_up(histories.map(each => history.during(each.months, period)))
+fn outcome(loaded: Books, of: ContractHistory, period: Period) -> Outcome {
+  (agreed, target) = (of.contract.agreement.value, loaded.profile.target_rate)
+  sum = history.during(of.months, period)
+  line = ContractLine {
+    id: of.contract.id.value,
+    title: agreed.title,
+    kind: agreed.terms.value.kind(),
+    figures: Flat(figures(sum, target)),
+    break_even_fee: break_even.fee(agreed, of.months, period, loaded.this_month, target),
+  }
+
+  Outcome { client_id: of.contract.client_id, totals: sum, line }
 }
+
+fn total(outcomes: [Outcome]) -> Totals { totals.add_up(outcomes.map(each => each.totals)) }
 
 fn best_first<T: Copy + Equal>(lines: [(Totals, T)]) -> List<T> {
   totals.rank(lines, line => line.0).map(line => line.1)
