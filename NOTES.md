@@ -26,3 +26,5 @@ SPEC.md is silent on these. Each has the answer that the program gives today.
 - Clients with the same true rate are ranked in the order that they were added. Those who took no time have no rate, and come last.
 - A break-even rate or fee is rounded up to the cent. A retainer's is for the period asked about, and keeps its overage. A fixed fee's is for the whole project, with what's left of its estimate.
 - A project counts as finished from the start of its last month.
+- A month is below the target if a client's contracts together earned at least a whole cent too little for the time they took.
+- A ranking's flags are as of its last month, and look back before its first. The present month never counts toward a flag or against one.

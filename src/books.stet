@@ -43,3 +43,8 @@ pub fn Books.histories(self) -> List<ContractHistory> {
     ContractHistory { contract, months }
   })
 }
+
+pub fn Books.client_history(self, histories: [ContractHistory], client_id: Int) -> History {
+  own = histories.filter(each => each.contract.client_id == client_id)
+  history.combined(own.map(each => each.months), @this_month)
+}

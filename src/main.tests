@@ -5,7 +5,7 @@ import keys { FakeKeys }
 import tasks
 import server/access_test { Customer }
 import server/db { Schema }
-import server/scenarios { Reply, TestClient, anonymous, as_user }
+import server/scenarios { Reply, TestClient, anonymous, as_user, day, move_clock }
 import server/test_db
 
 with scenarios
@@ -403,6 +403,35 @@ test "a retainer's break-even fee allows for its overage, and for only its own m
     expect ann.get("/ranking?to=2026-11").json_at("clients.0.contracts.0.break_even_fee")
       == "600.00"
     expect not ann.get("/ranking?to=2026-09").contains("break_even_fee")
+  })
+}
+
+fn flag(me: TestClient, query: Str = "") -> (Int, Text) {
+  ranking = me.get("/ranking{query}")
+  (ranking.int_at("clients.0.months_below_target"), ranking.json_at("clients.0.underpaying"))
+}
+
+test "a client is flagged once a third bad month is over, by the freelancer's own clock" {
+  with_server(() => {
+    ann = ann_with(monthly)
+    for month in ["2026-11", "2027-01", "2027-02", "2027-03"] {
+      log(ann, 1, "{month}-01 00:00", 601, billable: false)
+    }
+
+    log(ann, 1, "2026-12-01 09:00", 600)  // This is exactly the target rate.
+    expect flag(ann) == (2, "false")
+
+    move_clock(day * 31)  // To 09:00 UTC on April 1
+    expect flag(ann) == (3, "true")
+    expect flag(ann, "?from=2027-04&to=2027-04") == (3, "true")
+    expect flag(ann, "?to=2027-02") == (2, "false")
+
+    change(ann, "/me", `{"time_zone":"Pacific/Honolulu"}`)
+    expect flag(ann) == (2, "false")
+    change(ann, "/me", `{"months_to_flag":2}`)
+    expect flag(ann) == (2, "true")
+    change(ann, "/me", `{"target_rate":99}`)
+    expect flag(ann) == (0, "false")
   })
 }
 

@@ -14,6 +14,7 @@ import ./rules/history
 import ./rules/money { Money, Price }
 import ./rules/terms { Kind }
 import ./rules/totals { Totals }
+import ./rules/underpaying
 
 pub fn add_routes(edit router: http.Router<Text>) { router.read("GET /ranking", show_ranking) }
 
@@ -74,7 +75,14 @@ data Ranking is Json {
   kinds: List<KindLine>,
 }
 
-data ClientLine { id: Int, name: Text, figures: Flat<Figures>, contracts: List<ContractLine> }
+data ClientLine {
+  id: Int,
+  name: Text,
+  underpaying: Bool,
+  months_below_target: Int,
+  figures: Flat<Figures>,
+  contracts: List<ContractLine>,
+}
 
 data ContractLine {
   id: Int,
@@ -97,15 +105,25 @@ data Outcome { client_id: Int, totals: Totals, line: ContractLine }
 
 fn ranking(loaded: Books, period: Period) -> Ranking {
   target = loaded.profile.target_rate
-  outcomes = loaded.histories()
-    .map(each => outcome(loaded, each, period))
-    .filter(each => each.totals != Totals {})
+  histories = loaded.histories()
+  outcomes =
+    histories.map(each => outcome(loaded, each, period)).filter(each => each.totals != Totals {})
   by_client = outcomes.group_by(each => each.client_id)
   clients = loaded.clients.map(client => {
     own = by_client.get(client.id.value) else []
+    verdict = underpaying.judge(
+      loaded.client_history(histories, client.id.value),
+      period.to,
+      loaded.this_month,
+      target,
+      loaded.profile.months_to_flag,
+    )
+
     line = ClientLine {
       id: client.id.value,
       name: client.name,
+      underpaying: verdict.is_underpaying,
+      months_below_target: verdict.months_below_target,
       figures: Flat(figures(total(own), target)),
       contracts: best_first(own.map(each => (each.totals, each.line))),
     }

@@ -35,6 +35,14 @@ pub fn of_contract(
   })
 }
 
+// Several contracts' histories as one. A client with none has a history of empty months.
+pub fn combined(histories: [History], this_month: Month) -> History {
+  List.filled_by(
+    calendar.number(this_month) + 1,
+    month => totals.add_up(histories.map(each => each[month])),
+  )
+}
+
 pub fn during(history: [Totals], period: Period) -> Totals {
   require calendar.number(period.to) < history.size
 
