@@ -435,6 +435,20 @@ test "a client is flagged once a third bad month is over, by the freelancer's ow
   })
 }
 
+test "a client's month is judged on all of their contracts, and nobody else's" {
+  with_server(() => {
+    ann = ann_with_three_clients()
+    months = ann.get("/clients/1/months?from=2026-10&to=2026-11")
+    expect months.text_at("months.0.month") == "2026-10" and months.int_at("months.size") == 2
+    expect months.json_at("months.0.true_rate") == "80.00"
+    expect [0, 1].map(at => months.json_at("months.{at}.below_target")) == ["true", "false"]
+
+    log(ann, add_contract(ann, 1, `{"kind":"hourly","rate":350}`), "2026-10-07 09:00", 60)
+    expect ann.get("/clients/1/months?from=2026-10").json_at("months.0.below_target") == "false"
+    expect ann.get("/clients/9/months").status() == 404
+  })
+}
+
 // ## Who sees what
 
 test "nothing that's private changes what a client sees" {
@@ -489,6 +503,7 @@ fn set_up_freelancer(name: Str) -> Customer {
   change(me, "/entries/{entry}", json.object().put("note", "{name}'s private note").finish())
   _ = me.get("/clients/{client}/usage/2026-10")
   _ = me.get("/ranking?from=2026-10&to=2026-12")
+  _ = me.get("/clients/{client}/months?from=2026-10&to=2026-12")
   viewer = as_client(me, client, "{name}-client")
   _ = viewer.get("/usage/2026-10")
   Customer {

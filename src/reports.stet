@@ -8,6 +8,7 @@ import server/http
 import server/verbs { Verbs }
 import ./access { Freelancer }
 import ./books { Books, ContractHistory }
+import ./clients
 import ./rules/break_even
 import ./rules/calendar { Month, Period }
 import ./rules/history
@@ -16,7 +17,10 @@ import ./rules/terms { Kind }
 import ./rules/totals { Totals }
 import ./rules/underpaying
 
-pub fn add_routes(edit router: http.Router<Text>) { router.read("GET /ranking", show_ranking) }
+pub fn add_routes(edit router: http.Router<Text>) {
+  router.read("GET /ranking", show_ranking)
+  router.read("GET /clients/:id/months", show_months)
+}
 
 data Wanted is http.Query { from: Month? = none, to: Month? = none }
 
@@ -32,6 +36,8 @@ fn Wanted.period(self, this_month: Month) -> Period {
 
   Period { from, to }
 }
+
+// ## Figures
 
 // A rate is null if there was no time to divide by.
 data Figures {
@@ -65,6 +71,8 @@ fn figures(of: Totals, target: Price) -> Figures {
     switching_minutes: of.switching,
   }
 }
+
+// ## The ranking
 
 data Ranking is Json {
   from: YearMonth,
@@ -109,7 +117,7 @@ fn ranking(loaded: Books, period: Period) -> Ranking {
   outcomes =
     histories.map(each => outcome(loaded, each, period)).filter(each => each.totals != Totals {})
   by_client = outcomes.group_by(each => each.client_id)
-  clients = loaded.clients.map(client => {
+  lines = loaded.clients.map(client => {
     own = by_client.get(client.id.value) else []
     verdict = underpaying.judge(
       loaded.client_history(histories, client.id.value),
@@ -140,7 +148,7 @@ fn ranking(loaded: Books, period: Period) -> Ranking {
     to: period.to,
     target_rate: target,
     overall: figures(total(outcomes), target),
-    clients: best_first(clients),
+    clients: best_first(lines),
     kinds: best_first(kinds),
   }
 }
@@ -163,4 +171,30 @@ fn total(outcomes: [Outcome]) -> Totals { totals.add_up(outcomes.map(each => eac
 
 fn best_first<T: Copy + Equal>(lines: [(Totals, T)]) -> List<T> {
   totals.rank(lines, line => line.0).map(line => line.1)
+}
+
+// ## One client's months
+
+data Months is Json { target_rate: Money, months: List<MonthLine> }
+data MonthLine { month: YearMonth, below_target: Bool, figures: Flat<Figures> }
+
+fn show_months(me: Freelancer, request: http.Request, id: Int, wanted: Wanted) -> Months {
+  loaded = db.snapshot(tx => {
+    _ = clients.find(me, edit tx, id)
+    books.load(me, edit tx)
+  })
+
+  period = wanted.period(loaded.this_month)
+  request.compute(() => months_of(loaded, id, period))
+}
+
+fn months_of(loaded: Books, client_id: Int, period: Period) -> Months {
+  target = loaded.profile.target_rate
+  all = loaded.client_history(loaded.histories(), client_id)
+  months = period.from.through(period.to).map(month => {
+    sum = all[calendar.number(month)]
+    MonthLine { month, below_target: sum.is_below(target), figures: Flat(figures(sum, target)) }
+  })
+
+  Months { target_rate: target, months }
 }
