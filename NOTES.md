@@ -28,3 +28,4 @@ SPEC.md is silent on these. Each has the answer that the program gives today.
 - A project counts as finished from the start of its last month.
 - A month is below the target if a client's contracts together earned at least a whole cent too little for the time they took.
 - A ranking's flags are as of its last month, and look back before its first. The present month never counts toward a flag or against one.
+- There's no statement for a month until it has begun in some time zone.

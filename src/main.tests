@@ -317,6 +317,18 @@ test "a fixed fee is charged in the project's last month, beside the client's ot
   })
 }
 
+test "there's no statement for a month until it has begun somewhere" {
+  with_server(() => {
+    ann = ann_with(monthly)
+    acme = as_client(ann, 1)
+    move_clock(day * 30)  // To 09:00 UTC on March 31
+    expect acme.get("/usage/2027-04").status() == 400
+    expect ann.get("/clients/1/usage/2027-04").status() == 400
+    move_clock(1h)
+    expect acme.get("/usage/2027-04").json_at("charge") == "1000.00"
+  })
+}
+
 // ## Reports
 
 // Acme's retainer brings in the most, but Acme breaks up Bolt's days with calls that aren't billed.

@@ -1,5 +1,6 @@
 // A month's billable usage, which is all that a client may know. It's made from a Viewer's rows
 // alone, so unbilled time, notes and other clients are never even read.
+import error
 import json { Json }
 import time { YearMonth }
 import server/db { Tx }
@@ -42,13 +43,22 @@ data LotLine {
 data Records { contracts: List<Contract>, work: List<Work> }
 
 fn show_to_client(viewer: Viewer, request: http.Request, month: Month) -> Statement {
+  check_has_begun(month)
   records = db.snapshot(tx => load(viewer, edit tx))
   request.compute(() => statement(records, month))
 }
 
 fn show_to_freelancer(me: Freelancer, request: http.Request, id: Int, month: Month) -> Statement {
+  check_has_begun(month)
   records = db.snapshot(tx => load(me.as_viewer(edit tx, id), edit tx))
   request.compute(() => statement(records, month))
+}
+
+// A client doesn't know the freelancer's time zone, so a month has begun once it has anywhere.
+fn check_has_begun(month: YearMonth) {
+  if month > time.date(Clock.now() + 14h).year_month() {
+    fail error.bad_request("That month hasn't begun.")
+  }
 }
 
 fn load(viewer: Viewer, edit tx: Tx) -> Records {

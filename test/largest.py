@@ -1,0 +1,84 @@
+#!/usr/bin/env python3
+"""Fills an account to its quotas with the costliest terms and the largest amounts, and calls each
+route that reads all of it."""
+import datetime
+import os
+import subprocess
+import sys
+import time
+
+sys.dont_write_bytecode = True
+from service import ADMIN, call, running
+
+MOST = 100_000_000
+
+
+def psql(statements):
+    command = ["psql", "-qX", "-v", "ON_ERROR_STOP=1", os.environ["DATABASE_URL"], "-c", statements]
+    return subprocess.run(command, capture_output=True, text=True)
+
+
+def timed(token, method, path, body=None, status=None):
+    began = time.monotonic()
+    reply = call(token, method, path, body, status)
+    print(f"{time.monotonic() - began:.2f} s  {method} {path}")
+    return reply
+
+
+with running():
+    profile = {"name": "Ann", "target_rate": MOST, "switch_minutes": 240}
+    me = call(ADMIN, "POST", "/freelancers", profile)["token"]
+    call(me, "POST", "/clients", {"name": "Acme"})
+    contract = {
+        "title": "\N{GRINNING FACE}" * 200,
+        "first_month": "2000-01",
+        "rounding": {"increment_minutes": 1440},
+        "terms": {
+            "kind": "retainer",
+            "monthly_fee": MOST,
+            "included_minutes": 10_000_000,
+            "overage_rate": MOST,
+            "rollover_months": 120,
+        },
+    }
+    call(me, "POST", "/clients/1/contracts", contract)
+
+    filled = psql("""
+        insert into client (freelancer_id, name) select 1, 'Client' from generate_series(2, 1000);
+        insert into contract (freelancer_id, client_id, title, terms, increment_minutes, direction, first_month)
+          select 1, 1, title, terms, increment_minutes, direction, first_month
+          from contract, generate_series(2, 1000);
+        insert into entry (freelancer_id, contract_id, day, start, minutes, billable, note)
+          select 1, case when n % 10 = 0 then n / 10 % 1000 + 1 else 1 end, date '2000-01-01' + n / 12,
+            time '00:00' + n % 12 * interval '2 hours', 120, true, ''
+          from generate_series(1, 99999) n;
+        analyze""")
+    assert filled.returncode == 0, filled.stderr
+
+    # The database refuses an overlap by itself, whoever writes it.
+    assert "entries_never_overlap" in psql("update entry set minutes = 121 where id = 1").stderr
+
+    entry = {"contract_id": 1, "day": "2024-01-01", "start": "00:00", "minutes": 120, "note": "x" * 2000}
+    last = timed(me, "POST", "/entries", entry)["id"]
+    for path, body in [
+        ("/entries", {**entry, "day": "2024-01-02"}),
+        ("/clients", {"name": "One more"}),
+        ("/clients/1/contracts", contract),
+    ]:
+        assert timed(me, "POST", path, body, status=409)["code"] == "over_quota"
+
+    timed(me, "PATCH", f"/entries/{last}", {"start": "01:00"})
+    timed(me, "PATCH", "/contracts/1", {"terms": {"included_minutes": 0}})
+    timed(me, "GET", "/entries?contract_id=1&from=2020-01-01")
+    timed(me, "GET", "/clients/1/contracts")
+
+    this_month = f"{datetime.datetime.now(datetime.timezone.utc):%Y-%m}"
+    period = f"from=2000-01&to={this_month}"
+    ranking = timed(me, "GET", f"/ranking?{period}")
+    assert len(ranking["clients"]) == 1000 and len(ranking["clients"][0]["contracts"]) == 1000
+    assert ranking["overall"]["worked_minutes"] == 100_000 * 120
+    months = timed(me, "GET", f"/clients/1/months?{period}")["months"]
+    assert sum(month["earned"] for month in months) == ranking["overall"]["earned"]
+
+    acme = call(me, "POST", "/clients/1/token")["token"]
+    assert len(timed(acme, "GET", f"/usage/{this_month}")["contracts"]) == 1000
