@@ -62,7 +62,6 @@ pub Migrations is db.Schema {
           contract_id bigint not null,
           day date not null,
           start time not null,
-          start_minute int not null generated always as (extract(epoch from start) / 60) stored,
           minutes int not null check (minutes > 0),
           billable boolean not null,
           note text not null,

@@ -41,27 +41,16 @@ data Logged is Json, Row {
 
 data Entry is Json, Row { id: Id<Entries>, logged: Flat<Logged> }
 
-// The database itself refuses billable time outside its contract's months.
-fn check(me: Freelancer, edit tx: Tx, new: Logged, replaced_id: Int?) {
+// The database itself refuses an overlap, and billable time outside its contract's months.
+fn check(me: Freelancer, edit tx: Tx, new: Logged) {
   _ = contracts.find(me, edit tx, new.contract_id)
   if new.day > freelancers.profile(me, edit tx).today() {
     fail error.bad_request("That day hasn't come yet.", code: "in_future")
   }
-
-  begins = new.start.hour * 60 + new.start.minute
-  clash = tx.one<Int>("""
-    select id from {me.entries()}
-    where day = {new.day} and id is distinct from {replaced_id}
-      and start_minute < {begins + new.minutes} and start_minute + minutes > {begins}
-    limit 1
-    """)
-  if clash is not none {
-    fail error.conflict("That time is logged already.", code: "overlap")
-  }
 }
 
 fn add_entry(me: Freelancer, edit tx: Tx, new: Logged) -> Created<Entry> {
-  check(me, edit tx, new, none)
+  check(me, edit tx, new)
   stored = row.required(tx.one<Int>("select count(*) from {me.entries()}"))
   quota.check_room(stored, quota.max_entries)
   Created(row.required(tx.execute_one<Entry>("""
@@ -84,7 +73,7 @@ fn list_entries(me: Freelancer, filter: Filter, paging: owned.Wanted<200>) -> Pa
 fn change_entry(me: Freelancer, edit tx: Tx, id: Int, patch: http.Patch<Logged>) -> Entry {
   entry = error.found(tx.find<Entry>(me.entries(), id))
   changed = Entry { id: entry.id, logged: Flat(patch.applied_to(entry.logged.value)) }
-  check(me, edit tx, changed.logged.value, id)
+  check(me, edit tx, changed.logged.value)
   tx.save(me.entries(), entry, changed)
   changed
 }

@@ -3,6 +3,7 @@
 // arithmetic. NOTES.md lists the rules that must always hold.
 
 import cores
+import error
 import keys
 import settings
 import system
@@ -26,6 +27,18 @@ fn add_routes(edit router: http.Router<Text>) {
   usage.add_routes(edit router)
   reports.add_routes(edit router)
   router.health("/healthz", () => true)
+}
+
+// Gives the database's refusal of overlapping entries words of its own.
+fn error_reply(request: http.Request, failure: error.Error) -> http.Response {
+  if failure.cause is :duplicate(name) and name == "entries_never_overlap" {
+    return http.json_errors(
+      request,
+      error.conflict("That time is logged already.", code: "overlap"),
+    )
+  }
+
+  http.json_errors(request, failure)
 }
 
 // HOSTS lists the names that the server answers to, and DATABASE_URL names the database.
@@ -57,7 +70,7 @@ fn main() {
         port,
         http_config,
         request => access.sign_in(request, admin_token),
-        http.json_errors,
+        error_reply,
         add_routes,
       )
     }

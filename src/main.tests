@@ -243,8 +243,9 @@ test "of requests that race for the same minutes, or with the contract's end, on
   with_server(() => {
     ann = ann_with(hourly)
     simulate(only: [], () => {
-      statuses = tasks.map_index(3, i => try_log(ann, 1, "2026-10-05 09:0{i}", 60).status())
-      expect statuses.sorted() == [201, 409, 409]
+      replies = tasks.map_index(3, i => try_log(ann, 1, "2026-10-05 09:0{i}", 60))
+      expect replies.map(reply => reply.status()).sorted() == [201, 409, 409]
+      expect replies.all(reply => reply.status() == 201 or reply.text_at("code") == "overlap")
 
       outcome = tasks.all(
         () => try_log(ann, 1, "2026-11-05 09:00", 60).status(),
