@@ -32,6 +32,13 @@ pub fn Allowance.settle(self, billed: [Size], ends: Bool) -> List<Usage> {
     available(usage) == @included_minutes + carried_into(result, month)
   }
 
+  // Minutes keep the month that granted them, so they can't be made to look younger.
+  claim every month, usage in result {
+    every lot in usage.lots {
+      has_source(self, result, month, lot.granted_in, lot.available)
+    }
+  }
+
   // No minute is used twice, and a client who keeps within the monthly hours never pays overage.
   claim result.sum(usage => used(usage)) <= @included_minutes * billed.size
   claim every month, usage in result { usage.overage <= max(billed[month] - @included_minutes, 0) }
@@ -40,6 +47,14 @@ pub fn Allowance.settle(self, billed: [Size], ends: Bool) -> List<Usage> {
   for month, minutes in billed {
     invariant months.size == month
     invariant is_in_order(balances)
+    invariant every balance in balances {
+      has_source(self, months, month, balance.granted_in, balance.minutes)
+    }
+
+    invariant every at, usage in months {
+      every lot in usage.lots { has_source(self, months, at, lot.granted_in, lot.available) }
+    }
+
     invariant every balance in balances {
       balance.granted_in < month <= balance.granted_in + @rollover_months
     }
@@ -72,14 +87,20 @@ fn Allowance.spend(self, balances: [Balance], month: Size, is_last: Bool, billed
   proved require every balance in balances { is_unexpired(self, balance.granted_in, month) }
   claim is_settled(self, result, month, is_last, billed)
   claim result.lots.size == balances.size
-  claim every at, lot in result.lots { lot.granted_in == balances[at].granted_in }
+  claim every at, lot in result.lots {
+    lot.granted_in == balances[at].granted_in and lot.available == balances[at].minutes
+  }
+
   claim available(result) == balances.sum(balance => balance.minutes)
   claim result.overage == max(billed - available(result), 0)
 
   var lots = List<Lot>(), left = billed
   for at, balance in balances {
     invariant lots.size == at
-    invariant every i, lot in lots { lot.granted_in == balances[i].granted_in }
+    invariant every i, lot in lots {
+      lot.granted_in == balances[i].granted_in and lot.available == balances[i].minutes
+    }
+
     invariant every lot in lots { rolls_over(self, lot, month, is_last) }
     invariant if left > 0 {
       every lot in lots { lot.used == lot.available }
@@ -114,8 +135,6 @@ fn carried_forward(lots: [Lot]) -> List<Balance> {
 
   claim is_in_order(result)
   claim result.sum(balance => balance.minutes) == lots.sum(lot => lot.carried)
-
-  // Minutes keep the month that granted them, so they can't be made to look younger.
   claim every balance in result {
     any lot in lots {
       lot.granted_in == balance.granted_in and lot.carried == balance.minutes > 0
@@ -175,6 +194,20 @@ spec fn rolls_over(allowance: Allowance, lot: Lot, month: Int, is_last: Bool) ->
   match allowance.rollover_cap_minutes {
     some(cap) => lot.carried == min(lot.available - lot.used, cap)
     none => lot.carried == lot.available - lot.used
+  }
+}
+
+// A lot is either the month's own, or just what the month before carried of it.
+spec fn has_source(
+  allowance: Allowance,
+  months: [Usage],
+  month: Int,
+  granted_in: Int,
+  minutes: Int,
+) -> Bool {
+  if granted_in == month { return minutes == allowance.included_minutes }
+  0 < month <= months.size and any lot in months[month - 1].lots {
+    lot.granted_in == granted_in and lot.carried == minutes
   }
 }
 
