@@ -5,6 +5,7 @@ import keys { FakeKeys }
 import tasks
 import server/access_test { Customer }
 import server/db { Schema }
+import server/request_search
 import server/scenarios { Reply, TestClient, anonymous, as_user, day, move_clock }
 import server/test_db
 
@@ -536,4 +537,12 @@ test "each route keeps freelancers apart" {
     [:untested("/freelancers/*")],
     read_rows: test_db.rows,
   )
+}
+
+test "no generated request panics or gets a 500" (seed: request_search.Seed) {
+  set_time_limit(5m)
+  request_search.run(with_server, seed, set_up_freelancer, except: [
+    "POST /freelancers",
+    "POST /freelancers/:id/token",
+  ])
 }
