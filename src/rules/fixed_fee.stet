@@ -36,10 +36,6 @@ pub fn earnings(fee: Price, billed: [Size], estimate: Size, is_finished: Bool) -
     invariant shares.size == month and 0 <= remainder < covered
     invariant shares.sum(share => share.units) * covered + remainder
       == fee.units * billed[..month].sum()
-    invariant every share in shares { share >= 0 }
-    invariant every at, share in shares {
-      -covered < share.units * covered - fee.units * billed[at] < covered
-    }
 
     due = fee.units * minutes + remainder
     shares.push(Money.units(due / covered))

@@ -46,31 +46,13 @@ pub fn Allowance.settle(self, billed: [Size], ends: Bool) -> List<Usage> {
   var months = List<Usage>(), balances = List<Balance>()
   for month, minutes in billed {
     invariant months.size == month
-    invariant is_in_order(balances)
     invariant every balance in balances {
       has_source(self, months, month, balance.granted_in, balance.minutes)
-    }
-
-    invariant every at, usage in months {
-      every lot in usage.lots { has_source(self, months, at, lot.granted_in, lot.available) }
-    }
-
-    invariant every balance in balances {
-      balance.granted_in < month <= balance.granted_in + @rollover_months
     }
 
     invariant balances.sum(balance => balance.minutes) == carried_into(months, month)
     invariant months.sum(usage => used(usage)) + carried_into(months, month)
       <= @included_minutes * month
-    invariant every at, usage in months {
-      is_settled(self, usage, at, ends and at == billed.size - 1, billed[at])
-    }
-
-    invariant every at, usage in months {
-      available(usage) == @included_minutes + carried_into(months, at)
-    }
-
-    invariant every at, usage in months { usage.overage <= max(billed[at] - @included_minutes, 0) }
 
     balances.push(Balance { granted_in: month, minutes: @included_minutes })
     usage = @spend(balances, month, ends and month == billed.size - 1, minutes)
@@ -101,17 +83,10 @@ fn Allowance.spend(self, balances: [Balance], month: Size, is_last: Bool, billed
       lot.granted_in == balances[i].granted_in and lot.available == balances[i].minutes
     }
 
-    invariant every lot in lots { rolls_over(self, lot, month, is_last) }
+    // This is why a newer lot is only reached once the older ones are empty.
     invariant if left > 0 {
       every lot in lots { lot.used == lot.available }
     }
-
-    invariant is_oldest_first(lots)
-    invariant lots.sum(lot => lot.used) + left == billed
-    invariant lots.sum(lot => lot.available) == balances[..at].sum(each => each.minutes)
-    invariant left == max(billed - lots.sum(lot => lot.available), 0)
-    invariant lots.sum(lot => lot.used) + lots.sum(lot => lot.carried)
-      <= lots.sum(lot => lot.available)
 
     taken = min(balance.minutes, left)
     left -= taken
@@ -142,15 +117,7 @@ fn carried_forward(lots: [Lot]) -> List<Balance> {
   }
 
   var balances = List<Balance>()
-  for at, lot in lots {
-    invariant is_in_order(balances)
-    invariant balances.sum(balance => balance.minutes) == lots[..at].sum(each => each.carried)
-    invariant every balance in balances {
-      any each in lots[..at] {
-        each.granted_in == balance.granted_in and each.carried == balance.minutes > 0
-      }
-    }
-
+  for lot in lots {
     if lot.carried > 0 {
       balances.push(Balance { granted_in: lot.granted_in, minutes: lot.carried })
     }

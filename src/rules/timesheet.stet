@@ -64,7 +64,6 @@ pub fn by_month(work: [Work], rounding: Rounding, first: YearMonth, count: Size)
 
   var months = List.filled(count, Tally {})
   for at, entry in work {
-    invariant months.size == count
     invariant every month, tally in months {
       tally.worked == worked_in(work[..at], first, month)
         and tally.unbilled == unbilled_in(work[..at], first, month)

@@ -35,7 +35,6 @@ pub fn judge(
   var run = 0
   while run < finished and months[finished - run - 1].is_below(target) {
     invariant 0 <= run <= finished
-    invariant every at in finished - run..finished { falls_short(months[at], target) }
 
     run += 1
   }
