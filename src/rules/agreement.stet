@@ -18,6 +18,8 @@ pub data Agreement is Json, Row {
 } where (last_month else first_month) >= first_month, "last_month can't be before first_month"
 
 pub fn Agreement.covers(self, month: YearMonth) -> Bool {
+  claim result == (0 <= months_in(self, month) < months_through(self, month))
+
   @first_month <= month <= (@last_month else month)
 }
 
@@ -27,6 +29,11 @@ pub fn Agreement.ends_by(self, month: YearMonth) -> Bool {
 
 // The minutes billed in each of the contract's months, up to and including `through`.
 pub fn Agreement.billed_minutes(self, work: [Work], through: YearMonth) -> List<Size> {
+  claim result.size == months_through(self, through)
+  claim every month, minutes in result {
+    minutes == timesheet.billed_in(work, @rounding, @first_month, month)
+  }
+
   last = min(@last_month else through, through)
   count = max(@first_month.months_until(last) + 1, 0)
   timesheet.by_month(work, @rounding, @first_month, count).map(tally => tally.billed)
@@ -34,5 +41,30 @@ pub fn Agreement.billed_minutes(self, work: [Work], through: YearMonth) -> List<
 
 // The bills for those months.
 pub fn Agreement.bills(self, work: [Work], through: YearMonth) -> List<Bill> {
+  claim result.size == months_through(self, through)
+  claim terms.are_bills_for(
+    @terms.value,
+    result,
+    @billed_minutes(work, through),
+    has_ended(self, through),
+  )
+
   @terms.value.bills(@billed_minutes(work, through), @ends_by(through))
+}
+
+// ## The terms of the claims
+
+// Where a month stands in the contract, whose first is 0.
+pub spec fn months_in(agreed: Agreement, month: YearMonth) -> Int {
+  (month.year - agreed.first_month.year) * 12 + month.month - agreed.first_month.month
+}
+
+// How many of the contract's months there are, up to and including `through`.
+pub spec fn months_through(agreed: Agreement, through: YearMonth) -> Int {
+  begun = max(months_in(agreed, through) + 1, 0)
+  if agreed.last_month is some(last) { min(begun, months_in(agreed, last) + 1) } else { begun }
+}
+
+pub spec fn has_ended(agreed: Agreement, through: YearMonth) -> Bool {
+  agreed.last_month is some(last) and months_in(agreed, last) <= months_in(agreed, through)
 }

@@ -15,13 +15,7 @@ pub fn earnings(fee: Price, billed: [Size], estimate: Size, is_finished: Bool) -
   claim result.sum(share => share.units) <= fee.units
   claim if is_finished and billed.size > 0 { result.sum(share => share.units) == fee.units }
 
-  // Each share is within a cent of its exact part.
-  spec whole = if is_finished { billed.sum() } else { max(billed.sum(), estimate) }
-  claim if whole > 0 {
-    every month, share in result {
-      -whole < share.units * whole - fee.units * billed[month] < whole
-    }
-  }
+  claim every month, share in result { is_share(share, month, fee, billed, estimate, is_finished) }
 
   covered = minutes_covered(billed.sum(), estimate, is_finished)
   if covered == 0 {
@@ -43,4 +37,22 @@ pub fn earnings(fee: Price, billed: [Size], estimate: Size, is_finished: Bool) -
   }
 
   shares
+}
+
+// A month's share is within a cent of its exact part. With no minutes to go by, nothing is earned
+// until the project's last month.
+pub spec fn is_share(
+  share: Money,
+  month: Int,
+  fee: Price,
+  billed: [Size],
+  estimate: Int,
+  is_finished: Bool,
+) -> Bool {
+  whole = if is_finished { billed.sum() } else { max(billed.sum(), estimate) }
+  if whole == 0 {
+    return share == if is_finished and month == billed.size - 1 { fee } else { 0 }
+  }
+
+  billed.get(month) is some(minutes) and -whole < share.units * whole - fee.units * minutes < whole
 }

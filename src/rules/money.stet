@@ -7,9 +7,13 @@ pub type Price = Money where 0 <= it <= 100_000_000
 
 // What `minutes` cost at an hourly rate, to the nearest cent. Half a cent goes up.
 pub fn charge_for(minutes: Size, rate: Price) -> Money {
-  claim -30 < 60 * result.units - rate.units * minutes <= 30
+  claim is_cost_of(result.units, minutes, rate)
 
   Money.units((rate.units * minutes + 30) / 60)
+}
+
+pub spec fn is_cost_of(cents: Int, minutes: Int, rate: Price) -> Bool {
+  -30 < 60 * cents - rate.units * minutes <= 30
 }
 
 expect charge_for(50, 100) == 83.33 and charge_for(10, 100) == 16.67

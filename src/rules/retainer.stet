@@ -22,22 +22,7 @@ data Balance { granted_in: Size, minutes: Size }
 // Settles each month in turn, given the minutes billed in it. If the retainer `ends` with the last
 // of them, nothing is carried out of that one.
 pub fn Allowance.settle(self, billed: [Size], ends: Bool) -> List<Usage> {
-  claim result.size == billed.size
-  claim every month, usage in result {
-    is_settled(self, usage, month, ends and month == billed.size - 1, billed[month])
-  }
-
-  // A month has exactly its own minutes and those that were carried into it.
-  claim every month, usage in result {
-    available(usage) == @included_minutes + carried_into(result, month)
-  }
-
-  // Minutes keep the month that granted them, so they can't be made to look younger.
-  claim every month, usage in result {
-    every lot in usage.lots {
-      has_source(self, result, month, lot.granted_in, lot.available)
-    }
-  }
+  claim is_settlement(self, result, billed, ends)
 
   // No minute is used twice, and a client who keeps within the monthly hours never pays overage.
   claim result.sum(usage => used(usage)) <= @included_minutes * billed.size
@@ -127,6 +112,29 @@ fn carried_forward(lots: [Lot]) -> List<Balance> {
 }
 
 // ## The terms of the claims
+
+// Whether `months` keeps every rule of the allowance, given the minutes billed in each.
+pub spec fn is_settlement(
+  allowance: Allowance,
+  months: [Usage],
+  billed: [Size],
+  ends: Bool,
+) -> Bool {
+  months.size == billed.size
+    and (every month, usage in months {
+      is_settled(allowance, usage, month, ends and month == billed.size - 1, billed[month])
+    })
+    // A month has exactly its own minutes and those that were carried into it.
+    and (every month, usage in months {
+      available(usage) == allowance.included_minutes + carried_into(months, month)
+    })
+    // Minutes keep the month that granted them, so they can't be made to look younger.
+    and (every month, usage in months {
+      every lot in usage.lots {
+        has_source(allowance, months, month, lot.granted_in, lot.available)
+      }
+    })
+}
 
 spec fn is_settled(
   allowance: Allowance,

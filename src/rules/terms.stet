@@ -1,7 +1,7 @@
 // The three kinds of contract, and what each charges and earns in a month.
 import json { Json }
 import ./fixed_fee
-import ./money { Money, Price, charge_for }
+import ./money { Money, Price, charge_for, is_cost_of }
 import ./retainer { Allowance, Usage }
 
 pub type Terms = hourly(Hourly) | fixed(Fixed) | retainer(Retainer)
@@ -44,6 +44,7 @@ pub data Bill { charge: Money, earned: Money, usage: Usage? = none }
 // last of these is its last month.
 pub fn Terms.bills(self, billed: [Size], ends: Bool) -> List<Bill> {
   claim result.size == billed.size
+  claim are_bills_for(self, result, billed, ends)
   claim every bill in result { bill.charge >= 0 and bill.earned >= 0 }
 
   // Once a contract has ended, it has earned just what it has charged.
@@ -59,6 +60,8 @@ pub fn Terms.bills(self, billed: [Size], ends: Bool) -> List<Bill> {
 }
 
 fn Hourly.bills(self, billed: [Size]) -> List<Bill> {
+  claim are_hourly_bills(self, result, billed)
+
   billed.map(minutes => {
     charge = charge_for(minutes, @rate)
     Bill { charge, earned: charge }
@@ -66,6 +69,8 @@ fn Hourly.bills(self, billed: [Size]) -> List<Bill> {
 }
 
 fn Fixed.bills(self, billed: [Size], ends: Bool) -> List<Bill> {
+  claim are_fixed_bills(self, result, billed, ends)
+
   // The fee is charged once, and not before the end.
   claim result.sum(bill => bill.charge.units)
     == if ends and billed.size > 0 { @fee.units } else { 0 }
@@ -77,6 +82,8 @@ fn Fixed.bills(self, billed: [Size], ends: Bool) -> List<Bill> {
 }
 
 fn Retainer.bills(self, billed: [Size], ends: Bool) -> List<Bill> {
+  claim are_retainer_bills(self, result, billed, ends)
+
   // A client who keeps within the monthly hours pays just the fee.
   claim every month, bill in result {
     if billed[month] <= @included_minutes { bill.charge == @monthly_fee }
@@ -92,4 +99,57 @@ fn Retainer.bills(self, billed: [Size], ends: Bool) -> List<Bill> {
     charge = @monthly_fee + charge_for(usage.overage, @overage_rate)
     Bill { charge, earned: charge, usage }
   })
+}
+
+// ## The terms of the claims
+
+// Whether `bills` are what the terms call for, given the minutes billed in each month.
+pub spec fn are_bills_for(terms: Terms, bills: [Bill], billed: [Size], ends: Bool) -> Bool {
+  match terms {
+    :hourly(hourly) => are_hourly_bills(hourly, bills, billed)
+    :fixed(fixed) => are_fixed_bills(fixed, bills, billed, ends)
+    :retainer(monthly) => are_retainer_bills(monthly, bills, billed, ends)
+  }
+}
+
+spec fn are_hourly_bills(hourly: Hourly, bills: [Bill], billed: [Size]) -> Bool {
+  bills.size == billed.size and every month, bill in bills {
+    is_cost_of(bill.charge.units, billed[month], hourly.rate)
+      and bill.earned == bill.charge
+      and bill.usage is none
+  }
+}
+
+spec fn are_fixed_bills(fixed: Fixed, bills: [Bill], billed: [Size], ends: Bool) -> Bool {
+  bills.size == billed.size and every month, bill in bills {
+    bill.charge == (if ends and month == bills.size - 1 { fixed.fee } else { 0 })
+      and fixed_fee.is_share(bill.earned, month, fixed.fee, billed, fixed.estimated_minutes, ends)
+      and bill.usage is none
+  }
+}
+
+// The hours are settled by this retainer's own terms, and each month costs its fee and its overage.
+spec fn are_retainer_bills(monthly: Retainer, bills: [Bill], billed: [Size], ends: Bool) -> Bool {
+  retainer.is_settlement(allowance_of(monthly), usages(bills), billed, ends)
+    and every bill in bills {
+      bill.usage is some(usage)
+        and is_cost_of(
+          bill.charge.units - monthly.monthly_fee.units,
+          usage.overage,
+          monthly.overage_rate,
+        )
+        and bill.earned == bill.charge
+    }
+}
+
+spec fn allowance_of(monthly: Retainer) -> Allowance {
+  Allowance {
+    included_minutes: monthly.included_minutes,
+    rollover_months: monthly.rollover_months,
+    rollover_cap_minutes: monthly.rollover_cap_minutes,
+  }
+}
+
+spec fn usages(bills: [Bill]) -> [Usage] {
+  bills.map(bill => bill.usage else Usage { lots: [], overage: 0 })
 }

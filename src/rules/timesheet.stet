@@ -102,7 +102,7 @@ spec fn unbilled_in(work: [Work], first: YearMonth, month: Int) -> Int {
   })
 }
 
-spec fn billed_in(work: [Work], rounding: Rounding, first: YearMonth, month: Int) -> Int {
+pub spec fn billed_in(work: [Work], rounding: Rounding, first: YearMonth, month: Int) -> Int {
   work.sum(entry => {
     if is_in(entry, first, month) and entry.billable {
       rounding.billed_minutes(entry.minutes)
