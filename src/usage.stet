@@ -8,11 +8,12 @@ import server/http
 import server/verbs { Verbs }
 import ./access { Freelancer, Viewer }
 import ./contracts { Contract }
+import ./rules/agreement { Agreement }
 import ./rules/calendar { Month }
-import ./rules/money { Money }
+import ./rules/money { Money, is_cost_of }
 import ./rules/retainer { Lot }
-import ./rules/terms { Kind }
-import ./rules/timesheet { Work }
+import ./rules/terms { Bill, Kind }
+import ./rules/timesheet { Work, work_on }
 
 pub fn add_routes(edit router: http.Router<Text>) {
   router.read("GET /usage/:month", show_to_client)
@@ -69,6 +70,26 @@ fn load(viewer: Viewer, edit tx: Tx) -> Records {
 }
 
 fn statement(records: Records, month: YearMonth) -> Statement {
+  claim result.month == month
+  claim result.charge.units == result.contracts.sum(each => each.charge.units)
+
+  // There's one line for each contract that covers the month, made from that contract's work.
+  spec current = records.contracts.filter(contract => contract.agreement.value.covers(month))
+  claim result.contracts.size == current.size
+  claim every at, each in result.contracts {
+    each == line(current[at], work_on(records.work, current[at].id.value), month)
+  }
+
+  claim every at, each in result.contracts {
+    keeps_terms(each, current[at].agreement.value, month)
+      and each.billed_minutes == timesheet.billed_in(
+        work_on(records.work, current[at].id.value),
+        current[at].agreement.value.rounding,
+        month,
+        0,
+      )
+  }
+
   work = records.work.group_by(entry => entry.contract_id)
   lines = records.contracts
     .filter(contract => contract.agreement.value.covers(month))
@@ -77,6 +98,16 @@ fn statement(records: Records, month: YearMonth) -> Statement {
 }
 
 fn line(contract: Contract, work: [Work], month: YearMonth) -> Line {
+  require contract.agreement.value.covers(month)
+  claim result.contract_id == contract.id.value and result.title == contract.agreement.value.title
+  claim result.billed_minutes
+    == timesheet.billed_in(work, contract.agreement.value.rounding, month, 0)
+  claim keeps_terms(result, contract.agreement.value, month)
+
+  // It shows the month's own bill, which `Agreement.bills` ties to the months before it.
+  claim contract.agreement.value.bills(work, month).last() is some(bill)
+    and shows(result, bill, contract.agreement.value.first_month)
+
   agreed = contract.agreement.value
   at = agreed.first_month.months_until(month)
   bills = agreed.bills(work, month)
@@ -94,6 +125,8 @@ fn line(contract: Contract, work: [Work], month: YearMonth) -> Line {
 }
 
 fn lot_line(lot: Lot, first_month: YearMonth) -> LotLine {
+  claim shows_lot(result, lot, first_month)
+
   LotLine {
     granted_in: first_month.plus_months(lot.granted_in)
       else panic("a lot is from the contract's months"),
@@ -102,4 +135,53 @@ fn lot_line(lot: Lot, first_month: YearMonth) -> LotLine {
     carried_minutes: lot.carried,
     expiring_minutes: lot.expired(),
   }
+}
+
+// ## The terms of the claims
+
+// What a client can check from one line and their contract alone.
+spec fn keeps_terms(shown: Line, agreed: Agreement, month: YearMonth) -> Bool {
+  match agreed.terms.value {
+    :hourly(hourly) =>
+      shown.kind is :hourly and is_cost_of(shown.charge.units, shown.billed_minutes, hourly.rate)
+    :fixed(fixed) => shown.kind is :fixed
+      and shown.charge == if agreed.last_month == month { fixed.fee } else { 0 }
+    :retainer(monthly) => shown.kind is :retainer
+      and shown.allowance is some(lots)
+      and shown.overage_minutes is some(overage)
+      and is_cost_of(shown.charge.units - monthly.monthly_fee.units, overage, monthly.overage_rate)
+      and lots.sum(lot => lot.used_minutes) + overage == shown.billed_minutes
+      and (overage == 0 or every lot in lots { lot.used_minutes == lot.available_minutes })
+      and (every lot in lots {
+        0 <= lot.granted_in.months_until(month) <= monthly.rollover_months
+      })
+      and is_oldest_first(lots)
+  }
+}
+
+spec fn is_oldest_first(lots: [LotLine]) -> Bool {
+  every older in lots {
+    every newer in lots {
+      if older.granted_in.months_until(newer.granted_in) > 0 and newer.used_minutes > 0 {
+        older.used_minutes == older.available_minutes
+      }
+    }
+  }
+}
+
+spec fn shows(shown: Line, bill: Bill, first_month: YearMonth) -> Bool {
+  if shown.charge != bill.charge { return false }
+  usage = bill.usage else return shown.overage_minutes is none and shown.allowance is none
+  shown.overage_minutes == usage.overage
+    and shown.allowance is some(lots)
+    and lots.size == usage.lots.size
+    and every at, lot in lots { shows_lot(lot, usage.lots[at], first_month) }
+}
+
+spec fn shows_lot(shown: LotLine, lot: Lot, first_month: YearMonth) -> Bool {
+  first_month.months_until(shown.granted_in) == lot.granted_in
+    and shown.available_minutes == lot.available
+    and shown.used_minutes == lot.used
+    and shown.carried_minutes == lot.carried
+    and shown.expiring_minutes == lot.available - lot.used - lot.carried
 }

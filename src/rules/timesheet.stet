@@ -86,6 +86,10 @@ pub fn by_month(work: [Work], rounding: Rounding, first: YearMonth, count: Size)
 
 // ## The terms of the claims
 
+pub spec fn work_on(work: [Work], contract_id: Int) -> [Work] {
+  work.filter(entry => entry.contract_id == contract_id)
+}
+
 spec fn is_in(entry: Work, first: YearMonth, month: Int) -> Bool {
   entry.day.year * 12 + entry.day.month == first.year * 12 + first.month + month
 }
