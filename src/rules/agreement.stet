@@ -52,6 +52,32 @@ pub fn Agreement.bills(self, work: [Work], through: YearMonth) -> List<Bill> {
   @terms.value.bills(@billed_minutes(work, through), @ends_by(through))
 }
 
+// A statement bills a contract through its own month, and a report through the present one. They
+// agree on the charge and the hours of every month that both have.
+pub proof fn bills_stand(agreed: Agreement, work: [Work], earlier: YearMonth, later: YearMonth) {
+  require earlier <= later
+  claim if agreed.bills(work, earlier) returns then and agreed.bills(work, later) returns now {
+    then.size <= now.size and every month, bill in then {
+      bill.charge == now[month].charge and bill.usage == now[month].usage
+    }
+  }
+
+  if agreed.bills(work, earlier) returns then and agreed.bills(work, later) returns now {
+    if then.size == now.size {
+      prove agreed.billed_minutes(work, earlier) == agreed.billed_minutes(work, later)
+    } else {
+      terms.charges_stand(
+        agreed.terms.value,
+        then,
+        now,
+        agreed.billed_minutes(work, earlier),
+        agreed.billed_minutes(work, later),
+        has_ended(agreed, later),
+      )
+    }
+  }
+}
+
 // ## The terms of the claims
 
 // Where a month stands in the contract, whose first is 0.

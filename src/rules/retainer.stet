@@ -31,6 +31,11 @@ pub fn Allowance.settle(self, billed: [Size], ends: Bool) -> List<Usage> {
   var months = List<Usage>(), balances = List<Balance>()
   for month, minutes in billed {
     invariant months.size == month
+    invariant balances == left_over(months, month)
+    invariant every at, usage in months {
+      is_spent_from(opening(self, months, at), usage, billed[at])
+    }
+
     invariant every balance in balances {
       has_source(self, months, month, balance.granted_in, balance.minutes)
     }
@@ -53,6 +58,7 @@ fn Allowance.spend(self, balances: [Balance], month: Size, is_last: Bool, billed
   proved require is_in_order(balances)
   proved require every balance in balances { is_unexpired(self, balance.granted_in, month) }
   claim is_settled(self, result, month, is_last, billed)
+  claim is_spent_from(balances, result, billed)
   claim result.lots.size == balances.size
   claim every at, lot in result.lots {
     lot.granted_in == balances[at].granted_in and lot.available == balances[at].minutes
@@ -64,6 +70,8 @@ fn Allowance.spend(self, balances: [Balance], month: Size, is_last: Bool, billed
   var lots = List<Lot>(), left = billed
   for at, balance in balances {
     invariant lots.size == at
+    invariant left == max(billed - minutes_in(balances[..at]), 0)
+    invariant every i, lot in lots { lot.used == taken_from(balances, i, billed) }
     invariant every i, lot in lots {
       lot.granted_in == balances[i].granted_in and lot.available == balances[i].minutes
     }
@@ -94,6 +102,7 @@ fn carried_forward(lots: [Lot]) -> List<Balance> {
   }
 
   claim is_in_order(result)
+  claim result == balances_of(lots)
   claim result.sum(balance => balance.minutes) == lots.sum(lot => lot.carried)
   claim every balance in result {
     any lot in lots {
@@ -109,6 +118,21 @@ fn carried_forward(lots: [Lot]) -> List<Balance> {
   }
 
   balances
+}
+
+// The rules leave only one way to settle a month, so the months that follow it can't change it.
+pub proof fn settled_months_stand(
+  allowance: Allowance,
+  earlier: [Usage],
+  later: [Usage],
+  earlier_billed: [Size],
+  later_billed: [Size],
+  ends: Bool,
+) {
+  require is_settlement(allowance, earlier, earlier_billed, false)
+  require is_settlement(allowance, later, later_billed, ends)
+  require earlier_billed.is_prefix_of(later_billed) and earlier.size < later.size
+  claim every month in 0..earlier.size { earlier[month] == later[month] }
 }
 
 // ## The terms of the claims
@@ -127,6 +151,9 @@ pub spec fn is_settlement(
     // A month has exactly its own minutes and those that were carried into it.
     and (every month, usage in months {
       available(usage) == allowance.included_minutes + carried_into(months, month)
+    })
+    and (every month, usage in months {
+      is_spent_from(opening(allowance, months, month), usage, billed[month])
     })
     // Minutes keep the month that granted them, so they can't be made to look younger.
     and (every month, usage in months {
@@ -199,3 +226,34 @@ spec fn carried(usage: Usage) -> Int { usage.lots.sum(lot => lot.carried) }
 spec fn carried_into(months: [Usage], month: Int) -> Int {
   if 0 < month <= months.size { carried(months[month - 1]) } else { 0 }
 }
+
+// A month begins with what the one before it carried, and then its own minutes.
+spec fn opening(allowance: Allowance, months: [Usage], month: Size) -> [Balance] {
+  left_over(months, month) + [Balance { granted_in: month, minutes: allowance.included_minutes }]
+}
+
+spec fn left_over(months: [Usage], month: Int) -> [Balance] {
+  if 0 < month <= months.size { balances_of(months[month - 1].lots) } else { [] }
+}
+
+spec fn balances_of(lots: [Lot]) -> [Balance] {
+  lots
+    .filter(lot => lot.carried > 0)
+    .map(lot => Balance { granted_in: lot.granted_in, minutes: lot.carried })
+}
+
+// There's a lot for each balance, and it covers what it can of the minutes that older ones left.
+spec fn is_spent_from(balances: [Balance], usage: Usage, billed: Int) -> Bool {
+  usage.lots.size == balances.size and every at, lot in usage.lots {
+    lot.granted_in == balances[at].granted_in
+      and lot.available == balances[at].minutes
+      and lot.used == taken_from(balances, at, billed)
+  }
+}
+
+spec fn taken_from(balances: [Balance], at: Int, billed: Int) -> Int {
+  balance = balances.get(at) else return 0
+  min(max(billed - minutes_in(balances[..at]), 0), balance.minutes)
+}
+
+spec fn minutes_in(balances: [Balance]) -> Int { balances.sum(balance => balance.minutes) }

@@ -101,6 +101,34 @@ fn Retainer.bills(self, billed: [Size], ends: Bool) -> List<Bill> {
   })
 }
 
+// Billing more months changes nothing that the client was shown for the earlier ones.
+pub proof fn charges_stand(
+  terms: Terms,
+  earlier: [Bill],
+  later: [Bill],
+  earlier_billed: [Size],
+  later_billed: [Size],
+  ends: Bool,
+) {
+  require are_bills_for(terms, earlier, earlier_billed, false)
+  require are_bills_for(terms, later, later_billed, ends)
+  require earlier_billed.is_prefix_of(later_billed) and earlier.size < later.size
+  claim every month, bill in earlier {
+    bill.charge == later[month].charge and bill.usage == later[month].usage
+  }
+
+  if terms is :retainer(monthly) {
+    retainer.settled_months_stand(
+      allowance_of(monthly),
+      usages(earlier),
+      usages(later),
+      earlier_billed,
+      later_billed,
+      ends,
+    )
+  }
+}
+
 // ## The terms of the claims
 
 // Whether `bills` are what the terms call for, given the minutes billed in each month.
