@@ -30,17 +30,17 @@ pub fn Totals.spent(self) -> Size { @worked + @switching }
 
 // Earnings for each hour spent, to the nearest cent.
 pub fn Totals.true_rate(self) -> Money? {
-  spec spent = @worked + @switching
-  claim (result is none) == (spent == 0)
-  claim if result is some(rate) {
-    -spent <= 2 * (rate.units * spent - 60 * @earned.units) <= spent
-  }
+  claim is_rate(result, @earned.units, @worked + @switching)
 
   per_hour(@earned, @spent())
 }
 
 // What the work seems to pay, if only the billed hours are counted.
-pub fn Totals.billed_rate(self) -> Money? { per_hour(@earned, @billed) }
+pub fn Totals.billed_rate(self) -> Money? {
+  claim is_rate(result, @earned.units, @billed)
+
+  per_hour(@earned, @billed)
+}
 
 fn per_hour(amount: Money, minutes: Size) -> Money? {
   if minutes == 0 { return none }
@@ -49,9 +49,7 @@ fn per_hour(amount: Money, minutes: Size) -> Money? {
 
 // The least that each billed hour has to earn, for the true rate to reach the target.
 pub fn Totals.break_even_rate(self, target: Price) -> Money? {
-  spec needed = target.units * (@worked + @switching)
-  claim (result is none) == (@billed == 0)
-  claim if result is some(rate) { (rate.units - 1) * @billed < needed <= rate.units * @billed }
+  claim is_break_even_rate(result, @worked + @switching, @billed, target)
 
   if @billed == 0 { return none }
   Money.units((target.units * @spent()).ceil_div(@billed))
@@ -60,6 +58,11 @@ pub fn Totals.break_even_rate(self, target: Price) -> Money? {
 // How many whole cents the earnings are short of the target. Charges are rounded to the cent, so
 // if a part of one counted, a client who pays exactly the target rate could be below it.
 pub fn Totals.shortfall(self, target: Price) -> Money {
+  claim is_shortfall(result, @earned.units, @worked + @switching, target)
+
+  // Nobody is shown a shortfall without being below the target, or the other way round.
+  claim (result > 0) == falls_short(self, target)
+
   Money.units(max(target.units * @spent() / 60 - @earned.units, 0))
 }
 
@@ -70,11 +73,6 @@ pub fn Totals.is_below(self, target: Price) -> Bool {
   claim if @earned >= money.charge_for(@spent(), target) { not result }
 
   @shortfall(target) > 0
-}
-
-// Even with another cent, the true rate would be no more than the target.
-pub spec fn falls_short(totals: Totals, target: Price) -> Bool {
-  (totals.earned.units + 1) * 60 <= target.units * (totals.worked + totals.switching)
 }
 
 // Puts the highest true rate first, and whatever took no time last.
@@ -90,4 +88,29 @@ pub fn rank<T: Copy + Equal>(items: [T], totals_of: pure fn(T) -> Totals) -> Lis
     some(rate) => (0, -rate.units)
     none => (1, 0)
   })
+}
+
+// ## The terms of the claims
+
+// Cents for each hour, to the nearest one, with half a cent going up. With no time there's no rate.
+pub spec fn is_rate(shown: Money?, cents: Int, minutes: Int) -> Bool {
+  rate = shown else return minutes == 0
+  -minutes < 2 * (rate.units * minutes - 60 * cents) <= minutes
+}
+
+pub spec fn is_break_even_rate(shown: Money?, spent: Int, billed: Int, target: Price) -> Bool {
+  rate = shown else return billed == 0
+  billed > 0 and (rate.units - 1) * billed < target.units * spent <= rate.units * billed
+}
+
+// The most whole cents that could be added without passing the target, or else nothing.
+pub spec fn is_shortfall(shown: Money, cents: Int, spent: Int, target: Price) -> Bool {
+  shown >= 0
+    and (cents + shown.units + 1) * 60 > target.units * spent
+    and (shown == 0 or (cents + shown.units) * 60 <= target.units * spent)
+}
+
+// Even with another cent, the true rate would be no more than the target.
+pub spec fn falls_short(totals: Totals, target: Price) -> Bool {
+  (totals.earned.units + 1) * 60 <= target.units * (totals.worked + totals.switching)
 }
