@@ -49,6 +49,11 @@ pub fn Agreement.bills(self, work: [Work], through: YearMonth) -> List<Bill> {
     has_ended(self, through),
   )
 
+  // Once the contract has ended, it has earned just what it has charged.
+  claim if has_ended(self, through) {
+    result.sum(bill => bill.earned.units) == result.sum(bill => bill.charge.units)
+  }
+
   @terms.value.bills(@billed_minutes(work, through), @ends_by(through))
 }
 

@@ -8,7 +8,11 @@ pub type Day = Date where 2000 <= it.year <= 2099, "must be in the years 2000 to
 pub const first_month = YearMonth { year: 2000, month: 1 }
 
 // Months are numbered from `first_month`, which is 0.
-pub fn number(month: Month) -> Size { first_month.months_until(month) }
+pub fn number(month: Month) -> Size {
+  claim result == (month.year - 2000) * 12 + month.month - 1
+
+  first_month.months_until(month)
+}
 
 // The month that's `count` earlier, or else the calendar's first.
 pub fn months_before(month: Month, count: Size) -> Month {

@@ -1,8 +1,10 @@
 // What was earned and spent in each month, from the calendar's first to the present one.
 import ./agreement { Agreement }
 import ./calendar { Month, Period }
+import ./rounding { Rounding }
+import ./terms { Bill }
 import ./timesheet { Work, switches_in, worked_in }
-import ./totals { Totals }
+import ./totals { Measure, Totals, amount }
 
 // Indexed by `calendar.number`.
 pub type History = List<Totals>
@@ -21,11 +23,18 @@ pub fn of_contract(
       and each.switching == switches_in(work, calendar.first_month, month) * switch_minutes
   }
 
+  claim has_time_of(result, work, agreed.rounding, switch_minutes)
+
+  // A month earns what its bill says, and no bill falls outside the history.
+  spec due = agreed.bills(work, this_month)
+  claim has_earnings_of(result, due, agreed.first_month)
+  claim result.sum(each => each.earned.units) == due.sum(bill => bill.earned.units)
+
   bills = agreed.bills(work, this_month)
   start = calendar.number(agreed.first_month)
   tallies =
     timesheet.by_month(work, agreed.rounding, calendar.first_month, calendar.number(this_month) + 1)
-  List.filled_by(tallies.size, month => Totals {
+  months = List.filled_by(tallies.size, month => Totals {
     earned: if bills.get(month - start) is some(bill) { bill.earned } else { 0 },
     worked: tallies[month].worked,
     unbilled: tallies[month].unbilled,
@@ -33,10 +42,35 @@ pub fn of_contract(
     switches: tallies[month].switches,
     switching: tallies[month].switches * switch_minutes,
   })
+
+  prove every month in 0..months.size {
+    every measure: Measure {
+      measure is :earned
+        or amount(months[month], measure)
+          == time_in(work, month, agreed.rounding, switch_minutes, measure)
+    }
+  } by {
+    time_in_month(work, month, agreed.rounding, switch_minutes)
+  }
+
+  prove every count in 0..=months.size {
+    months[..count].sum(each => each.earned.units)
+      == bills[..min(max(count - start, 0), bills.size)].sum(bill => bill.earned.units)
+  }
+
+  months
 }
 
 // Several contracts' histories as one. A client with none has a history of empty months.
 pub fn combined(histories: [History], this_month: Month) -> History {
+  require every each in histories { each.size == calendar.number(this_month) + 1 }
+  claim result.size == calendar.number(this_month) + 1
+  claim every month, sum in result {
+    every measure: Measure {
+      amount(sum, measure) == histories.sum(each => amount_in(each, month, measure))
+    }
+  }
+
   List.filled_by(
     calendar.number(this_month) + 1,
     month => totals.add_up(histories.map(each => each[month])),
@@ -45,6 +79,117 @@ pub fn combined(histories: [History], this_month: Month) -> History {
 
 pub fn during(history: [Totals], period: Period) -> Totals {
   require calendar.number(period.to) < history.size
+  claim every measure: Measure {
+    amount(result, measure) == amount_during(history, period, measure)
+  }
 
   totals.add_up(history[calendar.number(period.from)..calendar.number(period.to) + 1])
 }
+
+// Month by month, a history has each entry's time once. So it does over any period.
+pub proof fn time_is_counted_once(
+  history: [Totals],
+  work: [Work],
+  rounding: Rounding,
+  switch_minutes: Int,
+  period: Period,
+  measure: Measure,
+) {
+  require has_time_of(history, work, rounding, switch_minutes)
+  require calendar.number(period.to) < history.size and measure is not :earned
+  claim amount_during(history, period, measure)
+    == work.sum(entry => time_during(entry, period, rounding, switch_minutes, measure))
+
+  spec (from, to) = (calendar.number(period.from), calendar.number(period.to))
+  prove every last in from..=to + 1 {
+    range_list(from, last).sum(month => amount_in(history, month, measure))
+      == work.sum(entry => if from <= month_of(entry) < last {
+        time_of(entry, rounding, switch_minutes, measure)
+      } else {
+        0
+      })
+  }
+}
+
+proof fn time_in_month(work: [Work], month: Int, rounding: Rounding, switch_minutes: Int) {
+  spec first = calendar.first_month
+  claim time_in(work, month, rounding, switch_minutes, :worked) == worked_in(work, first, month)
+  claim time_in(work, month, rounding, switch_minutes, :unbilled)
+    == timesheet.unbilled_in(work, first, month)
+  claim time_in(work, month, rounding, switch_minutes, :billed)
+    == timesheet.billed_in(work, rounding, first, month)
+  claim time_in(work, month, rounding, switch_minutes, :switches) == switches_in(work, first, month)
+  claim time_in(work, month, rounding, switch_minutes, :switching)
+    == switches_in(work, first, month) * switch_minutes
+}
+
+// ## The terms of the claims
+
+pub spec fn amount_in(history: [Totals], month: Int, measure: Measure) -> Int {
+  if history.get(month) is some(sum) { amount(sum, measure) } else { 0 }
+}
+
+pub spec fn amount_during(history: [Totals], period: Period, measure: Measure) -> Int {
+  range_list(calendar.number(period.from), calendar.number(period.to) + 1)
+    .sum(month => amount_in(history, month, measure))
+}
+
+pub spec fn has_earnings_of(history: [Totals], bills: [Bill], first_month: Month) -> Bool {
+  every month, each in history {
+    each.earned
+      == if bills.get(month - calendar.number(first_month)) is some(bill) { bill.earned } else { 0 }
+  }
+}
+
+pub spec fn has_time_of(
+  history: [Totals],
+  work: [Work],
+  rounding: Rounding,
+  switch_minutes: Int,
+) -> Bool {
+  every month, each in history {
+    every measure: Measure {
+      measure is :earned
+        or amount(each, measure) == time_in(work, month, rounding, switch_minutes, measure)
+    }
+  }
+}
+
+spec fn time_in(
+  work: [Work],
+  month: Int,
+  rounding: Rounding,
+  switch_minutes: Int,
+  measure: Measure,
+) -> Int {
+  work.sum(entry => if month_of(entry) == month {
+    time_of(entry, rounding, switch_minutes, measure)
+  } else {
+    0
+  })
+}
+
+pub spec fn time_during(
+  entry: Work,
+  period: Period,
+  rounding: Rounding,
+  switch_minutes: Int,
+  measure: Measure,
+) -> Int {
+  is_inside = calendar.number(period.from) <= month_of(entry) <= calendar.number(period.to)
+  if is_inside { time_of(entry, rounding, switch_minutes, measure) } else { 0 }
+}
+
+// What one entry adds to each measure of time. Only the billed minutes depend on the rounding.
+spec fn time_of(entry: Work, rounding: Rounding, switch_minutes: Int, measure: Measure) -> Int {
+  match measure {
+    :earned => 0
+    :worked => entry.minutes
+    :unbilled => if entry.billable { 0 } else { entry.minutes }
+    :billed => if entry.billable { rounding.billed_minutes(entry.minutes) } else { 0 }
+    :switches => if entry.is_switch { 1 } else { 0 }
+    :switching => if entry.is_switch { switch_minutes } else { 0 }
+  }
+}
+
+spec fn month_of(entry: Work) -> Int { (entry.day.year - 2000) * 12 + entry.day.month - 1 }

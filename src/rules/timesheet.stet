@@ -98,7 +98,7 @@ pub spec fn worked_in(work: [Work], first: YearMonth, month: Int) -> Int {
   work.sum(entry => if is_in(entry, first, month) { entry.minutes } else { 0 })
 }
 
-spec fn unbilled_in(work: [Work], first: YearMonth, month: Int) -> Int {
+pub spec fn unbilled_in(work: [Work], first: YearMonth, month: Int) -> Int {
   work.sum(entry => if is_in(entry, first, month) and not entry.billable {
     entry.minutes
   } else {

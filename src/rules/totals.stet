@@ -12,9 +12,9 @@ pub data Totals {
 }
 
 pub fn add_up(parts: [Totals]) -> Totals {
-  claim result.earned.units == parts.sum(part => part.earned.units)
-  claim result.worked == parts.sum(part => part.worked)
-  claim result.switching == parts.sum(part => part.switching)
+  claim every measure: Measure {
+    amount(result, measure) == parts.sum(part => amount(part, measure))
+  }
 
   Totals {
     earned: Money.units(parts.sum(part => part.earned.units)),
@@ -91,6 +91,22 @@ pub fn rank<T: Copy + Equal>(items: [T], totals_of: pure fn(T) -> Totals) -> Lis
 }
 
 // ## The terms of the claims
+
+// A field of Totals, so that one claim can speak of them all.
+pub type Measure = earned | worked | unbilled | billed | switches | switching
+
+pub spec fn amount(totals: Totals, measure: Measure) -> Int {
+  // A new field won't compile until it's listed here, and then it needs a Measure too.
+  Totals { earned, worked, unbilled, billed, switches, switching } = totals
+  match measure {
+    :earned => earned.units
+    :worked => worked
+    :unbilled => unbilled
+    :billed => billed
+    :switches => switches
+    :switching => switching
+  }
+}
 
 // Cents for each hour, to the nearest one, with half a cent going up. With no time there's no rate.
 pub spec fn is_rate(shown: Money?, cents: Int, minutes: Int) -> Bool {
