@@ -2,7 +2,7 @@
 import json { AsText, Json }
 import sql { Row }
 import time { YearMonth }
-import ./calendar { Month }
+import ./calendar { Month, Period }
 import ./rounding { Rounding }
 import ./terms { Bill, Terms }
 import ./timesheet { Work }
@@ -21,6 +21,14 @@ pub fn Agreement.covers(self, month: YearMonth) -> Bool {
   claim result == (0 <= months_in(self, month) < months_through(self, month))
 
   @first_month <= month <= (@last_month else month)
+}
+
+// How many of the period's months the contract covers.
+pub fn Agreement.months_during(self, period: Period) -> Size {
+  claim result == max(months_through(self, period.to) - max(months_in(self, period.from), 0), 0)
+
+  last = min(@last_month else period.to, period.to)
+  max(max(@first_month, period.from).months_until(last) + 1, 0)
 }
 
 pub fn Agreement.ends_by(self, month: YearMonth) -> Bool {

@@ -3,7 +3,7 @@
 import ./agreement { Agreement }
 import ./calendar { Month, Period }
 import ./fixed_fee
-import ./history
+import ./history { amount_during }
 import ./money { Money, Price }
 import ./totals { Totals }
 
@@ -16,6 +16,8 @@ pub fn fee(
   this_month: Month,
   target: Price,
 ) -> Money? {
+  claim is_break_even_fee(result, agreed, months, period, this_month, target)
+
   match agreed.terms.value {
     :hourly(_) => none
     :fixed(fixed) => {
@@ -25,7 +27,7 @@ pub fn fee(
       least_fee(whole.spent() + covered - whole.billed, target, fees: 1, other_income: 0)
     }
     :retainer(retainer) => {
-      fees = period.from.through(period.to).count(month => agreed.covers(month))
+      fees = agreed.months_during(period)
       if fees == 0 { return none }
       sum = history.during(months, period)
       least_fee(sum.spent(), target, fees, other_income: sum.earned - retainer.monthly_fee * fees)
@@ -37,9 +39,7 @@ pub fn fee(
 // `minutes` at the target rate.
 fn least_fee(minutes: Size, target: Price, fees: Size, other_income: Money) -> Money {
   require fees > 0
-  claim result >= 0 and (result.units * fees + other_income.units) * 60 >= target.units * minutes
-  claim result == 0
-    or ((result.units - 1) * fees + other_income.units) * 60 < target.units * minutes
+  claim is_least_fee(result, minutes, target, fees, other_income.units)
 
   missing = (target.units * minutes).ceil_div(60) - other_income.units
   Money.units(max(missing, 0).ceil_div(fees))
@@ -48,3 +48,44 @@ fn least_fee(minutes: Size, target: Price, fees: Size, other_income: Money) -> M
 expect least_fee(50, 100, 1, 0) == 83.34
 expect least_fee(600, 100, 3, 100) == 300
 expect least_fee(60, 100, 1, 500) == 0
+
+// ## The terms of the claims
+
+pub spec fn is_break_even_fee(
+  shown: Money?,
+  agreed: Agreement,
+  months: [Totals],
+  period: Period,
+  this_month: Month,
+  target: Price,
+) -> Bool {
+  match agreed.terms.value {
+    :hourly(_) => shown is none
+    :fixed(fixed) => {
+      spent = months.sum(each => each.worked) + months.sum(each => each.switching)
+      left = max(fixed.estimated_minutes - months.sum(each => each.billed), 0)
+      to_come = if agreement.has_ended(agreed, this_month) { 0 } else { left }
+      shown is some(least) and is_least_fee(least, spent + to_come, target, 1, 0)
+    }
+    :retainer(retainer) => {
+      fees = agreement.months_through(agreed, period.to)
+        - max(agreement.months_in(agreed, period.from), 0)
+      least = shown else return fees <= 0
+      spent = amount_during(months, period, :worked) + amount_during(months, period, :switching)
+      overage = amount_during(months, period, :earned) - retainer.monthly_fee.units * fees
+      fees > 0 and is_least_fee(least, spent, target, fees, overage)
+    }
+  }
+}
+
+spec fn is_least_fee(
+  least: Money,
+  minutes: Int,
+  target: Price,
+  fees: Int,
+  other_cents: Int,
+) -> Bool {
+  least >= 0
+    and (least.units * fees + other_cents) * 60 >= target.units * minutes
+    and (least == 0 or ((least.units - 1) * fees + other_cents) * 60 < target.units * minutes)
+}

@@ -1,22 +1,7 @@
 import json { AsText }
-import time { Date, YearMonth }
-import ./rounding { Length, Rounding }
+import ./rounding { Rounding }
+import ./samples { Logged, in_2026, work_of }
 import ./terms { Terms }
-
-type InYear = Int where 1 <= it <= 6
-data Logged { month: InYear, minutes: Length, billable: Bool, is_switch: Bool }
-
-fn in_2026(month: Int) -> Month { YearMonth { year: 2026, month } }
-
-fn work_of(logged: [Logged]) -> List<Work> {
-  logged.map(entry => Work {
-    contract_id: 1,
-    day: Date { year: 2026, month: entry.month, day: 28 },
-    minutes: entry.minutes,
-    billable: entry.billable,
-    is_switch: entry.is_switch,
-  })
-}
 
 test "an ended contract's history has each minute once, and just what was charged" (
   terms: Terms,
