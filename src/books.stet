@@ -5,9 +5,12 @@ import ./access { Freelancer }
 import ./clients { Client }
 import ./contracts { Contract }
 import ./freelancers { Profile }
-import ./rules/calendar { Month }
-import ./rules/history { History }
-import ./rules/timesheet { ClientWork }
+import ./rules/calendar { Month, Period }
+import ./rules/history { History, amount_during, amount_in, time_during }
+import ./rules/rounding { Rounding }
+import ./rules/sums
+import ./rules/timesheet { ClientWork, Work, work_on }
+import ./rules/totals { Measure, amount }
 
 pub data Books {
   profile: Profile,
@@ -35,6 +38,18 @@ pub fn load(me: Freelancer, edit tx: Tx) -> Books {
 pub data ContractHistory { contract: Contract, months: History }
 
 pub fn Books.histories(self) -> List<ContractHistory> {
+  spec marked = timesheet.with_switches(@timeline)
+  claim have_time_of(self, result, marked)
+
+  // Each contract earns what it's billed for its own work.
+  claim every each in result {
+    history.has_earnings_of(
+      each.months,
+      each.contract.agreement.value.bills(work_on(marked, each.contract.id.value), @this_month),
+      each.contract.agreement.value.first_month,
+    )
+  }
+
   work = timesheet.with_switches(@timeline).group_by(entry => entry.contract_id)
   @contracts.map(contract => {
     own = work.get(contract.id.value) else []
@@ -45,6 +60,91 @@ pub fn Books.histories(self) -> List<ContractHistory> {
 }
 
 pub fn Books.client_history(self, histories: [ContractHistory], client_id: Int) -> History {
+  proved require every each in histories { each.months.size == calendar.number(@this_month) + 1 }
+  claim result.size == calendar.number(@this_month) + 1
+  claim every month, sum in result {
+    every measure: Measure {
+      amount(sum, measure) == client_amount_in(histories, client_id, month, measure)
+    }
+  }
+
   own = histories.filter(each => each.contract.client_id == client_id)
   history.combined(own.map(each => each.months), @this_month)
+}
+
+// Each entry belongs to one contract, so together their histories have its time once.
+pub proof fn time_is_counted_once(
+  books: Books,
+  histories: [ContractHistory],
+  marked: [Work],
+  period: Period,
+  measure: Measure,
+) {
+  require have_time_of(books, histories, marked)
+  require every entry in marked {
+    books.contracts.count(contract => contract.id.value == entry.contract_id) == 1
+  }
+
+  require period.to <= books.this_month and measure is not :earned | :billed
+
+  spec switch_minutes = books.profile.switch_minutes
+  claim histories.sum(each => amount_during(each.months, period, measure))
+    == marked.sum(entry => time_during(entry, period, Rounding {}, switch_minutes, measure))
+
+  prove every each in histories {
+    amount_during(each.months, period, measure)
+      == marked.sum(entry => if entry.contract_id == each.contract.id.value {
+        time_during(entry, period, Rounding {}, switch_minutes, measure)
+      } else {
+        0
+      })
+  } by {
+    history.time_is_counted_once(
+      each.months,
+      work_on(marked, each.contract.id.value),
+      each.contract.agreement.value.rounding,
+      switch_minutes,
+      period,
+      measure,
+    )
+  }
+
+  prove histories.map(each => each.contract) == books.contracts
+  sums.by_owner(
+    histories,
+    marked,
+    each => each.contract.id.value,
+    entry => entry.contract_id,
+    each => amount_during(each.months, period, measure),
+    entry => time_during(entry, period, Rounding {}, switch_minutes, measure),
+  )
+}
+
+// ## The terms of the claims
+
+// There's a history for each contract, with the time of that contract's entries and no others.
+pub spec fn have_time_of(books: Books, histories: [ContractHistory], marked: [Work]) -> Bool {
+  histories.size == books.contracts.size and every at, each in histories {
+    each.contract == books.contracts[at]
+      and each.months.size == calendar.number(books.this_month) + 1
+      and history.has_time_of(
+        each.months,
+        work_on(marked, each.contract.id.value),
+        each.contract.agreement.value.rounding,
+        books.profile.switch_minutes,
+      )
+  }
+}
+
+pub spec fn client_amount_in(
+  histories: [ContractHistory],
+  client_id: Int,
+  month: Int,
+  measure: Measure,
+) -> Int {
+  histories.sum(each => if each.contract.client_id == client_id {
+    amount_in(each.months, month, measure)
+  } else {
+    0
+  })
 }
