@@ -11,10 +11,10 @@ import ./books { Books, ContractHistory }
 import ./clients
 import ./rules/break_even
 import ./rules/calendar { Month, Period }
-import ./rules/history
+import ./rules/history { amount_during }
 import ./rules/money { Money, Price }
 import ./rules/terms { Kind }
-import ./rules/totals { Totals }
+import ./rules/totals { Measure, Totals, amount }
 import ./rules/underpaying
 
 pub fn add_routes(edit router: http.Router<Text>) {
@@ -57,6 +57,9 @@ data Figures {
 Figures is Json { writes_null = true }
 
 fn figures(of: Totals, target: Price) -> Figures {
+  claim every measure: Measure { shown(result, measure) == amount(of, measure) }
+  claim has_right_rates(result, target)
+
   Figures {
     true_rate: of.true_rate(),
     billed_rate: of.billed_rate(),
@@ -189,12 +192,55 @@ fn show_months(me: Freelancer, request: http.Request, id: Int, wanted: Wanted) -
 }
 
 fn months_of(loaded: Books, client_id: Int, period: Period) -> Months {
+  require period.to <= loaded.this_month
+  spec histories = loaded.histories()
+  spec first = calendar.number(period.from)
+  claim result.target_rate == loaded.profile.target_rate
+  claim result.months.size == calendar.number(period.to) - first + 1
+  claim every at, line in result.months {
+    calendar.first_month.months_until(line.month) == first + at
+      and has_right_rates(line.figures.value, result.target_rate)
+      and line.below_target == (line.figures.value.shortfall > 0)
+  }
+
+  // Each month has all of this client's contracts, and nobody else's.
+  claim every at, line in result.months {
+    every measure: Measure {
+      shown(line.figures.value, measure)
+        == books.client_amount_in(histories, client_id, first + at, measure)
+    }
+  }
+
   target = loaded.profile.target_rate
   all = loaded.client_history(loaded.histories(), client_id)
-  months = period.from.through(period.to).map(month => {
+  months = period.months().map(month => {
     sum = all[calendar.number(month)]
     MonthLine { month, below_target: sum.is_below(target), figures: Flat(figures(sum, target)) }
   })
 
   Months { target_rate: target, months }
+}
+
+// ## The terms of the claims
+
+spec fn shown(line: Figures, measure: Measure) -> Int {
+  match measure {
+    :earned => line.earned.units
+    :worked => line.worked_minutes
+    :unbilled => line.unbilled_minutes
+    :billed => line.billed_minutes
+    :switches => line.switches
+    :switching => line.switching_minutes
+  }
+}
+
+// Whether a line's other figures follow from the earnings and the minutes that it shows.
+spec fn has_right_rates(line: Figures, target: Price) -> Bool {
+  line.spent_minutes == line.worked_minutes + line.switching_minutes
+    and totals.is_rate(line.true_rate, line.earned.units, line.spent_minutes)
+    and totals.is_rate(line.billed_rate, line.earned.units, line.billed_minutes)
+    and totals.is_break_even_rate(
+      line.break_even_rate, line.spent_minutes, line.billed_minutes, target,
+    )
+    and totals.is_shortfall(line.shortfall, line.earned.units, line.spent_minutes, target)
 }

@@ -22,3 +22,13 @@ pub fn months_before(month: Month, count: Size) -> Month {
 
 // Includes both of its ends.
 pub data Period { from: Month, to: Month } where from <= to
+
+pub fn Period.months(self) -> List<Month> {
+  claim result.size == number(@to) - number(@from) + 1
+  claim every at, month in result { number(month) == number(@from) + at }
+
+  List.filled_by(
+    @from.months_until(@to) + 1,
+    at => @from.plus_months(at) else panic("that's within the period"),
+  )
+}
