@@ -122,6 +122,16 @@ pub proof fn time_is_counted_once(
 
 // ## The terms of the claims
 
+// Each entry has one contract, and each contract has one client. The database's keys see to that.
+pub spec fn is_linked(books: Books) -> Bool {
+  (every entry in books.timeline {
+    books.contracts.count(contract => contract.id.value == entry.work.contract_id) == 1
+  })
+    and every contract in books.contracts {
+      books.clients.count(client => client.id.value == contract.client_id) == 1
+    }
+}
+
 // There's a history for each contract, with the time of that contract's entries and no others.
 pub spec fn have_time_of(books: Books, histories: [ContractHistory], marked: [Work]) -> Bool {
   histories.size == books.contracts.size and every at, each in histories {

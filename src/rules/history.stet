@@ -111,6 +111,13 @@ pub proof fn time_is_counted_once(
   }
 }
 
+pub proof fn time_spent_during(work: [Work], period: Period, switch_minutes: Int) {
+  claim work.sum(entry => time_during(entry, period, Rounding {}, switch_minutes, :worked))
+    == worked_during(work, period)
+  claim work.sum(entry => time_during(entry, period, Rounding {}, switch_minutes, :switching))
+    == switches_during(work, period) * switch_minutes
+}
+
 proof fn time_in_month(work: [Work], month: Int, rounding: Rounding, switch_minutes: Int) {
   spec first = calendar.first_month
   claim time_in(work, month, rounding, switch_minutes, :worked) == worked_in(work, first, month)
@@ -169,6 +176,18 @@ spec fn time_in(
   })
 }
 
+pub spec fn worked_during(work: [Work], period: Period) -> Int {
+  work.sum(entry => if is_in(entry, period) { entry.minutes } else { 0 })
+}
+
+pub spec fn switches_during(work: [Work], period: Period) -> Int {
+  work.count(entry => is_in(entry, period) and entry.is_switch)
+}
+
+spec fn is_in(entry: Work, period: Period) -> Bool {
+  calendar.number(period.from) <= month_of(entry) <= calendar.number(period.to)
+}
+
 pub spec fn time_during(
   entry: Work,
   period: Period,
@@ -176,8 +195,7 @@ pub spec fn time_during(
   switch_minutes: Int,
   measure: Measure,
 ) -> Int {
-  is_inside = calendar.number(period.from) <= month_of(entry) <= calendar.number(period.to)
-  if is_inside { time_of(entry, rounding, switch_minutes, measure) } else { 0 }
+  if is_in(entry, period) { time_of(entry, rounding, switch_minutes, measure) } else { 0 }
 }
 
 // What one entry adds to each measure of time. Only the billed minutes depend on the rounding.

@@ -76,15 +76,11 @@ pub fn Totals.is_below(self, target: Price) -> Bool {
 }
 
 // Puts the highest true rate first, and whatever took no time last.
-pub fn rank<T: Copy + Equal>(items: [T], totals_of: pure fn(T) -> Totals) -> List<T> {
+pub fn rank<T: Copy + Equal>(items: [T], true_rate: pure fn(T) -> Money?) -> List<T> {
   claim is_permutation(result, items)
-  claim every at in 1..result.size {
-    if totals_of(result[at]).true_rate() is some(lower) {
-      totals_of(result[at - 1]).true_rate() is some(higher) and higher >= lower
-    }
-  }
+  claim is_best_first(result.map(item => true_rate(item)))
 
-  items.sorted_by(item => match totals_of(item).true_rate() {
+  items.sorted_by(item => match true_rate(item) {
     some(rate) => (0, -rate.units)
     none => (1, 0)
   })
@@ -129,4 +125,10 @@ pub spec fn is_shortfall(shown: Money, cents: Int, spent: Int, target: Price) ->
 // Even with another cent, the true rate would be no more than the target.
 pub spec fn falls_short(totals: Totals, target: Price) -> Bool {
   (totals.earned.units + 1) * 60 <= target.units * (totals.worked + totals.switching)
+}
+
+pub spec fn is_best_first(rates: [Money?]) -> Bool {
+  every at in 1..rates.size {
+    if rates[at] is some(lower) { rates[at - 1] is some(higher) and higher >= lower }
+  }
 }

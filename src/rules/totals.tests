@@ -34,6 +34,6 @@ test "a ranking goes by rate and not by size, and keeps ties in order" {
     ("tied", Totals { earned: 60, worked: 60 }),
   ]
 
-  expect rank(items, item => item.1).map(item => item.0)
+  expect rank(items, item => item.1.true_rate()).map(item => item.0)
     == ["small", "large", "tied", "unpaid", "idle"]
 }
