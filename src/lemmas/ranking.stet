@@ -1,0 +1,118 @@
+part of ranking
+
+proof fn empty_outcomes_add_nothing(
+  all: [Outcome],
+  loaded: Books,
+  histories: [ContractHistory],
+  period: Period,
+) {
+  require all.size == histories.size
+  require every at, found in all { is_outcome_of(found, loaded, histories[at], period) }
+  claim are_outcomes(all.filter(each => each.totals != Totals {}), loaded, histories, period)
+
+  spec kept = all.filter(each => each.totals != Totals {})
+  prove every measure: Measure {
+    sum_of(kept, measure) == histories.sum(each => amount_during(each.months, period, measure))
+  } by {
+    chosen_outcomes_add_up(all, histories, period, measure, _ => true, _ => true)
+  }
+
+  prove every id: Int {
+    every measure: Measure {
+      sum_of(kept.filter(each => each.client_id == id), measure)
+        == client_amount(histories, id, period, measure)
+    }
+  } by {
+    chosen_outcomes_add_up(
+      all,
+      histories,
+      period,
+      measure,
+      each => each.client_id == id,
+      each => each.contract.client_id == id,
+    )
+  }
+
+  prove every kind: Kind {
+    every measure: Measure {
+      sum_of(kept.filter(each => each.line.kind == kind), measure)
+        == kind_amount(histories, kind, period, measure)
+    }
+  } by {
+    chosen_outcomes_add_up(
+      all,
+      histories,
+      period,
+      measure,
+      each => each.line.kind == kind,
+      each => each.contract.agreement.value.terms.value.kind() == kind,
+    )
+  }
+}
+
+// Choosing among the outcomes comes to the same as choosing among their histories.
+proof fn chosen_outcomes_add_up(
+  all: [Outcome],
+  histories: [ContractHistory],
+  period: Period,
+  measure: Measure,
+  takes_outcome: fn(Outcome) -> Bool,
+  takes_history: fn(ContractHistory) -> Bool,
+) {
+  require all.size == histories.size
+  require every at, found in all {
+    takes_outcome(found) == takes_history(histories[at])
+      and amount(found.totals, measure) == amount_during(histories[at].months, period, measure)
+  }
+
+  spec chosen = all.filter(each => each.totals != Totals {}).filter(takes_outcome)
+  claim sum_of(chosen, measure) == histories.sum(each => if takes_history(each) {
+    amount_during(each.months, period, measure)
+  } else {
+    0
+  })
+
+  // An empty outcome adds nothing, so it makes no difference that it's left out.
+  prove sum_of(chosen, measure)
+    == all.sum(each => if takes_outcome(each) { amount(each.totals, measure) } else { 0 })
+}
+
+proof fn clients_add_up(
+  lines: [ClientLine],
+  loaded: Books,
+  histories: [ContractHistory],
+  period: Period,
+) {
+  require is_permutation(lines.map(line => line.id), loaded.clients.map(client => client.id.value))
+  require every line in lines { is_client_line(line, loaded, histories, period) }
+  require every each in histories {
+    loaded.clients.count(client => client.id.value == each.contract.client_id) == 1
+  }
+
+  claim every measure: Measure {
+    lines.sum(line => shown(line.figures.value, measure))
+      == histories.sum(each => amount_during(each.months, period, measure))
+  } by {
+    prove every each in histories {
+      lines.count(line => line.id == each.contract.client_id) == 1
+    } by {
+      prove lines.count(line => line.id == each.contract.client_id)
+        == lines.map(line => line.id).count_of(each.contract.client_id)
+      prove loaded.clients.count(client => client.id.value == each.contract.client_id)
+        == loaded.clients.map(client => client.id.value).count_of(each.contract.client_id)
+    }
+
+    prove every line in lines {
+      shown(line.figures.value, measure) == client_amount(histories, line.id, period, measure)
+    }
+
+    sums.by_owner(
+      lines,
+      histories,
+      line => line.id,
+      each => each.contract.client_id,
+      line => shown(line.figures.value, measure),
+      each => amount_during(each.months, period, measure),
+    )
+  }
+}
