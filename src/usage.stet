@@ -13,7 +13,7 @@ import ./rules/calendar { Month }
 import ./rules/money { Money, is_cost_of }
 import ./rules/retainer { Lot }
 import ./rules/terms { Bill, Kind }
-import ./rules/timesheet { Work, work_on }
+import ./rules/timesheet { Work, billable, work_on }
 
 pub fn add_routes(edit router: http.Router<Text>) {
   router.read("GET /usage/:month", show_to_client)
@@ -44,6 +44,16 @@ data LotLine {
 data Records { contracts: List<Contract>, work: List<Work> }
 
 fn show_to_client(viewer: Viewer, request: http.Request, month: Month) -> Statement {
+  // The reply is the statement of the caller's own records, with nothing added.
+  claim before load(reader, _) { reader == viewer }
+  claim before statement(records, asked) {
+    asked == month and any load(_, _) returned loaded { loaded == records }
+  }
+
+  claim if succeeds {
+    any statement(_, _) returned made { result == made }
+  }
+
   check_has_begun(month)
   records = db.snapshot(tx => load(viewer, edit tx))
   request.compute(() => statement(records, month))
@@ -77,7 +87,8 @@ fn statement(records: Records, month: YearMonth) -> Statement {
   spec current = records.contracts.filter(contract => contract.agreement.value.covers(month))
   claim result.contracts.size == current.size
   claim every at, each in result.contracts {
-    each == line(current[at], work_on(records.work, current[at].id.value), month)
+    line(current[at], work_on(records.work, current[at].id.value), month) returns _
+      and each == line(current[at], work_on(records.work, current[at].id.value), month)
   }
 
   claim every at, each in result.contracts {
@@ -91,6 +102,7 @@ fn statement(records: Records, month: YearMonth) -> Statement {
   }
 
   work = records.work.group_by(entry => entry.contract_id)
+  prove every id: Int { (work.get(id) else []) == work_on(records.work, id) }
   lines = records.contracts
     .filter(contract => contract.agreement.value.covers(month))
     .map(contract => line(contract, work.get(contract.id.value) else [], month))
@@ -135,6 +147,50 @@ fn lot_line(lot: Lot, first_month: YearMonth) -> LotLine {
     carried_minutes: lot.carried,
     expiring_minutes: lot.expired(),
   }
+}
+
+// Even if a query let them through, unbilled time, switches and work on other contracts would make
+// no difference to a statement.
+pub proof fn private_work_changes_no_statement(one: Records, other: Records, month: YearMonth) {
+  require one.contracts == other.contracts
+  require every contract in one.contracts {
+    billable(work_on(one.work, contract.id.value))
+      == billable(work_on(other.work, contract.id.value))
+  }
+
+  claim if statement(one, month) returns first and statement(other, month) returns second {
+    first == second
+  }
+
+  if statement(one, month) returns first and statement(other, month) returns second {
+    spec current = one.contracts.filter(contract => contract.agreement.value.covers(month))
+    prove every at in 0..current.size { first.contracts[at] == second.contracts[at] } by {
+      spec id = current[at].id.value
+      private_work_changes_no_line(
+        current[at],
+        work_on(one.work, id),
+        work_on(other.work, id),
+        month,
+      )
+    }
+
+    prove first.contracts == second.contracts
+  }
+}
+
+proof fn private_work_changes_no_line(
+  contract: Contract,
+  one: [Work],
+  other: [Work],
+  month: YearMonth,
+) {
+  require contract.agreement.value.covers(month) and billable(one) == billable(other)
+  claim if line(contract, one, month) returns first
+      and line(contract, other, month) returns second {
+    first == second
+  }
+
+  agreement.only_billable_time_is_billed(contract.agreement.value, one, other, month)
 }
 
 // ## The terms of the claims

@@ -91,6 +91,32 @@ pub proof fn bills_stand(agreed: Agreement, work: [Work], earlier: YearMonth, la
   }
 }
 
+pub proof fn only_billable_time_is_billed(
+  agreed: Agreement,
+  one: [Work],
+  other: [Work],
+  through: YearMonth,
+) {
+  require timesheet.billable(one) == timesheet.billable(other)
+  claim if agreed.billed_minutes(one, through) returns first
+      and agreed.billed_minutes(other, through) returns second {
+    first == second
+  }
+
+  claim if agreed.bills(one, through) returns first
+      and agreed.bills(other, through) returns second {
+    first == second
+  }
+
+  prove every month: Int {
+    timesheet.billed_in(one, agreed.rounding, agreed.first_month, month)
+      == timesheet.billed_in(other, agreed.rounding, agreed.first_month, month)
+  } by {
+    timesheet.only_billable_time_is_billed(one, agreed.rounding, agreed.first_month, month)
+    timesheet.only_billable_time_is_billed(other, agreed.rounding, agreed.first_month, month)
+  }
+}
+
 // ## The terms of the claims
 
 // Where a month stands in the contract, whose first is 0.

@@ -84,7 +84,21 @@ pub fn by_month(work: [Work], rounding: Rounding, first: YearMonth, count: Size)
   months
 }
 
+pub proof fn only_billable_time_is_billed(
+  work: [Work],
+  rounding: Rounding,
+  first: YearMonth,
+  month: Int,
+) {
+  claim billed_in(work, rounding, first, month) == billed_in(billable(work), rounding, first, month)
+}
+
 // ## The terms of the claims
+
+// All that a client may know of some work. A switch would tell of another client's.
+pub spec fn billable(work: [Work]) -> [Work] {
+  work.filter(entry => entry.billable).map(entry => Work { ..entry, is_switch: false })
+}
 
 pub spec fn work_on(work: [Work], contract_id: Int) -> [Work] {
   work.filter(entry => entry.contract_id == contract_id)
