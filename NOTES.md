@@ -22,7 +22,7 @@ SPEC.md is silent on these. Each has the answer that the program gives today.
 - A retainer runs for whole calendar months, with no proration. Its unused hours expire when it ends, and don't pass to another contract.
 - A fixed fee is charged in the project's last month.
 - Nothing is locked. A correction to an entry, a contract or a setting applies to past months too, so to change a price from now on, end the contract and add another.
-- A client's statement has their contracts' titles, so a title isn't private. An entry's note is.
+- A client's statement has their contracts' titles, so a title isn't private. An entry's note is, and so is a contract's id, which counts the contracts before it.
 - Clients with the same true rate are ranked in the order that they were added. Those who took no time have no rate, and come last.
 - A break-even rate or fee is rounded up to the cent. A retainer's is for the period asked about, and keeps its overage. A fixed fee's is for the whole project, with what's left of its estimate.
 - A project counts as finished from the start of its last month.

@@ -48,7 +48,7 @@ Every caller sends a bearer token, which is shown only when it's issued.
 | Freelancer | `POST`, `GET /entries`; `PATCH`, `DELETE /entries/:id` | Her time. The list can take `contract_id`, `from` and `to` |
 | Freelancer | `GET /ranking` | Clients, their contracts and the kinds of contract, best first, with flags |
 | Freelancer | `GET /clients/:id/months` | One client's figures for each month |
-| Freelancer | `GET /clients/:id/usage/:month` | What that client sees |
+| Freelancer | `GET /clients/:id/usage/:month` | What that client sees, with each line's `contract_id` |
 | Client | `GET /usage/:month` | Each contract's billed minutes and charge, and a retainer's allowance and overage |
 | Anyone | `GET /healthz` | Whether it's up |
 

@@ -8,6 +8,7 @@ import server/db { Schema }
 import server/request_search
 import server/scenarios { Reply, TestClient, anonymous, as_user, day, move_clock }
 import server/test_db
+import server/two_worlds
 
 with scenarios
 
@@ -473,7 +474,9 @@ test "nothing that's private changes what a client sees" {
     acme = as_client(ann, 1)
     seen = acme.get("/usage/2026-10")
     expect seen.json_at("charge") == "1040.00"
-    expect seen.body == ann.get("/clients/1/usage/2026-10").body
+    var hers = ann.get("/clients/1/usage/2026-10").body
+    for id in 1..=3 { hers = hers.replace(`"contract_id":` + "{id},", "") }
+    expect seen.body == hers and not seen.contains("contract_id")
 
     for contract in 1..=3 {
       log(ann, contract, "2026-10-06 1{contract}:00", 50, billable: false)
@@ -483,6 +486,39 @@ test "nothing that's private changes what a client sees" {
     change(ann, "/entries/1", `{"note":"Rude again"}`)
     change(ann, "/me", `{"target_rate":500,"switch_minutes":60}`)
     expect acme.get("/usage/2026-10").body == seen.body
+  })
+}
+
+// Acme has contracts 1 to 3, and a first entry. None of this is any of Acme's business.
+fn do_private_things(ann: TestClient) -> Reply {
+  for contract in 1..=3 {
+    log(ann, contract, "2026-10-0{contract} 09:00", 700, billable: false)
+  }
+
+  log(ann, 1, "2026-09-05 09:00", 60, billable: false)
+  change(ann, "/entries/1", `{"note":"Rude again"}`)
+  change(ann, "/clients/1", `{"name":"The slow payer"}`)
+
+  bolt = add_contract(ann, add_client(ann, "Bolt"), monthly)
+  log(ann, bolt, "2026-10-05 11:30", 20)  // Acme then bears a switch.
+  change(ann, "/me", `{"target_rate":5000,"switch_minutes":60,"months_to_flag":1}`)
+  ann.patch("/me", `{"time_zone":"Pacific/Honolulu"}`)  // It's still February there.
+}
+
+// This plays the scene with the secret and without it, and has the outsiders call every route.
+test "no reply or refusal tells a client anything that's private" {
+  set_time_limit(5m)
+  two_worlds.run(with_server, worlds => {
+    ann = ann_with(monthly)
+    for terms in [hourly, project] { _ = add_contract(ann, 1, terms) }
+    for contract in 1..=3 { log(ann, contract, "2026-10-05 1{contract}:00", 20) }
+    acme = as_client(ann, 1, "acme")
+    _ = worlds.secretly(owner: ann, outsiders: [acme, anonymous()], () => do_private_things(ann))
+
+    // This one's id depends on how many contracts came before it.
+    log(ann, add_contract(ann, 1, hourly), "2026-10-07 09:00", 30)
+    expect acme.get("/usage/2026-10").json_at("charge") == "1100.00"
+    worlds.also_get(["2026-09", "2026-11", "2027-03", "2027-04"].map(month => "/usage/{month}"))
   })
 }
 

@@ -22,9 +22,9 @@ pub fn add_routes(edit router: http.Router<Text>) {
 
 data Statement is Json { month: YearMonth, charge: Money, contracts: List<Line> }
 
-// Only a retainer has the last two.
+// Only the freelancer is sent the first of these, and only a retainer has the last two.
 data Line {
-  contract_id: Int,
+  contract_id: Int?,
   title: Text,
   kind: Kind,
   billed_minutes: Int,
@@ -44,19 +44,24 @@ data LotLine {
 data Records { contracts: List<Contract>, work: List<Work> }
 
 fn show_to_client(viewer: Viewer, request: http.Request, month: Month) -> Statement {
-  // The reply is the statement of the caller's own records, with nothing added.
+  // The reply is the statement of the caller's own records, with nothing added and no ids.
   claim before load(reader, _) { reader == viewer }
   claim before statement(records, asked) {
     asked == month and any load(_, _) returned loaded { loaded == records }
   }
 
   claim if succeeds {
-    any statement(_, _) returned made { result == made }
+    any statement(_, _) returned made { is_without_ids(result, made) }
   }
 
   check_has_begun(month)
   records = db.snapshot(tx => load(viewer, edit tx))
-  request.compute(() => statement(records, month))
+  request.compute(() => statement(records, month).without_ids())
+}
+
+// Contracts are numbered as they're added, so an id would tell a client how many others there are.
+fn Statement.without_ids(self) -> Statement {
+  Statement { ..self, contracts: @contracts.map(each => Line { ..each, contract_id: none }) }
 }
 
 fn show_to_freelancer(me: Freelancer, request: http.Request, id: Int, month: Month) -> Statement {
@@ -194,6 +199,12 @@ proof fn private_work_changes_no_line(
 }
 
 // ## The terms of the claims
+
+spec fn is_without_ids(sent: Statement, made: Statement) -> Bool {
+  sent.month == made.month
+    and sent.charge == made.charge
+    and sent.contracts == made.contracts.map(each => Line { ..each, contract_id: none })
+}
 
 // What a client can check from one line and their contract alone.
 spec fn keeps_terms(shown: Line, agreed: Agreement, month: YearMonth) -> Bool {
