@@ -5,6 +5,7 @@ SPEC.md is silent on these. Each has the answer that the program gives today.
 - **Who bears a switch?** The client that she switches to, whenever the entry before it on the same day was another client's.
 - **When is a fixed fee earned?** In step with the project's billable time. Until its last month, that's measured against the estimate, so that the first hour doesn't seem to earn the whole fee.
 - **Does a month without work continue a run of bad months?** No. It has no rate, so it ends the run, and clears the flag.
+- **May a freelancer learn how busy the service is?** Today she can. Clients, contracts and entries are each numbered across all freelancers, so the id of her new one tells how many others have been added, though not whose they are or what they hold. With only two freelancers, that falls short of rule 6. Mending it takes random ids, and another way to order lists and ties.
 
 ## Rules that must always hold
 1. Rolled-over hours are used oldest first, and never after they expire.

@@ -522,6 +522,33 @@ test "no reply or refusal tells a client anything that's private" {
   })
 }
 
+fn do_business(ann: TestClient, client: Str, terms: Str, at: Str, minutes: Int) -> Reply {
+  id = add_client(ann, client)
+  log(ann, add_contract(ann, id, terms), at, minutes)
+  ann.patch(
+    "/me",
+    json.object().put("name", "Ann of {client}").put("target_rate", minutes).finish(),
+  )
+}
+
+// Ann adds as many rows in one world as in the other, since a new row's id counts everyone's rows
+// before it (NOTES.md). All else differs. In the first, she has the name and the time that Bo uses.
+test "no reply or refusal tells a freelancer what another's rows hold" {
+  set_time_limit(5m)
+  two_worlds.run(with_server, worlds => {
+    (ann, bo) = (add_freelancer("ann"), add_freelancer("bo"))
+    _ = worlds.secretly_either(
+      owner: ann,
+      outsiders: [bo],
+      () => do_business(ann, "Acme", monthly, "2026-10-05 09:00", 700),
+      () => do_business(ann, "Bolt", project, "2026-12-01 14:00", 20),
+    )
+
+    log(bo, add_contract(bo, add_client(bo, "Acme"), hourly), "2026-10-05 10:00", 60)
+    expect bo.get("/ranking").json_at("overall.true_rate") == "120.00"
+  })
+}
+
 test "a client's token isn't a freelancer's, and stops working when it's replaced or revoked" {
   with_server(() => {
     ann = ann_with(hourly)
