@@ -54,6 +54,11 @@ fn show_to_client(viewer: Viewer, request: http.Request, month: Month) -> Statem
     any statement(_, _) returned made { is_without_ids(result, made) }
   }
 
+  // The handler makes no refusal of its own from what it has read.
+  claim if fails {
+    check_has_begun failed _ or db.snapshot failed _ or http.Request.compute failed _
+  }
+
   check_has_begun(month)
   records = db.snapshot(tx => load(viewer, edit tx))
   request.compute(() => statement(records, month).without_ids())
