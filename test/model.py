@@ -1,145 +1,186 @@
 #!/usr/bin/env python3
-"""Logs random work through the built server, several requests at a time, and compares its answers
-with a plain model of README.md's rules. The model counts in cents, and numbers months from 2024-01.
-"""
-import math
+"""Logs random work through the built server, several requests at a time, and compares the whole of
+each report and statement with the plain model in books.py. Then it corrects some, and compares again."""
+import datetime
 import random
 import sys
+from collections import Counter
 from concurrent.futures import ThreadPoolExecutor
-from fractions import Fraction
 
 sys.dont_write_bytecode = True
+from books import Books, Contract, Entry, name_of
 from service import ADMIN, call, running
 
-MONTHS = 10
+MONTHS = 14  # The last of them is the present one.
+
+# How often each case that's easily missed was compared.
+met = Counter()
 
 
-def name_of(month):
-    return f"2024-{month + 1:02}"
+def present():
+    """A time zone whose month won't end during the run, and that month."""
+    for zone, hours in [("UTC", 0), ("Pacific/Honolulu", -10)]:
+        now = datetime.datetime.now(datetime.timezone.utc) + datetime.timedelta(hours=hours)
+        if (now + datetime.timedelta(hours=1)).month == now.month:
+            return zone, now.year * 12 + now.month - 1
 
 
-def nearest(amount):
-    return math.floor(amount + Fraction(1, 2))
+def random_contract(rng, client, now):
+    first = now - rng.randrange(-1, MONTHS - 1)
+    kind = rng.choice(["hourly", "fixed", "retainer"])
+    most = {"hourly": 200_00, "fixed": 4000_00, "retainer": 900_00}[kind]
+    return Contract(
+        id=0,
+        client=client,
+        title=f"Job {rng.randrange(1000)}",
+        kind=kind,
+        price=rng.randrange(most) if rng.random() < 0.9 else 0,
+        first=first,
+        last=rng.choice([None, max(first, now), rng.randrange(first, now + 3)]),
+        increment=rng.choice([1, 6, 15, 60]),
+        direction=rng.choice(["up", "nearest", "down"]),
+        estimate=rng.choice([0, 300, 3000]),
+        included=rng.choice([0, 100, rng.randrange(400)]),
+        overage_rate=rng.randrange(200_00),
+        rollover=rng.randrange(4),
+        cap=rng.choice([None, 0, 90]),
+    )
 
 
-def billed(contract, entry):
-    if not entry["billable"]:
-        return 0
-    step, direction = contract["rounding"]["increment_minutes"], contract["rounding"]["direction"]
-    to_whole = {"up": math.ceil, "nearest": nearest, "down": math.floor}[direction]
-    return to_whole(Fraction(entry["minutes"], step)) * step
-
-
-def earnings(contract, minutes):
-    """Maps each of the contract's months to what it earned, given the minutes billed in each."""
-    terms, months = contract["terms"], contract["months"]
-    if terms["kind"] == "hourly":
-        return {m: nearest(Fraction(terms["rate"] * 100 * minutes[m], 60)) for m in months}
-
-    if terms["kind"] == "fixed":
-        if sum(minutes) == 0:
-            return {months[-1]: terms["fee"] * 100}
-        by_end_of = lambda m: terms["fee"] * 100 * sum(minutes[: m + 1]) // sum(minutes)
-        return {m: by_end_of(m) - by_end_of(m - 1) for m in months}
-
-    earned, tokens = {}, []  # There's a token for each minute, marked with its month.
-    for m in months:
-        tokens += [m] * terms["included_minutes"]
-        overage, tokens = max(minutes[m] - len(tokens), 0), tokens[minutes[m] :]
-        older = [t for t in tokens if t < m]
-        tokens = older + tokens[len(older) :][: terms["rollover_cap_minutes"]]
-        tokens = [t for t in tokens if t + terms["rollover_months"] > m]
-        earned[m] = terms["monthly_fee"] * 100 + nearest(Fraction(terms["overage_rate"] * 100 * overage, 60))
-    return earned
-
-
-def random_contract(rng):
-    first = rng.randrange(4)
-    months = range(first, rng.randrange(first, MONTHS) + 1)
-    retainer = {
-        "kind": "retainer",
-        "monthly_fee": rng.randrange(900),
-        "included_minutes": rng.randrange(400),
-        "overage_rate": rng.randrange(200),
-        "rollover_months": rng.randrange(4),
-        "rollover_cap_minutes": rng.choice([None, 0, 90]),
-    }
-    hourly = {"kind": "hourly", "rate": rng.randrange(200)}
-    fixed = {"kind": "fixed", "fee": rng.randrange(4000), "estimated_minutes": 900}
-    return months, {
-        "title": "Work",
-        "terms": rng.choice([hourly, fixed, retainer]),
-        "rounding": {
-            "increment_minutes": rng.choice([1, 6, 15, 60]),
-            "direction": rng.choice(["up", "nearest", "down"]),
+def contract_body(contract):
+    terms = {
+        "hourly": {"rate": contract.price / 100},
+        "fixed": {"fee": contract.price / 100, "estimated_minutes": contract.estimate},
+        "retainer": {
+            "monthly_fee": contract.price / 100,
+            "included_minutes": contract.included,
+            "overage_rate": contract.overage_rate / 100,
+            "rollover_months": contract.rollover,
+            "rollover_cap_minutes": contract.cap,
         },
-        "first_month": name_of(months[0]),
-        "last_month": name_of(months[-1]),
+    }
+    return {
+        "title": contract.title,
+        "terms": {"kind": contract.kind, **terms[contract.kind]},
+        "rounding": {"increment_minutes": contract.increment, "direction": contract.direction},
+        "first_month": name_of(contract.first),
+        "last_month": contract.last and name_of(contract.last),
     }
 
 
-def check(seed):
-    rng = random.Random(seed)
-    target, switch, to_flag = rng.randrange(60, 140), rng.randrange(30), rng.randrange(1, 4)
-    profile = {"name": "Ann", "target_rate": target, "switch_minutes": switch, "months_to_flag": to_flag}
-    me = call(ADMIN, "POST", "/freelancers", profile)["token"]
-    clients = [call(me, "POST", "/clients", {"name": f"Client {n}"})["id"] for n in range(6)]
-    contracts = {}
-    for client in rng.choices(clients, k=9):
-        months, body = random_contract(rng)
-        saved = call(me, "POST", f"/clients/{client}/contracts", body)
-        contracts[saved["id"]] = {**body, "client": client, "months": months}
+def random_entry(rng, contracts, month, day, hour):
+    current = [contract for contract in contracts if contract.covers(month)]
+    contract = rng.choice(current if current and rng.random() < 0.8 else contracts)
+    billable = contract.covers(month) and rng.random() < 0.8
+    return Entry(contract, month, day, hour, rng.randrange(1, 241), billable)
 
-    timeline = []
-    for month in range(MONTHS):
-        for day in (1, 15, 28):
-            for hour in sorted(rng.sample(range(0, 24, 4), rng.randrange(6))):
-                id = rng.choice(list(contracts))
-                timeline.append((month, {
-                    "contract_id": id,
-                    "day": f"{name_of(month)}-{day:02}",
-                    "start": f"{hour:02}:00",
-                    "minutes": rng.randrange(1, 241),
-                    "billable": month in contracts[id]["months"] and rng.random() < 0.8,
-                }))
+
+def entry_body(entry):
+    return {
+        "contract_id": entry.contract.id,
+        "day": f"{name_of(entry.month)}-{entry.day:02}",
+        "start": f"{entry.hour:02}:00",
+        "minutes": entry.minutes,
+        "billable": entry.billable,
+    }
+
+
+def fill(rng, me, books):
+    for name in "ABCDEF":
+        books.clients[call(me, "POST", "/clients", {"name": name})["id"]] = name
+    for client in rng.choices(list(books.clients), k=9):
+        contract = random_contract(rng, client, books.now)
+        contract.id = call(me, "POST", f"/clients/{client}/contracts", contract_body(contract))["id"]
+        books.contracts.append(contract)
+
+    for month in range(books.now - MONTHS + 1, books.now + 1):
+        for day in (1,) if month == books.now else (1, 15, 28):
+            for hour in rng.sample(range(0, 24, 4), rng.randrange(6)):
+                books.entries.append(random_entry(rng, books.contracts, month, day, hour))
+
+    def log(entry):
+        entry.id = call(me, "POST", "/entries", entry_body(entry))["id"]
+
     with ThreadPoolExecutor(3) as pool:
-        shuffled = rng.sample(timeline, len(timeline))
-        list(pool.map(lambda each: call(me, "POST", "/entries", each[1]), shuffled))
+        list(pool.map(log, rng.sample(books.entries, len(books.entries))))
 
-    earned, spent, charged = ({client: [0] * MONTHS for client in clients} for _ in range(3))
-    minutes, last = {id: [0] * MONTHS for id in contracts}, (None, None)
-    for month, entry in timeline:
-        contract = contracts[entry["contract_id"]]
-        is_switch = last[0] == entry["day"] and last[1] != contract["client"]
-        spent[contract["client"]][month] += entry["minutes"] + switch * is_switch
-        minutes[entry["contract_id"]][month] += billed(contract, entry)
-        last = (entry["day"], contract["client"])
-    for id, contract in contracts.items():
-        for month, cents in earnings(contract, minutes[id]).items():
-            earned[contract["client"]][month] += cents
-            due = contract["months"][-1] if contract["terms"]["kind"] == "fixed" else month
-            charged[contract["client"]][due] += cents
 
-    for to in range(MONTHS):
-        start = rng.randrange(to + 1)
-        expected = []
-        for client in clients:
-            cents, time = sum(earned[client][start : to + 1]), sum(spent[client][start : to + 1])
-            bad = [Fraction(target * 100 * t, 60) - e >= 1 for e, t in zip(earned[client], spent[client])]
-            is_flagged = to + 1 >= to_flag and all(bad[to + 1 - to_flag : to + 1])
-            rate = nearest(Fraction(cents * 60, time)) if time else None
-            expected.append((client, rate, cents, time, is_flagged))
-            usage = call(me, "GET", f"/clients/{client}/usage/{name_of(to)}")
-            assert usage["charge"] * 100 == charged[client][to], (seed, client, usage)
+def correct(rng, me, books):
+    """Nothing is locked, so each of these applies to past months too."""
+    for old in rng.sample(books.entries, 20):
+        books.entries.remove(old)
+        if rng.random() < 0.5:
+            call(me, "DELETE", f"/entries/{old.id}")
+        else:
+            books.entries.append(random_entry(rng, books.contracts, old.month, old.day, old.hour))
+            call(me, "PATCH", f"/entries/{old.id}", entry_body(books.entries[-1]))
 
-        expected.sort(key=lambda line: 1 if line[1] is None else -line[1])
-        found = [
-            (c["id"], c["true_rate"] and c["true_rate"] * 100, c["earned"] * 100, c["spent_minutes"], c["underpaying"])
-            for c in call(me, "GET", f"/ranking?from={name_of(start)}&to={name_of(to)}")["clients"]
-        ]
-        assert found == expected, (seed, start, to, found, expected)
+    for contract in rng.sample(books.contracts, 4):
+        contract.price += rng.randrange(50_00)
+        contract.increment, contract.cap, contract.last = 10, rng.choice([None, 30]), None
+        call(me, "PATCH", f"/contracts/{contract.id}", contract_body(contract))
+
+    books.target, books.switch_minutes = rng.randrange(60_00, 140_00), rng.randrange(30)
+    call(me, "PATCH", "/me", {"target_rate": books.target / 100, "switch_minutes": books.switch_minutes})
+
+
+def compare(seed, rng, me, books):
+    def check(token, path, expected):
+        found = call(token, "GET", path)
+        assert found == expected, (seed, path, found, expected)
+        return found
+
+    everything = range(books.now - MONTHS, books.now + 1)
+    query = lambda months: f"from={name_of(months[0])}&to={name_of(months[-1])}"
+    check(me, "/ranking", books.ranking(range(books.now - 12, books.now)))
+    for to in everything:
+        months = range(max(to - rng.randrange(6), everything[0]), to + 1)
+        ranking = check(me, f"/ranking?{query(months)}", books.ranking(months))
+        met["flag"] += any(line["underpaying"] for line in ranking["clients"])
+
+    for client in books.clients:
+        check(me, f"/clients/{client}/months?{query(everything)}", books.months(client, everything))
+        token = call(me, "POST", f"/clients/{client}/token")["token"]
+        for month in everything:
+            check(me, f"/clients/{client}/usage/{name_of(month)}", books.statement(client, month, True))
+            statement = check(token, f"/usage/{name_of(month)}", books.statement(client, month, False))
+            for line in statement["contracts"]:
+                older = line.get("allowance", [])[:-1]
+                met["overage after rollover"] += bool(older and line["overage_minutes"])
+                met["rollover that expires"] += any(lot["expiring_minutes"] for lot in older)
+
+    for contract in books.contracts:
+        billed, is_open = books.billed(contract, everything), not books.is_finished(contract)
+        is_project = contract.kind == "fixed"
+        met["open retainer"] += contract.kind == "retainer" and is_open and billed > 0
+        met["project within its estimate"] += is_project and is_open and 0 < billed < contract.estimate
+        met["project past its estimate"] += is_project and is_open and billed > contract.estimate
+        met["project that ends this month"] += is_project and contract.last == books.now
+        met["project that ended with no time"] += is_project and not is_open and billed == 0
+        met["work this month"] += books.billed(contract, [books.now]) > 0
+        met["contract that hasn't begun"] += contract.first > books.now
+
+
+def run(seed):
+    rng = random.Random(seed)
+    zone, now = present()
+    books = Books(now, rng.randrange(60_00, 140_00), rng.randrange(30), rng.randrange(1, 4))
+    me = call(ADMIN, "POST", "/freelancers", {
+        "name": "Ann",
+        "target_rate": books.target / 100,
+        "switch_minutes": books.switch_minutes,
+        "months_to_flag": books.months_to_flag,
+        "time_zone": zone,
+    })["token"]
+    fill(rng, me, books)
+    compare(seed, rng, me, books)
+    correct(rng, me, books)
+    compare(seed, rng, me, books)
 
 
 with running():
     for seed in range(12):
-        check(seed)
+        run(seed)
+
+print(dict(met))
+assert all(met.values()), "the seeds no longer reach every case"

@@ -1,0 +1,208 @@
+"""A plain model of one freelancer's books, by the rules in README.md and NOTES.md. Each reply is
+worked out afresh from the entries. Amounts are in cents, and a month is its year * 12 + 0 to 11."""
+import bisect
+import math
+from dataclasses import dataclass, field, replace
+from decimal import Decimal
+from fractions import Fraction
+
+
+def name_of(month):
+    return f"{month // 12}-{month % 12 + 1:02}"
+
+
+def money(cents):
+    return None if cents is None else Decimal(cents) / 100
+
+
+def nearest(amount):
+    return math.floor(amount + Fraction(1, 2))
+
+
+def least(is_enough):
+    return bisect.bisect_left(range(10**12), True, key=is_enough)
+
+
+def best_first(lines):
+    return sorted(lines, key=lambda line: 1 if line["true_rate"] is None else -line["true_rate"])
+
+
+@dataclass
+class Contract:
+    id: int
+    client: int
+    title: str
+    kind: str
+    price: int  # The hourly rate, the fixed fee or the monthly fee
+    first: int
+    last: int | None
+    increment: int
+    direction: str
+    estimate: int
+    included: int
+    overage_rate: int
+    rollover: int
+    cap: int | None
+
+    def covers(self, month):
+        return self.first <= month and (self.last is None or month <= self.last)
+
+
+@dataclass
+class Entry:
+    contract: Contract
+    month: int
+    day: int
+    hour: int
+    minutes: int
+    billable: bool
+    id: int = 0
+
+    def billed(self):
+        to_whole = {"up": math.ceil, "nearest": nearest, "down": math.floor}[self.contract.direction]
+        step = self.contract.increment
+        return to_whole(Fraction(self.minutes, step)) * step if self.billable else 0
+
+
+@dataclass
+class Books:
+    now: int
+    target: int
+    switch_minutes: int
+    months_to_flag: int
+    clients: dict = field(default_factory=dict)
+    contracts: list = field(default_factory=list)
+    entries: list = field(default_factory=list)
+
+    def billed(self, contract, months):
+        return sum(e.billed() for e in self.entries if e.contract.id == contract.id and e.month in months)
+
+    def is_finished(self, contract):
+        return contract.last is not None and contract.last <= self.now
+
+    def settle(self, contract, month):
+        """A retainer's overage and lots in one month. There's a token for each minute, marked with its month."""
+        kept = []
+        for m in range(contract.first, month + 1):
+            minutes = self.billed(contract, [m])
+            tokens = kept + [m] * contract.included
+            used, left = tokens[:minutes], tokens[minutes:]
+            kept = [t for t in left if t < m] + [t for t in left if t == m][: contract.cap]
+            kept = [t for t in kept if t + contract.rollover > m and m != contract.last]
+        return minutes - len(used), [
+            {
+                "granted_in": name_of(m),
+                "available_minutes": tokens.count(m),
+                "used_minutes": used.count(m),
+                "carried_minutes": kept.count(m),
+                "expiring_minutes": left.count(m) - kept.count(m),
+            }
+            for m in sorted({*tokens, month})
+        ]
+
+    def charge(self, contract, month):
+        if contract.kind == "hourly":
+            return nearest(Fraction(contract.price * self.billed(contract, [month]), 60))
+        if contract.kind == "fixed":
+            return contract.price if month == contract.last else 0
+        return contract.price + nearest(Fraction(contract.overage_rate * self.settle(contract, month)[0], 60))
+
+    def earned(self, contract, month):
+        if not contract.covers(month):
+            return 0
+        by_end_of = lambda m: self.billed(contract, range(m + 1))
+        whole = max(by_end_of(self.now), 0 if self.is_finished(contract) else contract.estimate)
+        if contract.kind != "fixed" or whole == 0:
+            return self.charge(contract, month)
+        return contract.price * by_end_of(month) // whole - contract.price * by_end_of(month - 1) // whole
+
+    def figures(self, contracts, months):
+        timeline = sorted(self.entries, key=lambda e: (e.month, e.day, e.hour))
+        is_counted = lambda e: e.contract.id in [c.id for c in contracts] and e.month in months
+        entries = list(filter(is_counted, timeline))
+        switches = sum(
+            is_counted(e) and (last.month, last.day) == (e.month, e.day) and last.contract.client != e.contract.client
+            for last, e in zip(timeline, timeline[1:])
+        )
+        earned = sum(self.earned(c, m) for c in contracts for m in months)
+        worked, billed = sum(e.minutes for e in entries), sum(e.billed() for e in entries)
+        spent = worked + switches * self.switch_minutes
+        return {
+            "true_rate": money(nearest(Fraction(earned * 60, spent))) if spent else None,
+            "billed_rate": money(nearest(Fraction(earned * 60, billed))) if billed else None,
+            "break_even_rate": money(least(lambda rate: rate * billed >= self.target * spent)) if billed else None,
+            "shortfall": money(max(math.floor(Fraction(self.target * spent, 60) - earned), 0)),
+            "earned": money(earned),
+            "spent_minutes": spent,
+            "worked_minutes": worked,
+            "unbilled_minutes": sum(e.minutes for e in entries if not e.billable),
+            "billed_minutes": billed,
+            "switches": switches,
+            "switching_minutes": switches * self.switch_minutes,
+        }
+
+    def break_even_fee(self, contract, months):
+        """Tries fees until it finds the least that reaches the target."""
+        if contract.kind == "fixed":
+            whole = self.figures([contract], range(2000 * 12, self.now + 1))
+            to_come = 0 if self.is_finished(contract) else max(contract.estimate - whole["billed_minutes"], 0)
+            return least(lambda fee: fee * 60 >= self.target * (whole["spent_minutes"] + to_come))
+        if contract.kind == "retainer" and any(map(contract.covers, months)):
+            spent = self.figures([contract], months)["spent_minutes"]
+            earned_at = lambda fee: sum(self.earned(replace(contract, price=fee), m) for m in months)
+            return least(lambda fee: earned_at(fee) * 60 >= self.target * spent)
+
+    def of_client(self, client):
+        return [c for c in self.contracts if c.client == client]
+
+    def is_below(self, client, month):
+        return self.figures(self.of_client(client), [month])["shortfall"] > 0
+
+    def contract_line(self, contract, months):
+        line = {"id": contract.id, "title": contract.title, "kind": contract.kind, **self.figures([contract], months)}
+        fee = self.break_even_fee(contract, months)
+        return line if fee is None else {**line, "break_even_fee": money(fee)}
+
+    def client_line(self, client, shown, months):
+        run = 0
+        while self.is_below(client, min(months[-1], self.now - 1) - run):
+            run += 1
+        return {
+            "id": client,
+            "name": self.clients[client],
+            "underpaying": run >= self.months_to_flag,
+            "months_below_target": run,
+            **self.figures(self.of_client(client), months),
+            "contracts": best_first(self.contract_line(c, months) for c in shown if c.client == client),
+        }
+
+    def ranking(self, months):
+        shown = [c for c in self.contracts if any(self.figures([c], months).values())]
+        of_kind = lambda kind: [c for c in self.contracts if c.kind == kind]
+        kinds = dict.fromkeys(c.kind for c in shown)
+        return {
+            "from": name_of(months[0]),
+            "to": name_of(months[-1]),
+            "target_rate": money(self.target),
+            "overall": self.figures(self.contracts, months),
+            "clients": best_first(self.client_line(client, shown, months) for client in self.clients),
+            "kinds": best_first({"kind": kind, **self.figures(of_kind(kind), months)} for kind in kinds),
+        }
+
+    def months(self, client, months):
+        line = lambda m: {"month": name_of(m), "below_target": self.is_below(client, m)}
+        return {
+            "target_rate": money(self.target),
+            "months": [{**line(m), **self.figures(self.of_client(client), [m])} for m in months],
+        }
+
+    def statement(self, client, month, with_ids):
+        lines = []
+        for contract in filter(lambda c: c.covers(month), self.of_client(client)):
+            line = {"contract_id": contract.id} if with_ids else {}
+            line |= {"title": contract.title, "kind": contract.kind, "charge": money(self.charge(contract, month))}
+            line["billed_minutes"] = self.billed(contract, [month])
+            if contract.kind == "retainer":
+                line["overage_minutes"], line["allowance"] = self.settle(contract, month)
+            lines.append(line)
+        return {"month": name_of(month), "charge": sum(line["charge"] for line in lines), "contracts": lines}
