@@ -171,6 +171,15 @@ test "terms that make no sense are refused" {
   })
 }
 
+test "a contract's kind can't be changed" {
+  with_server(() => {
+    ann = ann_with(hourly)
+    for terms in [project, monthly, project.replace("}", `,"rate":null}`)] {
+      expect ann.patch("/contracts/1", `{"terms":` + terms + "}").status() == 400
+    }
+  })
+}
+
 test "a client can't be deleted before their contracts" {
   with_server(() => {
     ann = add_freelancer("ann")
@@ -254,6 +263,28 @@ test "of requests that race for the same minutes, or with the contract's end, on
         () => ann.patch("/contracts/1", `{"last_month":"2026-10"}`).status(),
       )
       expect outcome is (201, 409) | (409, 200)
+    })
+  })
+}
+
+test "a delete that races with a new row leaves no entry without a contract, or contract without a client" {
+  with_server(() => {
+    ann = ann_with(hourly)
+    bolt = add_client(ann, "Bolt")
+    simulate(only: [], () => {
+      entry = tasks.all(
+        () => try_log(ann, 1, "2026-10-05 09:00", 60).status(),
+        () => ann.delete("/contracts/1").status(),
+      )
+      contract = tasks.all(
+        () => ann.post("/clients/{bolt}/contracts", contract_json(monthly)).status(),
+        () => ann.delete("/clients/{bolt}").status(),
+      )
+      expect entry is (201, 409) | (404, 204) and contract is (201, 409) | (404, 204)
+
+      ranking = ann.get("/ranking?from=2026-10&to=2026-10")
+      expect ranking.int_at("overall.worked_minutes") == if entry.0 == 201 { 60 } else { 0 }
+      expect ranking.int_at("clients.size") == if contract.0 == 201 { 2 } else { 1 }
     })
   })
 }

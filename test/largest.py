@@ -58,6 +58,15 @@ with running():
     # The database refuses an overlap by itself, whoever writes it.
     assert "entries_never_overlap" in psql("update entry set minutes = 121 where id = 1").stderr
 
+    # The proofs of the ranking rest on these: each entry has one contract, and that has one client.
+    for statement, refusal in [
+        ("update entry set contract_id = 1001 where id = 1", "violates foreign key"),
+        ("update contract set client_id = 1001 where id = 1", "violates foreign key"),
+        ("update contract set id = 1 where id = 2", "duplicate key"),
+        ("update client set id = 1 where id = 2", "duplicate key"),
+    ]:
+        assert refusal in psql(statement).stderr, statement
+
     entry = {"contract_id": 1, "day": "2024-01-01", "start": "00:00", "minutes": 120, "note": "x" * 2000}
     last = timed(me, "POST", "/entries", entry)["id"]
     for path, body in [
