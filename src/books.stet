@@ -109,7 +109,6 @@ pub proof fn time_is_counted_once(
     )
   }
 
-  prove histories.map(each => each.contract) == books.contracts
   sums.by_owner(
     histories,
     marked,

@@ -183,8 +183,6 @@ pub proof fn private_work_changes_no_statement(one: Records, other: Records, mon
         month,
       )
     }
-
-    prove first.contracts == second.contracts
   }
 }
 

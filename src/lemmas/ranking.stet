@@ -98,12 +98,6 @@ proof fn clients_add_up(
     } by {
       prove lines.count(line => line.id == each.contract.client_id)
         == lines.map(line => line.id).count_of(each.contract.client_id)
-      prove loaded.clients.count(client => client.id.value == each.contract.client_id)
-        == loaded.clients.map(client => client.id.value).count_of(each.contract.client_id)
-    }
-
-    prove every line in lines {
-      shown(line.figures.value, measure) == client_amount(histories, line.id, period, measure)
     }
 
     sums.by_owner(

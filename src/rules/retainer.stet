@@ -70,8 +70,6 @@ fn Allowance.spend(self, balances: [Balance], month: Size, is_last: Bool, billed
   var lots = List<Lot>(), left = billed
   for at, balance in balances {
     invariant lots.size == at
-    invariant left == max(billed - minutes_in(balances[..at]), 0)
-    invariant every i, lot in lots { lot.used == taken_from(balances, i, billed) }
     invariant every i, lot in lots {
       lot.granted_in == balances[i].granted_in and lot.available == balances[i].minutes
     }

@@ -32,11 +32,7 @@ pub fn judge(
 
   finished = min(calendar.number(as_of) + 1, calendar.number(this_month))
   var run = 0
-  while run < finished and months[finished - run - 1].is_below(target) {
-    invariant 0 <= run <= finished
-
-    run += 1
-  }
+  while run < finished and months[finished - run - 1].is_below(target) { run += 1 }
 
   Verdict { months_below_target: run, is_underpaying: run >= months_to_flag }
 }
