@@ -79,14 +79,29 @@ An account holds up to 1,000 clients, 1,000 contracts and 100,000 entries, in th
 A rate is null if there was no time to divide by. NOTES.md has the finer rules.
 
 ## What's proved, and what's tested
-These are proved of the functions in src/rules/, for every call that returns:
-- A retainer's hours are used oldest first, never after they expire, and never twice. Unused ones roll over as the terms say, and there's overage only when none are left.
-- Each entry is rounded to its increment as the contract says. A month's minutes worked are the sum of those logged in it, whatever the rounding.
-- A switch is counted exactly when an entry follows another client's on the same day. Putting the entries in order is only tested.
-- A fixed fee's monthly shares are each within a cent of their part, and add up to the fee once the project is finished.
-- Given some totals, the true rate is right to the nearest cent, and the break-even rate is the least that reaches the target. A ranking of totals loses none, and is in order of true rate.
-- Given a client's monthly totals, they're flagged exactly when enough of the latest finished months in a row were below the target.
+The proofs begin with the rows that a request has read, and end with its reply before that's written as JSON. They cover every call that returns. The numbers in brackets are NOTES.md's rules.
 
-The rest is only tested. That includes turning minutes into each month's charge, gathering totals by client and period, break-even fees, the SQL, the replies, and who may see what. The tests run the server on a real Postgres, with races, lost replies and generated requests, and try one freelancer's and client's tokens on another's data. Scripts compare the built server with a plain model, and run it on a full account, where a report takes about two seconds.
+**Proved of a statement**
+- It has one line for each of the client's contracts that covers the month, and its charge is their sum. A line's billed minutes are that contract's billable entries in the month, each rounded as the contract says [3].
+- An hourly month costs its billed minutes at the rate, to the nearest cent. A retainer's costs its fee, plus its overage at the overage rate. A fixed fee is charged once, in the last month.
+- A retainer's hours are used oldest first, never after they expire, and never twice. Unused ones roll over as that contract's terms say, and there's overage only when none are left [1, 2].
+- Billing a contract through a later month, as a report does, changes no earlier month's charge or hours.
+- Unbilled time, switches and work on other contracts make no difference to it. A client is sent the statement of the rows read for them, with nothing added and no contract's id [6].
 
-The database checks on every write that entries don't overlap, and that billable time is within its contract's months. Arithmetic is checked for overflow as it runs.
+**Proved of the reports**
+- A contract's month has each minute logged in it once, whatever the rounding, and an allowance for each switch. It earns what it's charged, except that a fixed fee is shared among its months. Each share is within a cent of its part, and they add up to the fee once the project is finished [3, 4].
+- A switch is counted exactly when an entry follows another client's on the same day.
+- Each line for a contract, a client, a kind or a client's month has the earnings and the time of just its own contracts and months. A client's contracts add up to the client, and the kinds add up to `overall` [4].
+- The clients add up to `overall` too, and its minutes worked and switching are those of the period's entries [4]. This takes it that each entry has one contract, and each contract one client, which the database's keys enforce.
+- On every line, the true and billed rates are right to the nearest cent, the break-even rate is the least that reaches the target, and the shortfall is the whole cents that are missing. A break-even fee is the least that pays for the time at the target rate, as NOTES.md defines it.
+- A ranking has each client once. Its clients, their contracts and its kinds are each in order of true rate.
+- `months_below_target` is the client's latest run of finished months below the target, and they're flagged exactly when it has reached `months_to_flag` [5].
+
+**Checked as it runs.** The database checks on every write that entries don't overlap, and that billable time is within its contract's months. Arithmetic is checked for overflow.
+
+**Only tested**
+- The SQL: what's saved, which rows a caller's request reads, and that entries are read in order of time. So too are signing in, reading a request, and writing its JSON.
+- Which month is the present one, which period a report covers, the order of ties, and the names and titles in a ranking.
+- The rest of rule 6. One test tries a freelancer's and a client's tokens on another's data, on every route but the admin's two. Two more play a scene with different secrets, call every route as an outsider, and compare each reply and refusal. A client can't tell that there's any unbilled time, note, change of settings or other client. Another freelancer can't tell what the rows hold, but her ids do tell her how many have been added (NOTES.md). Nothing checks how long a reply takes.
+
+The tests run the server on a real Postgres, with races, lost replies and generated requests. test/model.py compares the whole of each report and statement from the built server with a plain model, before and after corrections. test/largest.py runs it on a full account, where a report takes up to about two seconds.

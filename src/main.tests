@@ -267,7 +267,7 @@ test "of requests that race for the same minutes, or with the contract's end, on
   })
 }
 
-test "a delete that races with a new row leaves no entry without a contract, or contract without a client" {
+test "a delete that races with a new entry or contract leaves neither without its parent" {
   with_server(() => {
     ann = ann_with(hourly)
     bolt = add_client(ann, "Bolt")

@@ -91,6 +91,7 @@ pub proof fn bills_stand(agreed: Agreement, work: [Work], earlier: YearMonth, la
   }
 }
 
+// Two lists of work that have the same billable entries are billed the same.
 pub proof fn only_billable_time_is_billed(
   agreed: Agreement,
   one: [Work],

@@ -28,7 +28,7 @@ fn reaches(sum: Totals, target: Price) -> Bool {
   sum.earned.units * 60 >= target.units * sum.spent()
 }
 
-test "a retainer that's repriced at its break-even fee reaches the target, and a cent less doesn't" (
+test "a retainer at its break-even fee reaches the target, and a cent less doesn't" (
   monthly: Retainer,
   has_ended: Bool,
   logged: List<Logged>,

@@ -53,6 +53,7 @@ pub fn of_contract(
     time_in_month(work, month, agreed.rounding, switch_minutes)
   }
 
+  // The bills are a run of the months, from `start` on.
   prove every count in 0..=months.size {
     months[..count].sum(each => each.earned.units)
       == bills[..min(max(count - start, 0), bills.size)].sum(bill => bill.earned.units)
@@ -111,6 +112,7 @@ pub proof fn time_is_counted_once(
   }
 }
 
+// These two restate the measures of time in plainer terms.
 pub proof fn time_spent_during(work: [Work], period: Period, switch_minutes: Int) {
   claim work.sum(entry => time_during(entry, period, Rounding {}, switch_minutes, :worked))
     == worked_during(work, period)

@@ -150,6 +150,7 @@ pub spec fn is_settlement(
     and (every month, usage in months {
       available(usage) == allowance.included_minutes + carried_into(months, month)
     })
+    // Each lot that was carried in is there, and they're spent in turn.
     and (every month, usage in months {
       is_spent_from(opening(allowance, months, month), usage, billed[month])
     })
