@@ -495,6 +495,26 @@ test "a client's month is judged on all of their contracts, and nobody else's" {
   })
 }
 
+test "a client who pays the target rate on several contracts isn't flagged for their rounding" {
+  with_server(() => {
+    at_target = `{"kind":"hourly","rate":100}`
+    ann = ann_with(at_target)
+    for _ in 0..2 { _ = add_contract(ann, 1, at_target) }
+    for month in ["2026-12", "2027-01", "2027-02"] {
+      for contract in 1..=3 { log(ann, contract, "{month}-0{contract} 09:00", 50) }  // 83.33 each
+    }
+
+    below_target = "months.0.below_target"
+    expect ann.get("/ranking").json_at("clients.0.true_rate") == "100.00"
+    expect flag(ann) == (0, "false")
+    expect ann.get("/clients/1/months?from=2027-02").json_at(below_target) == "false"
+
+    change(ann, "/me", `{"target_rate":100.01}`)
+    expect flag(ann) == (3, "true")
+    expect ann.get("/clients/1/months?from=2027-02").json_at(below_target) == "true"
+  })
+}
+
 // ## Who sees what
 
 test "nothing that's private changes what a client sees" {
