@@ -7,6 +7,7 @@ import ./contracts { Contract }
 import ./freelancers { Profile }
 import ./rules/calendar { Month, Period }
 import ./rules/history { History, amount_during, amount_in, time_during }
+import ./rules/money { Price }
 import ./rules/rounding { Rounding }
 import ./rules/sums
 import ./rules/timesheet { ClientWork, Work, work_on }
@@ -142,6 +143,20 @@ pub spec fn have_time_of(books: Books, histories: [ContractHistory], marked: [Wo
         each.contract.agreement.value.rounding,
         books.profile.switch_minutes,
       )
+  }
+}
+
+// Whether one of the client's contracts, taken by itself, paid too little for its time that month.
+pub spec fn has_short_contract(
+  histories: [ContractHistory],
+  client_id: Int,
+  month: Int,
+  target: Price,
+) -> Bool {
+  any each in histories {
+    each.contract.client_id == client_id
+      and each.months.get(month) is some(part)
+      and totals.falls_short(part, target)
   }
 }
 

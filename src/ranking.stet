@@ -71,6 +71,14 @@ pub fn ranking(loaded: Books, period: Period) -> Ranking {
     is_judged(line, loaded.client_history(all, line.id), loaded, period)
   }
 
+  // No month counts against a client who paid the target rate on each contract in it.
+  spec judged = underpaying.months_judged(period.to, loaded.this_month)
+  claim every line in result.clients {
+    every month in judged - line.months_below_target..judged {
+      books.has_short_contract(all, line.id, month, result.target_rate)
+    }
+  }
+
   claim every line in result.kinds { is_kind_line(line, all, period, result.target_rate) }
   claim is_best_first(result.kinds.map(line => line.figures.value.true_rate))
 

@@ -68,6 +68,13 @@ fn months_of(loaded: Books, client_id: Int, period: Period) -> Months {
       and line.below_target == (line.figures.value.shortfall > 0)
   }
 
+  // A client who paid the target rate on each contract isn't below it, however those were rounded.
+  claim every at, line in result.months {
+    if line.below_target {
+      books.has_short_contract(histories, client_id, first + at, result.target_rate)
+    }
+  }
+
   // Each month has all of this client's contracts, and nobody else's.
   claim every at, line in result.months {
     every measure: Measure {
