@@ -27,6 +27,6 @@ SPEC.md is silent on these. Each has the answer that the program gives today.
 - Clients with the same true rate are ranked in the order that they were added. Those who took no time have no rate, and come last.
 - A break-even rate or fee is rounded up to the cent. A retainer's is for the period asked about, and keeps its overage. A fixed fee's is for the whole project, with what's left of its estimate.
 - A project counts as finished from the start of its last month.
-- A month is below the target if a client's contracts together earned at least a whole cent too little for the time they took.
+- A month is below the target if a client's contracts together earned too little for the time they took, by at least a cent for each one that took any. That allows for their rounding, so a month can show a shortfall of a few cents without being below the target.
 - A ranking's flags are as of its last month, and look back before its first. The present month never counts toward a flag or against one.
 - There's no statement for a month until it has begun in some time zone.

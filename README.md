@@ -95,7 +95,7 @@ The proofs begin with the rows that a request has read, and end with its reply b
 - The clients add up to `overall` too, and its minutes worked and switching are those of the period's entries [4]. This takes it that each entry has one contract, and each contract one client, which the database's keys enforce.
 - On every line, the true and billed rates are right to the nearest cent, the break-even rate is the least that reaches the target, and the shortfall is the whole cents that are missing. A break-even fee is the least that pays for the time at the target rate, as NOTES.md defines it.
 - A ranking has each client once. Its clients, their contracts and its kinds are each in order of true rate.
-- `months_below_target` is the client's latest run of finished months below the target, and they're flagged exactly when it has reached `months_to_flag` [5].
+- `months_below_target` is the client's latest run of finished months below the target, and they're flagged exactly when it has reached `months_to_flag` [5]. A month in which each of their contracts paid the target rate never counts against them, however the cents were rounded.
 
 **Checked as it runs.** The database checks on every write that entries don't overlap, and that billable time is within its contract's months. Arithmetic is checked for overflow.
 

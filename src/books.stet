@@ -11,7 +11,8 @@ import ./rules/money { Price }
 import ./rules/rounding { Rounding }
 import ./rules/sums
 import ./rules/timesheet { ClientWork, Work, work_on }
-import ./rules/totals { Measure, amount }
+import ./rules/totals { Measure, Totals, amount }
+import ./rules/underpaying
 
 pub data Books {
   profile: Profile,
@@ -71,6 +72,27 @@ pub fn Books.client_history(self, histories: [ContractHistory], client_id: Int) 
 
   own = histories.filter(each => each.contract.client_id == client_id)
   history.combined(own.map(each => each.months), @this_month)
+}
+
+// Whether each month was below the target for one client. It's indexed as a History is.
+pub fn Books.bad_months(self, histories: [ContractHistory], client_id: Int) -> List<Bool> {
+  proved require every each in histories { each.months.size == calendar.number(@this_month) + 1 }
+  claim result.size == calendar.number(@this_month) + 1
+  claim every month, is_bad in result {
+    is_bad == underpaying.is_bad_month(parts_in(histories, client_id, month), @profile.target_rate)
+  }
+
+  claim every month, is_bad in result {
+    if is_bad {
+      has_short_contract(histories, client_id, month, @profile.target_rate)
+    }
+  }
+
+  own = histories.filter(each => each.contract.client_id == client_id)
+  List.filled_by(
+    calendar.number(@this_month) + 1,
+    month => underpaying.is_below_target(own.map(each => each.months[month]), @profile.target_rate),
+  )
 }
 
 // Each entry belongs to one contract, so together their histories have its time once.
@@ -144,6 +166,19 @@ pub spec fn have_time_of(books: Books, histories: [ContractHistory], marked: [Wo
         books.profile.switch_minutes,
       )
   }
+}
+
+// What each of the client's contracts came to in the month.
+spec fn parts_in(histories: [ContractHistory], client_id: Int, month: Int) -> [Totals] {
+  claim result.sum(part => part.earned.units)
+    == client_amount_in(histories, client_id, month, :earned)
+  claim result.sum(part => part.worked) == client_amount_in(histories, client_id, month, :worked)
+  claim result.sum(part => part.switching)
+    == client_amount_in(histories, client_id, month, :switching)
+
+  histories
+    .filter(each => each.contract.client_id == client_id)
+    .map(each => each.months.get(month) else Totals {})
 }
 
 // Whether one of the client's contracts, taken by itself, paid too little for its time that month.

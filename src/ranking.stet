@@ -68,7 +68,7 @@ pub fn ranking(loaded: Books, period: Period) -> Ranking {
 
   // A client's flag comes from their own months alone.
   claim every line in result.clients {
-    is_judged(line, loaded.client_history(all, line.id), loaded, period)
+    is_judged(line, loaded.bad_months(all, line.id), loaded, period)
   }
 
   // No month counts against a client who paid the target rate on each contract in it.
@@ -135,14 +135,14 @@ fn client_lines(
   claim is_permutation(result.map(line => line.id), loaded.clients.map(client => client.id.value))
   claim every line in result { is_client_line(line, loaded, histories, period) }
   claim every line in result {
-    is_judged(line, loaded.client_history(histories, line.id), loaded, period)
+    is_judged(line, loaded.bad_months(histories, line.id), loaded, period)
   }
 
   claim is_best_first(result.map(line => line.figures.value.true_rate))
 
   lines = loaded.clients.map(client => client_line(loaded, histories, outcomes, client, period))
   prove every line in lines {
-    is_judged(line, loaded.client_history(histories, line.id), loaded, period)
+    is_judged(line, loaded.bad_months(histories, line.id), loaded, period)
   }
 
   prove lines.map(line => line.id) == loaded.clients.map(client => client.id.value)
@@ -163,15 +163,14 @@ fn client_line(
   proved require are_outcomes(outcomes, loaded, histories, period)
   claim result.id == client.id.value and result.name == client.name
   claim is_client_line(result, loaded, histories, period)
-  claim is_judged(result, loaded.client_history(histories, result.id), loaded, period)
+  claim is_judged(result, loaded.bad_months(histories, result.id), loaded, period)
 
   target = loaded.profile.target_rate
   own = outcomes.filter(each => each.client_id == client.id.value)
   verdict = underpaying.judge(
-    loaded.client_history(histories, client.id.value),
+    loaded.bad_months(histories, client.id.value),
     period.to,
     loaded.this_month,
-    target,
     loaded.profile.months_to_flag,
   )
 
@@ -280,9 +279,9 @@ spec fn is_client_line(
     and is_best_first(line.contracts.map(part => part.figures.value.true_rate))
 }
 
-spec fn is_judged(line: ClientLine, months: [Totals], loaded: Books, period: Period) -> Bool {
+spec fn is_judged(line: ClientLine, is_bad: [Bool], loaded: Books, period: Period) -> Bool {
   judged = underpaying.months_judged(period.to, loaded.this_month)
-  underpaying.is_latest_run(line.months_below_target, months, judged, loaded.profile.target_rate)
+  underpaying.is_latest_run(line.months_below_target, is_bad, judged)
     and line.underpaying == (line.months_below_target >= loaded.profile.months_to_flag)
 }
 

@@ -65,7 +65,12 @@ fn months_of(loaded: Books, client_id: Int, period: Period) -> Months {
   claim every at, line in result.months {
     calendar.first_month.months_until(line.month) == first + at
       and has_right_rates(line.figures.value, result.target_rate)
-      and line.below_target == (line.figures.value.shortfall > 0)
+      and line.below_target == loaded.bad_months(histories, client_id)[first + at]
+  }
+
+  // Nobody is below the target without being shown a shortfall.
+  claim every line in result.months {
+    if line.below_target { line.figures.value.shortfall > 0 }
   }
 
   // A client who paid the target rate on each contract isn't below it, however those were rounded.
@@ -84,10 +89,11 @@ fn months_of(loaded: Books, client_id: Int, period: Period) -> Months {
   }
 
   target = loaded.profile.target_rate
-  all = loaded.client_history(loaded.histories(), client_id)
+  all = loaded.histories()
+  (sums, is_bad) = (loaded.client_history(all, client_id), loaded.bad_months(all, client_id))
   months = period.months().map(month => {
-    sum = all[calendar.number(month)]
-    MonthLine { month, below_target: sum.is_below(target), figures: Flat(figures(sum, target)) }
+    at = calendar.number(month)
+    MonthLine { month, below_target: is_bad[at], figures: Flat(figures(sums[at], target)) }
   })
 
   Months { target_rate: target, months }

@@ -156,7 +156,9 @@ class Books:
         return [c for c in self.contracts if c.client == client]
 
     def is_below(self, client, month):
-        return self.figures(self.of_client(client), [month])["shortfall"] > 0
+        own = self.of_client(client)
+        took_time = {e.contract.id for e in self.entries if e.contract.client == client and e.month == month}
+        return self.figures(own, [month])["shortfall"] >= money(max(len(took_time), 1))
 
     def contract_line(self, contract, months):
         line = {"id": contract.id, "title": contract.title, "kind": contract.kind, **self.figures([contract], months)}

@@ -56,23 +56,15 @@ pub fn Totals.break_even_rate(self, target: Price) -> Money? {
 }
 
 // How many whole cents the earnings are short of the target. Charges are rounded to the cent, so
-// if a part of one counted, a client who pays exactly the target rate could be below it.
+// if a part of one counted, a contract that pays exactly the target rate could be short.
 pub fn Totals.shortfall(self, target: Price) -> Money {
   claim is_shortfall(result, @earned.units, @worked + @switching, target)
-
-  // Nobody is shown a shortfall without being below the target, or the other way round.
   claim (result > 0) == falls_short(self, target)
 
-  Money.units(max(target.units * @spent() / 60 - @earned.units, 0))
-}
-
-pub fn Totals.is_below(self, target: Price) -> Bool {
-  claim result == falls_short(self, target)
-
   // Paying the target rate for all the time spent is always enough.
-  claim if @earned >= money.charge_for(@spent(), target) { not result }
+  claim if @earned >= money.charge_for(@spent(), target) { result == 0 }
 
-  @shortfall(target) > 0
+  Money.units(max(target.units * @spent() / 60 - @earned.units, 0))
 }
 
 // Puts the highest true rate first, and whatever took no time last.

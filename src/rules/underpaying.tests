@@ -1,5 +1,25 @@
 import time { YearMonth }
 
+test "rounding each contract's earnings to the cent doesn't put a month below the target" {
+  paid = Totals { earned: 83.33, worked: 50 }
+  short = Totals { earned: 83.32, worked: 50 }
+  expect not is_below_target([paid], 100) and is_below_target([short], 100)
+  expect not is_below_target([paid, paid, paid], 100)
+  expect not is_below_target([short, paid, paid], 100)
+  expect is_below_target([short, short, paid], 100)
+
+  // A fixed fee's share can lose more than half a cent, so two contracts are enough.
+  expect not is_below_target([paid, Totals { earned: 66.66, worked: 40 }], 100)
+
+  // A contract that took no time had nothing to round.
+  expect is_below_target([short, Totals {}], 100)
+}
+
+test "a month that took no time isn't below the target" {
+  expect not is_below_target([], 100) and not is_below_target([Totals {}], 100)
+  expect not is_below_target([Totals { earned: 1000 }], 100)
+}
+
 const bad = Totals { earned: 99.99, worked: 60 }
 const fair = Totals { earned: 100, worked: 60 }
 const idle = Totals {}
@@ -7,7 +27,8 @@ const idle = Totals {}
 // The history begins in January, and its last month is the present one. Three bad months flag.
 fn verdict(months: [Totals], as_of: Int = 12) -> (Int, Bool) {
   this_month = YearMonth { year: 2000, month: months.size }
-  found = judge(months, YearMonth { year: 2000, month: as_of }, this_month, 100, 3)
+  is_bad = months.map(month => is_below_target([month], 100))
+  found = judge(is_bad, YearMonth { year: 2000, month: as_of }, this_month, 3)
   (found.months_below_target, found.is_underpaying)
 }
 
