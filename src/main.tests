@@ -6,7 +6,7 @@ import tasks
 import server/access_test { Customer }
 import server/db { Schema }
 import server/request_search
-import server/scenarios { Reply, TestClient, anonymous, as_user, day, move_clock }
+import server/scenarios { Reply, TestClient, anonymous, as_user, day, move_clock, wait }
 import server/test_db
 import server/two_worlds
 
@@ -295,6 +295,33 @@ test "a retry gets the first reply, even if that was lost" {
     _ = simulate(only: [:lost_reply], () => try_log(ann, 1, "2026-10-05 09:00", 60))
     log(ann, 1, "2026-10-05 09:00", 60)
     expect ann.get("/entries").int_at("items.size") == 1
+  })
+}
+
+test "a freelancer's writes are limited, so the replies kept for retries can't fill the database" {
+  test_db.run(main, database.Migrations.steps, settings: ["WRITES_PER_DAY=10"], () => {
+    (ann, bo) = (ann_with(hourly), add_freelancer("bo"))
+    log(ann, 1, "2026-10-05 09:00", 60)
+    acme = as_client(ann, 1)  // That's her fourth write.
+
+    // These add no row of hers, and several come at once.
+    paths = ["/me", "/contracts/1", "/entries/1"]
+    statuses = tasks.map_index(12, i => {
+      ann.with_header("idempotency-key", "k{i}").patch(paths[i % 3], `{}`).status()
+    })
+
+    expect statuses.sorted() == List.filled(6, 200) + List.filled(6, 429)
+    expect test_db.rows("select key from acted_once").size == 6
+    expect try_log(ann, 1, "2026-10-06 09:00", 60).status() == 429
+    expect ann.delete("/entries/1").status() == 429
+
+    // She and her client can still read, and nobody else is held up.
+    expect ann.get("/entries").int_at("items.size") == 1
+    expect acme.get("/usage/2026-10").status() == 200
+    change(bo, "/me", `{"name":"Bo"}`)
+
+    wait(25h)
+    log(ann, 1, "2026-10-06 09:00", 60)
   })
 }
 
