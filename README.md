@@ -7,7 +7,7 @@ Postgres 14 or later has to be installed.
     export ADMIN_TOKEN=$(openssl rand -hex 16)
     stet run    # builds it, and serves http://127.0.0.1:8080 on a development database
 
-For production, `stet release` builds it in out/. It reads ADMIN_TOKEN and DATABASE_URL, and optionally HOST, PORT and HOSTS (the names that it answers to).
+For production, `stet release` builds it in out/. It reads ADMIN_TOKEN and DATABASE_URL, and optionally HOST, PORT, HOSTS (the names that it answers to) and WRITES_PER_DAY.
 
 With the same ADMIN_TOKEN in another shell, on an empty database:
 
@@ -63,7 +63,7 @@ Defaults are in brackets. Amounts are in the freelancer's one currency, with up 
   - `retainer` has a `monthly_fee`, `included_minutes`, an `overage_rate`, `rollover_months` (0), for how long unused minutes last, and `rollover_cap_minutes` (none), for how many of a month's can roll over.
 - **An entry:** `contract_id`, `day`, `start`, `minutes`, `billable` (true) and a private `note`.
 
-An account holds up to 1,000 clients, 1,000 contracts and 100,000 entries, in the years 2000 to 2099. No price can be over 100,000,000.
+An account holds up to 1,000 clients, 1,000 contracts and 100,000 entries, in the years 2000 to 2099. No price can be over 100,000,000. A freelancer can send WRITES_PER_DAY writes (200,000) in any 24 hours, and then gets 429. Each copy of the server keeps its own count, from when it started.
 
 ## The figures
 | Field | Meaning |

@@ -11,6 +11,7 @@ import server/row_ids
 import server/tables
 import server/verbs
 import ./contracts { Contract }
+import ./quota
 import ./rules/timesheet { Work }
 
 // ## Callers
@@ -48,9 +49,14 @@ pub check Freelancer { owner: auth.Owner }
 
 pub Freelancer is verbs.Caller<Text> {
   checks = ["freelancer"]
+
   fn admit(take by: SignedIn<Text>, _given: (), edit _tx: verbs.NoDatabase) -> Freelancer {
     if by.role != Int(Role.freelancer) { fail error.forbidden() }
     Freelancer { owner: by.owner() }
+  }
+
+  fn enter(by: SignedIn<Text>, request: http.Request) {
+    if request.may_write() { quota.count_write(by.id) }
   }
 }
 

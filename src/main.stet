@@ -16,6 +16,7 @@ import ./contracts
 import ./database
 import ./entries
 import ./freelancers
+import ./quota
 import ./reports
 import ./usage
 
@@ -51,6 +52,7 @@ fn main() {
     fail config.invalid("ADMIN_TOKEN", "it's under 16 bytes, so it could be guessed")
   }
 
+  write_limit = quota.write_limit()
   http_config = http.Config { max_body: 65_536, staff_role: Int(Role.admin) }
 
   // Check the settings first, since a migration can't be undone.
@@ -64,7 +66,7 @@ fn main() {
   // Up to four cores serve requests. They share what's created above, and the database's
   // connections.
   cores.each(config.core_count(port), _ => {
-    with Db = opened {
+    with Db = opened, settings.Given = settings.give(write_limit) {
       http.serve(
         host,
         port,

@@ -1,5 +1,7 @@
 // How much one freelancer may store. A report reads all of it, so these also bound its cost.
 import error
+import settings
+import server/rate
 
 pub const max_clients = 1_000
 pub const max_contracts = 1_000
@@ -10,4 +12,19 @@ pub fn check_room(stored: Int, most: Int) {
   if stored >= most {
     fail error.conflict("This account has no room for another.", code: "over_quota")
   }
+}
+
+// A write's reply is kept for a day in case it's retried, even if the write added no row. The
+// default lets a full account be imported in one day, with nearly as many corrections.
+pub data WriteLimit { per_day: Int }
+
+pub fn write_limit() -> WriteLimit {
+  WriteLimit { per_day: settings.int("WRITES_PER_DAY", 1, 1_000_000_000) else (2 * max_entries) }
+}
+
+// Fails with 429 once the caller has used up the day's writes. Each copy of the server counts its
+// own.
+pub fn count_write(caller: Str) {
+  limit = settings.Given<WriteLimit>.get()
+  rate.enforce(rate.Rate { name: "writes", n: limit.per_day, per: 24h }, caller)
 }
