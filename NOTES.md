@@ -3,13 +3,18 @@
 SPEC.md is silent on these. Each has the answer that the program gives today.
 - **Do rolled-over hours go before the month's own?** Yes. All hours are used oldest first, so the client loses as few as possible.
 - **Who bears a switch?** The client that she switches to, whenever the entry before it on the same day was another client's.
-- **When is a fixed fee earned?** In step with the project's billable time. Until its last month, that's measured against the estimate, so that the first hour doesn't seem to earn the whole fee.
-- **Does a month without work continue a run of bad months?** No. It has no rate, so it ends the run, and clears the flag.
+- **When is a fixed fee earned?** In step with the project's billable time. Until its last month, that's measured against the estimate, so that the first hour doesn't seem to earn the whole fee. If all of its time is logged as unbilled, it earns nothing before its last month, and even a client who pays well can be flagged. Sharing it by all the time worked would avoid that.
+- **Is a project finished when its last month begins, or when that's over?** When it begins. So on that day, a project that's a tenth done seems to pay ten times as much in its earlier months, which can clear a flag, and its break-even fee leaves out the work to come. Waiting would avoid that, but understate one that really has finished under its estimate until the month is over.
+- **Does a month without work continue a run of bad months?** No. It has no rate, so it ends the run, and clears the flag, even after eleven bad months. So a holiday clears every flag. Such months could be skipped instead.
+- **Should a retainer's hours survive a change of price?** They don't. A new price takes a new contract, so the hours that had rolled over expire early, and the client can be charged overage that they'd have covered. Nor do two retainers that run together share their hours. Avoiding it takes prices with dates, or a contract that continues another.
+- **Where does a client rank who paid a fee and took no time?** Last, below even the worst payer, since they have no rate. They could as well be first.
+- **What happens when the clocks change?** Nothing. Overlaps go by the clock's face, so work in the hour that's repeated can be refused as logged already, and has to be given another start.
+- **How many writes may a freelancer send?** 200,000 a day, unless WRITES_PER_DAY is set. There has to be some limit, since each one's reply may be kept for a day. With the longest notes, that many can still take about 2.5 GB.
 - **May a freelancer learn how busy the service is?** Today she can. Clients, contracts and entries are each numbered across all freelancers, so the id of her new one tells how many others have been added, though not whose they are or what they hold. With only two freelancers, that falls short of rule 6. Mending it takes random ids, and another way to order lists and ties.
 
 ## Rules that must always hold
 1. Rolled-over hours are used oldest first, and never after they expire.
-2. A client never pays overage while hours that they've paid for are left, and no hour is used twice.
+2. A client never pays overage on a retainer while it has hours left, and no hour is used twice.
 3. Billing increments change what is charged, but never the minutes recorded as worked.
 4. Every minute that I spend and every cent that I earn is counted once in my true rate.
 5. A client is flagged as underpaying only after enough consecutive months below my target rate.

@@ -52,7 +52,7 @@ Every caller sends a bearer token, which is shown only when it's issued.
 | Client | `GET /usage/:month` | Each contract's billed minutes and charge, and a retainer's allowance and overage |
 | Anyone | `GET /healthz` | Whether it's up |
 
-The two reports take months as `from` and `to`, and by default cover the last twelve finished ones. Add `to=` the present month to include it. A list has `items`, and a `next` to pass as `after`. A PATCH changes just the fields that it sends. A write can be retried safely with an `Idempotency-Key` header.
+The two reports take months as `from` and `to`, and by default cover the last twelve finished ones. Add `to=` the present month to include it. A list has `items`, and a `next` to pass as `after`. A PATCH changes just the fields that it sends. A write can be retried safely for a day with an `Idempotency-Key` header. A token is never sent twice, so a retry of a `/token` route issues another. A retry of `POST /freelancers` gets 409 without the first one's id or token, so add her again under a new key.
 
 Defaults are in brackets. Amounts are in the freelancer's one currency, with up to two decimal places.
 - **Settings:** `name`, `target_rate`, `switch_minutes` (15), `months_to_flag` (3) and `time_zone` (UTC).
@@ -79,7 +79,7 @@ An account holds up to 1,000 clients, 1,000 contracts and 100,000 entries, in th
 A rate is null if there was no time to divide by. NOTES.md has the finer rules.
 
 ## What's proved, and what's tested
-The proofs begin with the rows that a request has read, and end with its reply before that's written as JSON. They cover every call that returns. The numbers in brackets are NOTES.md's rules.
+The proofs begin with the rows that a request has read, and end with the statement or report that's made from them. They cover every call that returns. The numbers in brackets are NOTES.md's rules.
 
 **Proved of a statement**
 - It has one line for each of the client's contracts that covers the month, and its charge is their sum. A line's billed minutes are that contract's billable entries in the month, each rounded as the contract says [3].
@@ -95,13 +95,14 @@ The proofs begin with the rows that a request has read, and end with its reply b
 - The clients add up to `overall` too, and its minutes worked and switching are those of the period's entries [4]. This takes it that each entry has one contract, and each contract one client, which the database's keys enforce.
 - On every line, the true and billed rates are right to the nearest cent, the break-even rate is the least that reaches the target, and the shortfall is the whole cents that are missing. A break-even fee is the least that pays for the time at the target rate, as NOTES.md defines it.
 - A ranking has each client once. Its clients, their contracts and its kinds are each in order of true rate.
-- `months_below_target` is the client's latest run of finished months below the target, and they're flagged exactly when it has reached `months_to_flag` [5]. A month in which each of their contracts paid the target rate never counts against them, however the cents were rounded.
+- `months_below_target` is the client's latest run of finished months below the target, and they're flagged exactly when it has reached `months_to_flag` [5]. A month counts against them only if one of their contracts, taken by itself, fell short by at least a whole cent.
 
 **Checked as it runs.** The database checks on every write that entries don't overlap, and that billable time is within its contract's months. Arithmetic is checked for overflow.
 
 **Only tested**
-- The SQL: what's saved, which rows a caller's request reads, and that entries are read in order of time. So too are signing in, reading a request, and writing its JSON.
+- The SQL: what's saved, which rows a caller's request reads, and that entries are read in order of time. So too are signing in, the quotas and the limit on writes, reading a request, and writing its JSON.
+- That a freelancer's routes send the report or statement that she asked for, unchanged.
 - Which month is the present one, which period a report covers, the order of ties, and the names and titles in a ranking.
 - The rest of rule 6. One test tries a freelancer's and a client's tokens on another's data, on every route but the admin's two. Two more play a scene with different secrets, call every route as an outsider, and compare each reply and refusal. A client can't tell that there's any unbilled time, note, change of settings or other client. Another freelancer can't tell what the rows hold, but her ids do tell her how many have been added (NOTES.md). Nothing checks how long a reply takes.
 
-The tests run the server on a real Postgres, with races, lost replies and generated requests. test/model.py compares the whole of each report and statement from the built server with a plain model, before and after corrections. test/largest.py runs it on a full account, where a report takes up to about two seconds.
+The tests run the server on a real Postgres, with races, lost replies and generated requests. test/model.py compares the whole of each report and statement from the built server with a plain model, before and after corrections. test/largest.py runs it on a full account, where a report takes up to a few seconds.
