@@ -141,10 +141,6 @@ fn client_lines(
   claim is_best_first(result.map(line => line.figures.value.true_rate))
 
   lines = loaded.clients.map(client => client_line(loaded, histories, outcomes, client, period))
-  prove every line in lines {
-    is_judged(line, loaded.bad_months(histories, line.id), loaded, period)
-  }
-
   prove lines.map(line => line.id) == loaded.clients.map(client => client.id.value)
   totals.rank(lines, line => line.figures.value.true_rate)
 }

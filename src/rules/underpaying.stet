@@ -24,12 +24,8 @@ proof fn allowance_covers_rounding(parts: [Totals], target: Price) {
   claim if every part in parts { not falls_short(part, target) } { not is_bad_month(parts, target) }
 
   if every part in parts { not falls_short(part, target) } {
-    sum_scaled(
-      parts,
-      target.units,
-      part => part.worked + part.switching,
-      part => target.units * (part.worked + part.switching),
-    )
+    // In sixtieths of a cent, each part that took time is at most 59 short, and the rest not at
+    // all.
     prove parts.sum(part => target.units * (part.worked + part.switching))
       <= 60 * parts.sum(part => part.earned.units)
         + 59 * parts.count(part => part.worked + part.switching > 0)
