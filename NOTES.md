@@ -1,37 +1,34 @@
 # Notes
 ## Open questions
-SPEC.md is silent on these. Each has the answer that the program gives today.
-- **Do rolled-over hours go before the month's own?** Yes. All hours are used oldest first, so the client loses as few as possible.
-- **Who bears a switch?** The client that she switches to, whenever the entry before it on the same day was another client's.
-- **When is a fixed fee earned?** In step with the project's billable time. Until its last month, that's measured against the estimate, so that the first hour doesn't seem to earn the whole fee. If all of its time is logged as unbilled, it earns nothing before its last month, and even a client who pays well can be flagged. Sharing it by all the time worked would avoid that.
-- **Is a project finished when its last month begins, or when that's over?** When it begins. So on that day, a project that's a tenth done seems to pay ten times as much in its earlier months, which can clear a flag, and its break-even fee leaves out the work to come. Waiting would avoid that, but understate one that really has finished under its estimate until the month is over.
-- **Does a month without work continue a run of bad months?** No. It has no rate, so it ends the run, and clears the flag, even after eleven bad months. So a holiday clears every flag. Such months could be skipped instead.
-- **Should a retainer's hours survive a change of price?** They don't. A new price takes a new contract, so the hours that had rolled over expire early, and the client can be charged overage that they'd have covered. Nor do two retainers that run together share their hours. Avoiding it takes prices with dates, or a contract that continues another.
-- **Where does a client rank who paid a fee and took no time?** Last, below even the worst payer, since they have no rate. They could as well be first.
-- **What happens when the clocks change?** Nothing. Overlaps go by the clock's face, so work in the hour that's repeated can be refused as logged already, and has to be given another start.
-- **How many writes may a freelancer send?** 200,000 a day, unless WRITES_PER_DAY is set. There has to be some limit, since each one's reply may be kept for a day. With the longest notes, that many can still take about 2.5 GB.
-- **May a freelancer learn how busy the service is?** Today she can. Clients, contracts and entries are each numbered across all freelancers, so the id of her new one tells how many others have been added, though not whose they are or what they hold. With only two freelancers, that falls short of rule 6. Mending it takes random ids, and another way to order lists and ties.
+None.
 
 ## Rules that must always hold
 1. Rolled-over hours are used oldest first, and never after they expire.
 2. A client never pays overage on a retainer while it has hours left, and no hour is used twice.
 3. Billing increments change what is charged, but never the minutes recorded as worked.
 4. Every minute that I spend and every cent that I earn is counted once in my true rate.
-5. A client is flagged as underpaying only after enough consecutive months below my target rate.
-6. A client sees only their own billable usage, and another freelancer sees nothing of mine.
+5. A client is flagged as underpaying only after `months_to_flag` consecutive finished months below my target rate, with no idle month among them.
+6. A client sees only their own billable usage, and another freelancer sees nothing of mine. That covers what my records hold and whose they are, and not the count of rows in the whole service.
+7. Once a project's last month is over, its months' earnings add up to its fee, and they never exceed it.
 
 ## Other rules
-- A minute is logged once, so entries can't overlap. An entry can't run past midnight, or be on a day that hasn't come in the freelancer's time zone.
+- A minute is logged once, so entries can't overlap, going by the clock's face. An entry can't run past midnight, or be on a day that hasn't come in the freelancer's time zone.
+- The client that I switch to bears the switch, whenever the entry before it on the same day was another client's.
 - Billable time has to be within its contract's months. Unbilled time, such as a pitch or chasing an invoice, can be outside them.
 - A contract with entries can't be deleted, and nor can a client with contracts.
 - Each billable entry is rounded by itself, and a contract's charge for a month is rounded to the nearest cent.
-- A retainer runs for whole calendar months, with no proration. Its unused hours expire when it ends, and don't pass to another contract.
-- A fixed fee is charged in the project's last month.
+- A retainer runs for whole calendar months, with no proration. Its unused hours expire when it ends.
+- All hours are used oldest first, so rolled-over ones go before the month's own.
+- Hours never pass from one contract to another, even one that only changes the price.
+- A fixed fee is charged in the project's last month, and earned in step with its billable time. Until the project is finished, that's measured against its estimate.
 - Nothing is locked. A correction to an entry, a contract or a setting applies to past months too, so to change a price from now on, end the contract and add another.
 - A client's statement has their contracts' titles, so a title isn't private. An entry's note is, and so is a contract's id, which counts the contracts before it.
-- Clients with the same true rate are ranked in the order that they were added. Those who took no time have no rate, and come last.
+- Among clients, their contracts and the kinds, lines that earned something and took no time come first, then those with a rate, then those with neither time nor earnings. Lines within the first or last group are ties, whatever they earned.
+- Clients or contracts that tie go in the order that they were added, and kinds in the order that their earliest listed contracts were.
 - A break-even rate or fee is rounded up to the cent. A retainer's is for the period asked about, and keeps its overage. A fixed fee's is for the whole project, with what's left of its estimate.
 - A project counts as finished from the start of its last month.
 - A month is below the target if a client's contracts together earned too little for the time they took, by at least a cent for each one that took any. That allows for their rounding, so a month can show a shortfall of a few cents without being below the target.
+- A client's month is *idle* if they took no time, earned me nothing, and have a contract that covers it. It isn't below the target. Once a run has reached `months_to_flag`, an idle month neither ends it nor adds to it, and later months below the target add to it. Before that, an idle month ends the run. Any other month that isn't below the target ends it too, including one with a fee and no time.
 - A ranking's flags are as of its last month, and look back before its first. The present month never counts toward a flag or against one.
 - There's no statement for a month until it has begun in some time zone.
+- I can send 200,000 writes a day, unless WRITES_PER_DAY is set.

@@ -63,6 +63,10 @@ Defaults are in brackets. Amounts are in the freelancer's one currency, with up 
   - `retainer` has a `monthly_fee`, `included_minutes`, an `overage_rate`, `rollover_months` (0), for how long unused minutes last, and `rollover_cap_minutes` (none), for how many of a month's can roll over.
 - **An entry:** `contract_id`, `day`, `start`, `minutes`, `billable` (true) and a private `note`.
 
+Log a project's own work as billable, though its fee is fixed. The fee is earned in step with billable time, so a project whose time is all unbilled earns nothing until it's finished, and even a client who pays well can be flagged.
+
+Entries can't overlap, and that goes by the clock's face. So when the clocks go back, work in the repeated hour can be refused as logged already, and has to be given another start.
+
 An account holds up to 1,000 clients, 1,000 contracts and 100,000 entries, in the years 2000 to 2099. No price can be over 100,000,000. A freelancer can send WRITES_PER_DAY writes (200,000) in any 24 hours, and then gets 429. Each copy of the server keeps its own count, from when it started.
 
 ## The figures
@@ -103,6 +107,6 @@ The proofs begin with the rows that a request has read, and end with the stateme
 - The SQL: what's saved, which rows a caller's request reads, and that entries are read in order of time. So too are signing in, the quotas and the limit on writes, reading a request, and writing its JSON.
 - That a freelancer's routes send the report or statement that she asked for, unchanged.
 - Which month is the present one, which period a report covers, the order of ties, and the names and titles in a ranking.
-- The rest of rule 6. One test tries a freelancer's and a client's tokens on another's data, on every route but the admin's two. Two more play a scene with different secrets, call every route as an outsider, and compare each reply and refusal. A client can't tell that there's any unbilled time, note, change of settings or other client. Another freelancer can't tell what the rows hold, but her ids do tell her how many have been added (NOTES.md). Nothing checks how long a reply takes.
+- The rest of rule 6. One test tries a freelancer's and a client's tokens on another's data, on every route but the admin's two. Two more play a scene with different secrets, call every route as an outsider, and compare each reply and refusal. A client can't tell that there's any unbilled time, note, change of settings or other client. Another freelancer can't tell what the rows hold, but her ids do tell her how many have been added, since clients, contracts and entries are each numbered across the whole service. Nothing checks how long a reply takes.
 
 The tests run the server on a real Postgres, with races, lost replies and generated requests. test/model.py compares the whole of each report and statement from the built server with a plain model, before and after corrections. test/largest.py runs it on a full account, where a report takes up to a few seconds.
