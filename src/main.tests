@@ -508,6 +508,47 @@ test "a client is flagged once a third bad month is over, by the freelancer's ow
   })
 }
 
+// It's a tenth done, at 50 an hour, and the present month is its last.
+fn ann_with_a_late_project() -> TestClient {
+  ann = ann_with(`{"kind":"fixed","fee":5000,"estimated_minutes":6000}`)
+  change(ann, "/contracts/1", `{"first_month":"2026-12","last_month":"2027-03"}`)
+  for month in ["2026-12", "2027-01", "2027-02"] { log(ann, 1, "{month}-05 09:00", 200) }
+  ann
+}
+
+// What it has earned, its true rate and its break-even fee, and then its client's flag.
+fn project_figures(me: TestClient) -> Text {
+  ranking = me.get("/ranking")
+  ["earned", "true_rate", "contracts.0.break_even_fee", "months_below_target", "underpaying"]
+    .map(field => ranking.json_at("clients.0.{field}"))
+    .join(" ")
+}
+
+const by_estimate: Str = "500.00 50.00 10000.00 3 true"
+const as_finished: Str = "5000.00 500.00 1000.00 0 false"
+
+test "a project goes by its estimate until its last month is over, by the freelancer's own clock" {
+  with_server(() => {
+    ann = ann_with_a_late_project()
+    expect project_figures(ann) == by_estimate
+    expect as_client(ann, 1).get("/usage/2027-03").json_at("charge") == "5000.00"
+
+    move_clock(day * 31)  // To 09:00 UTC on April 1
+    expect project_figures(ann) == as_finished
+    change(ann, "/me", `{"time_zone":"Pacific/Honolulu"}`)
+    expect project_figures(ann) == by_estimate
+  })
+}
+
+test "an earlier last month or a lower estimate shows a project's final figures at once" {
+  correction = each(`{"last_month":"2027-02"}`, `{"terms":{"estimated_minutes":600}}`)
+  with_server(() => {
+    ann = ann_with_a_late_project()
+    change(ann, "/contracts/1", correction)
+    expect project_figures(ann) == as_finished
+  })
+}
+
 test "a client's month is judged on all of their contracts, and nobody else's" {
   with_server(() => {
     ann = ann_with_three_clients()
