@@ -61,3 +61,20 @@ test "a finished project at its break-even fee reaches the target, and a cent le
     expect reaches(totals.add_up(months_of(repriced, logged)), target) == (price == least)
   }
 }
+
+test "until a project's last month is over, no date changes its earnings or its break-even fee" (
+  fixed: Fixed,
+  logged: List<Logged>,
+  target: Target,
+) {
+  // All of its work is done by June.
+  (june, last, now) = (in_2026(6), in_2026(8), in_2026(each(6..=8)))
+  period = Period { from: in_2026(1), to: june }
+  open = Agreement { title: "Work", terms: AsText(:fixed(fixed)), first_month: period.from }
+  dated = Agreement { ..open, last_month: last }
+
+  before = history.of_contract(open, work_of(logged), 15, june)
+  after = history.of_contract(dated, work_of(logged), 15, now)
+  expect after[..before.size] == before and totals.add_up(after) == totals.add_up(before)
+  expect fee(dated, after, period, now, target) == fee(open, before, period, june, target)
+}
