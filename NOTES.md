@@ -26,7 +26,7 @@ None.
 - Among clients, their contracts and the kinds, lines that earned something and took no time come first, then those with a rate, then those with neither time nor earnings. Lines within the first or last group are ties, whatever they earned.
 - Clients or contracts that tie go in the order that they were added, and kinds in the order that their earliest listed contracts were.
 - A break-even rate or fee is rounded up to the cent. A retainer's is for the period asked about, and keeps its overage. A fixed fee's is for the whole project, with what's left of its estimate.
-- A project counts as finished from the start of its last month.
+- A project counts as finished only once its last month is over, in my time zone.
 - A month is below the target if a client's contracts together earned too little for the time they took, by at least a cent for each one that took any. That allows for their rounding, so a month can show a shortfall of a few cents without being below the target.
 - A client's month is *idle* if they took no time, earned me nothing, and have a contract that covers it. It isn't below the target. Once a run has reached `months_to_flag`, an idle month neither ends it nor adds to it, and later months below the target add to it. Before that, an idle month ends the run. Any other month that isn't below the target ends it too, including one with a fee and no time.
 - A ranking's flags are as of its last month, and look back before its first. The present month never counts toward a flag or against one.

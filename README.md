@@ -59,7 +59,7 @@ Defaults are in brackets. Amounts are in the freelancer's one currency, with up 
 - **A contract:** `title`, `terms`, `first_month`, `last_month` (none), and `rounding`, which has `increment_minutes` (1) and a `direction` of `up`, `nearest` or `down` (up).
 - **Its terms** have a `kind`, which can't be changed later:
   - `hourly` has a `rate`.
-  - `fixed` has a `fee` and `estimated_minutes`. Set `last_month` when the project is finished.
+  - `fixed` has a `fee` and `estimated_minutes`. The fee is charged in `last_month`. The project counts as finished once that month is over in your time zone, and until then its earnings and break-even fee go by the estimate. If you finish early, lower the estimate to the minutes billed to see the final figures at once. A project with no billed minutes has to wait.
   - `retainer` has a `monthly_fee`, `included_minutes`, an `overage_rate`, `rollover_months` (0), for how long unused minutes last, and `rollover_cap_minutes` (none), for how many of a month's can roll over.
 - **An entry:** `contract_id`, `day`, `start`, `minutes`, `billable` (true) and a private `note`.
 
@@ -93,7 +93,7 @@ The proofs begin with the rows that a request has read, and end with the stateme
 - Unbilled time, switches and work on other contracts make no difference to it. A client is sent the statement of the rows read for them, with nothing added and no contract's id [6].
 
 **Proved of the reports**
-- A contract's month has each minute logged in it once, whatever the rounding, and an allowance for each switch. It earns what it's charged, except that a fixed fee is shared among its months. Each share is within a cent of its part, and they add up to the fee once the project is finished [3, 4].
+- A contract's month has each minute logged in it once, whatever the rounding, and an allowance for each switch. It earns what it's charged, except that a fixed fee is shared among its months. Each share is within a cent of its part, which goes by the estimate until the project overruns that or its last month is over. The shares never exceed the fee, and add up to it once that month is over [3, 4, 7].
 - A switch is counted exactly when an entry follows another client's on the same day.
 - Each line for a contract, a client, a kind or a client's month has the earnings and the time of just its own contracts and months. A client's contracts add up to the client, and the kinds add up to `overall` [4].
 - The clients add up to `overall` too, and its minutes worked and switching are those of the period's entries [4]. This takes it that each entry has one contract, and each contract one client, which the database's keys enforce.

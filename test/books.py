@@ -78,7 +78,7 @@ class Books:
         return sum(e.billed() for e in self.entries if e.contract.id == contract.id and e.month in months)
 
     def is_finished(self, contract):
-        return contract.last is not None and contract.last <= self.now
+        return contract.last is not None and contract.last < self.now
 
     def settle(self, contract, month):
         """A retainer's overage and lots in one month. There's a token for each minute, marked with its month."""
@@ -112,8 +112,10 @@ class Books:
             return 0
         by_end_of = lambda m: self.billed(contract, range(m + 1))
         whole = max(by_end_of(self.now), 0 if self.is_finished(contract) else contract.estimate)
-        if contract.kind != "fixed" or whole == 0:
+        if contract.kind != "fixed":
             return self.charge(contract, month)
+        if whole == 0:
+            return self.charge(contract, month) if self.is_finished(contract) else 0
         return contract.price * by_end_of(month) // whole - contract.price * by_end_of(month - 1) // whole
 
     def figures(self, contracts, months):

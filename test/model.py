@@ -156,6 +156,9 @@ def compare(seed, rng, me, books):
         met["project within its estimate"] += is_project and is_open and 0 < billed < contract.estimate
         met["project past its estimate"] += is_project and is_open and billed > contract.estimate
         met["project that ends this month"] += is_project and contract.last == books.now
+        met["project within its estimate in its last month"] += (
+            is_project and contract.last == books.now and 0 < billed < contract.estimate
+        )
         met["project that ended with no time"] += is_project and not is_open and billed == 0
         met["work this month"] += books.billed(contract, [books.now]) > 0
         met["contract that hasn't begun"] += contract.first > books.now

@@ -4,7 +4,7 @@ import sql { Row }
 import time { YearMonth }
 import ./calendar { Month, Period }
 import ./rounding { Rounding }
-import ./terms { Bill, Terms }
+import ./terms { Bill, Stage, Terms }
 import ./timesheet { Work }
 
 pub type Title = Text where 1 <= it.char_count() <= 200
@@ -31,8 +31,12 @@ pub fn Agreement.months_during(self, period: Period) -> Size {
   max(max(@first_month, period.from).months_until(last) + 1, 0)
 }
 
-pub fn Agreement.ends_by(self, month: YearMonth) -> Bool {
-  @last_month is some(last) and last <= month
+pub fn Agreement.stage_in(self, month: YearMonth) -> Stage {
+  claim (result is :in_last_month) == (@last_month == month)
+  claim (result is :finished) == is_over(self, month)
+
+  last = @last_month else return :running
+  if month < last { :running } else if month == last { :in_last_month } else { :finished }
 }
 
 // The minutes billed in each of the contract's months, up to and including `through`.
@@ -47,22 +51,24 @@ pub fn Agreement.billed_minutes(self, work: [Work], through: YearMonth) -> List<
   timesheet.by_month(work, @rounding, @first_month, count).map(tally => tally.billed)
 }
 
-// The bills for those months.
+// The bills for those months, as they stand during `through`.
 pub fn Agreement.bills(self, work: [Work], through: YearMonth) -> List<Bill> {
   claim result.size == months_through(self, through)
   claim terms.are_bills_for(
     @terms.value,
     result,
     @billed_minutes(work, through),
-    has_ended(self, through),
+    @stage_in(through),
   )
 
-  // Once the contract has ended, it has earned just what it has charged.
-  claim if has_ended(self, through) {
+  // Once its last month is over, the contract has earned just what it has charged.
+  claim if is_over(self, through) {
     result.sum(bill => bill.earned.units) == result.sum(bill => bill.charge.units)
   }
 
-  @terms.value.bills(@billed_minutes(work, through), @ends_by(through))
+  claim keeps_to_fee(self, result.sum(bill => bill.earned.units), through)
+
+  @terms.value.bills(@billed_minutes(work, through), @stage_in(through))
 }
 
 // A statement bills a contract through its own month, and a report through the present one. They
@@ -85,7 +91,7 @@ pub proof fn bills_stand(agreed: Agreement, work: [Work], earlier: YearMonth, la
         now,
         agreed.billed_minutes(work, earlier),
         agreed.billed_minutes(work, later),
-        has_ended(agreed, later),
+        agreed.stage_in(later),
       )
     }
   }
@@ -131,6 +137,13 @@ pub spec fn months_through(agreed: Agreement, through: YearMonth) -> Int {
   if agreed.last_month is some(last) { min(begun, months_in(agreed, last) + 1) } else { begun }
 }
 
-pub spec fn has_ended(agreed: Agreement, through: YearMonth) -> Bool {
-  agreed.last_month is some(last) and months_in(agreed, last) <= months_in(agreed, through)
+// Whether the contract's last month came before `month`.
+pub spec fn is_over(agreed: Agreement, month: YearMonth) -> Bool {
+  agreed.last_month is some(last) and months_in(agreed, last) < months_in(agreed, month)
+}
+
+// A project never earns more than its fee, and has earned all of it once its last month is over.
+pub spec fn keeps_to_fee(agreed: Agreement, earned_cents: Int, month: YearMonth) -> Bool {
+  :fixed(fixed) = agreed.terms.value else return true
+  earned_cents == fixed.fee.units or (earned_cents < fixed.fee.units and not is_over(agreed, month))
 }

@@ -22,8 +22,8 @@ pub fn fee(
     :hourly(_) => none
     :fixed(fixed) => {
       whole = totals.add_up(months)
-      covered =
-        fixed_fee.minutes_covered(whole.billed, fixed.estimated_minutes, agreed.ends_by(this_month))
+      is_finished = agreed.stage_in(this_month) is :finished
+      covered = fixed_fee.minutes_covered(whole.billed, fixed.estimated_minutes, is_finished)
       least_fee(whole.spent() + covered - whole.billed, target, fees: 1, other_income: 0)
     }
     :retainer(retainer) => {
@@ -64,7 +64,7 @@ pub spec fn is_break_even_fee(
     :fixed(fixed) => {
       spent = months.sum(each => each.worked) + months.sum(each => each.switching)
       left = max(fixed.estimated_minutes - months.sum(each => each.billed), 0)
-      to_come = if agreement.has_ended(agreed, this_month) { 0 } else { left }
+      to_come = if agreement.is_over(agreed, this_month) { 0 } else { left }
       shown is some(least) and is_least_fee(least, spent + to_come, target, 1, 0)
     }
     :retainer(retainer) => {

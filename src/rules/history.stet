@@ -29,6 +29,7 @@ pub fn of_contract(
   spec due = agreed.bills(work, this_month)
   claim has_earnings_of(result, due, agreed.first_month)
   claim result.sum(each => each.earned.units) == due.sum(bill => bill.earned.units)
+  claim agreement.keeps_to_fee(agreed, result.sum(each => each.earned.units), this_month)
 
   bills = agreed.bills(work, this_month)
   start = calendar.number(agreed.first_month)

@@ -40,22 +40,25 @@ pub fn Terms.kind(self) -> Kind {
 // They differ only for a fixed fee, which is charged at the end but earned along the way.
 pub data Bill { charge: Money, earned: Money, usage: Usage? = none }
 
-// Bills each month from the contract's first, given the minutes billed in each. If it `ends`, the
-// last of these is its last month.
-pub fn Terms.bills(self, billed: [Size], ends: Bool) -> List<Bill> {
+// Whether a contract's last month is still to come, has begun, or is over.
+pub type Stage = running | in_last_month | finished
+
+// Bills each month from the contract's first, given the minutes billed in each. Unless it's still
+// running, the last of these is its last month.
+pub fn Terms.bills(self, billed: [Size], stage: Stage) -> List<Bill> {
   claim result.size == billed.size
-  claim are_bills_for(self, result, billed, ends)
+  claim are_bills_for(self, result, billed, stage)
   claim every bill in result { bill.charge >= 0 and bill.earned >= 0 }
 
-  // Once a contract has ended, it has earned just what it has charged.
-  claim if ends {
+  // Once a contract is finished, it has earned just what it has charged.
+  claim if stage is :finished {
     result.sum(bill => bill.earned.units) == result.sum(bill => bill.charge.units)
   }
 
   match self {
     :hourly(hourly) => hourly.bills(billed)
-    :fixed(fixed) => fixed.bills(billed, ends)
-    :retainer(monthly) => monthly.bills(billed, ends)
+    :fixed(fixed) => fixed.bills(billed, stage)
+    :retainer(monthly) => monthly.bills(billed, ends: stage is not :running)
   }
 }
 
@@ -68,16 +71,16 @@ fn Hourly.bills(self, billed: [Size]) -> List<Bill> {
   })
 }
 
-fn Fixed.bills(self, billed: [Size], ends: Bool) -> List<Bill> {
-  claim are_fixed_bills(self, result, billed, ends)
+fn Fixed.bills(self, billed: [Size], stage: Stage) -> List<Bill> {
+  claim are_fixed_bills(self, result, billed, stage)
 
-  // The fee is charged once, and not before the end.
+  // The fee is charged once, and not before the last month.
   claim result.sum(bill => bill.charge.units)
-    == if ends and billed.size > 0 { @fee.units } else { 0 }
+    == if stage is not :running and billed.size > 0 { @fee.units } else { 0 }
 
-  shares = fixed_fee.earnings(@fee, billed, @estimated_minutes, ends)
+  shares = fixed_fee.earnings(@fee, billed, @estimated_minutes, stage is :finished)
   var bills = shares.map(earned => Bill { charge: 0, earned })
-  if ends and not bills.is_empty() { bills[bills.size - 1].charge = @fee }
+  if stage is not :running and not bills.is_empty() { bills[bills.size - 1].charge = @fee }
   bills
 }
 
@@ -108,10 +111,10 @@ pub proof fn charges_stand(
   later: [Bill],
   earlier_billed: [Size],
   later_billed: [Size],
-  ends: Bool,
+  stage: Stage,
 ) {
-  require are_bills_for(terms, earlier, earlier_billed, false)
-  require are_bills_for(terms, later, later_billed, ends)
+  require are_bills_for(terms, earlier, earlier_billed, :running)
+  require are_bills_for(terms, later, later_billed, stage)
   require earlier_billed.is_prefix_of(later_billed) and earlier.size < later.size
   claim every month, bill in earlier {
     bill.charge == later[month].charge and bill.usage == later[month].usage
@@ -124,7 +127,7 @@ pub proof fn charges_stand(
       usages(later),
       earlier_billed,
       later_billed,
-      ends,
+      stage is not :running,
     )
   }
 }
@@ -132,11 +135,11 @@ pub proof fn charges_stand(
 // ## The terms of the claims
 
 // Whether `bills` are what the terms call for, given the minutes billed in each month.
-pub spec fn are_bills_for(terms: Terms, bills: [Bill], billed: [Size], ends: Bool) -> Bool {
+pub spec fn are_bills_for(terms: Terms, bills: [Bill], billed: [Size], stage: Stage) -> Bool {
   match terms {
     :hourly(hourly) => are_hourly_bills(hourly, bills, billed)
-    :fixed(fixed) => are_fixed_bills(fixed, bills, billed, ends)
-    :retainer(monthly) => are_retainer_bills(monthly, bills, billed, ends)
+    :fixed(fixed) => are_fixed_bills(fixed, bills, billed, stage)
+    :retainer(monthly) => are_retainer_bills(monthly, bills, billed, stage is not :running)
   }
 }
 
@@ -148,10 +151,17 @@ spec fn are_hourly_bills(hourly: Hourly, bills: [Bill], billed: [Size]) -> Bool 
   }
 }
 
-spec fn are_fixed_bills(fixed: Fixed, bills: [Bill], billed: [Size], ends: Bool) -> Bool {
+spec fn are_fixed_bills(fixed: Fixed, bills: [Bill], billed: [Size], stage: Stage) -> Bool {
   bills.size == billed.size and every month, bill in bills {
-    bill.charge == (if ends and month == bills.size - 1 { fixed.fee } else { 0 })
-      and fixed_fee.is_share(bill.earned, month, fixed.fee, billed, fixed.estimated_minutes, ends)
+    bill.charge == (if stage is not :running and month == bills.size - 1 { fixed.fee } else { 0 })
+      and fixed_fee.is_share(
+        bill.earned,
+        month,
+        fixed.fee,
+        billed,
+        fixed.estimated_minutes,
+        stage is :finished,
+      )
       and bill.usage is none
   }
 }
