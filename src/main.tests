@@ -298,8 +298,12 @@ test "a retry gets the first reply, even if that was lost" {
   })
 }
 
+fn with_write_limit(per_day: Int, scene: fn()) {
+  test_db.run(main, database.Migrations.steps, settings: ["WRITES_PER_DAY={per_day}"], scene)
+}
+
 test "a freelancer's writes are limited, so the replies kept for retries can't fill the database" {
-  test_db.run(main, database.Migrations.steps, settings: ["WRITES_PER_DAY=10"], () => {
+  with_write_limit(10, () => {
     (ann, bo) = (ann_with(hourly), add_freelancer("bo"))
     log(ann, 1, "2026-10-05 09:00", 60)
     acme = as_client(ann, 1)  // That's her fourth write.
@@ -322,6 +326,35 @@ test "a freelancer's writes are limited, so the replies kept for retries can't f
 
     wait(25h)
     log(ann, 1, "2026-10-06 09:00", 60)
+  })
+}
+
+test "a client's token can be revoked at the limit of writes" {
+  with_write_limit(2, () => {
+    (ann, bo) = (add_freelancer("ann"), add_freelancer("bo"))
+    acme = as_client(ann, add_client(ann, "Acme"))
+    expect ann.post("/clients", `{"name":"Bolt"}`).status() == 429
+    expect [bo, acme, admin()].map(other => other.delete("/clients/1/token").status())
+      == [404, 403, 403]
+    expect acme.get("/usage/2026-10").status() == 200
+
+    expect ann.delete("/clients/1/token").status() == 204
+    expect acme.get("/usage/2026-10").status() == 401
+    expect ann.delete("/clients/2/token").status() == 404
+    expect ann.post("/clients/1/token", "").status() == 429
+    expect ann.delete("/clients/1").status() == 429
+  })
+}
+
+test "a late retry of a revocation leaves the client's next token alone" {
+  with_server(() => {
+    ann = ann_with(hourly)
+    retrying = ann.with_header("idempotency-key", "k")
+    _ = as_client(ann, 1)
+    expect retrying.delete("/clients/1/token").status() == 204
+    acme = as_client(ann, 1)
+    expect retrying.delete("/clients/1/token").status() == 204
+    expect acme.get("/usage/2026-10").status() == 200
   })
 }
 
