@@ -346,6 +346,40 @@ test "a client's token can be revoked at the limit of writes" {
   })
 }
 
+type OneOfTwo = Int where 1 <= it <= 2
+type Write = issue(OneOfTwo) | revoke(OneOfTwo) | rename(OneOfTwo)
+type Writes = List<Write> where it.size <= 12
+type Spare = Int where 0 <= it <= 4
+
+test "whatever she has written, she can shut out any client, and can't fill the database by it" (
+  spare: Spare,
+  writes: Writes,
+) {
+  set_time_limit(5m)
+  with_write_limit(4 + spare, () => {
+    ann = add_freelancer("ann")
+    var holders = ["Acme", "Bolt"].map(name => as_client(ann, add_client(ann, name)))
+    for at, write in writes {
+      me = ann.with_header("idempotency-key", "k{at}")
+      match write {
+        :issue(id) if at < spare => holders[id - 1] = as_client(me, id)
+        :issue(id) => expect me.post("/clients/{id}/token", "").status() == 429
+        :rename(id) => {
+          reply = me.patch("/clients/{id}", `{"name":"New"}`)
+          expect reply.status() == if at < spare { 200 } else { 429 }
+        }
+        :revoke(id) => {
+          expect me.delete("/clients/{id}/token").status() == 204
+          expect holders[id - 1].get("/usage/2026-10").status() == 401
+        }
+      }
+    }
+
+    // One for each write that she had left, and one for each token that was out already.
+    expect test_db.rows("select key from acted_once").size <= spare + 2
+  })
+}
+
 test "a late retry of a revocation leaves the client's next token alone" {
   with_server(() => {
     ann = ann_with(hourly)
