@@ -31,4 +31,4 @@ None.
 - A client's month is *idle* if they took no time, earned me nothing, and have a contract that covers it. It isn't below the target. Once a run has reached `months_to_flag`, an idle month neither ends it nor adds to it, and later months below the target add to it. Before that, an idle month ends the run. Any other month that isn't below the target ends it too, including one with a fee and no time.
 - A ranking's flags are as of its last month, and look back before its first. The present month never counts toward a flag or against one.
 - There's no statement for a month until it has begun in some time zone.
-- I can send 200,000 writes a day, unless WRITES_PER_DAY is set.
+- I can send 200,000 writes a day, unless WRITES_PER_DAY is set. Revoking a client's token counts as one, but works at the limit too.

@@ -52,7 +52,7 @@ Every caller sends a bearer token, which is shown only when it's issued.
 | Client | `GET /usage/:month` | Each contract's billed minutes and charge, and a retainer's allowance and overage |
 | Anyone | `GET /healthz` | Whether it's up |
 
-The two reports take months as `from` and `to`, and by default cover the last twelve finished ones. Add `to=` the present month to include it. A list has `items`, and a `next` to pass as `after`. A PATCH changes just the fields that it sends. A write can be retried safely for a day with an `Idempotency-Key` header. A token is never sent twice, so a retry of a `/token` route issues another. A retry of `POST /freelancers` gets 409 without the first one's id or token, so add her again under a new key.
+The two reports take months as `from` and `to`, and by default cover the last twelve finished ones. Add `to=` the present month to include it. A list has `items`, and a `next` to pass as `after`. A PATCH changes just the fields that it sends. A write can be retried safely for a day with an `Idempotency-Key` header. A token is never sent twice, so a retry of a `POST` to a `/token` route issues another. Revoking when there's no token succeeds and stores nothing, not even its key, so a retry of that runs again. A retry of `POST /freelancers` gets 409 without the first one's id or token, so add her again under a new key.
 
 Defaults are in brackets. Amounts are in the freelancer's one currency, with up to two decimal places.
 - **Settings:** `name`, `target_rate`, `switch_minutes` (15), `months_to_flag` (3) and `time_zone` (UTC).
@@ -67,7 +67,7 @@ Log a project's own work as billable, though its fee is fixed. The fee is earned
 
 Entries can't overlap, and that goes by the clock's face. So when the clocks go back, work in the repeated hour can be refused as logged already, and has to be given another start.
 
-An account holds up to 1,000 clients, 1,000 contracts and 100,000 entries, in the years 2000 to 2099. No price can be over 100,000,000. A freelancer can send WRITES_PER_DAY writes (200,000) in any 24 hours, and then gets 429. Each copy of the server keeps its own count, from when it started.
+An account holds up to 1,000 clients, 1,000 contracts and 100,000 entries, in the years 2000 to 2099. No price can be over 100,000,000. A freelancer can send WRITES_PER_DAY writes (200,000) in any 24 hours, and then gets 429, except that she can always revoke a client's token. Each copy of the server keeps its own count, from when it started.
 
 ## The figures
 | Field | Meaning |

@@ -51,13 +51,31 @@ pub Freelancer is verbs.Caller<Text> {
   checks = ["freelancer"]
 
   fn admit(take by: SignedIn<Text>, _given: (), edit _tx: verbs.NoDatabase) -> Freelancer {
-    if by.role != Int(Role.freelancer) { fail error.forbidden() }
-    Freelancer { owner: by.owner() }
+    as_freelancer(by)
   }
 
   fn enter(by: SignedIn<Text>, request: http.Request) {
     if request.may_write() { quota.count_write(by.id) }
   }
+}
+
+// A freelancer who is revoking a token. That counts as a write, but her limit never refuses it, so
+// the handler has to bound what it stores.
+pub check Revoker { pub readonly freelancer: Freelancer }
+
+pub Revoker is verbs.Caller<Text> {
+  checks = ["freelancer"]
+
+  fn admit(take by: SignedIn<Text>, _given: (), edit _tx: verbs.NoDatabase) -> Revoker {
+    Revoker { freelancer: as_freelancer(by) }
+  }
+
+  fn enter(by: SignedIn<Text>, _request: http.Request) { quota.count_revocation(by.id) }
+}
+
+fn as_freelancer(by: SignedIn<Text>) -> Freelancer {
+  if by.role != Int(Role.freelancer) { fail error.forbidden() }
+  Freelancer { owner: by.owner() }
 }
 
 // ## Tables

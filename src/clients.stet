@@ -9,7 +9,7 @@ import server/owned
 import server/row
 import server/row_ids { Id }
 import server/verbs { Verbs }
-import ./access { Clients, Freelancer }
+import ./access { Clients, Freelancer, Revoker }
 import ./freelancers { Name }
 import ./quota
 
@@ -69,6 +69,13 @@ fn replace_token(me: Freelancer, edit tx: Tx, id: Int) -> http.Response {
   http.json_with_token(201, "token", token)
 }
 
-fn revoke_token(me: Freelancer, edit tx: Tx, id: Int) {
-  tx.must_change("update {me.clients()} set token_hash = null where id = {id}")
+// If there's no token, nothing is saved, not even the reply for a retry. So each reply that's kept
+// took a token, and issuing those is limited.
+fn revoke_token(caller: Revoker, edit tx: Tx, id: Int) {
+  me = caller.freelancer
+  _ = find(me, edit tx, id)
+  revoked = tx.execute_and_count(
+    "update {me.clients()} set token_hash = null where id = {id} and token_hash is not null"
+  )
+  if revoked == 0 { tx.rollback() }
 }

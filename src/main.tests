@@ -346,6 +346,23 @@ test "a client's token can be revoked at the limit of writes" {
   })
 }
 
+test "of many revocations at once past the limit, only the one that ends the token stores anything" {
+  with_write_limit(2, () => {
+    ann = add_freelancer("ann")
+    acme = as_client(ann, add_client(ann, "Acme"))
+    simulate(only: [], () => {
+      statuses = tasks.map_index(6, i => {
+        revoked = ann.with_header("idempotency-key", "k{i}").delete("/clients/1/token")
+        (revoked.status(), acme.get("/usage/2026-10").status())
+      })
+
+      expect statuses.all(pair => pair == (204, 401))
+    })
+
+    expect test_db.rows("select key from acted_once").size == 1
+  })
+}
+
 type OneOfTwo = Int where 1 <= it <= 2
 type Write = issue(OneOfTwo) | revoke(OneOfTwo) | rename(OneOfTwo)
 type Writes = List<Write> where it.size <= 12
@@ -381,7 +398,7 @@ test "whatever she has written, she can shut out any client, and can't fill the 
 }
 
 test "a late retry of a revocation leaves the client's next token alone" {
-  with_server(() => {
+  with_write_limit(each(5, 100), () => {
     ann = ann_with(hourly)
     retrying = ann.with_header("idempotency-key", "k")
     _ = as_client(ann, 1)

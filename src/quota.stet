@@ -24,7 +24,11 @@ pub fn write_limit() -> WriteLimit {
 
 // Fails with 429 once the caller has used up the day's writes. Each copy of the server counts its
 // own.
-pub fn count_write(caller: Str) {
-  limit = settings.Given<WriteLimit>.get()
-  rate.enforce(rate.Rate { name: "writes", n: limit.per_day, per: 24h }, caller)
+pub fn count_write(caller: Str) { rate.enforce(write_rate(), caller) }
+
+// Uses up a write if the caller has one left. A leaked token can't wait until tomorrow.
+pub fn count_revocation(caller: Str) { _ = rate.spend(write_rate(), caller, 1) }
+
+fn write_rate() -> rate.Rate {
+  rate.Rate { name: "writes", n: settings.Given<WriteLimit>.get().per_day, per: 24h }
 }
