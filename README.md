@@ -80,6 +80,8 @@ An account holds up to 1,000 clients, 1,000 contracts and 100,000 entries, in th
 | `shortfall` | How much more the time spent would have earned at the target rate |
 | `underpaying` | Whether `months_below_target`, the latest run of finished months, has reached `months_to_flag` |
 
+Once a client is flagged, an idle month neither ends their run nor adds to it, so a holiday clears no flag. A month is idle if they took no time, earned you nothing, and have a contract that covers it.
+
 A rate is null if there was no time to divide by. NOTES.md has the finer rules.
 
 ## What's proved, and what's tested
@@ -99,7 +101,7 @@ The proofs begin with the rows that a request has read, and end with the stateme
 - The clients add up to `overall` too, and its minutes worked and switching are those of the period's entries [4]. This takes it that each entry has one contract, and each contract one client, which the database's keys enforce.
 - On every line, the true and billed rates are right to the nearest cent, the break-even rate is the least that reaches the target, and the shortfall is the whole cents that are missing. A break-even fee is the least that pays for the time at the target rate, as NOTES.md defines it.
 - A ranking has each client once. Its clients, their contracts and its kinds are each in order of true rate.
-- `months_below_target` is the client's latest run of finished months below the target, and they're flagged exactly when it has reached `months_to_flag` [5]. A month counts against them only if one of their contracts, taken by itself, fell short by at least a whole cent.
+- `months_below_target` is the client's latest run of finished months below the target, and they're flagged exactly when it has reached `months_to_flag`. That takes so many in a row, with no idle month among them [5]. From then on, idle months are passed over, and any other month that isn't below the target ends the run. A month counts against them only if one of their contracts, taken by itself, fell short by at least a whole cent.
 
 **Checked as it runs.** The database checks on every write that entries don't overlap, and that billable time is within its contract's months. Arithmetic is checked for overflow.
 

@@ -12,7 +12,7 @@ import ./rules/rounding { Rounding }
 import ./rules/sums
 import ./rules/timesheet { ClientWork, Work, work_on }
 import ./rules/totals { Measure, Totals, amount }
-import ./rules/underpaying
+import ./rules/underpaying { Standing }
 
 pub data Books {
   profile: Profile,
@@ -74,24 +74,32 @@ pub fn Books.client_history(self, histories: [ContractHistory], client_id: Int) 
   history.combined(own.map(each => each.months), @this_month)
 }
 
-// Whether each month was below the target for one client. It's indexed as a History is.
-pub fn Books.bad_months(self, histories: [ContractHistory], client_id: Int) -> List<Bool> {
+// One client's standing in each month. It's indexed as a History is.
+pub fn Books.standings(self, histories: [ContractHistory], client_id: Int) -> List<Standing> {
   proved require every each in histories { each.months.size == calendar.number(@this_month) + 1 }
   claim result.size == calendar.number(@this_month) + 1
-  claim every month, is_bad in result {
-    is_bad == underpaying.is_bad_month(parts_in(histories, client_id, month), @profile.target_rate)
+  claim every month, standing in result {
+    (standing is :below_target)
+      == underpaying.is_bad_month(parts_in(histories, client_id, month), @profile.target_rate)
   }
 
-  claim every month, is_bad in result {
-    if is_bad {
+  claim every month, standing in result {
+    (standing is :idle) == is_idle(histories, client_id, month)
+  }
+
+  claim every month, standing in result {
+    if standing is :below_target {
       has_short_contract(histories, client_id, month, @profile.target_rate)
     }
   }
 
   own = histories.filter(each => each.contract.client_id == client_id)
-  List.filled_by(
-    calendar.number(@this_month) + 1,
-    month => underpaying.is_below_target(own.map(each => each.months[month]), @profile.target_rate),
+  Period { from: calendar.first_month, to: @this_month }.months().map(
+    month => underpaying.standing(
+      own.map(each => each.months[calendar.number(month)]),
+      own.any(each => each.contract.agreement.value.covers(month)),
+      @profile.target_rate,
+    )
   )
 }
 
@@ -179,6 +187,17 @@ spec fn parts_in(histories: [ContractHistory], client_id: Int, month: Int) -> [T
   histories
     .filter(each => each.contract.client_id == client_id)
     .map(each => each.months.get(month) else Totals {})
+}
+
+// The client took no time and earned her nothing, though a contract of theirs covers the month.
+spec fn is_idle(histories: [ContractHistory], client_id: Int, month: Int) -> Bool {
+  underpaying.is_empty_month(parts_in(histories, client_id, month)) and any each in histories {
+    each.contract.client_id == client_id
+      and calendar.number(each.contract.agreement.value.first_month) <= month
+      and if each.contract.agreement.value.last_month is some(last) {
+        month <= calendar.number(last)
+      }
+  }
 }
 
 // Whether one of the client's contracts, taken by itself, paid too little for its time that month.

@@ -592,6 +592,57 @@ test "a client is flagged once a third bad month is over, by the freelancer's ow
   })
 }
 
+const half_rate: Str = `{"kind":"hourly","rate":50}`
+
+// Her one contract begins with the first of these months, and takes `minutes` in each.
+fn ann_working(terms: Str, minutes: Int, months: [Str]) -> TestClient {
+  ann = add_freelancer("ann")
+  contract = add_contract(ann, add_client(ann, "Acme"), terms, months[0])
+  for month in months { log(ann, contract, "{month}-05 09:00", minutes) }
+  ann
+}
+
+test "idle months neither clear a flag nor add to it" {
+  with_server(() => {
+    ann = ann_working(half_rate, 60, ["2026-08", "2026-09", "2026-10", "2027-01"])
+    expect flag(ann, "?to=2026-12") == (3, "true")
+    expect flag(ann) == (4, "true")
+    expect flag(ann, "?from=2027-02") == (4, "true")
+    expect ann.get("/clients/1/months?from=2026-11").json_at("months.0.below_target") == "false"
+  })
+}
+
+test "an idle month ends a run that's too short to flag" {
+  with_server(() => {
+    ann = ann_working(half_rate, 60, ["2026-10", "2026-11", "2027-01", "2027-02"])
+    expect flag(ann, "?to=2026-12") == (0, "false")
+    expect flag(ann) == (2, "false")
+  })
+}
+
+test "a month that none of the client's own contracts covers clears a flag" {
+  with_server(() => {
+    ann = ann_working(half_rate, 60, ["2026-11", "2026-12", "2027-01"])
+    change(ann, "/contracts/1", `{"last_month":"2027-01"}`)
+    _ = add_contract(ann, add_client(ann, "Bolt"), hourly)
+    next = add_contract(ann, 1, hourly, "2027-03")
+    expect flag(ann, "?to=2027-01") == (3, "true")
+    expect flag(ann) == (0, "false")
+
+    change(ann, "/contracts/{next}", `{"first_month":"2027-02"}`)
+    expect flag(ann) == (3, "true")
+  })
+}
+
+test "a month with a fee and no time clears a flag" {
+  with_server(() => {
+    terms = `{"kind":"retainer","monthly_fee":500,"included_minutes":600,"overage_rate":90}`
+    ann = ann_working(terms, 600, ["2026-11", "2026-12", "2027-01"])
+    expect flag(ann, "?to=2027-01") == (3, "true")
+    expect flag(ann) == (0, "false")
+  })
+}
+
 // It's a tenth done, at 50 an hour, and the present month is its last.
 fn ann_with_a_late_project() -> TestClient {
   ann = ann_with(`{"kind":"fixed","fee":5000,"estimated_minutes":6000}`)

@@ -15,7 +15,7 @@ import ./rules/sums
 import ./rules/terms { Kind }
 import ./rules/timesheet
 import ./rules/totals { Measure, Totals, amount, is_best_first }
-import ./rules/underpaying
+import ./rules/underpaying { Standing }
 
 pub data Ranking is Json {
   from: YearMonth,
@@ -68,15 +68,23 @@ pub fn ranking(loaded: Books, period: Period) -> Ranking {
 
   // A client's flag comes from their own months alone.
   claim every line in result.clients {
-    is_judged(line, loaded.bad_months(all, line.id), loaded, period)
+    is_judged(line, loaded.standings(all, line.id), loaded, period)
   }
 
   // No month counts against a client who paid the target rate on each contract in it.
-  spec judged = underpaying.months_judged(period.to, loaded.this_month)
   claim every line in result.clients {
-    every month in judged - line.months_below_target..judged {
-      books.has_short_contract(all, line.id, month, result.target_rate)
+    every month, standing in loaded.standings(all, line.id) {
+      if standing is :below_target {
+        books.has_short_contract(all, line.id, month, result.target_rate)
+      }
     }
+  }
+
+  // Nobody is flagged without falling short in enough finished months in a row.
+  claim every line in result.clients {
+    if line.underpaying { fell_short_in_a_row(line.id, loaded, all, period) }
+  } by {
+    flag_is_earned(line, loaded.standings(all, line.id), loaded, all, period)
   }
 
   claim every line in result.kinds { is_kind_line(line, all, period, result.target_rate) }
@@ -135,7 +143,7 @@ fn client_lines(
   claim is_permutation(result.map(line => line.id), loaded.clients.map(client => client.id.value))
   claim every line in result { is_client_line(line, loaded, histories, period) }
   claim every line in result {
-    is_judged(line, loaded.bad_months(histories, line.id), loaded, period)
+    is_judged(line, loaded.standings(histories, line.id), loaded, period)
   }
 
   claim is_best_first(result.map(line => line.figures.value.true_rate))
@@ -159,12 +167,12 @@ fn client_line(
   proved require are_outcomes(outcomes, loaded, histories, period)
   claim result.id == client.id.value and result.name == client.name
   claim is_client_line(result, loaded, histories, period)
-  claim is_judged(result, loaded.bad_months(histories, result.id), loaded, period)
+  claim is_judged(result, loaded.standings(histories, result.id), loaded, period)
 
   target = loaded.profile.target_rate
   own = outcomes.filter(each => each.client_id == client.id.value)
   verdict = underpaying.judge(
-    loaded.bad_months(histories, client.id.value),
+    loaded.standings(histories, client.id.value),
     period.to,
     loaded.this_month,
     loaded.profile.months_to_flag,
@@ -275,10 +283,34 @@ spec fn is_client_line(
     and is_best_first(line.contracts.map(part => part.figures.value.true_rate))
 }
 
-spec fn is_judged(line: ClientLine, is_bad: [Bool], loaded: Books, period: Period) -> Bool {
+spec fn is_judged(line: ClientLine, months: [Standing], loaded: Books, period: Period) -> Bool {
   judged = underpaying.months_judged(period.to, loaded.this_month)
-  underpaying.is_latest_run(line.months_below_target, is_bad, judged)
+  underpaying.is_latest_run(line.months_below_target, months, judged, loaded.profile.months_to_flag)
     and line.underpaying == (line.months_below_target >= loaded.profile.months_to_flag)
+}
+
+spec fn fell_short_in_a_row(
+  client_id: Int,
+  loaded: Books,
+  histories: [ContractHistory],
+  period: Period,
+) -> Bool {
+  enough = loaded.profile.months_to_flag
+  any first in 0..=underpaying.months_judged(period.to, loaded.this_month) - enough {
+    falls_short_from(first, enough, histories, client_id, loaded.profile.target_rate)
+  }
+}
+
+spec fn falls_short_from(
+  first: Int,
+  count: Int,
+  histories: [ContractHistory],
+  client_id: Int,
+  target: Price,
+) -> Bool {
+  every month in first..first + count {
+    books.has_short_contract(histories, client_id, month, target)
+  }
 }
 
 spec fn is_contract_line(

@@ -65,7 +65,7 @@ fn months_of(loaded: Books, client_id: Int, period: Period) -> Months {
   claim every at, line in result.months {
     calendar.first_month.months_until(line.month) == first + at
       and has_right_rates(line.figures.value, result.target_rate)
-      and line.below_target == loaded.bad_months(histories, client_id)[first + at]
+      and line.below_target == (loaded.standings(histories, client_id)[first + at] is :below_target)
   }
 
   // Nobody is below the target without being shown a shortfall.
@@ -90,10 +90,14 @@ fn months_of(loaded: Books, client_id: Int, period: Period) -> Months {
 
   target = loaded.profile.target_rate
   all = loaded.histories()
-  (sums, is_bad) = (loaded.client_history(all, client_id), loaded.bad_months(all, client_id))
+  (sums, standings) = (loaded.client_history(all, client_id), loaded.standings(all, client_id))
   months = period.months().map(month => {
     at = calendar.number(month)
-    MonthLine { month, below_target: is_bad[at], figures: Flat(figures(sums[at], target)) }
+    MonthLine {
+      month,
+      below_target: standings[at] is :below_target,
+      figures: Flat(figures(sums[at], target)),
+    }
   })
 
   Months { target_rate: target, months }

@@ -2,6 +2,7 @@
 worked out afresh from the entries. Amounts are in cents, and a month is its year * 12 + 0 to 11."""
 import bisect
 import math
+import re
 from dataclasses import dataclass, field, replace
 from decimal import Decimal
 from fractions import Fraction
@@ -162,15 +163,25 @@ class Books:
         took_time = {e.contract.id for e in self.entries if e.contract.client == client and e.month == month}
         return self.figures(own, [month])["shortfall"] >= money(max(len(took_time), 1))
 
+    def is_idle(self, client, month):
+        own = self.of_client(client)
+        found = self.figures(own, [month])
+        return found["spent_minutes"] == 0 and found["earned"] == 0 and any(c.covers(month) for c in own)
+
+    def latest_run(self, client, month):
+        """The run that stands after that month, with a "b" for each month below the target and an "i" if it's idle."""
+        marks = ""
+        while mark := "b" * self.is_below(client, month) + "i" * self.is_idle(client, month):
+            marks, month = mark + marks, month - 1
+        return re.search(f"({'b' * self.months_to_flag}[bi]*|b*)$", marks)[0]
+
     def contract_line(self, contract, months):
         line = {"id": contract.id, "title": contract.title, "kind": contract.kind, **self.figures([contract], months)}
         fee = self.break_even_fee(contract, months)
         return line if fee is None else {**line, "break_even_fee": money(fee)}
 
     def client_line(self, client, shown, months):
-        run = 0
-        while self.is_below(client, min(months[-1], self.now - 1) - run):
-            run += 1
+        run = self.latest_run(client, min(months[-1], self.now - 1)).count("b")
         return {
             "id": client,
             "name": self.clients[client],

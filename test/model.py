@@ -142,6 +142,7 @@ def compare(seed, rng, me, books):
         check(me, f"/clients/{client}/months?{query(everything)}", books.months(client, everything))
         token = call(me, "POST", f"/clients/{client}/token")["token"]
         for month in everything:
+            met["run that goes on after an idle month"] += month < books.now and "ib" in books.latest_run(client, month)
             check(me, f"/clients/{client}/usage/{name_of(month)}", books.statement(client, month, True))
             statement = check(token, f"/usage/{name_of(month)}", books.statement(client, month, False))
             for line in statement["contracts"]:

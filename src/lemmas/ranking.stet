@@ -110,3 +110,28 @@ proof fn clients_add_up(
     )
   }
 }
+
+proof fn flag_is_earned(
+  line: ClientLine,
+  months: [Standing],
+  loaded: Books,
+  histories: [ContractHistory],
+  period: Period,
+) {
+  require is_judged(line, months, loaded, period)
+  require every month, standing in months {
+    if standing is :below_target {
+      books.has_short_contract(histories, line.id, month, loaded.profile.target_rate)
+    }
+  }
+
+  claim if line.underpaying { fell_short_in_a_row(line.id, loaded, histories, period) }
+
+  spec judged = underpaying.months_judged(period.to, loaded.this_month)
+  spec enough = loaded.profile.months_to_flag
+  prove every first in 0..judged {
+    if underpaying.flags_from(first, months, judged, enough) {
+      falls_short_from(first, enough, histories, line.id, loaded.profile.target_rate)
+    }
+  }
+}

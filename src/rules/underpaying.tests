@@ -20,15 +20,24 @@ test "a month that took no time isn't below the target" {
   expect not is_below_target([Totals { earned: 1000 }], 100)
 }
 
+test "a month is idle only if it's covered, took no time and earned nothing" {
+  expect standing([idle, idle], true, 100) is :idle
+  expect standing([idle], false, 100) is :clear
+  expect standing([idle, fee_alone], true, 100) is :clear
+  expect standing([idle, Totals { worked: 1 }], true, 0) is :clear
+  expect standing([idle, Totals { worked: 1 }], each(true, false), 100) is :below_target
+}
+
 const bad = Totals { earned: 99.99, worked: 60 }
 const fair = Totals { earned: 100, worked: 60 }
 const idle = Totals {}
+const fee_alone = Totals { earned: 0.01 }
 
 // The history begins in January, and its last month is the present one. Three bad months flag.
 fn verdict(months: [Totals], as_of: Int = 12) -> (Int, Bool) {
   this_month = YearMonth { year: 2000, month: months.size }
-  is_bad = months.map(month => is_below_target([month], 100))
-  found = judge(is_bad, YearMonth { year: 2000, month: as_of }, this_month, 3)
+  standings = months.map(month => standing([month], true, 100))
+  found = judge(standings, YearMonth { year: 2000, month: as_of }, this_month, 3)
   (found.months_below_target, found.is_underpaying)
 }
 
@@ -39,3 +48,8 @@ expect verdict([bad, bad, fair, bad, bad, idle]) == (2, false)
 expect verdict([bad, bad, idle, bad, idle]) == (1, false)
 expect verdict([bad, bad, bad, fair, idle]) == (0, false)
 expect verdict([bad, bad, bad, fair, idle], as_of: 3) == (3, true)
+expect verdict([bad, bad, bad, idle, idle, fair]) == (3, true)
+expect verdict([bad, bad, bad, idle, bad, idle, bad, idle]) == (5, true)
+expect verdict([bad, bad, idle, bad, bad, bad, idle, idle]) == (3, true)
+expect verdict([bad, bad, bad, idle, fair, idle, idle]) == (0, false)
+expect verdict([bad, bad, bad, idle, fee_alone, bad, idle]) == (1, false)
