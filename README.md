@@ -100,13 +100,13 @@ The proofs begin with the rows that a request has read, and end with the stateme
 - Each line for a contract, a client, a kind or a client's month has the earnings and the time of just its own contracts and months. A client's contracts add up to the client, and the kinds add up to `overall` [4].
 - The clients add up to `overall` too, and its minutes worked and switching are those of the period's entries [4]. This takes it that each entry has one contract, and each contract one client, which the database's keys enforce.
 - On every line, the true and billed rates are right to the nearest cent, the break-even rate is the least that reaches the target, and the shortfall is the whole cents that are missing. A break-even fee is the least that pays for the time at the target rate, as NOTES.md defines it.
-- A ranking has each client once. Its clients, their contracts and its kinds are each in order of true rate.
+- A ranking has each client once. Among its clients, their contracts and its kinds, those that earned something and took no time are first, and those with neither time nor earnings are last. The rest are in order of true rate.
 - `months_below_target` is the client's latest run of finished months below the target, and they're flagged exactly when it has reached `months_to_flag`. That takes so many in a row, with no idle month among them [5]. From then on, idle months are passed over, and any other month that isn't below the target ends the run. A month counts against them only if one of their contracts, taken by itself, fell short by at least a whole cent.
 
 **Checked as it runs.** The database checks on every write that entries don't overlap, and that billable time is within its contract's months. Arithmetic is checked for overflow.
 
 **Only tested**
-- The SQL: what's saved, which rows a caller's request reads, and that entries are read in order of time. So too are signing in, the quotas and the limit on writes, reading a request, and writing its JSON.
+- The SQL: what's saved, which rows a caller's request reads, and that entries are read in order of time. So too are signing in, the quotas, the limit on writes and revoking a token at it, reading a request, and writing its JSON.
 - That a freelancer's routes send the report or statement that she asked for, unchanged.
 - Which month is the present one, which period a report covers, the order of ties, and the names and titles in a ranking.
 - The rest of rule 6. One test tries a freelancer's and a client's tokens on another's data, on every route but the admin's two. Two more play a scene with different secrets, call every route as an outsider, and compare each reply and refusal. A client can't tell that there's any unbilled time, note, change of settings or other client. Another freelancer can't tell what the rows hold, but her ids do tell her how many have been added, since clients, contracts and entries are each numbered across the whole service. Nothing checks how long a reply takes.

@@ -39,6 +39,23 @@ pub fn figures(of: Totals, target: Price) -> Figures {
   }
 }
 
+// Puts first the lines that earned something and took no time, then those with a rate, from the
+// highest down, and then those with neither time nor earnings. Ties stay in order.
+pub fn rank<T: Copy + Equal>(lines: [T], figures_of: pure fn(T) -> Figures) -> List<T> {
+  claim is_permutation(result, lines)
+  claim is_best_first(result.map(line => figures_of(line)))
+
+  lines.sorted_by(line => figures_of(line).place())
+}
+
+fn Figures.place(self) -> (Int, Int) {
+  match @true_rate {
+    none if @earned > 0 => (0, 0)
+    some(rate) => (1, -rate.units)
+    none => (2, 0)
+  }
+}
+
 // ## The terms of the claims
 
 pub spec fn shown(line: Figures, measure: Measure) -> Int {
@@ -61,4 +78,14 @@ pub spec fn has_right_rates(line: Figures, target: Price) -> Bool {
       line.break_even_rate, line.spent_minutes, line.billed_minutes, target,
     )
     and totals.is_shortfall(line.shortfall, line.earned.units, line.spent_minutes, target)
+}
+
+pub spec fn is_best_first(lines: [Figures]) -> Bool {
+  every at in 1..lines.size { may_precede(lines[at - 1], lines[at]) }
+}
+
+spec fn may_precede(upper: Figures, lower: Figures) -> Bool {
+  (upper.true_rate is none and upper.earned > 0)
+    or (lower.true_rate is none and lower.earned <= 0)
+    or (upper.true_rate is some(more) and lower.true_rate is some(less) and more >= less)
 }

@@ -37,6 +37,7 @@ fn add_client(me: TestClient, name: Str) -> Int {
 }
 
 const hourly: Str = `{"kind":"hourly","rate":120}`
+const half_rate: Str = `{"kind":"hourly","rate":50}`
 const project: Str = `{"kind":"fixed","fee":900,"estimated_minutes":600}`
 
 // Ten hours a month, which roll over for one more.
@@ -506,6 +507,35 @@ test "the largest client is ranked below one that pays more for each hour spent"
   })
 }
 
+// One field of each line in a list, as JSON.
+fn column(ranking: Reply, list: Str, field: Str) -> Text {
+  List
+    .filled_by(ranking.int_at("{list}.size"), at => ranking.json_at("{list}.{at}.{field}"))
+    .join(" ")
+}
+
+test "clients, contracts and kinds that paid and took no time are ranked first" {
+  with_server(() => {
+    ann = add_freelancer("ann")
+    for name in ["A", "B", "C", "D"] { _ = add_client(ann, name) }
+    log(ann, add_contract(ann, 2, half_rate, "2027-02"), "2027-02-05 09:00", 60)
+    _ = add_contract(ann, 3, monthly.replace("1000", "500"), "2027-02")
+    _ = add_contract(ann, 4, monthly.replace("1000", "900"), "2027-02")
+
+    ranking = ann.get("/ranking")
+    expect column(ranking, "clients", "name") == `"C" "D" "B" "A"`
+    expect column(ranking, "clients", "true_rate") == "null null 50.00 null"
+    expect column(ranking, "kinds", "kind") == `"retainer" "hourly"`
+
+    // These are B's contracts 4 and 5.
+    for fee in ["1", "2"] {
+      _ = add_contract(ann, 2, monthly.replace("1000", fee), "2027-02")
+    }
+
+    expect column(ann.get("/ranking"), "clients.2.contracts", "id") == "4 5 1"
+  })
+}
+
 test "a ranking covers the last twelve finished months, unless it's asked for others" {
   with_server(() => {
     ann = ann_with(monthly)
@@ -591,8 +621,6 @@ test "a client is flagged once a third bad month is over, by the freelancer's ow
     expect flag(ann) == (0, "false")
   })
 }
-
-const half_rate: Str = `{"kind":"hourly","rate":50}`
 
 // Her one contract begins with the first of these months, and takes `minutes` in each.
 fn ann_working(terms: Str, minutes: Int, months: [Str]) -> TestClient {

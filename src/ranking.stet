@@ -1,4 +1,4 @@
-// A period's clients, their contracts and the kinds of contract, each in order of true rate.
+// A period's clients, their contracts and the kinds of contract, each with the best first.
 part lemmas/ranking
 
 import format { Flat }
@@ -6,7 +6,7 @@ import json { Json }
 import time { YearMonth }
 import ./books { Books, ContractHistory }
 import ./clients { Client }
-import ./figures { Figures, figures, has_right_rates, shown }
+import ./figures { Figures, figures, has_right_rates, is_best_first, rank, shown }
 import ./rules/break_even
 import ./rules/calendar { Period }
 import ./rules/history { amount_during }
@@ -14,7 +14,7 @@ import ./rules/money { Money, Price }
 import ./rules/sums
 import ./rules/terms { Kind }
 import ./rules/timesheet
-import ./rules/totals { Measure, Totals, amount, is_best_first }
+import ./rules/totals { Measure, Totals, amount }
 import ./rules/underpaying { Standing }
 
 pub data Ranking is Json {
@@ -64,7 +64,7 @@ pub fn ranking(loaded: Books, period: Period) -> Ranking {
     loaded.clients.map(client => client.id.value),
   )
   claim every line in result.clients { is_client_line(line, loaded, all, period) }
-  claim is_best_first(result.clients.map(line => line.figures.value.true_rate))
+  claim is_best_first(result.clients.map(line => line.figures.value))
 
   // A client's flag comes from their own months alone.
   claim every line in result.clients {
@@ -88,7 +88,7 @@ pub fn ranking(loaded: Books, period: Period) -> Ranking {
   }
 
   claim every line in result.kinds { is_kind_line(line, all, period, result.target_rate) }
-  claim is_best_first(result.kinds.map(line => line.figures.value.true_rate))
+  claim is_best_first(result.kinds.map(line => line.figures.value))
 
   // Nothing is lost or counted twice, whether it's gathered by kind or by client.
   claim every measure: Measure {
@@ -146,11 +146,11 @@ fn client_lines(
     is_judged(line, loaded.standings(histories, line.id), loaded, period)
   }
 
-  claim is_best_first(result.map(line => line.figures.value.true_rate))
+  claim is_best_first(result.map(line => line.figures.value))
 
   lines = loaded.clients.map(client => client_line(loaded, histories, outcomes, client, period))
   prove lines.map(line => line.id) == loaded.clients.map(client => client.id.value)
-  totals.rank(lines, line => line.figures.value.true_rate)
+  rank(lines, line => line.figures.value)
 }
 
 fn client_line(
@@ -198,9 +198,9 @@ fn contract_lines(own: [Outcome]) -> List<ContractLine> {
     result.sum(line => shown(line.figures.value, measure)) == sum_of(own, measure)
   }
 
-  claim is_best_first(result.map(line => line.figures.value.true_rate))
+  claim is_best_first(result.map(line => line.figures.value))
 
-  totals.rank(own.map(each => each.line), line => line.figures.value.true_rate)
+  rank(own.map(each => each.line), line => line.figures.value)
 }
 
 fn kind_lines(outcomes: [Outcome], target: Price) -> List<KindLine> {
@@ -215,7 +215,7 @@ fn kind_lines(outcomes: [Outcome], target: Price) -> List<KindLine> {
     result.sum(line => shown(line.figures.value, measure)) == sum_of(outcomes, measure)
   }
 
-  claim is_best_first(result.map(line => line.figures.value.true_rate))
+  claim is_best_first(result.map(line => line.figures.value))
 
   by_kind = outcomes.group_by(each => each.line.kind)
   lines = by_kind.map((kind, own) => KindLine { kind, figures: Flat(figures(total(own), target)) })
@@ -225,7 +225,7 @@ fn kind_lines(outcomes: [Outcome], target: Price) -> List<KindLine> {
     sum_by_groups(outcomes, each => each.line.kind, by_kind, each => amount(each.totals, measure))
   }
 
-  totals.rank(lines, line => line.figures.value.true_rate)
+  rank(lines, line => line.figures.value)
 }
 
 // A contract that has nothing to show for the period is left out.
@@ -280,7 +280,7 @@ spec fn is_client_line(
         each.contract.client_id == line.id and is_contract_line(part, loaded, each, period)
       }
     })
-    and is_best_first(line.contracts.map(part => part.figures.value.true_rate))
+    and is_best_first(line.contracts.map(part => part.figures.value))
 }
 
 spec fn is_judged(line: ClientLine, months: [Standing], loaded: Books, period: Period) -> Bool {

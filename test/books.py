@@ -25,7 +25,10 @@ def least(is_enough):
 
 
 def best_first(lines):
-    return sorted(lines, key=lambda line: 1 if line["true_rate"] is None else -line["true_rate"])
+    lines = list(lines)
+    timeless = [line for line in lines if line["spent_minutes"] == 0]
+    rated = sorted((line for line in lines if line["spent_minutes"]), key=lambda line: -line["true_rate"])
+    return [line for line in timeless if line["earned"]] + rated + [line for line in timeless if not line["earned"]]
 
 
 @dataclass

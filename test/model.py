@@ -136,6 +136,7 @@ def compare(seed, rng, me, books):
     for to in everything:
         months = range(max(to - rng.randrange(6), everything[0]), to + 1)
         ranking = check(me, f"/ranking?{query(months)}", books.ranking(months))
+        met["fee and no time"] += any(line["earned"] and not line["spent_minutes"] for line in ranking["clients"])
         met["flag"] += any(line["underpaying"] for line in ranking["clients"])
 
     for client in books.clients:

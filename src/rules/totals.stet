@@ -67,17 +67,6 @@ pub fn Totals.shortfall(self, target: Price) -> Money {
   Money.units(max(target.units * @spent() / 60 - @earned.units, 0))
 }
 
-// Puts the highest true rate first, and whatever took no time last.
-pub fn rank<T: Copy + Equal>(items: [T], true_rate: pure fn(T) -> Money?) -> List<T> {
-  claim is_permutation(result, items)
-  claim is_best_first(result.map(item => true_rate(item)))
-
-  items.sorted_by(item => match true_rate(item) {
-    some(rate) => (0, -rate.units)
-    none => (1, 0)
-  })
-}
-
 // ## The terms of the claims
 
 // A field of Totals, so that one claim can speak of them all.
@@ -117,10 +106,4 @@ pub spec fn is_shortfall(shown: Money, cents: Int, spent: Int, target: Price) ->
 // Even with another cent, the true rate would be no more than the target.
 pub spec fn falls_short(totals: Totals, target: Price) -> Bool {
   (totals.earned.units + 1) * 60 <= target.units * (totals.worked + totals.switching)
-}
-
-pub spec fn is_best_first(rates: [Money?]) -> Bool {
-  every at in 1..rates.size {
-    if rates[at] is some(lower) { rates[at - 1] is some(higher) and higher >= lower }
-  }
 }

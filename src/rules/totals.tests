@@ -24,16 +24,3 @@ test "rounding a charge to the cent doesn't leave a shortfall" {
   expect Totals { earned: 83.33, worked: 50 }.shortfall(100) == 0
   expect Totals { earned: 83.32, worked: 50 }.shortfall(100) == 0.01
 }
-
-test "a ranking goes by rate and not by size, and keeps ties in order" {
-  items = [
-    ("idle", Totals { earned: 5000 }),
-    ("large", Totals { earned: 6000, worked: 6000 }),
-    ("unpaid", Totals { worked: 60 }),
-    ("small", Totals { earned: 100, worked: 60 }),
-    ("tied", Totals { earned: 60, worked: 60 }),
-  ]
-
-  expect rank(items, item => item.1.true_rate()).map(item => item.0)
-    == ["small", "large", "tied", "unpaid", "idle"]
-}
