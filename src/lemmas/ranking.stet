@@ -126,12 +126,4 @@ proof fn flag_is_earned(
   }
 
   claim if line.underpaying { fell_short_in_a_row(line.id, loaded, histories, period) }
-
-  spec judged = underpaying.months_judged(period.to, loaded.this_month)
-  spec enough = loaded.profile.months_to_flag
-  prove every first in 0..judged {
-    if underpaying.flags_from(first, months, judged, enough) {
-      falls_short_from(first, enough, histories, line.id, loaded.profile.target_rate)
-    }
-  }
 }

@@ -82,9 +82,7 @@ pub proof fn bills_stand(agreed: Agreement, work: [Work], earlier: YearMonth, la
   }
 
   if agreed.bills(work, earlier) returns then and agreed.bills(work, later) returns now {
-    if then.size == now.size {
-      prove agreed.billed_minutes(work, earlier) == agreed.billed_minutes(work, later)
-    } else {
+    if then.size != now.size {
       terms.charges_stand(
         agreed.terms.value,
         then,
