@@ -32,3 +32,4 @@ None.
 - A ranking's flags are as of its last month, and look back before its first. The present month never counts toward a flag or against one.
 - There's no statement for a month until it has begun in some time zone.
 - I can send 200,000 writes a day, unless WRITES_PER_DAY is set. Revoking a client's token counts as one, but works at the limit too.
+- A revocation's Idempotency-Key is compared only with those of my other revocations.

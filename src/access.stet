@@ -61,13 +61,13 @@ pub Freelancer is verbs.Caller<Text> {
 
 // A freelancer who is revoking a token. That counts as a write, but her limit never refuses it, so
 // the handler has to bound what it stores.
-pub check Revoker { pub readonly freelancer: Freelancer }
+pub check Revoker { pub readonly freelancer: Freelancer, pub readonly id: Text }
 
 pub Revoker is verbs.Caller<Text> {
   checks = ["freelancer"]
 
   fn admit(take by: SignedIn<Text>, _given: (), edit _tx: verbs.NoDatabase) -> Revoker {
-    Revoker { freelancer: as_freelancer(by) }
+    Revoker { freelancer: as_freelancer(by), id: by.id }
   }
 
   fn enter(by: SignedIn<Text>, _request: http.Request) { quota.count_revocation(by.id) }

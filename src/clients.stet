@@ -6,6 +6,7 @@ import server/auth
 import server/db { Page, Tx }
 import server/http { Created }
 import server/owned
+import server/repeats
 import server/row
 import server/row_ids { Id }
 import server/verbs { Verbs }
@@ -19,7 +20,9 @@ pub fn add_routes(edit router: http.Router<Text>) {
   router.change("PATCH /clients/:id", rename_client)
   router.change("DELETE /clients/:id", delete_client)
   router.change("POST /clients/:id/token", replace_token, key: :ignored)
-  router.change("DELETE /clients/:id/token", revoke_token)
+
+  // This one takes its key itself, and only if there's a token to revoke.
+  router.change("DELETE /clients/:id/token", revoke_token, key: :ignored)
 }
 
 pub data Client is Json, Row { id: Id<Clients>, name: Text }
@@ -69,13 +72,27 @@ fn replace_token(me: Freelancer, edit tx: Tx, id: Int) -> http.Response {
   http.json_with_token(201, "token", token)
 }
 
-// If there's no token, nothing is saved, not even the reply for a retry. So each reply that's kept
+// If there's no token, nothing is written, not even the idempotency key. So each key that's kept
 // took a token, and issuing those is limited.
-fn revoke_token(caller: Revoker, edit tx: Tx, id: Int) {
+fn revoke_token(caller: Revoker, edit tx: Tx, request: http.Request, id: Int) {
   me = caller.freelancer
-  _ = find(me, edit tx, id)
-  revoked = tx.execute_and_count(
-    "update {me.clients()} set token_hash = null where id = {id} and token_hash is not null"
-  )
-  if revoked == 0 { tx.rollback() }
+  has_token = tx.one<Bool>("select token_hash is not null from {me.clients()} where id = {id}")
+  if not error.found(has_token) { return }
+
+  match tx.claim_key(revocation_key(caller, request)) {
+    :first | :lapsed => {}
+    :same(_) => return
+    :different(refusal) => fail refusal
+    :running => fail repeats.still_running()
+    :unsettled => fail repeats.unsettled()
+  }
+
+  tx.must_change("update {me.clients()} set token_hash = null where id = {id}")
+  tx.remember("")
+}
+
+fn revocation_key(caller: Revoker, request: http.Request) -> repeats.Key? {
+  text = try request.header("idempotency-key")
+  if text.is_empty() { return none }
+  repeats.key(request, caller.id, text, compared: "")
 }

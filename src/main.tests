@@ -410,6 +410,30 @@ test "a late retry of a revocation leaves the client's next token alone" {
   })
 }
 
+test "an empty key doesn't make one revocation a retry of another" {
+  with_server(() => {
+    ann = ann_with(hourly)
+    for _ in 0..2 {
+      acme = as_client(ann, 1)
+      expect ann.with_header("idempotency-key", "").delete("/clients/1/token").status() == 204
+      expect acme.get("/usage/2026-10").status() == 401
+    }
+  })
+}
+
+test "a revocation's key only clashes with her own other revocations" {
+  with_server(() => {
+    (ann, bo) = (add_freelancer("ann"), add_freelancer("bo"))
+    holders = [ann, ann, bo].map(me => as_client(me, add_client(me, "Acme")))
+    (hers, his) = (ann.with_header("idempotency-key", "k"), bo.with_header("idempotency-key", "k"))
+    change(hers, "/me", `{}`)
+    expect hers.delete("/clients/1/token").status() == 204
+    expect hers.delete("/clients/2/token").text_at("code") == "key_reused"
+    expect his.delete("/clients/3/token").status() == 204
+    expect holders.map(client => client.get("/usage/2026-10").status()) == [401, 200, 401]
+  })
+}
+
 // ## Usage
 
 test "a retainer's statement shows hours rolling over, expiring and running out" {

@@ -11,12 +11,12 @@ from decimal import Decimal
 ADMIN = "the-admin-token-for-scripts"
 
 
-def call(token, method, path, body=None, status=None):
+def call(token, method, path, body=None, status=None, headers={}):
     request = urllib.request.Request(
         os.environ["URL"] + path,
         method=method,
         data=None if body is None else json.dumps(body).encode(),
-        headers={"authorization": f"Bearer {token}", "content-type": "application/json"},
+        headers={"authorization": f"Bearer {token}", "content-type": "application/json", **headers},
     )
     try:
         reply = urllib.request.urlopen(request, timeout=60)
