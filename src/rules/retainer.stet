@@ -1,6 +1,7 @@
 // The hours that a retainer covers. Each month grants a lot of minutes, which that month's work may
 // use, and so may later months' until it expires. Months are numbered from the retainer's first.
 
+// What one month grants. Its lot keeps these terms, whatever later months have.
 pub data Allowance {
   included_minutes: Size,
   rollover_months: Size,        // How many months after its own a lot can still be used.
@@ -19,33 +20,36 @@ pub data Usage { lots: List<Lot>, overage: Size }
 // What's left of a lot as a month begins.
 data Balance { granted_in: Size, minutes: Size }
 
-// Settles each month in turn, given the minutes billed in it. If the retainer `ends` with the last
-// of them, nothing is carried out of that one.
-pub fn Allowance.settle(self, billed: [Size], ends: Bool) -> List<Usage> {
-  claim is_settlement(self, result, billed, ends)
+// Settles each month in turn, given its allowance and the minutes billed in it. If the retainer
+// `ends` with the last of them, nothing is carried out of that one.
+pub fn settle(allowances: [Allowance], billed: [Size], ends: Bool) -> List<Usage> {
+  require allowances.size == billed.size
+  claim is_settlement(allowances, result, billed, ends)
 
   // No minute is used twice, and a client who keeps within the monthly hours never pays overage.
-  claim result.sum(usage => used(usage)) <= @included_minutes * billed.size
-  claim every month, usage in result { usage.overage <= max(billed[month] - @included_minutes, 0) }
+  claim result.sum(usage => used(usage)) <= granted(allowances)
+  claim every month, usage in result {
+    usage.overage <= max(billed[month] - allowances[month].included_minutes, 0)
+  }
 
   var months = List<Usage>(), balances = List<Balance>()
   for month, minutes in billed {
     invariant months.size == month
     invariant balances == left_over(months, month)
     invariant every at, usage in months {
-      is_spent_from(opening(self, months, at), usage, billed[at])
+      is_spent_from(opening(allowances, months, at), usage, billed[at])
     }
 
     invariant every balance in balances {
-      has_source(self, months, month, balance.granted_in, balance.minutes)
+      has_source(allowances, months, month, balance.granted_in, balance.minutes)
     }
 
     invariant balances.sum(balance => balance.minutes) == carried_into(months, month)
     invariant months.sum(usage => used(usage)) + carried_into(months, month)
-      <= @included_minutes * month
+      <= granted(allowances[..month])
 
-    balances.push(Balance { granted_in: month, minutes: @included_minutes })
-    usage = @spend(balances, month, ends and month == billed.size - 1, minutes)
+    balances.push(Balance { granted_in: month, minutes: allowances[month].included_minutes })
+    usage = spend(allowances, balances, month, ends and month == billed.size - 1, minutes)
     prove used(usage) + carried(usage) <= available(usage)
     balances = carried_forward(usage.lots)
     months.push(usage)
@@ -54,10 +58,16 @@ pub fn Allowance.settle(self, billed: [Size], ends: Bool) -> List<Usage> {
   months
 }
 
-fn Allowance.spend(self, balances: [Balance], month: Size, is_last: Bool, billed: Size) -> Usage {
+fn spend(
+  allowances: [Allowance],
+  balances: [Balance],
+  month: Size,
+  is_last: Bool,
+  billed: Size,
+) -> Usage {
   proved require is_in_order(balances)
-  proved require every balance in balances { is_unexpired(self, balance.granted_in, month) }
-  claim is_settled(self, result, month, is_last, billed)
+  proved require every balance in balances { is_unexpired(allowances, balance.granted_in, month) }
+  claim is_settled(allowances, result, month, is_last, billed)
   claim is_spent_from(balances, result, billed)
   claim result.lots.size == balances.size
   claim every at, lot in result.lots {
@@ -82,12 +92,13 @@ fn Allowance.spend(self, balances: [Balance], month: Size, is_last: Bool, billed
     taken = min(balance.minutes, left)
     left -= taken
     unused = balance.minutes - taken
-    expires = is_last or month - balance.granted_in >= @rollover_months
+    own = allowances[balance.granted_in]
+    expires = is_last or month - balance.granted_in >= own.rollover_months
     lots.push(Lot {
       granted_in: balance.granted_in,
       available: balance.minutes,
       used: taken,
-      carried: if expires { 0 } else { min(unused, @rollover_cap_minutes else unused) },
+      carried: if expires { 0 } else { min(unused, own.rollover_cap_minutes else unused) },
     })
   }
 
@@ -120,58 +131,61 @@ fn carried_forward(lots: [Lot]) -> List<Balance> {
 
 // The rules leave only one way to settle a month, so the months that follow it can't change it.
 pub proof fn settled_months_stand(
-  allowance: Allowance,
+  earlier_allowances: [Allowance],
+  later_allowances: [Allowance],
   earlier: [Usage],
   later: [Usage],
   earlier_billed: [Size],
   later_billed: [Size],
   ends: Bool,
 ) {
-  require is_settlement(allowance, earlier, earlier_billed, false)
-  require is_settlement(allowance, later, later_billed, ends)
+  require is_settlement(earlier_allowances, earlier, earlier_billed, false)
+  require is_settlement(later_allowances, later, later_billed, ends)
+  require earlier_allowances.is_prefix_of(later_allowances)
   require earlier_billed.is_prefix_of(later_billed) and earlier.size < later.size
   claim every month in 0..earlier.size { earlier[month] == later[month] }
 }
 
 // ## The terms of the claims
 
-// Whether `months` keeps every rule of the allowance, given the minutes billed in each.
+// Whether `months` keeps every rule of the allowances, given the minutes billed in each.
 pub spec fn is_settlement(
-  allowance: Allowance,
+  allowances: [Allowance],
   months: [Usage],
   billed: [Size],
   ends: Bool,
 ) -> Bool {
   months.size == billed.size
+    and allowances.size == billed.size
     and (every month, usage in months {
-      is_settled(allowance, usage, month, ends and month == billed.size - 1, billed[month])
+      is_settled(allowances, usage, month, ends and month == billed.size - 1, billed[month])
     })
     // A month has exactly its own minutes and those that were carried into it.
     and (every month, usage in months {
-      available(usage) == allowance.included_minutes + carried_into(months, month)
+      available(usage) == included_in(allowances, month) + carried_into(months, month)
     })
     // Each lot that was carried in is there, and they're spent in turn.
     and (every month, usage in months {
-      is_spent_from(opening(allowance, months, month), usage, billed[month])
+      is_spent_from(opening(allowances, months, month), usage, billed[month])
     })
     // Minutes keep the month that granted them, so they can't be made to look younger.
     and (every month, usage in months {
       every lot in usage.lots {
-        has_source(allowance, months, month, lot.granted_in, lot.available)
+        has_source(allowances, months, month, lot.granted_in, lot.available)
       }
     })
 }
 
 spec fn is_settled(
-  allowance: Allowance,
+  allowances: [Allowance],
   usage: Usage,
   month: Int,
   is_last: Bool,
   billed: Int,
 ) -> Bool {
   is_oldest_first(usage.lots)
-    and (every lot in usage.lots { is_unexpired(allowance, lot.granted_in, month) })
-    and (every lot in usage.lots { rolls_over(allowance, lot, month, is_last) })
+    and (every lot in usage.lots { is_unexpired(allowances, lot.granted_in, month) })
+    and (every lot in usage.lots { rolls_over(allowances, lot, month, is_last) })
     and used(usage) + usage.overage == billed
     and (usage.overage == 0 or every lot in usage.lots { lot.used == lot.available })
 }
@@ -185,14 +199,15 @@ spec fn is_oldest_first(lots: [Lot]) -> Bool {
   }
 }
 
-spec fn is_unexpired(allowance: Allowance, granted_in: Int, month: Int) -> Bool {
-  granted_in <= month <= granted_in + allowance.rollover_months
+spec fn is_unexpired(allowances: [Allowance], granted_in: Int, month: Int) -> Bool {
+  allowances.get(granted_in) is some(own)
+    and granted_in <= month <= granted_in + own.rollover_months
 }
 
-// Unused minutes are carried, up to the cap, exactly if they can be used next month.
-spec fn rolls_over(allowance: Allowance, lot: Lot, month: Int, is_last: Bool) -> Bool {
-  if is_last or not is_unexpired(allowance, lot.granted_in, month + 1) { return lot.carried == 0 }
-  match allowance.rollover_cap_minutes {
+// Unused minutes are carried, up to their own month's cap, exactly if they can be used next month.
+spec fn rolls_over(allowances: [Allowance], lot: Lot, month: Int, is_last: Bool) -> Bool {
+  if is_last or not is_unexpired(allowances, lot.granted_in, month + 1) { return lot.carried == 0 }
+  match allowances[lot.granted_in].rollover_cap_minutes {
     some(cap) => lot.carried == min(lot.available - lot.used, cap)
     none => lot.carried == lot.available - lot.used
   }
@@ -200,13 +215,13 @@ spec fn rolls_over(allowance: Allowance, lot: Lot, month: Int, is_last: Bool) ->
 
 // A lot is either the month's own, or just what the month before carried of it.
 spec fn has_source(
-  allowance: Allowance,
+  allowances: [Allowance],
   months: [Usage],
   month: Int,
   granted_in: Int,
   minutes: Int,
 ) -> Bool {
-  if granted_in == month { return minutes == allowance.included_minutes }
+  if granted_in == month { return minutes == included_in(allowances, month) }
   0 < month <= months.size and any lot in months[month - 1].lots {
     lot.granted_in == granted_in and lot.carried == minutes
   }
@@ -218,6 +233,11 @@ spec fn is_in_order(balances: [Balance]) -> Bool {
   }
 }
 
+spec fn included_in(allowances: [Allowance], month: Int) -> Size {
+  if allowances.get(month) is some(own) { own.included_minutes } else { 0 }
+}
+
+spec fn granted(allowances: [Allowance]) -> Int { allowances.sum(each => each.included_minutes) }
 spec fn available(usage: Usage) -> Int { usage.lots.sum(lot => lot.available) }
 spec fn used(usage: Usage) -> Int { usage.lots.sum(lot => lot.used) }
 spec fn carried(usage: Usage) -> Int { usage.lots.sum(lot => lot.carried) }
@@ -227,8 +247,9 @@ spec fn carried_into(months: [Usage], month: Int) -> Int {
 }
 
 // A month begins with what the one before it carried, and then its own minutes.
-spec fn opening(allowance: Allowance, months: [Usage], month: Size) -> [Balance] {
-  left_over(months, month) + [Balance { granted_in: month, minutes: allowance.included_minutes }]
+spec fn opening(allowances: [Allowance], months: [Usage], month: Size) -> [Balance] {
+  left_over(months, month)
+    + [Balance { granted_in: month, minutes: included_in(allowances, month) }]
 }
 
 spec fn left_over(months: [Usage], month: Int) -> [Balance] {

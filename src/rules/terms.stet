@@ -98,7 +98,7 @@ fn Retainer.bills(self, billed: [Size], ends: Bool) -> List<Bill> {
     rollover_cap_minutes: @rollover_cap_minutes,
   }
 
-  allowance.settle(billed, ends).map(usage => {
+  retainer.settle(List.filled(billed.size, allowance), billed, ends).map(usage => {
     charge = @monthly_fee + charge_for(usage.overage, @overage_rate)
     Bill { charge, earned: charge, usage }
   })
@@ -122,7 +122,8 @@ pub proof fn charges_stand(
 
   if terms is :retainer(monthly) {
     retainer.settled_months_stand(
-      allowance_of(monthly),
+      earlier_billed.map(_ => allowance_of(monthly)),
+      later_billed.map(_ => allowance_of(monthly)),
       usages(earlier),
       usages(later),
       earlier_billed,
@@ -168,7 +169,7 @@ spec fn are_fixed_bills(fixed: Fixed, bills: [Bill], billed: [Size], stage: Stag
 
 // The hours are settled by this retainer's own terms, and each month costs its fee and its overage.
 spec fn are_retainer_bills(monthly: Retainer, bills: [Bill], billed: [Size], ends: Bool) -> Bool {
-  retainer.is_settlement(allowance_of(monthly), usages(bills), billed, ends)
+  retainer.is_settlement(billed.map(_ => allowance_of(monthly)), usages(bills), billed, ends)
     and every bill in bills {
       bill.usage is some(usage)
         and is_cost_of(
