@@ -46,16 +46,27 @@ pub fn Agreement.billed_minutes(self, work: [Work], through: YearMonth) -> List<
     minutes == timesheet.billed_in(work, @rounding, @first_month, month)
   }
 
+  timesheet.by_month(work, @rounding, @first_month, @month_count(through))
+    .map(tally => tally.billed)
+}
+
+// The terms of each of those months.
+pub fn Agreement.monthly_terms(self, through: YearMonth) -> List<Terms> {
+  claim result.size == months_through(self, through)
+
+  List.filled(@month_count(through), @terms.value)
+}
+
+fn Agreement.month_count(self, through: YearMonth) -> Size {
   last = min(@last_month else through, through)
-  count = max(@first_month.months_until(last) + 1, 0)
-  timesheet.by_month(work, @rounding, @first_month, count).map(tally => tally.billed)
+  max(@first_month.months_until(last) + 1, 0)
 }
 
 // The bills for those months, as they stand during `through`.
 pub fn Agreement.bills(self, work: [Work], through: YearMonth) -> List<Bill> {
   claim result.size == months_through(self, through)
   claim terms.are_bills_for(
-    @terms.value,
+    @monthly_terms(through),
     result,
     @billed_minutes(work, through),
     @stage_in(through),
@@ -68,7 +79,7 @@ pub fn Agreement.bills(self, work: [Work], through: YearMonth) -> List<Bill> {
 
   claim keeps_to_fee(self, result.sum(bill => bill.earned.units), through)
 
-  @terms.value.bills(@billed_minutes(work, through), @stage_in(through))
+  terms.bills_for(@monthly_terms(through), @billed_minutes(work, through), @stage_in(through))
 }
 
 // A statement bills a contract through its own month, and a report through the present one. They
@@ -84,7 +95,8 @@ pub proof fn bills_stand(agreed: Agreement, work: [Work], earlier: YearMonth, la
   if agreed.bills(work, earlier) returns then and agreed.bills(work, later) returns now {
     if then.size != now.size {
       terms.charges_stand(
-        agreed.terms.value,
+        agreed.monthly_terms(earlier),
+        agreed.monthly_terms(later),
         then,
         now,
         agreed.billed_minutes(work, earlier),

@@ -36,6 +36,10 @@ pub fn Terms.kind(self) -> Kind {
   }
 }
 
+// Whether these terms can take over from a contract's `own`. A fixed fee is for the whole project,
+// so nothing takes over from one.
+pub fn Terms.can_follow(self, own: Terms) -> Bool { @kind() == own.kind() and own is not :fixed(_) }
+
 // One month of a contract. The client is asked for `charge`, and the true rate counts `earned`.
 // They differ only for a fixed fee, which is charged at the end but earned along the way.
 pub data Bill { charge: Money, earned: Money, usage: Usage? = none }
@@ -43,11 +47,13 @@ pub data Bill { charge: Money, earned: Money, usage: Usage? = none }
 // Whether a contract's last month is still to come, has begun, or is over.
 pub type Stage = running | in_last_month | finished
 
-// Bills each month from the contract's first, given the minutes billed in each. Unless it's still
-// running, the last of these is its last month.
-pub fn Terms.bills(self, billed: [Size], stage: Stage) -> List<Bill> {
+// Bills each month from the contract's first, given the terms and the minutes billed in each.
+// Unless it's still running, the last of these is its last month.
+pub fn bills_for(terms: [Terms], billed: [Size], stage: Stage) -> List<Bill> {
+  require terms.size == billed.size
+  require every each in terms { each == terms[0] or each.can_follow(terms[0]) }
   claim result.size == billed.size
-  claim are_bills_for(self, result, billed, stage)
+  claim are_bills_for(terms, result, billed, stage)
   claim every bill in result { bill.charge >= 0 and bill.earned >= 0 }
 
   // Once a contract is finished, it has earned just what it has charged.
@@ -55,18 +61,20 @@ pub fn Terms.bills(self, billed: [Size], stage: Stage) -> List<Bill> {
     result.sum(bill => bill.earned.units) == result.sum(bill => bill.charge.units)
   }
 
-  match self {
-    :hourly(hourly) => hourly.bills(billed)
+  first = terms.first() else return []
+  match first {
+    :hourly(_) => hourly_bills(terms, billed)
     :fixed(fixed) => fixed.bills(billed, stage)
-    :retainer(monthly) => monthly.bills(billed, ends: stage is not :running)
+    :retainer(_) => retainer_bills(terms, billed, ends: stage is not :running)
   }
 }
 
-fn Hourly.bills(self, billed: [Size]) -> List<Bill> {
-  claim are_hourly_bills(self, result, billed)
+fn hourly_bills(terms: [Terms], billed: [Size]) -> List<Bill> {
+  claim are_hourly_bills(terms, result, billed)
 
-  billed.map(minutes => {
-    charge = charge_for(minutes, @rate)
+  List.filled_by(billed.size, month => {
+    :hourly(hourly) = terms[month] else panic("a contract keeps its kind")
+    charge = charge_for(billed[month], hourly.rate)
     Bill { charge, earned: charge }
   })
 }
@@ -84,46 +92,59 @@ fn Fixed.bills(self, billed: [Size], stage: Stage) -> List<Bill> {
   bills
 }
 
-fn Retainer.bills(self, billed: [Size], ends: Bool) -> List<Bill> {
-  claim are_retainer_bills(self, result, billed, ends)
+fn retainer_bills(terms: [Terms], billed: [Size], ends: Bool) -> List<Bill> {
+  claim are_retainer_bills(terms, result, billed, ends)
 
   // A client who keeps within the monthly hours pays just the fee.
   claim every month, bill in result {
-    if billed[month] <= @included_minutes { bill.charge == @monthly_fee }
+    if terms[month] is :retainer(monthly) and billed[month] <= monthly.included_minutes {
+      bill.charge == monthly.monthly_fee
+    }
   }
 
-  allowance = Allowance {
-    included_minutes: @included_minutes,
-    rollover_months: @rollover_months,
-    rollover_cap_minutes: @rollover_cap_minutes,
-  }
-
-  retainer.settle(List.filled(billed.size, allowance), billed, ends).map(usage => {
-    charge = @monthly_fee + charge_for(usage.overage, @overage_rate)
-    Bill { charge, earned: charge, usage }
+  retainers = terms.map(each => {
+    :retainer(monthly) = each else panic("a contract keeps its kind")
+    monthly
   })
+
+  allowances = retainers.map(monthly => Allowance {
+    included_minutes: monthly.included_minutes,
+    rollover_months: monthly.rollover_months,
+    rollover_cap_minutes: monthly.rollover_cap_minutes,
+  })
+
+  var bills = List<Bill>()
+  for month, usage in take retainer.settle(allowances, billed, ends) {
+    monthly = retainers[month]
+    charge = monthly.monthly_fee + charge_for(usage.overage, monthly.overage_rate)
+    bills.push(Bill { charge, earned: charge, usage })
+  }
+
+  bills
 }
 
 // Billing more months changes nothing that the client was shown for the earlier ones.
 pub proof fn charges_stand(
-  terms: Terms,
+  earlier_terms: [Terms],
+  later_terms: [Terms],
   earlier: [Bill],
   later: [Bill],
   earlier_billed: [Size],
   later_billed: [Size],
   stage: Stage,
 ) {
-  require are_bills_for(terms, earlier, earlier_billed, :running)
-  require are_bills_for(terms, later, later_billed, stage)
+  require are_bills_for(earlier_terms, earlier, earlier_billed, :running)
+  require are_bills_for(later_terms, later, later_billed, stage)
+  require earlier_terms.is_prefix_of(later_terms)
   require earlier_billed.is_prefix_of(later_billed) and earlier.size < later.size
   claim every month, bill in earlier {
     bill.charge == later[month].charge and bill.usage == later[month].usage
   }
 
-  if terms is :retainer(monthly) {
+  if earlier_terms.first() is some(:retainer(_)) {
     retainer.settled_months_stand(
-      earlier_billed.map(_ => allowance_of(monthly)),
-      later_billed.map(_ => allowance_of(monthly)),
+      allowances_of(earlier_terms),
+      allowances_of(later_terms),
       usages(earlier),
       usages(later),
       earlier_billed,
@@ -135,18 +156,20 @@ pub proof fn charges_stand(
 
 // ## The terms of the claims
 
-// Whether `bills` are what the terms call for, given the minutes billed in each month.
-pub spec fn are_bills_for(terms: Terms, bills: [Bill], billed: [Size], stage: Stage) -> Bool {
-  match terms {
-    :hourly(hourly) => are_hourly_bills(hourly, bills, billed)
-    :fixed(fixed) => are_fixed_bills(fixed, bills, billed, stage)
-    :retainer(monthly) => are_retainer_bills(monthly, bills, billed, stage is not :running)
+// Whether `bills` are what each month's terms call for, given the minutes billed in each.
+pub spec fn are_bills_for(terms: [Terms], bills: [Bill], billed: [Size], stage: Stage) -> Bool {
+  terms.size == billed.size and match terms.first() {
+    none => bills.size == 0
+    some(:hourly(_)) => are_hourly_bills(terms, bills, billed)
+    some(:fixed(fixed)) => are_fixed_bills(fixed, bills, billed, stage)
+    some(:retainer(_)) => are_retainer_bills(terms, bills, billed, stage is not :running)
   }
 }
 
-spec fn are_hourly_bills(hourly: Hourly, bills: [Bill], billed: [Size]) -> Bool {
+spec fn are_hourly_bills(terms: [Terms], bills: [Bill], billed: [Size]) -> Bool {
   bills.size == billed.size and every month, bill in bills {
-    is_cost_of(bill.charge.units, billed[month], hourly.rate)
+    terms.get(month) is some(:hourly(hourly))
+      and is_cost_of(bill.charge.units, billed[month], hourly.rate)
       and bill.earned == bill.charge
       and bill.usage is none
   }
@@ -168,10 +191,11 @@ spec fn are_fixed_bills(fixed: Fixed, bills: [Bill], billed: [Size], stage: Stag
 }
 
 // The hours are settled by this retainer's own terms, and each month costs its fee and its overage.
-spec fn are_retainer_bills(monthly: Retainer, bills: [Bill], billed: [Size], ends: Bool) -> Bool {
-  retainer.is_settlement(billed.map(_ => allowance_of(monthly)), usages(bills), billed, ends)
-    and every bill in bills {
-      bill.usage is some(usage)
+spec fn are_retainer_bills(terms: [Terms], bills: [Bill], billed: [Size], ends: Bool) -> Bool {
+  retainer.is_settlement(allowances_of(terms), usages(bills), billed, ends)
+    and every month, bill in bills {
+      terms.get(month) is some(:retainer(monthly))
+        and bill.usage is some(usage)
         and is_cost_of(
           bill.charge.units - monthly.monthly_fee.units,
           usage.overage,
@@ -181,7 +205,12 @@ spec fn are_retainer_bills(monthly: Retainer, bills: [Bill], billed: [Size], end
     }
 }
 
-spec fn allowance_of(monthly: Retainer) -> Allowance {
+spec fn allowances_of(terms: [Terms]) -> [Allowance] { terms.map(each => allowance_of(each)) }
+
+spec fn allowance_of(terms: Terms) -> Allowance {
+  :retainer(monthly) = terms
+    else return Allowance { included_minutes: 0, rollover_months: 0, rollover_cap_minutes: none }
+
   Allowance {
     included_minutes: monthly.included_minutes,
     rollover_months: monthly.rollover_months,
