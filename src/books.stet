@@ -133,7 +133,7 @@ pub proof fn time_is_counted_once(
     history.time_is_counted_once(
       each.months,
       work_on(marked, each.contract.id.value),
-      each.contract.agreement.value.rounding,
+      each.contract.agreement.value,
       switch_minutes,
       period,
       measure,
@@ -170,7 +170,7 @@ pub spec fn have_time_of(books: Books, histories: [ContractHistory], marked: [Wo
       and history.has_time_of(
         each.months,
         work_on(marked, each.contract.id.value),
-        each.contract.agreement.value.rounding,
+        each.contract.agreement.value,
         books.profile.switch_minutes,
       )
   }

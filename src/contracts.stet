@@ -1,8 +1,8 @@
 // What a freelancer has agreed with each client. Nothing is worked out from a contract in advance,
-// so a correction to its terms applies to all of its months.
+// so a correction to its terms applies to past months too.
 import error
 import format { Flat }
-import json { Json }
+import json { AsText, Json }
 import sql { Row }
 import server/db { Page, Tx }
 import server/http { Created }
@@ -13,7 +13,10 @@ import server/verbs { Verbs }
 import ./access { Contracts, Freelancer }
 import ./clients
 import ./quota
-import ./rules/agreement { Agreement }
+import ./rules/agreement { Agreement, Changes, Title }
+import ./rules/calendar { Month }
+import ./rules/rounding { Rounding }
+import ./rules/terms { Terms }
 
 pub fn add_routes(edit router: http.Router<Text>) {
   router.change("POST /clients/:id/contracts", add_contract)
@@ -24,11 +27,20 @@ pub fn add_routes(edit router: http.Router<Text>) {
 
 pub data Contract is Json, Row { id: Id<Contracts>, client_id: Int, agreement: Flat<Agreement> }
 
+// What a POST or a PATCH can set, which is all of an Agreement but its changes.
+data Draft is Json {
+  title: Title,
+  terms: AsText<Terms>,
+  rounding: Rounding = Rounding {},
+  first_month: Month,
+  last_month: Month? = none,
+} where (last_month else first_month) >= first_month, "last_month can't be before first_month"
+
 pub fn find(me: Freelancer, edit tx: Tx, id: Int) -> Contract {
   error.found(tx.find<Contract>(me.contracts(), id))
 }
 
-fn add_contract(me: Freelancer, edit tx: Tx, id: Int, new: Agreement) -> Created<Contract> {
+fn add_contract(me: Freelancer, edit tx: Tx, id: Int, new: Draft) -> Created<Contract> {
   client = clients.find(me, edit tx, id)
   stored = row.required(tx.one<Int>("select count(*) from {me.contracts()}"))
   quota.check_room(stored, quota.max_contracts)
@@ -51,9 +63,22 @@ fn list_contracts(
   tx.page<Contract>(me.contracts().where("client_id = {client.id}"), "id", paging.page())
 }
 
-fn change_contract(me: Freelancer, edit tx: Tx, id: Int, patch: http.Patch<Agreement>) -> Contract {
+fn change_contract(me: Freelancer, edit tx: Tx, id: Int, patch: http.Patch<Draft>) -> Contract {
   contract = find(me, edit tx, id)
-  changed = Contract { ..contract, agreement: Flat(patch.applied_to(contract.agreement.value)) }
+  Agreement { title, terms, rounding, first_month, last_month, changes } = contract.agreement.value
+  new = patch.applied_to(Draft { title, terms, rounding, first_month, last_month })
+  changed = Contract {
+    ..contract,
+    agreement: Flat(Agreement {
+      title: new.title,
+      terms: new.terms,
+      rounding: new.rounding,
+      first_month: new.first_month,
+      last_month: new.last_month,
+      changes,
+    }),
+  }
+
   tx.save(me.contracts(), contract, changed)
   changed
 }

@@ -91,5 +91,9 @@ pub Migrations is db.Schema {
       "create index contract_by_viewer on contract (client_id)",
     ),
     db.step("add_client_token", "alter table client add column token_hash bytea unique"),
+    db.step(
+      "add_contract_changes",
+      "alter table contract add column changes jsonb not null default '[]'",
+    ),
   ]
 }

@@ -147,7 +147,7 @@ test "a contract of each kind is kept, and can be corrected or ended" {
     expect listed.json_at("items.0")
       == `{"id":1,"client_id":1,"title":"Work",`
         + `"terms":{"kind":"hourly","rate":125.00},"rounding":{"increment_minutes":15,"direction":"up"},`
-        + `"first_month":"2026-10","last_month":"2026-10"}`
+        + `"first_month":"2026-10","last_month":"2026-10","changes":[]}`
     expect listed.text_at("items.1.terms.kind") == "fixed"
     expect listed.int_at("items.2.terms.rollover_months") == 1
   })
@@ -178,6 +178,14 @@ test "a contract's kind can't be changed" {
     for terms in [project, monthly, project.replace("}", `,"rate":null}`)] {
       expect ann.patch("/contracts/1", `{"terms":` + terms + "}").status() == 400
     }
+  })
+}
+
+test "neither a new contract nor a correction can set changes" {
+  with_server(() => {
+    ann = ann_with(hourly)
+    expect ann.post("/clients/1/contracts", contract_json(hourly + `,"changes":[]`)).status() == 400
+    expect ann.patch("/contracts/1", `{"changes":[]}`).status() == 400
   })
 }
 

@@ -12,6 +12,7 @@ import ./rules/agreement { Agreement }
 import ./rules/calendar { Month }
 import ./rules/money { Money, is_cost_of }
 import ./rules/retainer { Lot }
+import ./rules/rounding { Rounding }
 import ./rules/terms { Bill, Kind }
 import ./rules/timesheet { Work, billable, work_on }
 
@@ -89,7 +90,7 @@ fn load(viewer: Viewer, edit tx: Tx) -> Records {
   }
 }
 
-fn statement(records: Records, month: YearMonth) -> Statement {
+fn statement(records: Records, month: Month) -> Statement {
   claim result.month == month
   claim result.charge.units == result.contracts.sum(each => each.charge.units)
 
@@ -105,7 +106,7 @@ fn statement(records: Records, month: YearMonth) -> Statement {
     keeps_terms(each, current[at].agreement.value, month)
       and each.billed_minutes == timesheet.billed_in(
         work_on(records.work, current[at].id.value),
-        current[at].agreement.value.rounding,
+        rounding_of(current[at], month),
         month,
         0,
       )
@@ -119,11 +120,10 @@ fn statement(records: Records, month: YearMonth) -> Statement {
   Statement { month, charge: lines.sum(each => each.charge), contracts: lines }
 }
 
-fn line(contract: Contract, work: [Work], month: YearMonth) -> Line {
+fn line(contract: Contract, work: [Work], month: Month) -> Line {
   require contract.agreement.value.covers(month)
   claim result.contract_id == contract.id.value and result.title == contract.agreement.value.title
-  claim result.billed_minutes
-    == timesheet.billed_in(work, contract.agreement.value.rounding, month, 0)
+  claim result.billed_minutes == timesheet.billed_in(work, rounding_of(contract, month), month, 0)
   claim keeps_terms(result, contract.agreement.value, month)
 
   // It shows the month's own bill, which `Agreement.bills` ties to the months before it.
@@ -161,7 +161,7 @@ fn lot_line(lot: Lot, first_month: YearMonth) -> LotLine {
 
 // Even if a query let them through, unbilled time, switches and work on other contracts would make
 // no difference to a statement.
-pub proof fn private_work_changes_no_statement(one: Records, other: Records, month: YearMonth) {
+pub proof fn private_work_changes_no_statement(one: Records, other: Records, month: Month) {
   require one.contracts == other.contracts
   require every contract in one.contracts {
     billable(work_on(one.work, contract.id.value))
@@ -190,7 +190,7 @@ proof fn private_work_changes_no_line(
   contract: Contract,
   one: [Work],
   other: [Work],
-  month: YearMonth,
+  month: Month,
 ) {
   require contract.agreement.value.covers(month) and billable(one) == billable(other)
   claim if line(contract, one, month) returns first
@@ -210,8 +210,8 @@ spec fn is_without_ids(sent: Statement, made: Statement) -> Bool {
 }
 
 // What a client can check from one line and their contract alone.
-spec fn keeps_terms(shown: Line, agreed: Agreement, month: YearMonth) -> Bool {
-  match agreed.terms.value {
+spec fn keeps_terms(shown: Line, agreed: Agreement, month: Month) -> Bool {
+  match agreed.terms_in(calendar.number(month)) {
     :hourly(hourly) =>
       shown.kind is :hourly and is_cost_of(shown.charge.units, shown.billed_minutes, hourly.rate)
     :fixed(fixed) => shown.kind is :fixed
@@ -222,11 +222,19 @@ spec fn keeps_terms(shown: Line, agreed: Agreement, month: YearMonth) -> Bool {
       and is_cost_of(shown.charge.units - monthly.monthly_fee.units, overage, monthly.overage_rate)
       and lots.sum(lot => lot.used_minutes) + overage == shown.billed_minutes
       and (overage == 0 or every lot in lots { lot.used_minutes == lot.available_minutes })
-      and (every lot in lots {
-        0 <= lot.granted_in.months_until(month) <= monthly.rollover_months
-      })
+      and (every lot in lots { is_unexpired(lot, agreed, month) })
       and is_oldest_first(lots)
   }
+}
+
+// Hours last for as long as the terms of the month that granted them say.
+spec fn is_unexpired(lot: LotLine, agreed: Agreement, month: Month) -> Bool {
+  agreed.terms_in(calendar.first_month.months_until(lot.granted_in)) is :retainer(then)
+    and 0 <= lot.granted_in.months_until(month) <= then.rollover_months
+}
+
+spec fn rounding_of(contract: Contract, month: Month) -> Rounding {
+  contract.agreement.value.rounding_in(calendar.number(month))
 }
 
 spec fn is_oldest_first(lots: [LotLine]) -> Bool {

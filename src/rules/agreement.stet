@@ -1,4 +1,4 @@
-// A contract's terms, together with the months that they cover.
+// A contract's terms and the changes to them, together with the months that they cover.
 import json { AsText, Json }
 import sql { Row }
 import time { YearMonth }
@@ -9,13 +9,38 @@ import ./timesheet { Work }
 
 pub type Title = Text where 1 <= it.char_count() <= 200
 
+// Terms that apply from `month` until the next change. With no rounding, the month before's goes
+// on.
+pub data Change { month: Month, terms: Terms, rounding: Rounding? = none }
+pub Change is Json { is_saved = true }
+
+pub type Changes = List<Change>
+  where every i in 0..it.size {
+    every j in i + 1..it.size { it[i].month < it[j].month }
+  }
+
+// Its own terms and rounding apply until its first change.
 pub data Agreement is Json, Row {
   title: Title,
   terms: AsText<Terms>,
   rounding: Rounding = Rounding {},
   first_month: Month,
   last_month: Month? = none,
+  changes: AsText<Changes> = AsText([]),
 } where (last_month else first_month) >= first_month, "last_month can't be before first_month"
+
+// The terms that apply in a month, which is given as its `calendar.number`.
+pub fn Agreement.terms_in(self, month: Int) -> Terms {
+  latest = @changes.value.last_where(change => calendar.number(change.month) <= month)
+  latest?.terms else @terms.value
+}
+
+pub fn Agreement.rounding_in(self, month: Int) -> Rounding {
+  latest = @changes.value.last_where(
+    change => calendar.number(change.month) <= month and change.rounding is not none
+  )
+  latest?.rounding else @rounding
+}
 
 pub fn Agreement.covers(self, month: YearMonth) -> Bool {
   claim result == (0 <= months_in(self, month) < months_through(self, month))
@@ -43,18 +68,26 @@ pub fn Agreement.stage_in(self, month: YearMonth) -> Stage {
 pub fn Agreement.billed_minutes(self, work: [Work], through: YearMonth) -> List<Size> {
   claim result.size == months_through(self, through)
   claim every month, minutes in result {
-    minutes == timesheet.billed_in(work, @rounding, @first_month, month)
+    minutes == timesheet.billed_in(
+      work,
+      @rounding_in(calendar.number(@first_month) + month),
+      @first_month,
+      month,
+    )
   }
 
-  timesheet.by_month(work, @rounding, @first_month, @month_count(through))
-    .map(tally => tally.billed)
+  start = calendar.number(@first_month)
+  roundings = List.filled_by(@month_count(through), month => @rounding_in(start + month))
+  timesheet.by_month(work, roundings, @first_month).map(tally => tally.billed)
 }
 
 // The terms of each of those months.
 pub fn Agreement.monthly_terms(self, through: YearMonth) -> List<Terms> {
   claim result.size == months_through(self, through)
+  claim every month, each in result { each == @terms_in(calendar.number(@first_month) + month) }
 
-  List.filled(@month_count(through), @terms.value)
+  start = calendar.number(@first_month)
+  List.filled_by(@month_count(through), month => @terms_in(start + month))
 }
 
 fn Agreement.month_count(self, through: YearMonth) -> Size {
@@ -125,12 +158,12 @@ pub proof fn only_billable_time_is_billed(
     first == second
   }
 
-  prove every month: Int {
-    timesheet.billed_in(one, agreed.rounding, agreed.first_month, month)
-      == timesheet.billed_in(other, agreed.rounding, agreed.first_month, month)
+  prove every month: Int, rounding: Rounding {
+    timesheet.billed_in(one, rounding, agreed.first_month, month)
+      == timesheet.billed_in(other, rounding, agreed.first_month, month)
   } by {
-    timesheet.only_billable_time_is_billed(one, agreed.rounding, agreed.first_month, month)
-    timesheet.only_billable_time_is_billed(other, agreed.rounding, agreed.first_month, month)
+    timesheet.only_billable_time_is_billed(one, rounding, agreed.first_month, month)
+    timesheet.only_billable_time_is_billed(other, rounding, agreed.first_month, month)
   }
 }
 

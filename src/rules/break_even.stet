@@ -7,8 +7,9 @@ import ./history { amount_during }
 import ./money { Money, Price }
 import ./totals { Totals }
 
-// A retainer is judged on the period. A fixed fee is judged on the whole project, including what's
-// left of its estimate, since no part of it has a price of its own.
+// A retainer is judged on the period, with one fee in place of each month's own. A fixed fee is
+// judged on the whole project, including what's left of its estimate, since no part of it has a
+// price of its own.
 pub fn fee(
   agreed: Agreement,
   months: [Totals],
@@ -26,13 +27,25 @@ pub fn fee(
       covered = fixed_fee.minutes_covered(whole.billed, fixed.estimated_minutes, is_finished)
       least_fee(whole.spent() + covered - whole.billed, target, fees: 1, other_income: 0)
     }
-    :retainer(retainer) => {
+    :retainer(_) => {
       fees = agreed.months_during(period)
       if fees == 0 { return none }
       sum = history.during(months, period)
-      least_fee(sum.spent(), target, fees, other_income: sum.earned - retainer.monthly_fee * fees)
+      least_fee(sum.spent(), target, fees, other_income: sum.earned - fees_charged(agreed, period))
     }
   }
+}
+
+fn fees_charged(agreed: Agreement, period: Period) -> Money {
+  claim result.units == fees_during(agreed, period)
+
+  Money.units(period.months().sum(month => {
+    if agreed.covers(month) and agreed.terms_in(calendar.number(month)) is :retainer(retainer) {
+      retainer.monthly_fee.units
+    } else {
+      0
+    }
+  }))
 }
 
 // The least that each of several equal fees can be, for them and `other_income` to pay for
@@ -67,15 +80,26 @@ pub spec fn is_break_even_fee(
       to_come = if agreement.is_over(agreed, this_month) { 0 } else { left }
       shown is some(least) and is_least_fee(least, spent + to_come, target, 1, 0)
     }
-    :retainer(retainer) => {
+    :retainer(_) => {
       fees = agreement.months_through(agreed, period.to)
         - max(agreement.months_in(agreed, period.from), 0)
       least = shown else return fees <= 0
       spent = amount_during(months, period, :worked) + amount_during(months, period, :switching)
-      overage = amount_during(months, period, :earned) - retainer.monthly_fee.units * fees
+      overage = amount_during(months, period, :earned) - fees_during(agreed, period)
       fees > 0 and is_least_fee(least, spent, target, fees, overage)
     }
   }
+}
+
+spec fn fees_during(agreed: Agreement, period: Period) -> Int {
+  range_list(calendar.number(period.from), calendar.number(period.to) + 1)
+    .sum(month => fee_in(agreed, month))
+}
+
+spec fn fee_in(agreed: Agreement, month: Int) -> Int {
+  if month < calendar.number(agreed.first_month) { return 0 }
+  if agreed.last_month is some(last) and month > calendar.number(last) { return 0 }
+  if agreed.terms_in(month) is :retainer(retainer) { retainer.monthly_fee.units } else { 0 }
 }
 
 spec fn is_least_fee(

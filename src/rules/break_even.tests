@@ -47,6 +47,20 @@ test "a retainer at its break-even fee reaches the target, and a cent less doesn
   }
 }
 
+test "a retainer's break-even fee stands in for each month's own, and keeps the overage" {
+  before = Retainer { monthly_fee: 1000, included_minutes: 600, overage_rate: 120 }
+  after = Retainer { ..before, monthly_fee: 1200, overage_rate: 150 }
+  agreed = Agreement {
+    ..agreed_at(:retainer(before), true),
+    changes: AsText([agreement.Change { month: in_2026(5), terms: :retainer(after) }]),
+  }
+
+  // These take 2,200 at the target rate, and are charged 120 and 150 of overage.
+  logged = [4, 5].map(month => Logged { month, minutes: 660, billable: true, is_switch: false })
+  period = Period { from: in_2026(4), to: in_2026(6) }
+  expect fee(agreed, months_of(agreed, logged), period, in_2026(9), 100) == 965.00
+}
+
 test "a finished project at its break-even fee reaches the target, and a cent less doesn't" (
   fixed: Fixed,
   logged: List<Logged>,

@@ -23,7 +23,7 @@ pub fn of_contract(
       and each.switching == switches_in(work, calendar.first_month, month) * switch_minutes
   }
 
-  claim has_time_of(result, work, agreed.rounding, switch_minutes)
+  claim has_time_of(result, work, agreed, switch_minutes)
 
   // A month earns what its bill says, and no bill falls outside the history.
   spec due = agreed.bills(work, this_month)
@@ -33,8 +33,8 @@ pub fn of_contract(
 
   bills = agreed.bills(work, this_month)
   start = calendar.number(agreed.first_month)
-  tallies =
-    timesheet.by_month(work, agreed.rounding, calendar.first_month, calendar.number(this_month) + 1)
+  roundings = List.filled_by(calendar.number(this_month) + 1, month => agreed.rounding_in(month))
+  tallies = timesheet.by_month(work, roundings, calendar.first_month)
   months = List.filled_by(tallies.size, month => Totals {
     earned: if bills.get(month - start) is some(bill) { bill.earned } else { 0 },
     worked: tallies[month].worked,
@@ -48,10 +48,10 @@ pub fn of_contract(
     every measure: Measure {
       measure is :earned
         or amount(months[month], measure)
-          == time_in(work, month, agreed.rounding, switch_minutes, measure)
+          == time_in(work, month, agreed.rounding_in(month), switch_minutes, measure)
     }
   } by {
-    time_in_month(work, month, agreed.rounding, switch_minutes)
+    time_in_month(work, month, agreed.rounding_in(month), switch_minutes)
   }
 
   // The bills are a run of the months, from `start` on.
@@ -92,21 +92,28 @@ pub fn during(history: [Totals], period: Period) -> Totals {
 pub proof fn time_is_counted_once(
   history: [Totals],
   work: [Work],
-  rounding: Rounding,
+  agreed: Agreement,
   switch_minutes: Int,
   period: Period,
   measure: Measure,
 ) {
-  require has_time_of(history, work, rounding, switch_minutes)
+  require has_time_of(history, work, agreed, switch_minutes)
   require calendar.number(period.to) < history.size and measure is not :earned
-  claim amount_during(history, period, measure)
-    == work.sum(entry => time_during(entry, period, rounding, switch_minutes, measure))
+  claim amount_during(history, period, measure) == work.sum(
+    entry => time_during(
+      entry,
+      period,
+      agreed.rounding_in(month_of(entry)),
+      switch_minutes,
+      measure,
+    )
+  )
 
   spec (from, to) = (calendar.number(period.from), calendar.number(period.to))
   prove every last in from..=to + 1 {
     range_list(from, last).sum(month => amount_in(history, month, measure))
       == work.sum(entry => if from <= month_of(entry) < last {
-        time_of(entry, rounding, switch_minutes, measure)
+        time_of(entry, agreed.rounding_in(month_of(entry)), switch_minutes, measure)
       } else {
         0
       })
@@ -154,13 +161,14 @@ pub spec fn has_earnings_of(history: [Totals], bills: [Bill], first_month: Month
 pub spec fn has_time_of(
   history: [Totals],
   work: [Work],
-  rounding: Rounding,
+  agreed: Agreement,
   switch_minutes: Int,
 ) -> Bool {
   every month, each in history {
     every measure: Measure {
       measure is :earned
-        or amount(each, measure) == time_in(work, month, rounding, switch_minutes, measure)
+        or amount(each, measure)
+          == time_in(work, month, agreed.rounding_in(month), switch_minutes, measure)
     }
   }
 }

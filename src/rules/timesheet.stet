@@ -52,30 +52,35 @@ pub fn with_switches(timeline: [ClientWork]) -> List<Work> {
 // `worked` and `unbilled` are minutes as they were logged, and `billed` is minutes after rounding.
 pub data Tally { worked: Size = 0, unbilled: Size = 0, billed: Size = 0, switches: Size = 0 }
 
-// A tally for each of `count` months, beginning with `first`. Work in other months is left out.
-pub fn by_month(work: [Work], rounding: Rounding, first: YearMonth, count: Size) -> List<Tally> {
-  claim result.size == count
+// A tally for each month that has a rounding, beginning with `first`. Work in other months is left
+// out.
+pub fn by_month(work: [Work], roundings: [Rounding], first: YearMonth) -> List<Tally> {
+  claim result.size == roundings.size
 
   // Rounding has no part in the minutes worked.
   claim every month, tally in result { tally.worked == worked_in(work, first, month) }
   claim every month, tally in result { tally.unbilled == unbilled_in(work, first, month) }
-  claim every month, tally in result { tally.billed == billed_in(work, rounding, first, month) }
+  claim every month, tally in result {
+    tally.billed == billed_in(work, roundings[month], first, month)
+  }
+
   claim every month, tally in result { tally.switches == switches_in(work, first, month) }
 
-  var months = List.filled(count, Tally {})
+  var months = List.filled(roundings.size, Tally {})
   for at, entry in work {
     invariant every month, tally in months {
       tally.worked == worked_in(work[..at], first, month)
         and tally.unbilled == unbilled_in(work[..at], first, month)
-        and tally.billed == billed_in(work[..at], rounding, first, month)
+        and tally.billed == billed_in(work[..at], roundings[month], first, month)
         and tally.switches == switches_in(work[..at], first, month)
     }
 
-    edit tally = months.get(first.months_until(entry.day.year_month())) else continue
+    month = first.months_until(entry.day.year_month())
+    edit tally = months.get(month) else continue
     tally.worked += entry.minutes
     if entry.is_switch { tally.switches += 1 }
     if entry.billable {
-      tally.billed += rounding.billed_minutes(entry.minutes)
+      tally.billed += roundings[month].billed_minutes(entry.minutes)
     } else {
       tally.unbilled += entry.minutes
     }

@@ -13,8 +13,14 @@ test "each billable entry is rounded by itself, in its own month" {
     work("2027-02-01", 60),
   ]
 
-  expect by_month(logged, Rounding { increment_minutes: 15 }, december, 2)
+  expect by_month(logged, [Rounding { increment_minutes: 15 }; 2], december)
     == [Tally { worked: 10, billed: 30 }, Tally { worked: 20, unbilled: 20 }]
+}
+
+test "each month has its own rounding" {
+  logged = [work("2026-12-31", 50), work("2027-01-01", 50)]
+  expect by_month(logged, [Rounding { increment_minutes: 15 }, Rounding {}], december)
+    == [Tally { worked: 50, billed: 60 }, Tally { worked: 50, billed: 50 }]
 }
 
 test "a switch is a change of client within a day, even for unbilled time" {
@@ -27,5 +33,5 @@ test "a switch is a change of client within a day, even for unbilled time" {
   ])
 
   expect marked.map(entry => entry.is_switch) == [false, false, true, true, false]
-  expect by_month(marked, Rounding {}, december, 1)[0].switches == 2
+  expect by_month(marked, [Rounding {}], december)[0].switches == 2
 }
