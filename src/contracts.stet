@@ -13,7 +13,7 @@ import server/verbs { Verbs }
 import ./access { Contracts, Freelancer }
 import ./clients
 import ./quota
-import ./rules/agreement { Agreement, Changes, Title }
+import ./rules/agreement { Agreement, Change, Title }
 import ./rules/calendar { Month }
 import ./rules/rounding { Rounding }
 import ./rules/terms { Terms }
@@ -21,8 +21,11 @@ import ./rules/terms { Terms }
 pub fn add_routes(edit router: http.Router<Text>) {
   router.change("POST /clients/:id/contracts", add_contract)
   router.query("GET /clients/:id/contracts", list_contracts)
+  router.query("GET /contracts/:id", find)
   router.change("PATCH /contracts/:id", change_contract)
   router.change("DELETE /contracts/:id", delete_contract)
+  router.change("PUT /contracts/:id/changes/:month", put_change)
+  router.change("DELETE /contracts/:id/changes/:month", delete_change)
 }
 
 pub data Contract is Json, Row { id: Id<Contracts>, client_id: Int, agreement: Flat<Agreement> }
@@ -67,18 +70,19 @@ fn change_contract(me: Freelancer, edit tx: Tx, id: Int, patch: http.Patch<Draft
   contract = find(me, edit tx, id)
   Agreement { title, terms, rounding, first_month, last_month, changes } = contract.agreement.value
   new = patch.applied_to(Draft { title, terms, rounding, first_month, last_month })
-  changed = Contract {
-    ..contract,
-    agreement: Flat(Agreement {
-      title: new.title,
-      terms: new.terms,
-      rounding: new.rounding,
-      first_month: new.first_month,
-      last_month: new.last_month,
-      changes,
-    }),
-  }
+  save(me, edit tx, contract, Agreement {
+    title: new.title,
+    terms: new.terms,
+    rounding: new.rounding,
+    first_month: new.first_month,
+    last_month: new.last_month,
+    changes,
+  })
+}
 
+// The database itself refuses a change or billable time that's left outside the contract's months.
+fn save(me: Freelancer, edit tx: Tx, contract: Contract, agreed: Agreement) -> Contract {
+  changed = Contract { ..contract, agreement: Flat(agreed) }
   tx.save(me.contracts(), contract, changed)
   changed
 }
@@ -89,4 +93,35 @@ fn delete_contract(me: Freelancer, edit tx: Tx, id: Int) {
   }
 
   tx.must_change("delete from {me.contracts()} where id = {id}")
+}
+
+// ## Changes
+
+pub data NewTerms is Json { terms: Terms, rounding: Rounding? = none }
+
+pub fn NewTerms.check_fits(self, contract: Contract) {
+  if not @terms.can_follow(contract.agreement.value.terms.value) {
+    fail error.bad_request(
+      "Only an hourly contract or a retainer takes new terms, and only of its own kind."
+    )
+  }
+}
+
+fn put_change(me: Freelancer, edit tx: Tx, id: Int, month: Month, new: NewTerms) -> Contract {
+  contract = find(me, edit tx, id)
+  new.check_fits(contract)
+  agreed = contract.agreement.value
+  quota.check_room(agreed.changes.value.count(change => change.month != month), quota.max_changes)
+  save(me, edit tx, contract, agreed.with_change(Change {
+    month,
+    terms: new.terms,
+    rounding: new.rounding,
+  }))
+}
+
+fn delete_change(me: Freelancer, edit tx: Tx, id: Int, month: Month) {
+  contract = find(me, edit tx, id)
+  agreed = contract.agreement.value
+  _ = error.found(agreed.changes.value.find_where(change => change.month == month))
+  _ = save(me, edit tx, contract, agreed.without_change(month))
 }

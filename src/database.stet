@@ -95,5 +95,15 @@ pub Migrations is db.Schema {
       "add_contract_changes",
       "alter table contract add column changes jsonb not null default '[]'",
     ),
+    db_rules.always(
+      "changes_are_in_term",
+      "contract",
+      """
+        not exists (select 1 from jsonb_array_elements(contract.changes) as change
+          where change.value ->> 'month' <= contract.first_month
+            or change.value ->> 'month' > contract.last_month)
+        """,
+      message: "A change has to be after its contract's first month, and no later than its last.",
+    ),
   ]
 }

@@ -778,6 +778,124 @@ test "a client who pays the target rate on several contracts isn't flagged for t
   })
 }
 
+// ## Changes of terms
+
+fn put_change(me: TestClient, month: Str, terms: Str, contract: Int = 1) -> Reply {
+  me.put("/contracts/{contract}/changes/{month}", `{"terms":` + terms + "}")
+}
+
+fn change_from(me: TestClient, month: Str, terms: Str) {
+  expect put_change(me, month, terms).status() == 200
+}
+
+fn changed_months(me: TestClient) -> Text { column(me.get("/contracts/1"), "changes", "month") }
+
+// Her one contract begins in `first_month`.
+fn ann_from(first_month: Str, terms: Str) -> TestClient {
+  ann = add_freelancer("ann")
+  expect add_contract(ann, add_client(ann, "Acme"), terms, first_month) == 1
+  ann
+}
+
+const by_the_minute: Str = `,"rounding":{"increment_minutes":1}`
+
+test "a contract is shown with its changes, earliest first, and they're deleted with it" {
+  with_server(() => {
+    ann = ann_with(hourly)
+    change_from(ann, "2027-06", half_rate + by_the_minute)
+    shown = put_change(ann, "2026-11", hourly)
+    expect shown.json_at("changes")
+      == `[{"month":"2026-11","terms":{"kind":"hourly","rate":120.00}},`
+        + `{"month":"2027-06","terms":{"kind":"hourly","rate":50.00},`
+        + `"rounding":{"increment_minutes":1,"direction":"up"}}]`
+    expect ann.get("/contracts/1").body == shown.body
+    expect ann.get("/clients/1/contracts").json_at("items.0") == shown.body
+    expect ann.patch("/contracts/1", `{}`).body == shown.body
+
+    expect ann.delete("/contracts/1/changes/2026-12").status() == 404
+    expect ann.delete("/contracts/1/changes/2026-11").status() == 204
+    expect changed_months(ann) == `"2027-06"`
+    expect ann.delete("/contracts/1").status() == 204
+    expect ann.get("/contracts/1").status() == 404
+    expect ann.delete("/contracts/1/changes/2027-06").status() == 404
+  })
+}
+
+test "a change has whole terms of its contract's kind, and a fixed fee has none" {
+  with_server(() => {
+    ann = ann_with(monthly)
+    for bad in [hourly, project, `{"kind":"retainer","monthly_fee":1200}`, "null"] {
+      expect put_change(ann, "2027-02", bad).status() == 400
+    }
+
+    fixed = add_contract(ann, 1, project)
+    for terms in [project, hourly] {
+      expect put_change(ann, "2027-02", terms, fixed).status() == 400
+    }
+  })
+}
+
+test "a change stays after its contract's first month, and no later than its last" {
+  with_server(() => {
+    ann = ann_from("2027-01", monthly)
+    change(ann, "/contracts/1", `{"last_month":"2027-06"}`)
+    for month in ["2026-12", "2027-01", "2027-07"] {
+      expect put_change(ann, month, monthly).status() == 409
+    }
+
+    for month in ["2027-02", "2027-06"] { change_from(ann, month, monthly) }
+    for bad in [`{"first_month":"2027-02"}`, `{"last_month":"2027-05"}`] {
+      expect ann.patch("/contracts/1", bad).status() == 409
+    }
+
+    change(ann, "/contracts/1", `{"first_month":"2026-12","last_month":null}`)
+    expect changed_months(ann) == `"2027-02" "2027-06"`
+  })
+}
+
+// February 2027 is 0.
+fn month_at(count: Int) -> Text {
+  "{2027 + (count + 1) / 12}-{((count + 1) % 12 + 1).zero_pad(2)}"
+}
+
+test "a contract holds 50 changes, and any of them can still be replaced" {
+  with_server(() => {
+    ann = ann_from("2027-01", monthly)
+    for at in 0..50 { change_from(ann, month_at(at), monthly) }
+    refused = put_change(ann, month_at(50), monthly)
+    expect refused.status() == 409 and refused.text_at("code") == "over_quota"
+    expect put_change(ann, "2027-02", monthly).int_at("changes.size") == 50
+  })
+}
+
+test "changes that race are all kept, unless the contract's end gets there first" {
+  with_server(() => {
+    ann = ann_with(hourly)
+    simulate(only: [], () => {
+      statuses = tasks.map_index(3, at => put_change(ann, month_at(at), half_rate).status())
+      expect statuses == [200, 200, 200]
+      outcome = tasks.all(
+        () => put_change(ann, "2027-05", half_rate).status(),
+        () => ann.patch("/contracts/1", `{"last_month":"2027-04"}`).status(),
+      )
+      expect outcome is (200, 409) | (409, 200)
+      expect ann.get("/contracts/1").int_at("changes.size") == if outcome.0 == 200 { 4 } else { 3 }
+    })
+  })
+}
+
+test "only a contract's own freelancer sees or makes its changes" {
+  with_server(() => {
+    ann = ann_with(hourly)
+    change_from(ann, "2027-02", half_rate)
+    for (other, status) in [(as_client(ann, 1), 403), (add_freelancer("bo"), 404)] {
+      expect other.get("/contracts/1").status() == status
+      expect put_change(other, "2027-01", monthly).status() == status
+      expect other.delete("/contracts/1/changes/2027-02").status() == status
+    }
+  })
+}
+
 // ## Who sees what
 
 test "nothing that's private changes what a client sees" {
@@ -813,6 +931,9 @@ fn do_private_things(ann: TestClient) -> Reply {
   change(ann, "/entries/1", `{"note":"Rude again"}`)
   change(ann, "/clients/1", `{"name":"The slow payer"}`)
 
+  // Next month
+  change_from(ann, "2027-04", monthly.replace(`"rollover_months":1`, `"rollover_cap_minutes":0`))
+
   bolt = add_contract(ann, add_client(ann, "Bolt"), monthly)
   log(ann, bolt, "2026-10-05 11:30", 20)  // Acme then bears a switch.
   change(ann, "/me", `{"target_rate":5000,"switch_minutes":60,"months_to_flag":1}`)
@@ -832,6 +953,7 @@ test "no reply or refusal tells a client anything that's private" {
     // This one's id depends on how many contracts came before it.
     log(ann, add_contract(ann, 1, hourly), "2026-10-07 09:00", 30)
     expect acme.get("/usage/2026-10").json_at("charge") == "1100.00"
+    expect put_change(acme, "2027-04", monthly).status() == 403
     worlds.also_get(["2026-09", "2026-11", "2027-03", "2027-04"].map(month => "/usage/{month}"))
   })
 }
@@ -860,6 +982,7 @@ test "no reply or refusal tells a freelancer what another's rows hold" {
 
     log(bo, add_contract(bo, add_client(bo, "Acme"), hourly), "2026-10-05 10:00", 60)
     expect bo.get("/ranking").json_at("overall.true_rate") == "120.00"
+    expect [1, 2].map(id => put_change(bo, "2026-11", half_rate, id).status()) == [404, 200]
   })
 }
 
@@ -890,6 +1013,14 @@ fn set_up_freelancer(name: Str) -> Customer {
       + `'s retainer","last_month":"2027-12",`
       + `"rounding":{"increment_minutes":6,"direction":"nearest"}}`,
   )
+  rounded = monthly + `,"rounding":{"increment_minutes":15,"direction":"down"}`
+  expect put_change(me, "2026-11", rounded, contract).status() == 200
+  by_the_hour = add_contract(me, client, hourly)
+  for month in ["2026-11", "2026-12"] {
+    expect put_change(me, month, half_rate, by_the_hour).status() == 200
+  }
+
+  expect me.delete("/contracts/{by_the_hour}/changes/2026-12").status() == 204
   entry = try_log(me, contract, "2026-10-05 09:00", 60).int_at("id")
   change(me, "/entries/{entry}", json.object().put("note", "{name}'s private note").finish())
   _ = me.get("/clients/{client}/usage/2026-10")

@@ -6,8 +6,9 @@ import server/rate
 pub const max_clients = 1_000
 pub const max_contracts = 1_000
 pub const max_entries = 100_000
+pub const max_changes = 50  // For each contract
 
-// Fails if there's no room for one more row.
+// Fails if there's no room for one more.
 pub fn check_room(stored: Int, most: Int) {
   if stored >= most {
     fail error.conflict("This account has no room for another.", code: "over_quota")

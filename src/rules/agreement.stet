@@ -9,8 +9,7 @@ import ./timesheet { Work }
 
 pub type Title = Text where 1 <= it.char_count() <= 200
 
-// Terms that apply from `month` until the next change. With no rounding, the month before's goes
-// on.
+// Terms that apply from `month` until the next change. If it has no rounding, the last one goes on.
 pub data Change { month: Month, terms: Terms, rounding: Rounding? = none }
 pub Change is Json { is_saved = true }
 
@@ -27,7 +26,20 @@ pub data Agreement is Json, Row {
   first_month: Month,
   last_month: Month? = none,
   changes: AsText<Changes> = AsText([]),
-} where (last_month else first_month) >= first_month, "last_month can't be before first_month"
+}
+  where (last_month else first_month) >= first_month, "last_month can't be before first_month",
+    every change in changes.value { change.terms.can_follow(terms.value) }
+
+// Adds a change, in place of any other for its month.
+pub fn Agreement.with_change(self, new: Change) -> Agreement {
+  earlier = @changes.value.filter(change => change.month < new.month)
+  later = @changes.value.filter(change => change.month > new.month)
+  Agreement { ..self, changes: AsText(earlier + [new] + later) }
+}
+
+pub fn Agreement.without_change(self, month: Month) -> Agreement {
+  Agreement { ..self, changes: AsText(@changes.value.filter(change => change.month != month)) }
+}
 
 // The terms that apply in a month, which is given as its `calendar.number`.
 pub fn Agreement.terms_in(self, month: Int) -> Terms {
