@@ -868,6 +868,134 @@ test "a contract holds 50 changes, and any of them can still be replaced" {
   })
 }
 
+const last_four: [Str] = ["2026-11", "2026-12", "2027-01", "2027-02"]
+
+fn charges(me: TestClient, months: [Str]) -> Text {
+  months.map(month => me.get("/clients/1/usage/{month}").json_at("charge")).join(" ")
+}
+
+// Some fields of one record in a reply, as JSON.
+fn fields(reply: Reply, record: Str, names: [Str]) -> Text {
+  names.map(name => reply.json_at("{record}.{name}")).join(" ")
+}
+
+test "a new rate applies from its month, and can be replaced or removed" {
+  with_server(() => {
+    ann = ann_working(
+      `{"kind":"hourly","rate":80},"rounding":{"increment_minutes":15}`,
+      50,
+      last_four,
+    )
+    change_from(ann, "2027-02", hourly)
+    expect charges(ann, last_four) == "80.00 80.00 80.00 120.00"
+    expect fields(ann.get("/ranking"), "overall", ["earned", "true_rate"]) == "360.00 108.00"
+    expect flag(ann) == (0, "false") and flag(ann, "?to=2027-01") == (3, "true")
+
+    change_from(ann, "2027-02", `{"kind":"hourly","rate":90}` + by_the_minute)
+    expect changed_months(ann) == `"2027-02"`
+    expect fields(ann.get("/clients/1/usage/2027-02"), "contracts.0", ["billed_minutes", "charge"])
+      == "50 75.00"
+    expect fields(ann.get("/ranking"), "overall", ["worked_minutes", "billed_minutes"]) == "200 230"
+    expect flag(ann) == (4, "true")
+
+    expect ann.delete("/contracts/1/changes/2027-02").status() == 204
+    expect charges(ann, ["2027-02"]) == "80.00"
+    expect ann.delete("/contracts/1/changes/2027-02").status() == 404
+  })
+}
+
+test "a change with no rounding follows a correction to the month before's" {
+  with_server(() => {
+    ann = ann_working(hourly, 50, last_four)
+    for month in ["2026-12", "2027-02"] { change_from(ann, month, hourly) }
+    change(ann, "/contracts/1", `{"rounding":{"increment_minutes":15}}`)
+    expect charges(ann, last_four) == "120.00 120.00 120.00 120.00"
+    change_from(ann, "2027-01", hourly + by_the_minute)
+    expect charges(ann, last_four) == "120.00 120.00 100.00 100.00"
+  })
+}
+
+const rolling: Str = `{"kind":"retainer","monthly_fee":1000,"included_minutes":600,"overage_rate":120,"rollover_months":2}`
+const raised: Str = `{"kind":"retainer","monthly_fee":1200,"included_minutes":600,"overage_rate":150,"rollover_months":2}`
+
+// January leaves 300 minutes, and February needs 60 more than it then has.
+fn ann_with_hours_left() -> TestClient {
+  ann = ann_from("2027-01", rolling)
+  log(ann, 1, "2027-01-05 00:00", 300)
+  log(ann, 1, "2027-02-05 00:00", 960)
+  ann
+}
+
+// The minutes used, carried and expiring of each lot in a statement, oldest first.
+fn lots(me: TestClient, month: Str) -> List<Text> {
+  statement = me.get("/clients/1/usage/{month}")
+  List.filled_by(statement.int_at("contracts.0.allowance.size"), at => {
+    fields(statement, "contracts.0.allowance.{at}", [
+      "used_minutes", "carried_minutes", "expiring_minutes",
+    ])
+  })
+}
+
+test "rolled-over hours survive a new price, and the contract stays one line" {
+  with_server(() => {
+    ann = ann_with_hours_left()
+    change_from(ann, "2027-02", raised)
+    expect charges(ann, ["2027-01", "2027-02"]) == "1000.00 1350.00"
+    expect lots(ann, "2027-01") == ["300 300 0"] and lots(ann, "2027-02") == ["300 0 0", "600 0 0"]
+    expect ann.get("/clients/1/usage/2027-02").int_at("contracts.0.overage_minutes") == 60
+
+    ranking = ann.get("/ranking")
+    expect ranking.int_at("clients.0.contracts.size") == 1
+    expect fields(ranking, "clients.0.contracts.0", ["earned", "break_even_fee"])
+      == "2350.00 975.00"
+  })
+}
+
+test "a change doesn't shorten or cap the hours that were granted before it" {
+  with_server(() => {
+    ann = ann_from("2026-11", rolling)
+    for at, minutes in [100, 100, 420, 410] { log(ann, 1, "{last_four[at]}-05 00:00", minutes) }
+    smaller = rolling.replace("600", "300").replace(":2}", `:1,"rollover_cap_minutes":50}`)
+    change_from(ann, "2026-12", smaller)
+    expect lots(ann, "2026-11") == ["100 500 0"]
+    expect lots(ann, "2026-12") == ["100 400 0", "0 50 250"]
+    expect lots(ann, "2027-01") == ["400 0 0", "20 0 30", "0 50 250"]
+    expect lots(ann, "2027-02") == ["50 0 0", "300 0 0"]
+    expect charges(ann, last_four) == "1000.00 1000.00 1000.00 1120.00"
+  })
+}
+
+test "a change doesn't lengthen the life of earlier hours" {
+  with_server(() => {
+    ann = ann_from("2026-12", rolling.replace(":2}", ":1}"))
+    log(ann, 1, "2027-02-05 00:00", 1260)
+    change_from(ann, "2027-01", rolling.replace(":2}", ":6}"))
+    expect lots(ann, "2027-01") == ["0 0 600", "0 600 0"]
+    expect fields(ann.get("/clients/1/usage/2027-02"), "contracts.0", ["overage_minutes", "charge"])
+      == "60 1120.00"
+  })
+}
+
+test "a future change alters nothing yet, and a correction stops at the first change" {
+  with_server(() => {
+    ann = ann_with_hours_left()
+    change_from(ann, "2027-02", raised)
+    paths = [
+      "/ranking", "/clients/1/usage/2027-01", "/clients/1/usage/2027-02",
+      "/clients/1/usage/2027-03",
+    ]
+    before = paths.map(path => ann.get(path).body)
+
+    change_from(ann, "2027-05", rolling.replace("1000", "2000").replace(":2}", ":0}"))
+    expect changed_months(ann) == `"2027-02" "2027-05"`
+    expect paths.map(path => ann.get(path).body) == before
+
+    expect ann.patch("/contracts/1", `{"last_month":"2027-04"}`).status() == 409
+    change(ann, "/contracts/1", `{"terms":{"monthly_fee":900}}`)
+    expect charges(ann, ["2027-01", "2027-02"]) == "900.00 1350.00"
+  })
+}
+
 test "changes that race are all kept, unless the contract's end gets there first" {
   with_server(() => {
     ann = ann_with(hourly)

@@ -47,6 +47,17 @@ class Contract:
     overage_rate: int
     rollover: int
     cap: int | None
+    changes: dict = field(default_factory=dict)  # By month, the fields above that each one sets
+
+    def during(self, month):
+        """The contract with the terms and the rounding of that month."""
+        fields = {}
+        for since in sorted(self.changes):
+            fields |= self.changes[since] if since <= month else {}
+        return replace(self, **fields) if fields else self
+
+    def at_price(self, price):
+        return replace(self, price=price, changes={m: {**new, "price": price} for m, new in self.changes.items()})
 
     def covers(self, month):
         return self.first <= month and (self.last is None or month <= self.last)
@@ -63,8 +74,9 @@ class Entry:
     id: int = 0
 
     def billed(self):
-        to_whole = {"up": math.ceil, "nearest": nearest, "down": math.floor}[self.contract.direction]
-        step = self.contract.increment
+        terms = self.contract.during(self.month)
+        to_whole = {"up": math.ceil, "nearest": nearest, "down": math.floor}[terms.direction]
+        step = terms.increment
         return to_whole(Fraction(self.minutes, step)) * step if self.billable else 0
 
 
@@ -89,10 +101,11 @@ class Books:
         kept = []
         for m in range(contract.first, month + 1):
             minutes = self.billed(contract, [m])
-            tokens = kept + [m] * contract.included
+            tokens = kept + [m] * contract.during(m).included
             used, left = tokens[:minutes], tokens[minutes:]
-            kept = [t for t in left if t < m] + [t for t in left if t == m][: contract.cap]
-            kept = [t for t in kept if t + contract.rollover > m and m != contract.last]
+            kept = [t for t in left if t < m] + [t for t in left if t == m][: contract.during(m).cap]
+            lasting = {t for t in set(kept) if t + contract.during(t).rollover > m and m != contract.last}
+            kept = [t for t in kept if t in lasting]
         return minutes - len(used), [
             {
                 "granted_in": name_of(m),
@@ -105,11 +118,12 @@ class Books:
         ]
 
     def charge(self, contract, month):
+        terms = contract.during(month)
         if contract.kind == "hourly":
-            return nearest(Fraction(contract.price * self.billed(contract, [month]), 60))
+            return nearest(Fraction(terms.price * self.billed(contract, [month]), 60))
         if contract.kind == "fixed":
             return contract.price if month == contract.last else 0
-        return contract.price + nearest(Fraction(contract.overage_rate * self.settle(contract, month)[0], 60))
+        return terms.price + nearest(Fraction(terms.overage_rate * self.settle(contract, month)[0], 60))
 
     def earned(self, contract, month):
         if not contract.covers(month):
@@ -155,7 +169,7 @@ class Books:
             return least(lambda fee: fee * 60 >= self.target * (whole["spent_minutes"] + to_come))
         if contract.kind == "retainer" and any(map(contract.covers, months)):
             spent = self.figures([contract], months)["spent_minutes"]
-            earned_at = lambda fee: sum(self.earned(replace(contract, price=fee), m) for m in months)
+            earned_at = lambda fee: sum(self.earned(contract.at_price(fee), m) for m in months)
             return least(lambda fee: earned_at(fee) * 60 >= self.target * spent)
 
     def of_client(self, client):

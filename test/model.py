@@ -1,6 +1,7 @@
 #!/usr/bin/env python3
 """Logs random work through the built server, several requests at a time, and compares the whole of
-each report and statement with the plain model in books.py. Then it corrects some, and compares again."""
+each report and statement with the plain model in books.py. It compares again after
+changing some terms, and after correcting some records."""
 import datetime
 import random
 import sys
@@ -25,9 +26,9 @@ def present():
             return zone, now.year * 12 + now.month - 1
 
 
-def random_contract(rng, client, now):
+def random_contract(rng, client, now, kind=None):
     first = now - rng.randrange(-1, MONTHS - 1)
-    kind = rng.choice(["hourly", "fixed", "retainer"])
+    kind = kind or rng.choice(["hourly", "fixed", "retainer"])
     most = {"hourly": 200_00, "fixed": 4000_00, "retainer": 900_00}[kind]
     return Contract(
         id=0,
@@ -42,7 +43,7 @@ def random_contract(rng, client, now):
         estimate=rng.choice([0, 300, 3000]),
         included=rng.choice([0, 100, rng.randrange(400)]),
         overage_rate=rng.randrange(200_00),
-        rollover=rng.randrange(4),
+        rollover=rng.choice([0, 1, 2, 3, 6]),
         cap=rng.choice([None, 0, 90]),
     )
 
@@ -66,6 +67,31 @@ def contract_body(contract):
         "first_month": name_of(contract.first),
         "last_month": contract.last and name_of(contract.last),
     }
+
+
+def random_change(rng, contract, now):
+    """The fields that a change sets, and its body."""
+    other = random_contract(rng, contract.client, now, contract.kind)
+    names, members = ["price", "included", "overage_rate", "rollover", "cap"], ["terms"]
+    if rng.random() < 0.5:
+        names, members = names + ["increment", "direction"], members + ["rounding"]
+    return {name: getattr(other, name) for name in names}, {name: contract_body(other)[name] for name in members}
+
+
+def change_terms(rng, me, books):
+    """Adds, replaces and removes changes, some of them for months that are still to come."""
+    for contract in books.contracts:
+        months = range(contract.first + 1, (contract.last or books.now + 2) + 1)
+        if contract.kind == "fixed" or not months:
+            continue
+        for month in rng.choices(months, k=rng.randrange(5)):
+            path = f"/contracts/{contract.id}/changes/{name_of(month)}"
+            if month in contract.changes and rng.random() < 0.5:
+                del contract.changes[month]
+                call(me, "DELETE", path)
+            else:
+                contract.changes[month], body = random_change(rng, contract, books.now)
+                call(me, "PUT", path, body)
 
 
 def random_entry(rng, contracts, month, day, hour):
@@ -147,8 +173,13 @@ def compare(seed, rng, me, books):
             check(me, f"/clients/{client}/usage/{name_of(month)}", books.statement(client, month, True))
             statement = check(token, f"/usage/{name_of(month)}", books.statement(client, month, False))
             for line in statement["contracts"]:
-                older = line.get("allowance", [])[:-1]
+                lots = line.get("allowance", [])
+                older = lots[:-1]
                 met["overage after rollover"] += bool(older and line["overage_minutes"])
+                met["older hours that outlast newer ones"] += any(
+                    one["carried_minutes"] and newer["expiring_minutes"] and not newer["carried_minutes"]
+                    for one, newer in zip(lots, lots[1:])
+                )
                 met["rollover that expires"] += any(lot["expiring_minutes"] for lot in older)
 
     for contract in books.contracts:
@@ -162,6 +193,11 @@ def compare(seed, rng, me, books):
             is_project and contract.last == books.now and 0 < billed < contract.estimate
         )
         met["project that ended with no time"] += is_project and not is_open and billed == 0
+        met["rounding that goes on from a change"] += any(
+            contract.during(month).increment != contract.increment and books.billed(contract, [month])
+            for month, new in contract.changes.items()
+            if "increment" not in new
+        )
         met["work this month"] += books.billed(contract, [books.now]) > 0
         met["contract that hasn't begun"] += contract.first > books.now
 
@@ -179,12 +215,15 @@ def run(seed):
     })["token"]
     fill(rng, me, books)
     compare(seed, rng, me, books)
+    change_terms(rng, me, books)
+    compare(seed, rng, me, books)
     correct(rng, me, books)
+    change_terms(rng, me, books)
     compare(seed, rng, me, books)
 
 
 with running():
-    for seed in range(12):
+    for seed in range(16):
         run(seed)
 
 print(dict(met))
