@@ -5,6 +5,7 @@ import ./access { Freelancer }
 import ./clients { Client }
 import ./contracts { Contract }
 import ./freelancers { Profile }
+import ./rules/agreement { Agreement }
 import ./rules/calendar { Month, Period }
 import ./rules/history { History, amount_during, amount_in, time_during }
 import ./rules/money { Price }
@@ -59,6 +60,14 @@ pub fn Books.histories(self) -> List<ContractHistory> {
       history.of_contract(contract.agreement.value, own, @profile.switch_minutes, @this_month)
     ContractHistory { contract, months }
   })
+}
+
+// What one contract's work comes to in a period, if it's billed as `agreed`.
+pub fn Books.totals_under(self, agreed: Agreement, contract_id: Int, period: Period) -> Totals {
+  require period.to <= @this_month
+
+  own = timesheet.with_switches(@timeline).filter(entry => entry.contract_id == contract_id)
+  history.during(history.of_contract(agreed, own, @profile.switch_minutes, @this_month), period)
 }
 
 pub fn Books.client_history(self, histories: [ContractHistory], client_id: Int) -> History {

@@ -821,16 +821,18 @@ test "a contract is shown with its changes, earliest first, and they're deleted 
   })
 }
 
-test "a change has whole terms of its contract's kind, and a fixed fee has none" {
+test "a change or a trial has whole terms of its contract's kind, and a fixed fee has neither" {
   with_server(() => {
     ann = ann_with(monthly)
     for bad in [hourly, project, `{"kind":"retainer","monthly_fee":1200}`, "null"] {
       expect put_change(ann, "2027-02", bad).status() == 400
+      expect try_terms(ann, bad).status() == 400
     }
 
     fixed = add_contract(ann, 1, project)
     for terms in [project, hourly] {
       expect put_change(ann, "2027-02", terms, fixed).status() == 400
+      expect try_terms(ann, terms, contract: fixed).status() == 400
     }
   })
 }
@@ -865,6 +867,7 @@ test "a contract holds 50 changes, and any of them can still be replaced" {
     refused = put_change(ann, month_at(50), monthly)
     expect refused.status() == 409 and refused.text_at("code") == "over_quota"
     expect put_change(ann, "2027-02", monthly).int_at("changes.size") == 50
+    expect try_terms(ann, raised).status() == 200
   })
 }
 
@@ -1012,14 +1015,73 @@ test "changes that race are all kept, unless the contract's end gets there first
   })
 }
 
-test "only a contract's own freelancer sees or makes its changes" {
+test "only a contract's own freelancer sees its changes, makes them or tries terms" {
   with_server(() => {
     ann = ann_with(hourly)
     change_from(ann, "2027-02", half_rate)
     for (other, status) in [(as_client(ann, 1), 403), (add_freelancer("bo"), 404)] {
       expect other.get("/contracts/1").status() == status
       expect put_change(other, "2027-01", monthly).status() == status
+      expect try_terms(other, monthly).status() == status
       expect other.delete("/contracts/1/changes/2027-02").status() == status
+    }
+  })
+}
+
+// ## Trials
+
+fn try_terms(me: TestClient, terms: Str, query: Str = "", contract: Int = 1) -> Reply {
+  me.post("/contracts/{contract}/trial{query}", `{"terms":` + terms + "}")
+}
+
+// What was earned and the true rate, as they are and then as they'd have been.
+fn compared(trial: Reply) -> Text {
+  ["actual", "tried"].map(side => fields(trial, side, ["earned", "true_rate"])).join(" ")
+}
+
+test "a trial shows what new terms would have paid, and alters nothing" {
+  with_server(() => {
+    ann = ann_with_hours_left()
+    paths = ["/contracts/1", "/entries", "/ranking", "/clients/1/usage/2027-02"]
+    before = paths.map(path => ann.get(path).body)
+    expect compared(try_terms(ann, raised, "?from=2027-02&to=2027-02"))
+      == "1120.00 70.00 1350.00 84.38"
+    expect compared(try_terms(ann, raised, "?from=2027-01&to=2027-02"))
+      == "2120.00 100.95 2550.00 121.43"
+    expect paths.map(path => ann.get(path).body) == before
+    expect changed_months(ann) == "" and charges(ann, ["2027-02"]) == "1120.00"
+  })
+}
+
+test "a trial overrides the period's changes, but not their rounding unless it has one" {
+  with_server(() => {
+    ann = ann_working(hourly + `,"rounding":{"increment_minutes":15}`, 50, last_four)
+    change_from(ann, "2027-01", half_rate + by_the_minute)
+    (terms, names) = (`{"kind":"hourly","rate":60}`, ["earned", "billed_minutes", "worked_minutes"])
+    expect fields(try_terms(ann, terms), "tried", names) == "220.00 220 200"
+    expect fields(try_terms(ann, terms, "?from=2027-01"), "tried", names) == "100.00 100 100"
+    expect fields(try_terms(ann, terms + `,"rounding":{"increment_minutes":40}`), "tried", names)
+      == "320.00 320 200"
+  })
+}
+
+test "a trial has the ranking's period, and its figures for that contract alone" {
+  with_server(() => {
+    ann = ann_with_three_clients()
+    usual = try_terms(ann, raised)
+    expect (usual.text_at("from"), usual.text_at("to")) == ("2026-03", "2027-02")
+    expect fields(usual, "actual", ["earned", "spent_minutes", "switches"]) == "5000.00 750 1"
+
+    // The contract hadn't begun.
+    nothing = ann.get("/ranking?to=2026-09").json_at("overall")
+    expect fields(try_terms(ann, raised, "?to=2026-09"), "actual", ["earned", "true_rate"])
+      == "0.00 null"
+    for side in ["actual", "tried"] {
+      expect try_terms(ann, raised, "?to=2026-09").json_at(side) == nothing
+    }
+
+    for query in ["to=2027-04", "from=2027-02&to=2027-01", "from=1999-12", "to=soon"] {
+      expect try_terms(ann, raised, "?{query}").status() == 400
     }
   })
 }
@@ -1149,6 +1211,8 @@ fn set_up_freelancer(name: Str) -> Customer {
   }
 
   expect me.delete("/contracts/{by_the_hour}/changes/2026-12").status() == 204
+  expect try_terms(me, rounded, "?from=2026-10&to=2026-12", contract).status() == 200
+  expect try_terms(me, hourly, contract: by_the_hour).status() == 200
   entry = try_log(me, contract, "2026-10-05 09:00", 60).int_at("id")
   change(me, "/entries/{entry}", json.object().put("note", "{name}'s private note").finish())
   _ = me.get("/clients/{client}/usage/2026-10")

@@ -9,6 +9,7 @@ import server/verbs { Verbs }
 import ./access { Freelancer }
 import ./books { Books }
 import ./clients
+import ./contracts { Contract, NewTerms }
 import ./figures { Figures, figures, has_right_rates, shown }
 import ./ranking { Ranking, ranking }
 import ./rules/calendar { Month, Period }
@@ -18,6 +19,7 @@ import ./rules/totals { Measure }
 pub fn add_routes(edit router: http.Router<Text>) {
   router.read("GET /ranking", show_ranking)
   router.read("GET /clients/:id/months", show_months)
+  router.read("POST /contracts/:id/trial", show_trial)
 }
 
 data Wanted is http.Query { from: Month? = none, to: Month? = none }
@@ -101,4 +103,35 @@ fn months_of(loaded: Books, client_id: Int, period: Period) -> Months {
   })
 
   Months { target_rate: target, months }
+}
+
+// ## Trying terms
+
+data Trial is Json { from: YearMonth, to: YearMonth, actual: Figures, tried: Figures }
+
+fn show_trial(
+  me: Freelancer,
+  request: http.Request,
+  id: Int,
+  wanted: Wanted,
+  new: NewTerms,
+) -> Trial {
+  (contract, loaded) = db.snapshot(tx => (contracts.find(me, edit tx, id), books.load(me, edit tx)))
+  new.check_fits(contract)
+  period = wanted.period(loaded.this_month)
+  request.compute(() => trial(loaded, contract, new, period))
+}
+
+fn trial(loaded: Books, contract: Contract, new: NewTerms, period: Period) -> Trial {
+  require period.to <= loaded.this_month
+
+  (id, target) = (contract.id.value, loaded.profile.target_rate)
+  agreed = contract.agreement.value
+  tried = agreed.trying(new.terms, new.rounding, period)
+  Trial {
+    from: period.from,
+    to: period.to,
+    actual: figures(loaded.totals_under(agreed, id, period), target),
+    tried: figures(loaded.totals_under(tried, id, period), target),
+  }
 }

@@ -221,6 +221,19 @@ class Books:
             "kinds": best_first({"kind": kind, **self.figures(of_kind(kind), months)} for kind in kinds),
         }
 
+    def trial(self, contract, new, months):
+        """Spells out each month's terms and rounding, with the `new` fields in the period's."""
+        every = range(contract.first, self.now + 1)
+        changes = {m: vars(contract.during(m)) | (new if m in months else {}) for m in every}
+        tried = replace(contract, changes=changes)
+        entries = [replace(e, contract=tried) if e.contract.id == contract.id else e for e in self.entries]
+        return {
+            "from": name_of(months[0]),
+            "to": name_of(months[-1]),
+            "actual": self.figures([contract], months),
+            "tried": replace(self, entries=entries).figures([tried], months),
+        }
+
     def months(self, client, months):
         line = lambda m: {"month": name_of(m), "below_target": self.is_below(client, m)}
         return {

@@ -1,6 +1,6 @@
 #!/usr/bin/env python3
 """Logs random work through the built server, several requests at a time, and compares the whole of
-each report and statement with the plain model in books.py. It compares again after
+each report, trial and statement with the plain model in books.py. It compares again after
 changing some terms, and after correcting some records."""
 import datetime
 import random
@@ -151,9 +151,9 @@ def correct(rng, me, books):
 
 
 def compare(seed, rng, me, books):
-    def check(token, path, expected):
-        found = call(token, "GET", path)
-        assert found == expected, (seed, path, found, expected)
+    def check(token, path, expected, body=None):
+        found = call(token, "POST" if body else "GET", path, body)
+        assert found == expected, (seed, path, body, found, expected)
         return found
 
     everything = range(books.now - MONTHS, books.now + 1)
@@ -164,6 +164,13 @@ def compare(seed, rng, me, books):
         ranking = check(me, f"/ranking?{query(months)}", books.ranking(months))
         met["fee and no time"] += any(line["earned"] and not line["spent_minutes"] for line in ranking["clients"])
         met["flag"] += any(line["underpaying"] for line in ranking["clients"])
+
+    for contract in [c for c in books.contracts if c.kind != "fixed"] * 3:
+        first, last = sorted(rng.choices(everything, k=2))
+        months, (new, body) = range(first, last + 1), random_change(rng, contract, books.now)
+        check(me, f"/contracts/{contract.id}/trial?{query(months)}", books.trial(contract, new, months), body)
+        met["trial that overrides a change"] += any(month in months for month in contract.changes)
+        met["trial that follows a change"] += any(month < first for month in contract.changes)
 
     for client in books.clients:
         check(me, f"/clients/{client}/months?{query(everything)}", books.months(client, everything))

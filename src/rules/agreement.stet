@@ -41,6 +41,22 @@ pub fn Agreement.without_change(self, month: Month) -> Agreement {
   Agreement { ..self, changes: AsText(@changes.value.filter(change => change.month != month)) }
 }
 
+// The contract as it would have been up to the period's end, with `new` terms in all of the
+// period's months. With no rounding, each keeps its own. It may have changes that couldn't be
+// saved.
+pub fn Agreement.trying(self, new: Terms, rounding: Rounding?, period: Period) -> Agreement {
+  require new.can_follow(@terms.value)
+
+  earlier = @changes.value.filter(change => change.month < period.from)
+  tried = period.months().map(month => Change {
+    month,
+    terms: new,
+    rounding: rounding else @rounding_in(calendar.number(month)),
+  })
+
+  Agreement { ..self, changes: AsText(earlier + tried) }
+}
+
 // The terms that apply in a month, which is given as its `calendar.number`.
 pub fn Agreement.terms_in(self, month: Int) -> Terms {
   latest = @changes.value.last_where(change => calendar.number(change.month) <= month)
