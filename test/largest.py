@@ -42,11 +42,15 @@ with running():
         },
     }
     call(me, "POST", "/clients/1/contracts", contract)
+    change = {"terms": {**contract["terms"], "rollover_cap_minutes": 10_000_000}, "rounding": contract["rounding"]}
+    for year in range(2020, 2070):
+        call(me, "PUT", f"/contracts/1/changes/{year}-01", change)
 
     filled = psql("""
         insert into client (freelancer_id, name) select 1, 'Client' from generate_series(2, 1000);
-        insert into contract (freelancer_id, client_id, title, terms, increment_minutes, direction, first_month)
-          select 1, 1, title, terms, increment_minutes, direction, first_month
+        insert into contract
+            (freelancer_id, client_id, title, terms, increment_minutes, direction, first_month, changes)
+          select 1, 1, title, terms, increment_minutes, direction, first_month, changes
           from contract, generate_series(2, 1000);
         insert into entry (freelancer_id, contract_id, day, start, minutes, billable, note)
           select 1, case when n % 10 = 0 then n / 10 % 1000 + 1 else 1 end, date '2000-01-01' + n / 12,
@@ -79,7 +83,11 @@ with running():
     timed(me, "PATCH", f"/entries/{last}", {"start": "01:00"})
     timed(me, "PATCH", "/contracts/1", {"terms": {"included_minutes": 0}})
     timed(me, "GET", "/entries?contract_id=1&from=2020-01-01")
-    timed(me, "GET", "/clients/1/contracts")
+    timed(me, "GET", "/clients/1/contracts?limit=200")
+    assert timed(me, "PUT", "/contracts/1/changes/2070-01", change, status=409)["code"] == "over_quota"
+    timed(me, "DELETE", "/contracts/1/changes/2020-01")
+    timed(me, "PUT", "/contracts/1/changes/2070-01", change)
+    assert len(timed(me, "GET", "/contracts/1")["changes"]) == 50
 
     this_month = f"{datetime.datetime.now(datetime.timezone.utc):%Y-%m}"
     period = f"from=2000-01&to={this_month}"
@@ -88,6 +96,10 @@ with running():
     assert ranking["overall"]["worked_minutes"] == 100_000 * 120
     months = timed(me, "GET", f"/clients/1/months?{period}")["months"]
     assert sum(month["earned"] for month in months) == ranking["overall"]["earned"]
+
+    trial = timed(me, "POST", f"/contracts/1/trial?{period}", change)
+    line = next(line for line in ranking["clients"][0]["contracts"] if line["id"] == 1)
+    assert trial["actual"].items() <= line.items() and trial["tried"]["earned"] == MOST * len(months)
 
     acme = call(me, "POST", "/clients/1/token")["token"]
     assert len(timed(acme, "GET", f"/usage/{this_month}")["contracts"]) == 1000
