@@ -44,6 +44,21 @@ pub fn Books.histories(self) -> List<ContractHistory> {
   spec marked = timesheet.with_switches(@timeline)
   claim have_time_of(self, result, marked)
 
+  claim every each in result {
+    history.of_contract(
+      each.contract.agreement.value,
+      work_on(marked, each.contract.id.value),
+      @profile.switch_minutes,
+      @this_month,
+    ) returns _
+      and each.months == history.of_contract(
+        each.contract.agreement.value,
+        work_on(marked, each.contract.id.value),
+        @profile.switch_minutes,
+        @this_month,
+      )
+  }
+
   // Each contract earns what it's billed for its own work.
   claim every each in result {
     history.has_earnings_of(
@@ -65,9 +80,38 @@ pub fn Books.histories(self) -> List<ContractHistory> {
 // What one contract's work comes to in a period, if it's billed as `agreed`.
 pub fn Books.totals_under(self, agreed: Agreement, contract_id: Int, period: Period) -> Totals {
   require period.to <= @this_month
+  spec work = work_on(timesheet.with_switches(@timeline), contract_id)
+
+  // The time spent has nothing to do with the terms.
+  claim every measure: Measure {
+    measure is :earned | :billed
+      or amount(result, measure) == work.sum(
+        entry => time_during(entry, period, Rounding {}, @profile.switch_minutes, measure)
+      )
+  }
+
+  claim every measure: Measure {
+    amount(result, measure) == amount_during(
+      history.of_contract(agreed, work, @profile.switch_minutes, @this_month),
+      period,
+      measure,
+    )
+  }
 
   own = timesheet.with_switches(@timeline).filter(entry => entry.contract_id == contract_id)
-  history.during(history.of_contract(agreed, own, @profile.switch_minutes, @this_month), period)
+  months = history.of_contract(agreed, own, @profile.switch_minutes, @this_month)
+  prove every measure: Measure {
+    measure is :earned | :billed
+      or amount_during(months, period, measure) == own.sum(
+        entry => time_during(entry, period, Rounding {}, @profile.switch_minutes, measure)
+      )
+  } by {
+    if measure is not :earned {
+      history.time_is_counted_once(months, own, agreed, @profile.switch_minutes, period, measure)
+    }
+  }
+
+  history.during(months, period)
 }
 
 pub fn Books.client_history(self, histories: [ContractHistory], client_id: Int) -> History {

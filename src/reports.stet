@@ -15,6 +15,7 @@ import ./ranking { Ranking, ranking }
 import ./rules/calendar { Month, Period }
 import ./rules/money { Money }
 import ./rules/totals { Measure }
+import ./rules/history
 
 pub fn add_routes(edit router: http.Router<Text>) {
   router.read("GET /ranking", show_ranking)
@@ -124,6 +125,32 @@ fn show_trial(
 
 fn trial(loaded: Books, contract: Contract, new: NewTerms, period: Period) -> Trial {
   require period.to <= loaded.this_month
+  claim result.from == period.from and result.to == period.to
+  claim has_right_rates(result.actual, loaded.profile.target_rate)
+  claim has_right_rates(result.tried, loaded.profile.target_rate)
+
+  // The actual figures are those that a ranking has for the contract.
+  claim every each in loaded.histories() {
+    if each.contract == contract {
+      every measure: Measure {
+        shown(result.actual, measure) == history.amount_during(each.months, period, measure)
+      }
+    }
+  }
+
+  spec under_new = loaded.totals_under(
+    contract.agreement.value.trying(new.terms, new.rounding, period),
+    contract.id.value,
+    period,
+  )
+  claim every measure: Measure {
+    shown(result.tried, measure) == totals.amount(under_new, measure)
+  }
+
+  // Whatever terms are tried, the time spent is what it was.
+  claim every measure: Measure {
+    measure is :earned | :billed or shown(result.tried, measure) == shown(result.actual, measure)
+  }
 
   (id, target) = (contract.id.value, loaded.profile.target_rate)
   agreed = contract.agreement.value

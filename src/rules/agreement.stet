@@ -32,12 +32,25 @@ pub data Agreement is Json, Row {
 
 // Adds a change, in place of any other for its month.
 pub fn Agreement.with_change(self, new: Change) -> Agreement {
+  claim every change: Change {
+    result.changes.value.has(change)
+      == (change == new or (change.month != new.month and @changes.value.has(change)))
+  }
+
+  claim is_same_before(self, result, calendar.number(new.month))
+
   earlier = @changes.value.filter(change => change.month < new.month)
   later = @changes.value.filter(change => change.month > new.month)
   Agreement { ..self, changes: AsText(earlier + [new] + later) }
 }
 
 pub fn Agreement.without_change(self, month: Month) -> Agreement {
+  claim every change: Change {
+    result.changes.value.has(change) == (change.month != month and @changes.value.has(change))
+  }
+
+  claim is_same_before(self, result, calendar.number(month))
+
   Agreement { ..self, changes: AsText(@changes.value.filter(change => change.month != month)) }
 }
 
@@ -46,6 +59,11 @@ pub fn Agreement.without_change(self, month: Month) -> Agreement {
 // saved.
 pub fn Agreement.trying(self, new: Terms, rounding: Rounding?, period: Period) -> Agreement {
   require new.can_follow(@terms.value)
+  claim is_same_before(self, result, calendar.number(period.from))
+  claim every month in calendar.number(period.from)..=calendar.number(period.to) {
+    result.terms_in(month) == new
+      and result.rounding_in(month) == (rounding else @rounding_in(month))
+  }
 
   earlier = @changes.value.filter(change => change.month < period.from)
   tried = period.months().map(month => Change {
@@ -54,11 +72,28 @@ pub fn Agreement.trying(self, new: Terms, rounding: Rounding?, period: Period) -
     rounding: rounding else @rounding_in(calendar.number(month)),
   })
 
-  Agreement { ..self, changes: AsText(earlier + tried) }
+  spec (kept, added) = (earlier.size, tried)
+  changed = Agreement { ..self, changes: AsText(earlier + tried) }
+  spec first = calendar.number(period.from)
+  prove every month in first..=calendar.number(period.to) {
+    changed.terms_in(month) == new
+      and changed.rounding_in(month) == (rounding else @rounding_in(month))
+  } by {
+    prove changed.changes.value[kept + month - first] == added[month - first]
+    rounding_goes_on(changed, month)
+  }
+
+  changed
 }
 
 // The terms that apply in a month, which is given as its `calendar.number`.
 pub fn Agreement.terms_in(self, month: Int) -> Terms {
+  claim result == @terms.value or result.can_follow(@terms.value)
+  claim if @changes.value.all(change => not has_begun(change, month)) { result == @terms.value }
+  claim every change in @changes.value {
+    if has_begun(change, month) and not is_overtaken(self, change, month) { result == change.terms }
+  }
+
   latest = @changes.value.last_where(change => calendar.number(change.month) <= month)
   latest?.terms else @terms.value
 }
@@ -143,6 +178,44 @@ pub fn Agreement.bills(self, work: [Work], through: YearMonth) -> List<Bill> {
   terms.bills_for(@monthly_terms(through), @billed_minutes(work, through), @stage_in(through))
 }
 
+// A month has the rounding of its own change, or else that of the month before, back to the
+// contract's own.
+pub proof fn rounding_goes_on(agreed: Agreement, month: Size) {
+  claim agreed.rounding_in(-1) == agreed.rounding
+  claim every change in agreed.changes.value {
+    if calendar.number(change.month) == month {
+      agreed.rounding_in(month) == (change.rounding else agreed.rounding_in(month - 1))
+    }
+  }
+
+  claim if agreed.changes.value.all(change => calendar.number(change.month) != month) {
+    agreed.rounding_in(month) == agreed.rounding_in(month - 1)
+  }
+}
+
+// No change has any part in the bills of the months before it.
+pub proof fn later_changes_alter_no_bill(
+  one: Agreement,
+  other: Agreement,
+  work: [Work],
+  through: Month,
+) {
+  require is_same_before(one, other, calendar.number(through) + 1)
+  claim if one.billed_minutes(work, through) returns first
+      and other.billed_minutes(work, through) returns second {
+    first == second
+  }
+
+  claim if one.bills(work, through) returns first and other.bills(work, through) returns second {
+    first == second
+  }
+
+  prove every month in 0..=calendar.number(through) {
+    one.terms_in(month) == other.terms_in(month)
+      and one.rounding_in(month) == other.rounding_in(month)
+  }
+}
+
 // A statement bills a contract through its own month, and a report through the present one. They
 // agree on the charge and the hours of every month that both have.
 pub proof fn bills_stand(agreed: Agreement, work: [Work], earlier: YearMonth, later: YearMonth) {
@@ -196,6 +269,25 @@ pub proof fn only_billable_time_is_billed(
 }
 
 // ## The terms of the claims
+
+spec fn has_begun(change: Change, month: Int) -> Bool { calendar.number(change.month) <= month }
+
+spec fn is_overtaken(agreed: Agreement, change: Change, month: Int) -> Bool {
+  any next in agreed.changes.value { next.month > change.month and has_begun(next, month) }
+}
+
+// The two differ only in their changes for `month` and later.
+pub spec fn is_same_before(one: Agreement, other: Agreement, month: Int) -> Bool {
+  Agreement { title, terms, rounding, first_month, last_month, changes } = one
+  (title, terms, rounding, first_month, last_month)
+      == (other.title, other.terms, other.rounding, other.first_month, other.last_month)
+    and (every change in changes.value {
+      not has_begun(change, month - 1) or other.changes.value.has(change)
+    })
+    and (every change in other.changes.value {
+      not has_begun(change, month - 1) or changes.value.has(change)
+    })
+}
 
 // Where a month stands in the contract, whose first is 0.
 pub spec fn months_in(agreed: Agreement, month: YearMonth) -> Int {

@@ -40,6 +40,10 @@ pub fn settle(allowances: [Allowance], billed: [Size], ends: Bool) -> List<Usage
       is_spent_from(opening(allowances, months, at), usage, billed[at])
     }
 
+    invariant every at, usage in months {
+      available(usage) == included_in(allowances, at) + carried_into(months, at)
+    }
+
     invariant every balance in balances {
       has_source(allowances, months, month, balance.granted_in, balance.minutes)
     }
