@@ -82,8 +82,7 @@ fn spend(
   claim result.overage == max(billed - available(result), 0)
 
   var lots = List<Lot>(), left = billed
-  for at, balance in balances {
-    invariant lots.size == at
+  for balance in balances {
     invariant every i, lot in lots {
       lot.granted_in == balances[i].granted_in and lot.available == balances[i].minutes
     }
