@@ -70,6 +70,8 @@ fn change_contract(me: Freelancer, edit tx: Tx, id: Int, patch: http.Patch<Draft
   contract = find(me, edit tx, id)
   Agreement { title, terms, rounding, first_month, last_month, changes } = contract.agreement.value
   new = patch.applied_to(Draft { title, terms, rounding, first_month, last_month })
+
+  // allow(slow-guard): a patch can't alter the kind, and there are at most 50 changes to check.
   save(me, edit tx, contract, Agreement {
     title: new.title,
     terms: new.terms,
