@@ -1086,6 +1086,16 @@ test "a trial has the ranking's period, and its figures for that contract alone"
   })
 }
 
+test "a change counts as a write, and a trial doesn't" {
+  with_write_limit(3, () => {
+    ann = ann_with(hourly)
+    expect try_terms(ann, half_rate).status() == 200
+    change_from(ann, "2027-02", half_rate)
+    expect put_change(ann, "2027-01", half_rate).status() == 429
+    expect try_terms(ann, half_rate).status() == 200
+  })
+}
+
 // ## Who sees what
 
 test "nothing that's private changes what a client sees" {
