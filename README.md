@@ -12,7 +12,7 @@ For production, `stet release` builds it in out/. It reads ADMIN_TOKEN and DATAB
 With the same ADMIN_TOKEN in another shell, on an empty database:
 
 ```sh
-api() { curl -s "127.0.0.1:8080$2" -H "Authorization: Bearer $1" ${3:+--json} ${3:+"$3"}; echo; }
+api() { curl -s "127.0.0.1:8080$2" -H "Authorization: Bearer $1" ${3:+--json} ${3:+"$3"} ${4:+-X$4}; echo; }
 ANN=$(api $ADMIN_TOKEN /freelancers '{"name": "Ann", "target_rate": 100}' | jq -r .token)
 
 api $ANN /clients '{"name": "Acme"}'
@@ -32,6 +32,15 @@ api $ANN '/ranking?from=2026-10&to=2026-10' | jq -c '.clients[] | {name, billed_
 # Acme sees 540 minutes used, and 60 carried forward.
 ACME=$(api $ANN /clients/1/token '{}' | jq -r .token)
 api $ACME /usage/2026-10
+
+# A fee of 1,250 would have brought Acme from 80.00 an hour up to the target.
+NEW='{"terms": {"kind": "retainer", "monthly_fee": 1250, "included_minutes": 600, "overage_rate": 110,
+  "rollover_months": 2}}'
+api $ANN '/contracts/1/trial?from=2026-10&to=2026-10' "$NEW" | jq -c '[.actual, .tried] | map(.true_rate)'
+
+# Raise it from November. October still costs 1000.00, and Acme keeps its 60 minutes.
+api $ANN /contracts/1/changes/2026-11 "$NEW" PUT
+api $ACME /usage/2026-11
 ```
 
 ## Routes
@@ -44,7 +53,9 @@ Every caller sends a bearer token, which is shown only when it's issued.
 | Freelancer | `GET`, `PATCH /me` | Her settings |
 | Freelancer | `POST`, `GET /clients`; `PATCH`, `DELETE /clients/:id` | Her clients, each with a `name` |
 | Freelancer | `POST`, `DELETE /clients/:id/token` | Issues or revokes a client's token |
-| Freelancer | `POST`, `GET /clients/:id/contracts`; `PATCH`, `DELETE /contracts/:id` | A client's contracts |
+| Freelancer | `POST`, `GET /clients/:id/contracts`; `GET`, `PATCH`, `DELETE /contracts/:id` | A client's contracts |
+| Freelancer | `PUT`, `DELETE /contracts/:id/changes/:month` | Sets or removes the terms that apply from a month |
+| Freelancer | `POST /contracts/:id/trial` | What other terms would have paid |
 | Freelancer | `POST`, `GET /entries`; `PATCH`, `DELETE /entries/:id` | Her time. The list can take `contract_id`, `from` and `to` |
 | Freelancer | `GET /ranking` | Clients, their contracts and the kinds of contract, best first, with flags |
 | Freelancer | `GET /clients/:id/months` | One client's figures for each month |
@@ -52,7 +63,7 @@ Every caller sends a bearer token, which is shown only when it's issued.
 | Client | `GET /usage/:month` | Each contract's billed minutes and charge, and a retainer's allowance and overage |
 | Anyone | `GET /healthz` | Whether it's up |
 
-The two reports take months as `from` and `to`, and by default cover the last twelve finished ones. Add `to=` the present month to include it. A list has `items`, and a `next` to pass as `after`. A PATCH changes just the fields that it sends. A write can be retried safely for a day with an `Idempotency-Key` header. A token is never sent twice, so a retry of a `POST` to a `/token` route issues another. Revoking when there's no token succeeds and stores nothing, not even its key, so a retry of that runs again. A retry of `POST /freelancers` gets 409 without the first one's id or token, so add her again under a new key.
+The two reports and a trial take months as `from` and `to`, and by default cover the last twelve finished ones. Add `to=` the present month to include it. A list has `items`, and a `next` to pass as `after`. A PATCH changes just the fields that it sends. A write can be retried safely for a day with an `Idempotency-Key` header. A token is never sent twice, so a retry of a `POST` to a `/token` route issues another. Revoking when there's no token succeeds and stores nothing, not even its key, so a retry of that runs again. A retry of `POST /freelancers` gets 409 without the first one's id or token, so add her again under a new key.
 
 Defaults are in brackets. Amounts are in the freelancer's one currency, with up to two decimal places.
 - **Settings:** `name`, `target_rate`, `switch_minutes` (15), `months_to_flag` (3) and `time_zone` (UTC).
@@ -61,13 +72,21 @@ Defaults are in brackets. Amounts are in the freelancer's one currency, with up 
   - `hourly` has a `rate`.
   - `fixed` has a `fee` and `estimated_minutes`. The fee is charged in `last_month`. The project counts as finished once that month is over in your time zone, and until then its earnings and break-even fee go by the estimate. If you finish early, lower the estimate to the minutes billed to see the final figures at once. A project with no billed minutes has to wait.
   - `retainer` has a `monthly_fee`, `included_minutes`, an `overage_rate`, `rollover_months` (0), for how long unused minutes last, and `rollover_cap_minutes` (none), for how many of a month's can roll over.
+- **A change or a trial:** whole `terms`, and an optional `rounding`.
 - **An entry:** `contract_id`, `day`, `start`, `minutes`, `billable` (true) and a private `note`.
 
 Log a project's own work as billable, though its fee is fixed. The fee is earned in step with billable time, so a project whose time is all unbilled earns nothing until it's finished, and even a client who pays well can be flagged.
 
 Entries can't overlap, and that goes by the clock's face. So when the clocks go back, work in the repeated hour can be refused as logged already, and has to be given another start.
 
-An account holds up to 1,000 clients, 1,000 contracts and 100,000 entries, in the years 2000 to 2099. No price can be over 100,000,000. A freelancer can send WRITES_PER_DAY writes (200,000) in any 24 hours, and then gets 429, except that she can always revoke a client's token. Each copy of the server keeps its own count, from when it started.
+An account holds up to 1,000 clients, 1,000 contracts with 50 changes each, and 100,000 entries, in the years 2000 to 2099. No price can be over 100,000,000. A freelancer can send WRITES_PER_DAY writes (200,000) in any 24 hours, and then gets 429, except that she can always revoke a client's token. Each copy of the server keeps its own count, from when it started.
+
+## Changing a price
+A change applies from its month, past or future, until the next one. Without a `rounding`, the month before's goes on. A contract lists its `changes`, earliest first, and a PUT replaces any for that month. A PATCH corrects the contract's own terms and rounding, which apply until its first change, and can't set `changes`.
+
+Only hourly contracts and retainers take changes or trials, and only with terms of their own kind (400). A change has to stay after `first_month`, and no later than any `last_month` (409). Rolled-over hours survive it, with the expiry and the cap that they were granted with.
+
+A trial's `actual` and `tried` have the figures below, for that contract alone. `tried` has the new terms in all of the period's months, in place of any changes there. Without a `rounding`, each month keeps its own. Earlier months, and the hours that they rolled over, stay as they were. A trial saves nothing, and doesn't count as a write.
 
 ## The figures
 | Field | Meaning |
@@ -88,27 +107,30 @@ A rate is null if there was no time to divide by. NOTES.md has the finer rules.
 The proofs begin with the rows that a request has read, and end with the statement or report that's made from them. They cover every call that returns. The numbers in brackets are NOTES.md's rules.
 
 **Proved of a statement**
-- It has one line for each of the client's contracts that covers the month, and its charge is their sum. A line's billed minutes are that contract's billable entries in the month, each rounded as the contract says [3].
+- It has one line for each of the client's contracts that covers the month, and its charge is their sum. A line's billed minutes are that contract's billable entries in the month, each rounded as the contract says for that month [3].
+- A month has the terms of the latest change that has begun, or else the contract's own. Its rounding is its own change's, or else the month before's.
 - An hourly month costs its billed minutes at the rate, to the nearest cent. A retainer's costs its fee, plus its overage at the overage rate. A fixed fee is charged once, in the last month.
-- A retainer's hours are used oldest first, never after they expire, and never twice. Unused ones roll over as that contract's terms say, and there's overage only when none are left [1, 2].
+- A retainer's hours are used oldest first, never after they expire, and never twice. Unused ones roll over as the terms of the month that granted them say, and there's overage only when none are left [1, 2].
+- Adding, replacing or removing a change leaves the contract's other changes alone, and makes no difference to any earlier month's statement [8].
 - Billing a contract through a later month, as a report does, changes no earlier month's charge or hours.
 - Unbilled time, switches and work on other contracts make no difference to it. A client is sent the statement of the rows read for them, with nothing added and no contract's id [6].
 
 **Proved of the reports**
-- A contract's month has each minute logged in it once, whatever the rounding, and an allowance for each switch. It earns what it's charged, except that a fixed fee is shared among its months. Each share is within a cent of its part, which goes by the estimate until the project overruns that or its last month is over. The shares never exceed the fee, and add up to it once that month is over [3, 4, 7].
+- A contract's month has each minute logged in it once, whatever the rounding and the changes, and an allowance for each switch. It earns what it's charged, except that a fixed fee is shared among its months. Each share is within a cent of its part, which goes by the estimate until the project overruns that or its last month is over. The shares never exceed the fee, and add up to it once that month is over [3, 4, 7].
 - A switch is counted exactly when an entry follows another client's on the same day.
 - Each line for a contract, a client, a kind or a client's month has the earnings and the time of just its own contracts and months. A client's contracts add up to the client, and the kinds add up to `overall` [4].
 - The clients add up to `overall` too, and its minutes worked and switching are those of the period's entries [4]. This takes it that each entry has one contract, and each contract one client, which the database's keys enforce.
 - On every line, the true and billed rates are right to the nearest cent, the break-even rate is the least that reaches the target, and the shortfall is the whole cents that are missing. A break-even fee is the least that pays for the time at the target rate, as NOTES.md defines it.
 - A ranking has each client once. Among its clients, their contracts and its kinds, those that earned something and took no time are first, and those with neither time nor earnings are last. The rest are in order of true rate.
 - `months_below_target` is the client's latest run of finished months below the target, and they're flagged exactly when it has reached `months_to_flag`. That takes so many in a row, with no idle month among them [5]. From then on, idle months are passed over, and any other month that isn't below the target ends the run. A month counts against them only if one of their contracts, taken by itself, fell short by at least a whole cent.
+- A trial's `actual` has the ranking's figures for that contract. Its `tried` has those of the same work, with the new terms in each of the period's months and the earlier months left alone. Both have the same minutes worked and spent [3].
 
-**Checked as it runs.** The database checks on every write that entries don't overlap, and that billable time is within its contract's months. Arithmetic is checked for overflow.
+**Checked as it runs.** The database checks on every write that entries don't overlap, and that billable time and changes are within their contract's months. Arithmetic is checked for overflow.
 
 **Only tested**
 - The SQL: what's saved, which rows a caller's request reads, and that entries are read in order of time. So too are signing in, the quotas, the limit on writes and revoking a token at it, reading a request, and writing its JSON.
-- That a freelancer's routes send the report or statement that she asked for, unchanged.
+- That a freelancer's routes send the report, trial or statement that she asked for, unchanged, and save just the change that she sent.
 - Which month is the present one, which period a report covers, the order of ties, and the names and titles in a ranking.
-- The rest of rule 6. One test tries a freelancer's and a client's tokens on another's data, on every route but the admin's two. Two more play a scene with different secrets, call every route as an outsider, and compare each reply and refusal. A client can't tell that there's any unbilled time, note, change of settings or other client. Another freelancer can't tell what the rows hold, but her ids do tell her how many have been added, since clients, contracts and entries are each numbered across the whole service. Nothing checks how long a reply takes.
+- The rest of rule 6. One test tries a freelancer's and a client's tokens on another's data, on every route but the admin's two. Two more play a scene with different secrets, call every route as an outsider, and compare each reply and refusal. A client can't tell that there's any unbilled time, note, change of settings, change for a later month or other client. Another freelancer can't tell what the rows hold, but her ids do tell her how many have been added, since clients, contracts and entries are each numbered across the whole service. Nothing checks how long a reply takes.
 
-The tests run the server on a real Postgres, with races, lost replies and generated requests. test/model.py compares the whole of each report and statement from the built server with a plain model, before and after corrections. test/largest.py runs it on a full account, where a report takes up to a few seconds. test/revoking.py checks that a flood of revocations takes no disk.
+The tests run the server on a real Postgres, with races, lost replies and generated requests. test/model.py compares the whole of each report, trial and statement from the built server with a plain model, before and after changes and corrections. test/largest.py runs it on a full account, where a report takes up to a few seconds. test/revoking.py checks that a flood of revocations takes no disk.
