@@ -1,6 +1,6 @@
 # Notes
 ## Open questions
-None.
+- Should `next_month_minutes` show a change of included minutes that begins in the following month? The ticket asks for the minutes "that the following month brings", but then a change would alter the statement before it, and tell the client early. Rule 8 forbids that, and the ticket doesn't name it, so the rule is kept. With 100 minutes carried and a cut from 600 to 300, the month before the cut shows 700, even once it's past, though the next starts with 400. To show 400, rule 8 needs an exception, either always or only once the change's month has begun.
 
 ## Rules that must always hold
 1. Rolled-over hours are used oldest first, and never after the expiry that they were granted with.
@@ -11,6 +11,7 @@ None.
 6. A client sees only their own billable usage, and another freelancer sees nothing of mine. That covers what my records hold and whose they are, and not the count of rows in the whole service.
 7. Once a project's last month is over, its months' earnings add up to its fee, and they never exceed it.
 8. Adding, replacing or removing a change alters nothing in any earlier month's statement, so a client can't learn of a change before its month.
+9. `next_month_minutes` never counts a minute that has been used, or that expires at the end of the statement's month. My client and I are shown the same figure.
 
 ## Other rules
 - A minute is logged once, so entries can't overlap, going by the clock's face. An entry can't run past midnight, or be on a day that hasn't come in the freelancer's time zone.
@@ -22,6 +23,7 @@ None.
 - All hours are used oldest first, so rolled-over ones go before the month's own, and older ones before newer ones that expire sooner.
 - Hours survive a change of terms, and keep the `rollover_months` and the cap of the month that granted them.
 - Hours never pass from one contract to another.
+- A retainer's `next_month_minutes` is all that the statement's month carries forward, plus a month's included minutes on that same month's terms (rule 8). It's 0 in the retainer's last month.
 - A fixed fee is charged in the project's last month, and earned in step with its billable time. Until the project is finished, that's measured against its estimate.
 - Nothing is locked. A correction to an entry, a contract or a setting applies to past months too, so a new price goes in a change.
 - A change with no `rounding` follows the month before it, even if that month's rounding is corrected later.
