@@ -1028,6 +1028,80 @@ test "only a contract's own freelancer sees its changes, makes them or tries ter
   })
 }
 
+// ## Next month's minutes
+
+// What her first client's first line shows in each month, which has to be the same for them both.
+fn next_minutes(me: TestClient, months: [Str]) -> List<Int> {
+  (client, field) = (as_client(me, 1), "contracts.0.next_month_minutes")
+  months.map(month => {
+    shown = client.get("/usage/{month}").int_at(field)
+    expect me.get("/clients/1/usage/{month}").int_at(field) == shown
+    shown
+  })
+}
+
+test "next month starts with what's carried and its own minutes, by the time logged so far" {
+  with_server(() => {
+    ann = ann_with_hours_left()
+    expect next_minutes(ann, ["2027-01", "2027-02", "2027-03"]) == [900, 600, 1200]
+    expect charges(ann, ["2027-02"]) == "1120.00"
+
+    log(ann, 1, "2027-03-01 07:00", 100)
+    expect next_minutes(ann, ["2027-02", "2027-03"]) == [600, 1100]
+  })
+}
+
+test "next month's minutes leave out those that expire" {
+  with_server(() => {
+    ann = ann_working(rolling, 100, last_four[1..])
+    expect next_minutes(ann, last_four[1..]) == [1100, 1600, 1800]
+  })
+}
+
+test "next month's minutes keep to the cap, and follow a correction" {
+  with_server(() => {
+    ann = ann_working(rolling.replace("}", `,"rollover_cap_minutes":120}`), 100, ["2027-02"])
+    expect next_minutes(ann, ["2027-02"]) == [720]
+    change(ann, "/contracts/1", `{"terms":{"rollover_months":0}}`)
+    expect next_minutes(ann, ["2027-02"]) == [600]
+  })
+}
+
+test "no minutes follow a retainer's last month" {
+  with_server(() => {
+    months = last_four[2..]
+    ann = ann_working(rolling + `,"last_month":"2027-02"`, 200, months)
+    expect next_minutes(ann, months) == [1000, 0]
+  })
+}
+
+test "next month's minutes follow a change from its own month on, and never before" {
+  with_server(() => {
+    (ann, months) = (ann_from("2026-12", rolling), last_four[1..])
+    for at, minutes in [500, 50, 100] { log(ann, 1, "{months[at]}-05 09:00", minutes) }
+    expect next_minutes(ann, ["2026-12"]) == [700]
+    change_from(ann, "2027-01", rolling.replace("600", "300"))
+    expect next_minutes(ann, months) == [700, 650, 850]
+
+    expect next_minutes(ann, ["2027-03"]) == [900]
+    change_from(ann, "2027-04", rolling)
+    expect next_minutes(ann, ["2027-03"]) == [900]
+  })
+}
+
+test "each retainer has next month's minutes of its own, and no other line has any" {
+  with_server(() => {
+    ann = ann_working(rolling, 100, ["2027-02"])
+    for terms in [rolling, hourly, project] { _ = add_contract(ann, 1, terms, "2027-02") }
+    log(ann, 2, "2027-02-06 09:00", 700)
+    for seen in [as_client(ann, 1).get("/usage/2027-02"), ann.get("/clients/1/usage/2027-02")] {
+      expect column(seen, "contracts", "kind") == `"retainer" "retainer" "hourly" "fixed"`
+      expect [0, 1].map(at => seen.int_at("contracts.{at}.next_month_minutes")) == [1100, 600]
+      expect seen.body.count("next_month_minutes") == 2
+    }
+  })
+}
+
 // ## Trials
 
 fn try_terms(me: TestClient, terms: Str, query: Str = "", contract: Int = 1) -> Reply {
@@ -1132,7 +1206,8 @@ fn do_private_things(ann: TestClient) -> Reply {
   change(ann, "/clients/1", `{"name":"The slow payer"}`)
 
   // Next month
-  change_from(ann, "2027-04", monthly.replace(`"rollover_months":1`, `"rollover_cap_minutes":0`))
+  halved = monthly.replace("600", "300")
+  change_from(ann, "2027-04", halved.replace(`"rollover_months":1`, `"rollover_cap_minutes":0`))
 
   bolt = add_contract(ann, add_client(ann, "Bolt"), monthly)
   log(ann, bolt, "2026-10-05 11:30", 20)  // Acme then bears a switch.

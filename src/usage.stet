@@ -11,7 +11,7 @@ import ./contracts { Contract }
 import ./rules/agreement { Agreement }
 import ./rules/calendar { Month }
 import ./rules/money { Money, is_cost_of }
-import ./rules/retainer { Lot }
+import ./rules/retainer { Lot, Usage }
 import ./rules/rounding { Rounding }
 import ./rules/terms { Bill, Kind }
 import ./rules/timesheet { Work, billable, work_on }
@@ -23,7 +23,7 @@ pub fn add_routes(edit router: http.Router<Text>) {
 
 data Statement is Json { month: YearMonth, charge: Money, contracts: List<Line> }
 
-// Only the freelancer is sent the first of these, and only a retainer has the last two.
+// Only the freelancer is sent the first of these, and only a retainer has the last three.
 data Line {
   contract_id: Int?,
   title: Text,
@@ -32,6 +32,7 @@ data Line {
   charge: Money,
   overage_minutes: Int?,
   allowance: List<LotLine>?,
+  next_month_minutes: Int?,
 }
 
 data LotLine {
@@ -145,7 +146,17 @@ fn line(contract: Contract, work: [Work], month: Month) -> Line {
     allowance: bills[at].usage.map(
       usage => usage.lots.map(lot => lot_line(lot, agreed.first_month))
     ),
+    next_month_minutes: bills[at].usage.map(usage => next_month_minutes(agreed, usage, month)),
   }
+}
+
+// This takes it that the month's terms go on. Reading the next month's would let a change alter the
+// statement before it, and tell the client early (NOTES.md, rule 8).
+fn next_month_minutes(agreed: Agreement, usage: Usage, month: Month) -> Int {
+  if agreed.last_month == month { return 0 }
+  :retainer(monthly) =
+    agreed.terms_in(calendar.number(month)) else panic("only a retainer has hours")
+  usage.lots.sum(lot => lot.carried) + monthly.included_minutes
 }
 
 fn lot_line(lot: Lot, first_month: YearMonth) -> LotLine {

@@ -117,6 +117,13 @@ class Books:
             for m in sorted({*tokens, month})
         ]
 
+    def next_month_minutes(self, contract, month):
+        """What the next month has available, on the contract as the client knows it in this one."""
+        if not contract.covers(month + 1):
+            return 0
+        known = replace(contract, changes={m: new for m, new in contract.changes.items() if m <= month})
+        return sum(lot["available_minutes"] for lot in self.settle(known, month + 1)[1])
+
     def charge(self, contract, month):
         terms = contract.during(month)
         if contract.kind == "hourly":
@@ -249,5 +256,6 @@ class Books:
             line["billed_minutes"] = self.billed(contract, [month])
             if contract.kind == "retainer":
                 line["overage_minutes"], line["allowance"] = self.settle(contract, month)
+                line["next_month_minutes"] = self.next_month_minutes(contract, month)
             lines.append(line)
         return {"month": name_of(month), "charge": sum(line["charge"] for line in lines), "contracts": lines}

@@ -102,4 +102,7 @@ with running():
     assert trial["actual"].items() <= line.items() and trial["tried"]["earned"] == MOST * len(months)
 
     acme = call(me, "POST", "/clients/1/token")["token"]
-    assert len(timed(acme, "GET", f"/usage/{this_month}")["contracts"]) == 1000
+    theirs = timed(acme, "GET", f"/usage/{this_month}")["contracts"]
+    mine = timed(me, "GET", f"/clients/1/usage/{this_month}")["contracts"]
+    assert len(theirs) == 1000
+    assert [line["next_month_minutes"] for line in theirs] == [line["next_month_minutes"] for line in mine]

@@ -205,6 +205,9 @@ def compare(seed, rng, me, books):
             for month, new in contract.changes.items()
             if "increment" not in new
         )
+        met["statement before a change of included minutes"] += contract.kind == "retainer" and any(
+            contract.during(month).included != contract.during(month + 1).included for month in everything
+        )
         met["work this month"] += books.billed(contract, [books.now]) > 0
         met["contract that hasn't begun"] += contract.first > books.now
 
