@@ -11,7 +11,7 @@ import ./contracts { Contract }
 import ./rules/agreement { Agreement }
 import ./rules/calendar { Month }
 import ./rules/money { Money, is_cost_of }
-import ./rules/retainer { Lot, Usage }
+import ./rules/retainer { Lot }
 import ./rules/rounding { Rounding }
 import ./rules/terms { Bill, Kind }
 import ./rules/timesheet { Work, billable, work_on }
@@ -126,6 +126,8 @@ fn line(contract: Contract, work: [Work], month: Month) -> Line {
   claim result.contract_id == contract.id.value and result.title == contract.agreement.value.title
   claim result.billed_minutes == timesheet.billed_in(work, rounding_of(contract, month), month, 0)
   claim keeps_terms(result, contract.agreement.value, month)
+  claim shows_next_month(result, contract.agreement.value, month)
+  claim promises_no_lost_minute(result, contract.agreement.value, month)
 
   // It shows the month's own bill, which `Agreement.bills` ties to the months before it.
   claim contract.agreement.value.bills(work, month).last() is some(bill)
@@ -136,6 +138,34 @@ fn line(contract: Contract, work: [Work], month: Month) -> Line {
   bills = agreed.bills(work, month)
   spec terms_by_month = agreed.monthly_terms(month)
   prove terms_by_month[at] == agreed.terms_in(calendar.number(month))
+  prove if bills[at].usage is some(usage) {
+    every lot in usage.lots {
+      lot.granted_in <= at
+        and terms_by_month[lot.granted_in] is :retainer(then)
+        and at <= lot.granted_in + then.rollover_months
+        and (lot.carried == 0 or at < lot.granted_in + then.rollover_months)
+    }
+  }
+
+  allowance = bills[at].usage.map(usage => usage.lots.map(lot => lot_line(lot, agreed.first_month)))
+  spec billed = agreed.billed_minutes(work, month)
+  prove if allowance is some(lots) and bills[at].usage is some(usage) {
+    lots.sum(lot => lot.used_minutes) + usage.overage == billed[at]
+  }
+
+  prove if allowance is some(lots) { is_oldest_first(lots) }
+  prove if allowance is some(lots) {
+    every lot in lots { is_unexpired(lot, agreed, month) }
+  }
+
+  prove if allowance is some(lots) {
+    every lot in lots { lot.carried_minutes <= usable_after(lot, agreed, month) }
+  }
+
+  prove if allowance is some(lots) {
+    lots.sum(lot => lot.carried_minutes) <= lots.sum(lot => usable_after(lot, agreed, month))
+  }
+
   Line {
     contract_id: contract.id.value,
     title: agreed.title,
@@ -143,20 +173,18 @@ fn line(contract: Contract, work: [Work], month: Month) -> Line {
     billed_minutes: agreed.billed_minutes(work, month)[at],
     charge: bills[at].charge,
     overage_minutes: bills[at].usage?.overage,
-    allowance: bills[at].usage.map(
-      usage => usage.lots.map(lot => lot_line(lot, agreed.first_month))
-    ),
-    next_month_minutes: bills[at].usage.map(usage => next_month_minutes(agreed, usage, month)),
+    next_month_minutes: allowance.map(lots => next_month_minutes(agreed, lots, month)),
+    allowance,
   }
 }
 
 // This takes it that the month's terms go on. Reading the next month's would let a change alter the
 // statement before it, and tell the client early (NOTES.md, rule 8).
-fn next_month_minutes(agreed: Agreement, usage: Usage, month: Month) -> Int {
+fn next_month_minutes(agreed: Agreement, lots: [LotLine], month: Month) -> Int {
   if agreed.last_month == month { return 0 }
   :retainer(monthly) =
     agreed.terms_in(calendar.number(month)) else panic("only a retainer has hours")
-  usage.lots.sum(lot => lot.carried) + monthly.included_minutes
+  lots.sum(lot => lot.carried_minutes) + monthly.included_minutes
 }
 
 fn lot_line(lot: Lot, first_month: YearMonth) -> LotLine {
@@ -291,6 +319,30 @@ spec fn keeps_terms(shown: Line, agreed: Agreement, month: Month) -> Bool {
       and (every lot in lots { is_unexpired(lot, agreed, month) })
       and is_oldest_first(lots)
   }
+}
+
+// Only a retainer has the figure: what it carries and its monthly minutes, unless it ends here.
+spec fn shows_next_month(shown: Line, agreed: Agreement, month: Month) -> Bool {
+  :retainer(monthly) =
+    agreed.terms_in(calendar.number(month)) else return shown.next_month_minutes is none
+  minutes = shown.next_month_minutes else return false
+  if agreed.last_month == month { return minutes == 0 }
+  shown.allowance is some(lots)
+    and minutes == lots.sum(lot => lot.carried_minutes) + monthly.included_minutes
+}
+
+// Beyond a new month's minutes, a client is promised only unused ones that outlast this month.
+spec fn promises_no_lost_minute(shown: Line, agreed: Agreement, month: Month) -> Bool {
+  minutes = shown.next_month_minutes else return true
+  agreed.terms_in(calendar.number(month)) is :retainer(monthly)
+    and shown.allowance is some(lots)
+    and minutes - monthly.included_minutes <= lots.sum(lot => usable_after(lot, agreed, month))
+}
+
+spec fn usable_after(lot: LotLine, agreed: Agreement, month: Month) -> Int {
+  lasts = agreed.terms_in(calendar.first_month.months_until(lot.granted_in)) is :retainer(then)
+    and lot.granted_in.months_until(month) < then.rollover_months
+  if lasts { lot.available_minutes - lot.used_minutes } else { 0 }
 }
 
 // Hours last for as long as the terms of the month that granted them say.
