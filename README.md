@@ -29,7 +29,7 @@ api $ANN /entries '{"contract_id": 1, "day": "2026-10-06", "start": "10:00", "mi
 # Bolt pays 144.00 an hour. Acme seems to pay 111.11, but really pays 80.00.
 api $ANN '/ranking?from=2026-10&to=2026-10' | jq -c '.clients[] | {name, billed_rate, true_rate}'
 
-# Acme sees 540 minutes used, and 60 carried forward.
+# Acme sees 540 minutes used and 60 carried forward, so next month starts with 660.
 ACME=$(api $ANN /clients/1/token '{}' | jq -r .token)
 api $ACME /usage/2026-10
 
@@ -60,7 +60,7 @@ Every caller sends a bearer token, which is shown only when it's issued.
 | Freelancer | `GET /ranking` | Clients, their contracts and the kinds of contract, best first, with flags |
 | Freelancer | `GET /clients/:id/months` | One client's figures for each month |
 | Freelancer | `GET /clients/:id/usage/:month` | What that client sees, with each line's `contract_id` |
-| Client | `GET /usage/:month` | Each contract's billed minutes and charge, and a retainer's allowance and overage |
+| Client | `GET /usage/:month` | Each contract's billed minutes and charge, and a retainer's allowance, overage and `next_month_minutes` |
 | Anyone | `GET /healthz` | Whether it's up |
 
 The two reports and a trial take months as `from` and `to`, and by default cover the last twelve finished ones. Add `to=` the present month to include it. A list has `items`, and a `next` to pass as `after`. A PATCH changes just the fields that it sends. A write can be retried safely for a day with an `Idempotency-Key` header. A token is never sent twice, so a retry of a `POST` to a `/token` route issues another. Revoking when there's no token succeeds and stores nothing, not even its key, so a retry of that runs again. A retry of `POST /freelancers` gets 409 without the first one's id or token, so add her again under a new key.
@@ -80,6 +80,11 @@ Log a project's own work as billable, though its fee is fixed. The fee is earned
 Entries can't overlap, and that goes by the clock's face. So when the clocks go back, work in the repeated hour can be refused as logged already, and has to be given another start.
 
 An account holds up to 1,000 clients, 1,000 contracts with 50 changes each, and 100,000 entries, in the years 2000 to 2099. No price can be over 100,000,000. A freelancer can send WRITES_PER_DAY writes (200,000) in any 24 hours, and then gets 429, except that she can always revoke a client's token. Each copy of the server keeps its own count, from when it started.
+
+## Next month's minutes
+Each retainer's line in a statement has `next_month_minutes`: the minutes that it starts the following month with, before any work then. That's all that the statement's month carries forward, plus a month's included minutes. It's 0 in the retainer's last month. In the present month it goes by the time logged so far, so it can fall. Hourly and fixed-fee lines don't have it, and there's no total.
+
+The included minutes are those of the statement's own month, because a change never alters an earlier statement. So if you change them from November, October's figure still counts the old number, even once November has begun. November's allowance has the new one.
 
 ## Changing a price
 A change applies from its month, past or future, until the next one. Without a `rounding`, the month before's goes on. A contract lists its `changes`, earliest first, and a PUT replaces any for that month. A PATCH corrects the contract's own terms and rounding, which apply until its first change, and can't set `changes`.
@@ -111,6 +116,7 @@ The proofs begin with the rows that a request has read, and end with the stateme
 - A month has the terms of the latest change that has begun, or else the contract's own. Its rounding is its own change's, or else the month before's.
 - An hourly month costs its billed minutes at the rate, to the nearest cent. A retainer's costs its fee, plus its overage at the overage rate. A fixed fee is charged once, in the last month.
 - A retainer's hours are used oldest first, never after they expire, and never twice. Unused ones roll over as the terms of the month that granted them say, and there's overage only when none are left [1, 2].
+- Only a retainer's line has `next_month_minutes`. It's 0 in the last month, and otherwise the minutes carried plus that month's own included minutes. Beyond those included minutes, it's never more than what's unused and outlasts the month [9].
 - Adding, replacing or removing a change leaves the contract's other changes alone, and makes no difference to any earlier month's statement [8].
 - Billing a contract through a later month, as a report does, changes no earlier month's charge or hours.
 - Unbilled time, switches and work on other contracts make no difference to it. A client is sent the statement of the rows read for them, with nothing added and no contract's id [6].
@@ -130,6 +136,7 @@ The proofs begin with the rows that a request has read, and end with the stateme
 **Only tested**
 - The SQL: what's saved, which rows a caller's request reads, and that entries are read in order of time. So too are signing in, the quotas, the limit on writes and revoking a token at it, reading a request, and writing its JSON.
 - That a freelancer's routes send the report, trial or statement that she asked for, unchanged, and save just the change that she sent.
+- That she and her client are sent the same `next_month_minutes` [9], and that it's what the following month's statement has available, unless the included minutes change then.
 - Which month is the present one, which period a report covers, the order of ties, and the names and titles in a ranking.
 - The rest of rule 6. One test tries a freelancer's and a client's tokens on another's data, on every route but the admin's two. Two more play a scene with different secrets, call every route as an outsider, and compare each reply and refusal. A client can't tell that there's any unbilled time, note, change of settings, change for a later month or other client. Another freelancer can't tell what the rows hold, but her ids do tell her how many have been added, since clients, contracts and entries are each numbered across the whole service. Nothing checks how long a reply takes.
 
