@@ -91,7 +91,7 @@ A change applies from its month, past or future, until the next one. Without a `
 
 Only hourly contracts and retainers take changes or trials, and only with terms of their own kind (400). A change has to stay after `first_month`, and no later than any `last_month` (409). Rolled-over hours survive it, with the expiry and the cap that they were granted with.
 
-A trial's `actual` and `tried` have the figures below, for that contract alone. `tried` has the new terms in all of the period's months, in place of any changes there. Without a `rounding`, each month keeps its own. Earlier months, and the hours that they rolled over, stay as they were. A trial saves nothing, and doesn't count as a write.
+A trial's `actual` and `tried` have the figures below, for that contract alone, but no `break_even_fee` or flag. `tried` has the new terms in all of the period's months, in place of any changes there. Without a `rounding`, each month keeps its own. Earlier months, and the hours that they rolled over, stay as they were. A trial saves nothing, and doesn't count as a write.
 
 ## The figures
 | Field | Meaning |
@@ -109,27 +109,29 @@ Once a client is flagged, an idle month neither ends their run nor adds to it, s
 A rate is null if there was no time to divide by. NOTES.md has the finer rules.
 
 ## What's proved, and what's tested
-The proofs begin with the rows that a request has read, and end with the statement or report that's made from them. They cover every call that returns. The numbers in brackets are NOTES.md's rules.
+The proofs begin with the rows that a request has read, and end with the statement or report that's made from them. They say that an answer is right, and not that every request gets one. The numbers in brackets are NOTES.md's rules.
 
 **Proved of a statement**
 - It has one line for each of the client's contracts that covers the month, and its charge is their sum. A line's billed minutes are that contract's billable entries in the month, each rounded as the contract says for that month [3].
 - A month has the terms of the latest change that has begun, or else the contract's own. Its rounding is its own change's, or else the month before's.
 - An hourly month costs its billed minutes at the rate, to the nearest cent. A retainer's costs its fee, plus its overage at the overage rate. A fixed fee is charged once, in the last month.
 - A retainer's hours are used oldest first, never after they expire, and never twice. Unused ones roll over as the terms of the month that granted them say, and there's overage only when none are left [1, 2].
-- Only a retainer's line has `next_month_minutes`. It's 0 in the last month, and otherwise the minutes carried plus that month's own included minutes. Beyond those included minutes, it's never more than what's unused and outlasts the month [9].
+- Only a retainer's line has `next_month_minutes`. It's 0 in the last month. Otherwise it's the minutes carried forward, none of them used or expiring [9], plus the included minutes of the statement's own month. If a change alters those from the next month, that month starts with a different number.
 - Adding, replacing or removing a change leaves the contract's other changes alone, and makes no difference to any earlier month's statement [8].
-- Billing a contract through a later month, as a report does, changes no earlier month's charge or hours.
-- Unbilled time, switches and work on other contracts make no difference to it. A client is sent the statement of the rows read for them, with nothing added and no contract's id [6].
+- A month's charge and hours are the same in its statement as in the bills that a report is made from.
+- Unbilled time, switches and work for other clients make no difference to a statement. A client is sent it with nothing added and no contract's id [6].
 
 **Proved of the reports**
-- A contract's month has each minute logged in it once, whatever the rounding and the changes, and an allowance for each switch. It earns what it's charged, except that a fixed fee is shared among its months. Each share is within a cent of its part, which goes by the estimate until the project overruns that or its last month is over. The shares never exceed the fee, and add up to it once that month is over [3, 4, 7].
-- A switch is counted exactly when an entry follows another client's on the same day.
+- A contract's month has each minute logged in it once, whatever the rounding and the changes, and an allowance for each switch. It earns what it's charged, unless its fee is fixed [3, 4].
+- A fixed fee is shared among the project's months by their billed minutes, to within a cent. Those are measured against the estimate until the project overruns it or is finished. The shares never exceed the fee, and add up to it once the project is finished [7].
+- A switch is counted exactly when an entry follows another client's on the same day, and goes to the later entry's contract.
 - Each line for a contract, a client, a kind or a client's month has the earnings and the time of just its own contracts and months. A client's contracts add up to the client, and the kinds add up to `overall` [4].
 - The clients add up to `overall` too, and its minutes worked and switching are those of the period's entries [4]. This takes it that each entry has one contract, and each contract one client, which the database's keys enforce.
 - On every line, the true and billed rates are right to the nearest cent, the break-even rate is the least that reaches the target, and the shortfall is the whole cents that are missing. A break-even fee is the least that pays for the time at the target rate, as NOTES.md defines it.
-- A ranking has each client once. Among its clients, their contracts and its kinds, those that earned something and took no time are first, and those with neither time nor earnings are last. The rest are in order of true rate.
-- `months_below_target` is the client's latest run of finished months below the target, and they're flagged exactly when it has reached `months_to_flag`. That takes so many in a row, with no idle month among them [5]. From then on, idle months are passed over, and any other month that isn't below the target ends the run. A month counts against them only if one of their contracts, taken by itself, fell short by at least a whole cent.
-- A trial's `actual` has the ranking's figures for that contract. Its `tried` has those of the same work, with the new terms in each of the period's months and the earlier months left alone. Both have the same minutes worked and spent [3].
+- A ranking has each client once. Its clients, their contracts and its kinds are in order of true rate, after any that earned something and took no time. Clients with neither time nor earnings are last.
+- A client's month is below the target exactly when their contracts together fall short by at least a cent for each one that took time. So rounding a charge to the cent never puts them below it. Each month is judged by itself, however well the others paid.
+- A client is flagged once `months_to_flag` finished months in a row are below the target, with no idle month among them [5]. The flag lasts until a finished month is neither idle nor below the target. `months_below_target` counts the latest run, without its idle months.
+- A trial's `actual` agrees with the ranking's line for that contract. Its `tried` has the figures of the same work, with the new terms in each of the period's months and the earlier months left alone. Both have the same minutes worked and spent [3].
 
 **Checked as it runs.** The database checks on every write that entries don't overlap, and that billable time and changes are within their contract's months. Arithmetic is checked for overflow.
 
@@ -138,6 +140,7 @@ The proofs begin with the rows that a request has read, and end with the stateme
 - That a freelancer's routes send the report, trial or statement that she asked for, unchanged, and save just the change that she sent.
 - That she and her client are sent the same `next_month_minutes` [9], and that it's what the following month's statement has available, unless the included minutes change then.
 - Which month is the present one, which period a report covers, the order of ties, and the names and titles in a ranking.
-- The rest of rule 6. One test tries a freelancer's and a client's tokens on another's data, on every route but the admin's two. Two more play a scene with different secrets, call every route as an outsider, and compare each reply and refusal. A client can't tell that there's any unbilled time, note, change of settings, change for a later month or other client. Another freelancer can't tell what the rows hold, but her ids do tell her how many have been added, since clients, contracts and entries are each numbered across the whole service. Nothing checks how long a reply takes.
+- That a ranking leaves out the contracts and kinds with neither time nor earnings in its period.
+- The rest of rule 6: that a client sees only their own usage, and another freelancer sees nothing of yours. One test tries a freelancer's and a client's tokens on another's data, on every route but the admin's two. Two more play a scene with different secrets, call every route as an outsider, and compare each reply and refusal. A client can't tell that there's any unbilled time, note, change of settings, change for a later month or other client. Another freelancer can't tell what the rows hold, but her ids do tell her how many have been added, since clients, contracts and entries are each numbered across the whole service. Nothing checks how long a reply takes.
 
 The tests run the server on a real Postgres, with races, lost replies and generated requests. test/model.py compares the whole of each report, trial and statement from the built server with a plain model, before and after changes and corrections. test/largest.py runs it on a full account, where a report takes up to a few seconds. test/revoking.py checks that a flood of revocations takes no disk.
