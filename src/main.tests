@@ -507,6 +507,52 @@ test "there's no statement for a month until it has begun somewhere" {
   })
 }
 
+// ## Work that passes midnight
+
+const whole_hours: Str = `,"rounding":{"increment_minutes":60}`
+
+test "a call that's split at midnight is rounded once, whichever part is logged first" {
+  (evening, morning) = ("2027-02-01 23:50", "2027-02-02 00:00")
+  starts = each([evening, morning], [morning, evening])
+  with_server(() => {
+    ann = ann_from("2027-01", hourly + whole_hours)
+    for at in starts { log(ann, 1, at, 10) }
+    statement = as_client(ann, 1).get("/usage/2027-02")
+    expect fields(statement, "contracts.0", ["billed_minutes", "charge"]) == "60 120.00"
+    expect fields(ann.get("/ranking"), "overall", ["worked_minutes", "true_rate"]) == "20 360.00"
+    expect column(ann.get("/entries"), "items", "minutes") == "10 10"
+
+    change(ann, "/contracts/1", `{"rounding":{"increment_minutes":15,"direction":"down"}}`)
+    expect charges(ann, ["2027-02"]) == "30.00"
+  })
+}
+
+test "a gap, unbilled time or a new month keeps the parts apart" {
+  (evening, morning, minutes, billable, charged) = each(
+    ("2027-02-01 23:50", "2027-02-02 00:01", 10, true, "0.00 240.00"),
+    ("2027-02-01 23:50", "2027-02-02 00:00", 55, false, "0.00 120.00"),
+    ("2027-01-31 23:50", "2027-02-01 00:00", 10, true, "120.00 120.00"),
+  )
+
+  with_server(() => {
+    ann = ann_from("2027-01", hourly + whole_hours)
+    log(ann, 1, evening, 10)
+    log(ann, 1, morning, minutes, billable)
+    expect charges(ann, ["2027-01", "2027-02"]) == charged
+  })
+}
+
+test "work that passes two midnights is rounded once" {
+  with_server(() => {
+    ann = ann_from("2027-01", hourly + whole_hours)
+    log(ann, 1, "2027-02-01 23:50", 10)
+    log(ann, 1, "2027-02-02 00:00", 1440)
+    log(ann, 1, "2027-02-03 00:00", 10)
+    expect fields(ann.get("/clients/1/usage/2027-02"), "contracts.0", ["billed_minutes", "charge"])
+      == "1500 3000.00"
+  })
+}
+
 // ## Reports
 
 // Acme's retainer brings in the most, but Acme breaks up Bolt's days with calls that aren't billed.
