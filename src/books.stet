@@ -31,7 +31,8 @@ pub fn load(me: Freelancer, edit tx: Tx) -> Books {
     clients: tx.all<Client>("select id, name from {me.clients()} order by id"),
     contracts: tx.all<Contract>("select * from {me.contracts()} order by id"),
     timeline: tx.all<ClientWork>("""
-      select contract.client_id, entry.contract_id, entry.day, entry.minutes, entry.billable
+      select contract.client_id, entry.contract_id, entry.day, entry.start, entry.minutes,
+        entry.billable
       from {me.entries()} join {me.contracts()} on contract.id = entry.contract_id
       order by entry.day, entry.start
       """),

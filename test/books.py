@@ -59,6 +59,10 @@ class Contract:
     def at_price(self, price):
         return replace(self, price=price, changes={m: {**new, "price": price} for m, new in self.changes.items()})
 
+    def rounded(self, minutes):
+        to_whole = {"up": math.ceil, "nearest": nearest, "down": math.floor}[self.direction]
+        return to_whole(Fraction(minutes, self.increment)) * self.increment
+
     def covers(self, month):
         return self.first <= month and (self.last is None or month <= self.last)
 
@@ -68,16 +72,13 @@ class Entry:
     contract: Contract
     month: int
     day: int
-    hour: int
+    start: int  # In minutes since midnight
     minutes: int
     billable: bool
     id: int = 0
 
-    def billed(self):
-        terms = self.contract.during(self.month)
-        to_whole = {"up": math.ceil, "nearest": nearest, "down": math.floor}[terms.direction]
-        step = terms.increment
-        return to_whole(Fraction(self.minutes, step)) * step if self.billable else 0
+    def runs_into(self, other):
+        return self.start + self.minutes == 1440 and (other.day, other.start) == (self.day + 1, 0)
 
 
 @dataclass
@@ -90,8 +91,15 @@ class Books:
     contracts: list = field(default_factory=list)
     entries: list = field(default_factory=list)
 
+    def chains(self, contract, month):
+        """The month's billable entries, in the groups that are rounded together."""
+        own = [e for e in self.entries if e.month == month and e.contract.id == contract.id and e.billable]
+        chain_from = lambda entry: [entry] + [e for rest in own if entry.runs_into(rest) for e in chain_from(rest)]
+        return [chain_from(first) for first in own if not any(e.runs_into(first) for e in own)]
+
     def billed(self, contract, months):
-        return sum(e.billed() for e in self.entries if e.contract.id == contract.id and e.month in months)
+        totals = [(m, sum(e.minutes for e in chain)) for m in months for chain in self.chains(contract, m)]
+        return sum(contract.during(m).rounded(minutes) for m, minutes in totals)
 
     def is_finished(self, contract):
         return contract.last is not None and contract.last < self.now
@@ -135,7 +143,7 @@ class Books:
     def earned(self, contract, month):
         if not contract.covers(month):
             return 0
-        by_end_of = lambda m: self.billed(contract, range(m + 1))
+        by_end_of = lambda m: self.billed(contract, range(contract.first, m + 1))
         whole = max(by_end_of(self.now), 0 if self.is_finished(contract) else contract.estimate)
         if contract.kind != "fixed":
             return self.charge(contract, month)
@@ -144,7 +152,7 @@ class Books:
         return contract.price * by_end_of(month) // whole - contract.price * by_end_of(month - 1) // whole
 
     def figures(self, contracts, months):
-        timeline = sorted(self.entries, key=lambda e: (e.month, e.day, e.hour))
+        timeline = sorted(self.entries, key=lambda e: (e.month, e.day, e.start))
         is_counted = lambda e: e.contract.id in [c.id for c in contracts] and e.month in months
         entries = list(filter(is_counted, timeline))
         switches = sum(
@@ -152,7 +160,7 @@ class Books:
             for last, e in zip(timeline, timeline[1:])
         )
         earned = sum(self.earned(c, m) for c in contracts for m in months)
-        worked, billed = sum(e.minutes for e in entries), sum(e.billed() for e in entries)
+        worked, billed = sum(e.minutes for e in entries), sum(self.billed(c, months) for c in contracts)
         spent = worked + switches * self.switch_minutes
         return {
             "true_rate": money(nearest(Fraction(earned * 60, spent))) if spent else None,
@@ -233,12 +241,11 @@ class Books:
         every = range(contract.first, self.now + 1)
         changes = {m: vars(contract.during(m)) | (new if m in months else {}) for m in every}
         tried = replace(contract, changes=changes)
-        entries = [replace(e, contract=tried) if e.contract.id == contract.id else e for e in self.entries]
         return {
             "from": name_of(months[0]),
             "to": name_of(months[-1]),
             "actual": self.figures([contract], months),
-            "tried": replace(self, entries=entries).figures([tried], months),
+            "tried": self.figures([tried], months),
         }
 
     def months(self, client, months):

@@ -2,6 +2,7 @@
 """Logs random work through the built server, several requests at a time, and compares the whole of
 each report, trial and statement with the plain model in books.py. It compares again after
 changing some terms, and after correcting some records."""
+import calendar
 import datetime
 import random
 import sys
@@ -94,18 +95,32 @@ def change_terms(rng, me, books):
                 call(me, "PUT", path, body)
 
 
-def random_entry(rng, contracts, month, day, hour):
+def random_entry(rng, contracts, month, day, start):
+    """It stays within one of the day's six blocks of four hours."""
     current = [contract for contract in contracts if contract.covers(month)]
     contract = rng.choice(current if current and rng.random() < 0.8 else contracts)
     billable = contract.covers(month) and rng.random() < 0.8
-    return Entry(contract, month, day, hour, rng.randrange(1, 241), billable)
+    return Entry(contract, month, day, start, rng.randrange(1, 241 - start % 240), billable)
+
+
+def random_night(rng, contracts, month):
+    """Work on both sides of a midnight or two. Often a gap, another contract, unbilled time or the
+    month's end comes between the parts."""
+    days = [(month, day) for day in range(1, calendar.monthrange(month // 12, month % 12 + 1)[1] + 1)]
+    days = rng.choice([days[4:6], days[4:7], days[4:7:2], days[-2:] + [(month + 1, 1)]])
+    usual = rng.choice([c for c in contracts if c.covers(month)] or contracts)
+    for at, (month, day) in enumerate(days):
+        start = rng.randrange(1200, 1439) if at == 0 else int(rng.random() < 0.1)
+        end = rng.randrange(2, 241) if at == len(days) - 1 else 1440 - (rng.random() < 0.1)
+        contract = usual if rng.random() < 0.85 else rng.choice(contracts)
+        yield Entry(contract, month, day, start, end - start, contract.covers(month) and rng.random() < 0.9)
 
 
 def entry_body(entry):
     return {
         "contract_id": entry.contract.id,
         "day": f"{name_of(entry.month)}-{entry.day:02}",
-        "start": f"{entry.hour:02}:00",
+        "start": f"{entry.start // 60:02}:{entry.start % 60:02}",
         "minutes": entry.minutes,
         "billable": entry.billable,
     }
@@ -122,7 +137,12 @@ def fill(rng, me, books):
     for month in range(books.now - MONTHS + 1, books.now + 1):
         for day in (1,) if month == books.now else (1, 15, 28):
             for hour in rng.sample(range(0, 24, 4), rng.randrange(6)):
-                books.entries.append(random_entry(rng, books.contracts, month, day, hour))
+                books.entries.append(random_entry(rng, books.contracts, month, day, hour * 60))
+
+    for month in rng.sample(range(books.now - MONTHS + 1, books.now), 8):
+        night = list(random_night(rng, books.contracts, month))
+        days = [(e.month, e.day) for e in night]
+        books.entries = [e for e in books.entries if (e.month, e.day) not in days] + night
 
     def log(entry):
         entry.id = call(me, "POST", "/entries", entry_body(entry))["id"]
@@ -138,7 +158,7 @@ def correct(rng, me, books):
         if rng.random() < 0.5:
             call(me, "DELETE", f"/entries/{old.id}")
         else:
-            books.entries.append(random_entry(rng, books.contracts, old.month, old.day, old.hour))
+            books.entries.append(random_entry(rng, books.contracts, old.month, old.day, old.start))
             call(me, "PATCH", f"/entries/{old.id}", entry_body(books.entries[-1]))
 
     for contract in rng.sample(books.contracts, 4):
@@ -192,6 +212,9 @@ def compare(seed, rng, me, books):
     for contract in books.contracts:
         billed, is_open = books.billed(contract, everything), not books.is_finished(contract)
         is_project = contract.kind == "fixed"
+        parts = [len(chain) for month in everything for chain in books.chains(contract, month)]
+        met[f"{contract.kind} work that passes midnight"] += 2 in parts
+        met["work that passes two midnights"] += 3 in parts
         met["open retainer"] += contract.kind == "retainer" and is_open and billed > 0
         met["project within its estimate"] += is_project and is_open and 0 < billed < contract.estimate
         met["project past its estimate"] += is_project and is_open and billed > contract.estimate

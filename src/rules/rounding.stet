@@ -1,4 +1,4 @@
-// How a contract turns the minutes of one entry into the minutes that are billed.
+// How a contract turns the minutes of one piece of work into the minutes that are billed.
 import json { Json }
 import sql { Row }
 
@@ -7,11 +7,14 @@ pub const minutes_in_a_day = 1440
 // The length of an entry, or of a billing increment.
 pub type Length = Int where 1 <= it <= minutes_in_a_day
 
+// The length of a piece of work, which can pass midnight but not the end of a month.
+pub type Span = Int where 1 <= it <= 31 * minutes_in_a_day
+
 pub type Direction = up | nearest | down
 pub data Rounding is Json, Row { increment_minutes: Length = 1, direction: Direction = :up }
 pub Direction is Row
 
-pub fn Rounding.billed_minutes(self, worked: Length) -> Size {
+pub fn Rounding.billed_minutes(self, worked: Span) -> Size {
   claim result % @increment_minutes == 0
   claim match @direction {
     :up => worked <= result < worked + @increment_minutes

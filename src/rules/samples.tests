@@ -1,5 +1,5 @@
 // Work in the first half of 2026, for tests to generate.
-import time { Date, YearMonth }
+import time { Date, TimeOfDay, YearMonth }
 import ./calendar { Month }
 import ./rounding { Length }
 import ./timesheet { Work }
@@ -13,6 +13,7 @@ pub fn work_of(logged: [Logged]) -> List<Work> {
   logged.map(entry => Work {
     contract_id: 1,
     day: Date { year: 2026, month: entry.month, day: 28 },
+    start: TimeOfDay.from_ms_since_midnight(0),
     minutes: entry.minutes,
     billable: entry.billable,
     is_switch: entry.is_switch,

@@ -1,12 +1,13 @@
 // Finds the switches between clients, and adds up logged time by month.
 import sql { Row }
-import time { Date, YearMonth }
-import ./rounding { Length, Rounding }
+import time { Date, TimeOfDay, YearMonth }
+import ./rounding { Length, Rounding, Span }
 
 // All that the arithmetic needs of an entry.
 pub data Work {
   contract_id: Int,
   day: Date,
+  start: TimeOfDay,
   minutes: Length,
   billable: Bool,
   is_switch: Bool = false,
@@ -89,6 +90,39 @@ pub fn by_month(work: [Work], roundings: [Rounding], first: YearMonth) -> List<T
   months
 }
 
+// Within a month, work that's split at each midnight is billed as its minutes would be in one
+// piece.
+pub proof fn split_work_is_rounded_once(
+  parts: [Work],
+  whole: Span,
+  rounding: Rounding,
+  first: YearMonth,
+  month: Int,
+) {
+  require every part in parts { part.billable and is_in(part, first, month) }
+  require every at in 1..parts.size { meet_at_midnight(parts[at - 1], parts[at]) }
+  require whole == parts.sum(part => part.minutes)
+  claim billed_in(parts, rounding, first, month) == rounding.billed_minutes(whole)
+}
+
+// Nothing else is rounded together.
+pub proof fn other_work_is_rounded_apart(
+  earlier: [Work],
+  later: [Work],
+  rounding: Rounding,
+  first: YearMonth,
+  month: Int,
+) {
+  require every one in earlier {
+    every other in later {
+      not (one.billable and other.billable and meet_at_midnight(one, other))
+    }
+  }
+
+  claim billed_in(earlier + later, rounding, first, month)
+    == billed_in(earlier, rounding, first, month) + billed_in(later, rounding, first, month)
+}
+
 pub proof fn only_billable_time_is_billed(
   work: [Work],
   rounding: Rounding,
@@ -111,6 +145,17 @@ pub spec fn work_on(work: [Work], contract_id: Int) -> [Work] {
 
 spec fn is_in(entry: Work, first: YearMonth, month: Int) -> Bool {
   entry.day.year * 12 + entry.day.month == first.year * 12 + first.month + month
+}
+
+// One ends at midnight, and the other starts then, on the same contract and in the same month.
+spec fn meet_at_midnight(one: Work, other: Work) -> Bool {
+  one.contract_id == other.contract_id
+    and one.start.hour * 60 + one.start.minute + one.minutes == 24 * 60
+    and other.start.hour == 0
+    and other.start.minute == 0
+    and other.day.year == one.day.year
+    and other.day.month == one.day.month
+    and other.day.day == one.day.day + 1
 }
 
 pub spec fn worked_in(work: [Work], first: YearMonth, month: Int) -> Int {

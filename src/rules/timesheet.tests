@@ -1,7 +1,14 @@
 const december = YearMonth { year: 2026, month: 12 }
 
 fn work(day: Str, minutes: Length, billable: Bool = true) -> Work {
-  Work { contract_id: 1, day: Date.parse(day) else panic("that's a date"), minutes, billable }
+  start = TimeOfDay.from_ms_since_midnight(0)
+  Work {
+    contract_id: 1,
+    day: Date.parse(day) else panic("that's a date"),
+    start,
+    minutes,
+    billable,
+  }
 }
 
 test "each billable entry is rounded by itself, in its own month" {
