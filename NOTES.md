@@ -5,7 +5,7 @@
 ## Rules that must always hold
 1. Rolled-over hours are used oldest first, and never after the expiry that they were granted with.
 2. A client never pays overage on a retainer while it has hours left, and no hour is used twice.
-3. Billing increments change what is charged, but never the minutes recorded as worked. Nor does a change of terms or a trial alter those.
+3. Billing increments change what is charged, but never the minutes recorded as worked. Nor does a change of terms or a trial alter those. Within a month, work that's split at midnight is billed as the same minutes in one piece would be.
 4. Every minute that I spend and every cent that I earn is counted once in my true rate.
 5. A client is flagged as underpaying only after `months_to_flag` consecutive finished months below my target rate, with no idle month among them.
 6. A client sees only their own billable usage, and another freelancer sees nothing of mine. That covers what my records hold and whose they are, and not the count of rows in the whole service.
@@ -18,7 +18,7 @@
 - The client that I switch to bears the switch, whenever the entry before it on the same day was another client's.
 - Billable time has to be within its contract's months. Unbilled time, such as a pitch or chasing an invoice, can be outside them.
 - A contract with entries can't be deleted, and nor can a client with contracts.
-- Each billable entry is rounded by itself, and a contract's charge for a month is rounded to the nearest cent.
+- A contract's charge for a month is rounded to the nearest cent.
 - A retainer runs for whole calendar months, with no proration. Its unused hours expire when it ends.
 - All hours are used oldest first, so rolled-over ones go before the month's own, and older ones before newer ones that expire sooner.
 - Hours survive a change of terms, and keep the `rollover_months` and the cap of the month that granted them.

@@ -77,6 +77,8 @@ Defaults are in brackets. Amounts are in the freelancer's one currency, with up 
 
 Log a project's own work as billable, though its fee is fixed. The fee is earned in step with billable time, so a project whose time is all unbilled earns nothing until it's finished, and even a client who pays well can be flagged.
 
+An entry can't run past midnight, so log the rest from 00:00 the next day. Billable parts that meet at midnight on one contract are rounded once, as their total, however many there are. Parts in different months are still rounded separately, as is every other billable entry.
+
 Entries can't overlap, and that goes by the clock's face. So when the clocks go back, work in the repeated hour can be refused as logged already, and has to be given another start.
 
 An account holds up to 1,000 clients, 1,000 contracts with 50 changes each, and 100,000 entries, in the years 2000 to 2099. No price can be over 100,000,000. A freelancer can send WRITES_PER_DAY writes (200,000) in any 24 hours, and then gets 429, except that she can always revoke a client's token. Each copy of the server keeps its own count, from when it started.
@@ -112,7 +114,7 @@ A rate is null if there was no time to divide by. NOTES.md has the finer rules.
 The proofs begin with the rows that a request has read, and end with the statement or report that's made from them. They say that an answer is right, and not that every request gets one. The numbers in brackets are NOTES.md's rules.
 
 **Proved of a statement**
-- It has one line for each of the client's contracts that covers the month, and its charge is their sum. A line's billed minutes are that contract's billable entries in the month, each rounded as the contract says for that month [3].
+- It has one line for each of the client's contracts that covers the month, and its charge is their sum. A line's billed minutes are that contract's billable entries in the month, rounded as the contract says for that month. Entries that meet at midnight are rounded once, as their total, and no others are rounded together [3]. That takes it that they were read in order of time.
 - A month has the terms of the latest change that has begun, or else the contract's own. Its rounding is its own change's, or else the month before's.
 - An hourly month costs its billed minutes at the rate, to the nearest cent. A retainer's costs its fee, plus its overage at the overage rate. A fixed fee is charged once, in the last month.
 - A retainer's hours are used oldest first, never after they expire, and never twice. Unused ones roll over as the terms of the month that granted them say, and there's overage only when none are left [1, 2].

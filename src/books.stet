@@ -9,7 +9,6 @@ import ./rules/agreement { Agreement }
 import ./rules/calendar { Month, Period }
 import ./rules/history { History, amount_during, amount_in, time_during }
 import ./rules/money { Price }
-import ./rules/rounding { Rounding }
 import ./rules/sums
 import ./rules/timesheet { ClientWork, Work, work_on }
 import ./rules/totals { Measure, Totals, amount }
@@ -86,9 +85,8 @@ pub fn Books.totals_under(self, agreed: Agreement, contract_id: Int, period: Per
   // The time spent has nothing to do with the terms.
   claim every measure: Measure {
     measure is :earned | :billed
-      or amount(result, measure) == work.sum(
-        entry => time_during(entry, period, Rounding {}, @profile.switch_minutes, measure)
-      )
+      or amount(result, measure)
+        == work.sum(entry => time_during(entry, period, @profile.switch_minutes, measure))
   }
 
   claim every measure: Measure {
@@ -103,9 +101,8 @@ pub fn Books.totals_under(self, agreed: Agreement, contract_id: Int, period: Per
   months = history.of_contract(agreed, own, @profile.switch_minutes, @this_month)
   prove every measure: Measure {
     measure is :earned | :billed
-      or amount_during(months, period, measure) == own.sum(
-        entry => time_during(entry, period, Rounding {}, @profile.switch_minutes, measure)
-      )
+      or amount_during(months, period, measure)
+        == own.sum(entry => time_during(entry, period, @profile.switch_minutes, measure))
   } by {
     if measure is not :earned {
       history.time_is_counted_once(months, own, agreed, @profile.switch_minutes, period, measure)
@@ -174,12 +171,12 @@ pub proof fn time_is_counted_once(
 
   spec switch_minutes = books.profile.switch_minutes
   claim histories.sum(each => amount_during(each.months, period, measure))
-    == marked.sum(entry => time_during(entry, period, Rounding {}, switch_minutes, measure))
+    == marked.sum(entry => time_during(entry, period, switch_minutes, measure))
 
   prove every each in histories {
     amount_during(each.months, period, measure)
       == marked.sum(entry => if entry.contract_id == each.contract.id.value {
-        time_during(entry, period, Rounding {}, switch_minutes, measure)
+        time_during(entry, period, switch_minutes, measure)
       } else {
         0
       })
@@ -200,7 +197,7 @@ pub proof fn time_is_counted_once(
     each => each.contract.id.value,
     entry => entry.contract_id,
     each => amount_during(each.months, period, measure),
-    entry => time_during(entry, period, Rounding {}, switch_minutes, measure),
+    entry => time_during(entry, period, switch_minutes, measure),
   )
 }
 

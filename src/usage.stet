@@ -87,7 +87,7 @@ fn check_has_begun(month: YearMonth) {
 fn load(viewer: Viewer, edit tx: Tx) -> Records {
   Records {
     contracts: tx.all<Contract>("select * from {viewer.contracts()} order by id"),
-    work: tx.all<Work>("select * from {viewer.billable_work()}"),
+    work: tx.all<Work>("select * from {viewer.billable_work()} order by day, start"),
   }
 }
 

@@ -1,7 +1,6 @@
 // What was earned and spent in each month, from the calendar's first to the present one.
 import ./agreement { Agreement }
 import ./calendar { Month, Period }
-import ./rounding { Rounding }
 import ./terms { Bill }
 import ./timesheet { Work, switches_in, worked_in }
 import ./totals { Measure, Totals, amount }
@@ -46,12 +45,11 @@ pub fn of_contract(
 
   prove every month in 0..months.size {
     every measure: Measure {
-      measure is :earned
-        or amount(months[month], measure)
-          == time_in(work, month, agreed.rounding_in(month), switch_minutes, measure)
+      measure is :earned | :billed
+        or amount(months[month], measure) == time_in(work, month, switch_minutes, measure)
     }
   } by {
-    time_in_month(work, month, agreed.rounding_in(month), switch_minutes)
+    time_in_month(work, month, switch_minutes)
   }
 
   // The bills are a run of the months, from `start` on.
@@ -98,45 +96,41 @@ pub proof fn time_is_counted_once(
   measure: Measure,
 ) {
   require has_time_of(history, work, agreed, switch_minutes)
-  require calendar.number(period.to) < history.size and measure is not :earned
-  claim amount_during(history, period, measure) == work.sum(
-    entry => time_during(
-      entry,
-      period,
-      agreed.rounding_in(month_of(entry)),
-      switch_minutes,
-      measure,
-    )
-  )
+  require calendar.number(period.to) < history.size and measure is not :earned | :billed
+  claim amount_during(history, period, measure)
+    == work.sum(entry => time_during(entry, period, switch_minutes, measure))
 
   spec (from, to) = (calendar.number(period.from), calendar.number(period.to))
-  prove every last in from..=to + 1 {
-    range_list(from, last).sum(month => amount_in(history, month, measure))
-      == work.sum(entry => if from <= month_of(entry) < last {
-        time_of(entry, agreed.rounding_in(month_of(entry)), switch_minutes, measure)
-      } else {
-        0
-      })
-  }
+  months_add_up(work, from, to + 1, switch_minutes, measure)
+}
+
+proof fn months_add_up(work: [Work], from: Int, end: Int, switch_minutes: Int, measure: Measure) {
+  require from <= end
+  decreases end - from
+  claim range_list(from, end).sum(month => time_in(work, month, switch_minutes, measure))
+    == work.sum(entry => if from <= month_of(entry) < end {
+      time_of(entry, switch_minutes, measure)
+    } else {
+      0
+    })
+
+  if from < end { months_add_up(work, from, end - 1, switch_minutes, measure) }
 }
 
 // These two restate the measures of time in plainer terms.
 pub proof fn time_spent_during(work: [Work], period: Period, switch_minutes: Int) {
-  claim work.sum(entry => time_during(entry, period, Rounding {}, switch_minutes, :worked))
+  claim work.sum(entry => time_during(entry, period, switch_minutes, :worked))
     == worked_during(work, period)
-  claim work.sum(entry => time_during(entry, period, Rounding {}, switch_minutes, :switching))
+  claim work.sum(entry => time_during(entry, period, switch_minutes, :switching))
     == switches_during(work, period) * switch_minutes
 }
 
-proof fn time_in_month(work: [Work], month: Int, rounding: Rounding, switch_minutes: Int) {
+proof fn time_in_month(work: [Work], month: Int, switch_minutes: Int) {
   spec first = calendar.first_month
-  claim time_in(work, month, rounding, switch_minutes, :worked) == worked_in(work, first, month)
-  claim time_in(work, month, rounding, switch_minutes, :unbilled)
-    == timesheet.unbilled_in(work, first, month)
-  claim time_in(work, month, rounding, switch_minutes, :billed)
-    == timesheet.billed_in(work, rounding, first, month)
-  claim time_in(work, month, rounding, switch_minutes, :switches) == switches_in(work, first, month)
-  claim time_in(work, month, rounding, switch_minutes, :switching)
+  claim time_in(work, month, switch_minutes, :worked) == worked_in(work, first, month)
+  claim time_in(work, month, switch_minutes, :unbilled) == timesheet.unbilled_in(work, first, month)
+  claim time_in(work, month, switch_minutes, :switches) == switches_in(work, first, month)
+  claim time_in(work, month, switch_minutes, :switching)
     == switches_in(work, first, month) * switch_minutes
 }
 
@@ -165,23 +159,17 @@ pub spec fn has_time_of(
   switch_minutes: Int,
 ) -> Bool {
   every month, each in history {
-    every measure: Measure {
-      measure is :earned
-        or amount(each, measure)
-          == time_in(work, month, agreed.rounding_in(month), switch_minutes, measure)
-    }
+    each.billed == timesheet.billed_in(work, agreed.rounding_in(month), calendar.first_month, month)
+      and every measure: Measure {
+        measure is :earned | :billed
+          or amount(each, measure) == time_in(work, month, switch_minutes, measure)
+      }
   }
 }
 
-spec fn time_in(
-  work: [Work],
-  month: Int,
-  rounding: Rounding,
-  switch_minutes: Int,
-  measure: Measure,
-) -> Int {
+spec fn time_in(work: [Work], month: Int, switch_minutes: Int, measure: Measure) -> Int {
   work.sum(entry => if month_of(entry) == month {
-    time_of(entry, rounding, switch_minutes, measure)
+    time_of(entry, switch_minutes, measure)
   } else {
     0
   })
@@ -199,23 +187,17 @@ spec fn is_in(entry: Work, period: Period) -> Bool {
   calendar.number(period.from) <= month_of(entry) <= calendar.number(period.to)
 }
 
-pub spec fn time_during(
-  entry: Work,
-  period: Period,
-  rounding: Rounding,
-  switch_minutes: Int,
-  measure: Measure,
-) -> Int {
-  if is_in(entry, period) { time_of(entry, rounding, switch_minutes, measure) } else { 0 }
+pub spec fn time_during(entry: Work, period: Period, switch_minutes: Int, measure: Measure) -> Int {
+  if is_in(entry, period) { time_of(entry, switch_minutes, measure) } else { 0 }
 }
 
-// What one entry adds to each measure of time. Only the billed minutes depend on the rounding.
-spec fn time_of(entry: Work, rounding: Rounding, switch_minutes: Int, measure: Measure) -> Int {
+// What one entry adds to each measure of time. Billed minutes aren't counted by the entry, since
+// several may be rounded together.
+spec fn time_of(entry: Work, switch_minutes: Int, measure: Measure) -> Int {
   match measure {
-    :earned => 0
+    :earned | :billed => 0
     :worked => entry.minutes
     :unbilled => if entry.billable { 0 } else { entry.minutes }
-    :billed => if entry.billable { rounding.billed_minutes(entry.minutes) } else { 0 }
     :switches => if entry.is_switch { 1 } else { 0 }
     :switching => if entry.is_switch { switch_minutes } else { 0 }
   }

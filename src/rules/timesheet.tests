@@ -11,7 +11,7 @@ fn work(day: Str, minutes: Length, billable: Bool = true) -> Work {
   }
 }
 
-test "each billable entry is rounded by itself, in its own month" {
+test "entries that don't meet at midnight are each rounded by themselves, in their own month" {
   logged = [
     work("2027-01-01", 20, billable: false),
     work("2026-11-30", 60),
