@@ -749,6 +749,47 @@ test "a month with a fee and no time clears a flag" {
   })
 }
 
+const saving: Str = `{"kind":"retainer","monthly_fee":1000,"included_minutes":600,"overage_rate":120,"rollover_months":3}`
+
+// November takes no time, and each month since takes an hour more than it includes.
+fn ann_catching_up(terms: Str) -> TestClient {
+  ann = ann_from("2026-11", terms)
+  for month in last_four[1..] { log(ann, 1, "{month}-05 09:00", 660) }
+  ann
+}
+
+// Last month's true rate and shortfall for her first client, and whether it's below the target.
+fn last_month(me: TestClient) -> Text {
+  fields(me.get("/clients/1/months"), "months.11", ["true_rate", "shortfall", "below_target"])
+}
+
+test "a client isn't flagged for using prepaid hours" {
+  with_server(() => {
+    ann = ann_catching_up(saving)
+    expect fields(ann.get("/ranking"), "clients.0", ["earned", "true_rate"]) == "4000.00 121.21"
+    expect flag(ann) == (0, "false")
+    expect last_month(ann) == "90.91 100.00 false"
+  })
+}
+
+test "a client who falls short even with their prepaid hours is flagged" {
+  (terms, is_chased, true_rate) = each(
+    (saving.replace("1000", "700"), false, "84.85"),
+    ("{saving}", true, "115.94"),
+    (saving.replace("120", "50").replace(":3}", ":0}"), false, "125.76"),
+  )
+
+  with_server(() => {
+    ann = ann_catching_up(terms)
+    if is_chased {
+      for month in last_four[1..] { log(ann, 1, "{month}-06 09:00", 30, billable: false) }
+    }
+
+    expect ann.get("/ranking").json_at("clients.0.true_rate") == true_rate
+    expect flag(ann) == (3, "true")
+  })
+}
+
 // It's a tenth done, at 50 an hour, and the present month is its last.
 fn ann_with_a_late_project() -> TestClient {
   ann = ann_with(`{"kind":"fixed","fee":5000,"estimated_minutes":6000}`)
