@@ -190,10 +190,19 @@ class Books:
     def of_client(self, client):
         return [c for c in self.contracts if c.client == client]
 
+    def prepaid(self, contract, month):
+        """The worth of a retainer's prepaid minutes."""
+        terms = contract.during(month)
+        if contract.kind != "retainer" or not contract.covers(month) or terms.included == 0:
+            return 0
+        minutes = self.billed(contract, [month]) - terms.included - self.settle(contract, month)[0]
+        return math.ceil(Fraction(terms.price * max(minutes, 0), terms.included))
+
     def is_below(self, client, month):
         own = self.of_client(client)
         took_time = {e.contract.id for e in self.entries if e.contract.client == client and e.month == month}
-        return self.figures(own, [month])["shortfall"] >= money(max(len(took_time), 1))
+        allowed = sum(self.prepaid(c, month) for c in own) + max(len(took_time), 1)
+        return self.figures(own, [month])["shortfall"] >= money(allowed)
 
     def is_idle(self, client, month):
         own = self.of_client(client)

@@ -197,6 +197,10 @@ def compare(seed, rng, me, books):
         token = call(me, "POST", f"/clients/{client}/token")["token"]
         for month in everything:
             met["run that goes on after an idle month"] += month < books.now and "ib" in books.latest_run(client, month)
+            prepaid = sum(books.prepaid(contract, month) for contract in books.of_client(client))
+            is_short = prepaid > 0 and books.figures(books.of_client(client), [month])["shortfall"] > 1
+            met["shortfall that prepaid minutes cover"] += is_short and not books.is_below(client, month)
+            met["shortfall beyond the prepaid minutes"] += is_short and books.is_below(client, month)
             check(me, f"/clients/{client}/usage/{name_of(month)}", books.statement(client, month, True))
             statement = check(token, f"/usage/{name_of(month)}", books.statement(client, month, False))
             for line in statement["contracts"]:

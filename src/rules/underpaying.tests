@@ -1,4 +1,10 @@
+import json { AsText }
 import time { YearMonth }
+import ./agreement { Agreement }
+import ./history
+import ./rounding { Length }
+import ./samples { InYear, Logged, in_2026, work_of }
+import ./terms { Retainer }
 
 test "rounding each contract's earnings to the cent doesn't put a month below the target" {
   paid = Totals { earned: 83.33, worked: 50 }
@@ -13,6 +19,34 @@ test "rounding each contract's earnings to the cent doesn't put a month below th
 
   // A contract that took no time had nothing to round.
   expect is_below_target([short, Totals {}], 100)
+}
+
+type Target = Price where it <= 500
+
+test "a retainer whose every hour is priced at the target is never below it, whenever they're used" (
+  drawn: Retainer,
+  included: Length,
+  target: Target,
+  logged: List<(InYear, Length)>,
+) {
+  monthly = Retainer {
+    ..drawn,
+    monthly_fee: target.mul_div(included, 60, :up) else panic("that's a small fee"),
+    included_minutes: included,
+    overage_rate: target,
+  }
+
+  agreed = Agreement { title: "Work", terms: AsText(:retainer(monthly)), first_month: in_2026(1) }
+  work = work_of(logged.map(((month, minutes)) => Logged {
+    month,
+    minutes,
+    billable: true,
+    is_switch: false,
+  }))
+
+  for month in history.of_contract(agreed, work, 15, in_2026(6)).last_items(6) {
+    expect not is_below_target([month], target)
+  }
 }
 
 test "a month that took no time isn't below the target" {
