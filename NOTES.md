@@ -7,7 +7,7 @@
 2. A client never pays overage on a retainer while it has hours left, and no hour is used twice.
 3. Billing increments change what is charged, but never the minutes recorded as worked. Nor does a change of terms or a trial alter those. Within a month, work that's split at midnight is billed as the same minutes in one piece would be.
 4. Every minute that I spend and every cent that I earn is counted once in my true rate.
-5. A client is flagged as underpaying only after `months_to_flag` consecutive finished months below my target rate, with no idle month among them.
+5. A client is flagged as underpaying only after `months_to_flag` consecutive finished months below my target rate, with no idle month among them. Each has to fall short even with the worth of their prepaid minutes.
 6. A client sees only their own billable usage, and another freelancer sees nothing of mine. That covers what my records hold and whose they are, and not the count of rows in the whole service.
 7. Once a project's last month is over, its months' earnings add up to its fee, and they never exceed it.
 8. Adding, replacing or removing a change alters nothing in any earlier month's statement, so a client can't learn of a change before its month.
@@ -33,7 +33,7 @@
 - Clients or contracts that tie go in the order that they were added, and kinds in the order that their earliest listed contracts were.
 - A break-even rate or fee is rounded up to the cent. A retainer's is one fee for all of the period's months, whatever their own fees were, and keeps the overage as it was charged. A fixed fee's is for the whole project, with what's left of its estimate.
 - A project counts as finished only once its last month is over, in my time zone.
-- A month is below the target if a client's contracts together earned too little for the time they took, by at least a cent for each one that took any. That allows for their rounding, so a month can show a shortfall of a few cents without being below the target.
+- A month is below the target if a client's contracts together earned too little for the time they took, even with the worth of their prepaid minutes, by at least a cent for each one that took any. That allows for their rounding, so a month can show a shortfall of a few cents without being below the target.
 - A client's month is *idle* if they took no time, earned me nothing, and have a contract that covers it. It isn't below the target. Once a run has reached `months_to_flag`, an idle month neither ends it nor adds to it, and later months below the target add to it. Before that, an idle month ends the run. Any other month that isn't below the target ends it too, including one with a fee and no time.
 - A ranking's flags are as of its last month, and look back before its first. The present month never counts toward a flag or against one.
 - There's no statement for a month until it has begun in some time zone. That's when a client can first see a change for that month, even if it hasn't yet begun in mine.

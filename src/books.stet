@@ -261,7 +261,7 @@ pub spec fn has_short_contract(
   any each in histories {
     each.contract.client_id == client_id
       and each.months.get(month) is some(part)
-      and totals.falls_short(part, target)
+      and underpaying.is_underpaid(part, target)
   }
 }
 

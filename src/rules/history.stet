@@ -41,6 +41,7 @@ pub fn of_contract(
     billed: tallies[month].billed,
     switches: tallies[month].switches,
     switching: tallies[month].switches * switch_minutes,
+    prepaid: if bills.get(month - start) is some(bill) { bill.prepaid } else { 0 },
   })
 
   prove every month in 0..months.size {
@@ -147,8 +148,10 @@ pub spec fn amount_during(history: [Totals], period: Period, measure: Measure) -
 
 pub spec fn has_earnings_of(history: [Totals], bills: [Bill], first_month: Month) -> Bool {
   every month, each in history {
-    each.earned
-      == if bills.get(month - calendar.number(first_month)) is some(bill) { bill.earned } else { 0 }
+    match bills.get(month - calendar.number(first_month)) {
+      some(bill) => each.earned == bill.earned and each.prepaid == bill.prepaid
+      none => each.earned == 0 and each.prepaid == 0
+    }
   }
 }
 

@@ -1,7 +1,7 @@
 // The three kinds of contract, and what each charges and earns in a month.
 import json { Json }
 import ./fixed_fee
-import ./money { Money, Price, charge_for, is_cost_of }
+import ./money { Money, Price, Worth, charge_for, is_cost_of }
 import ./retainer { Allowance, Usage }
 
 pub type Terms = hourly(Hourly) | fixed(Fixed) | retainer(Retainer)
@@ -42,7 +42,12 @@ pub fn Terms.can_follow(self, own: Terms) -> Bool { @kind() == own.kind() and ow
 
 // One month of a contract. The client is asked for `charge`, and the true rate counts `earned`.
 // They differ only for a fixed fee, which is charged at the end but earned along the way.
-pub data Bill { charge: Money, earned: Money, usage: Usage? = none }
+pub data Bill {
+  charge: Money,
+  earned: Money,
+  usage: Usage? = none,
+  prepaid: Worth = 0,  // Of the billed minutes that a retainer's earlier fees paid for
+}
 
 // Whether a contract's last month is still to come, has begun, or is over.
 pub type Stage = running | in_last_month | finished
@@ -117,10 +122,21 @@ fn retainer_bills(terms: [Terms], billed: [Size], ends: Bool) -> List<Bill> {
   for month, usage in take retainer.settle(allowances, billed, ends) {
     monthly = retainers[month]
     charge = monthly.monthly_fee + charge_for(usage.overage, monthly.overage_rate)
-    bills.push(Bill { charge, earned: charge, usage })
+    prepaid = monthly.prepaid_worth(billed[month], usage.overage)
+    bills.push(Bill { charge, earned: charge, usage, prepaid })
   }
 
   bills
+}
+
+// Minutes are prepaid if neither the month's fee nor its overage pays for them. They're worth what
+// the month's own included minutes cost.
+fn Retainer.prepaid_worth(self, billed: Size, overage: Size) -> Worth {
+  claim is_prepaid_worth(result.units, self, billed, overage)
+
+  if @included_minutes == 0 { return 0 }
+  minutes = max(billed - @included_minutes - overage, 0)
+  Money.units((@monthly_fee.units * minutes).ceil_div(@included_minutes))
 }
 
 // Billing more months changes nothing that the client was shown for the earlier ones.
@@ -172,6 +188,7 @@ spec fn are_hourly_bills(terms: [Terms], bills: [Bill], billed: [Size]) -> Bool 
       and is_cost_of(bill.charge.units, billed[month], hourly.rate)
       and bill.earned == bill.charge
       and bill.usage is none
+      and bill.prepaid == 0
   }
 }
 
@@ -187,6 +204,7 @@ spec fn are_fixed_bills(fixed: Fixed, bills: [Bill], billed: [Size], stage: Stag
         stage is :finished,
       )
       and bill.usage is none
+      and bill.prepaid == 0
   }
 }
 
@@ -202,7 +220,14 @@ spec fn are_retainer_bills(terms: [Terms], bills: [Bill], billed: [Size], ends: 
           monthly.overage_rate,
         )
         and bill.earned == bill.charge
+        and is_prepaid_worth(bill.prepaid.units, monthly, billed[month], usage.overage)
     }
+}
+
+spec fn is_prepaid_worth(cents: Int, monthly: Retainer, billed: Int, overage: Int) -> Bool {
+  (included, minutes) = (monthly.included_minutes, billed - monthly.included_minutes - overage)
+  if included == 0 or minutes <= 0 { return cents == 0 }
+  (cents - 1) * included < monthly.monthly_fee.units * minutes <= cents * included
 }
 
 spec fn allowances_of(terms: [Terms]) -> [Allowance] { terms.map(each => allowance_of(each)) }

@@ -32,3 +32,23 @@ test "each month is charged by its own terms" {
       .map(bill => bill.charge)
     == [1120, 1350]
 }
+
+test "prepaid minutes are worth their share of the fee in the month that uses them, rounded up" {
+  before = Retainer {
+    monthly_fee: 500,
+    included_minutes: 100,
+    overage_rate: 120,
+    rollover_months: 1,
+  }
+
+  (included_minutes, billed, worth) =
+    each((300, 200, 0), (300, 300, 0), (300, 301, 334), (300, 500, 33_334), (0, 100, 0))
+  after = Retainer { ..before, monthly_fee: 1000, included_minutes }
+  bills = bills_for([:retainer(before), :retainer(after)], [0, billed], :running)
+  expect bills.map(bill => bill.prepaid.units) == [0, worth]
+}
+
+test "the dearest prepaid minutes don't overflow" {
+  dearest = Retainer { monthly_fee: 100_000_000, included_minutes: 1, overage_rate: 0 }
+  expect dearest.prepaid_worth(100_000 * 1440 + 1, 0) == 14_400_000_000_000_000
+}

@@ -1,7 +1,7 @@
 // What some work earned and what time it took, and the rates that follow from those.
-import ./money { Money, Price }
+import ./money { Money, Price, Worth }
 
-// All but `earned` and `switches` are minutes. `worked` includes `unbilled`.
+// All but `earned`, `prepaid` and `switches` are minutes. `worked` includes `unbilled`.
 pub data Totals {
   earned: Money = 0,
   worked: Size = 0,
@@ -9,12 +9,15 @@ pub data Totals {
   billed: Size = 0,
   switches: Size = 0,
   switching: Size = 0,
+  prepaid: Worth = 0,  // It was earned earlier, so it's in no figure, and only bears on a flag.
 }
 
 pub fn add_up(parts: [Totals]) -> Totals {
   claim every measure: Measure {
     amount(result, measure) == parts.sum(part => amount(part, measure))
   }
+
+  claim result.prepaid.units == parts.sum(part => part.prepaid.units)
 
   Totals {
     earned: Money.units(parts.sum(part => part.earned.units)),
@@ -23,6 +26,7 @@ pub fn add_up(parts: [Totals]) -> Totals {
     billed: parts.sum(part => part.billed),
     switches: parts.sum(part => part.switches),
     switching: parts.sum(part => part.switching),
+    prepaid: Money.units(parts.sum(part => part.prepaid.units)),
   }
 }
 
@@ -69,12 +73,12 @@ pub fn Totals.shortfall(self, target: Price) -> Money {
 
 // ## The terms of the claims
 
-// A field of Totals, so that one claim can speak of them all.
+// A field of Totals that reports show, so that one claim can speak of them all.
 pub type Measure = earned | worked | unbilled | billed | switches | switching
 
 pub spec fn amount(totals: Totals, measure: Measure) -> Int {
-  // A new field won't compile until it's listed here, and then it needs a Measure too.
-  Totals { earned, worked, unbilled, billed, switches, switching } = totals
+  // A new field won't compile until it's listed here, and if it's shown it needs a Measure too.
+  Totals { earned, worked, unbilled, billed, switches, switching, prepaid: _ } = totals
   match measure {
     :earned => earned.units
     :worked => worked

@@ -1,33 +1,37 @@
 // When a client's month is below the target, and when they're flagged as underpaying.
 import ./calendar { Month }
 import ./money { Price }
-import ./totals { Totals, falls_short }
+import ./totals { Totals }
 
 // `parts` are what each of a client's contracts came to in one month. Each that took time had its
 // earnings rounded by themselves, and may have lost part of a cent, so a month is only below the
-// target if it's short by a cent for each of those.
+// target if it's short by a cent for each of those, even with the worth of its prepaid minutes.
 pub fn is_below_target(parts: [Totals], target: Price) -> Bool {
   claim result == is_bad_month(parts, target)
 
   // Rounding alone never puts a client below the target.
   claim if result {
-    any part in parts { falls_short(part, target) }
+    any part in parts { is_underpaid(part, target) }
   } by {
     allowance_covers_rounding(parts, target)
   }
 
   rounded = parts.count(part => part.spent() > 0)
-  totals.add_up(parts).shortfall(target).units >= max(rounded, 1)
+  sum = totals.add_up(parts)
+  (sum.shortfall(target) - sum.prepaid).units >= max(rounded, 1)
 }
 
 proof fn allowance_covers_rounding(parts: [Totals], target: Price) {
-  claim if every part in parts { not falls_short(part, target) } { not is_bad_month(parts, target) }
+  claim if every part in parts { not is_underpaid(part, target) } {
+    not is_bad_month(parts, target)
+  }
 
-  if every part in parts { not falls_short(part, target) } {
+  if every part in parts { not is_underpaid(part, target) } {
     // In sixtieths of a cent, each part that took time is at most 59 short, and the rest not at
     // all.
     prove parts.sum(part => target.units * (part.worked + part.switching))
       <= 60 * parts.sum(part => part.earned.units)
+        + 60 * parts.sum(part => part.prepaid.units)
         + 59 * parts.count(part => part.worked + part.switching > 0)
   }
 }
@@ -86,11 +90,16 @@ pub fn judge(months: [Standing], as_of: Month, this_month: Month, months_to_flag
 
 // ## The terms of the claims
 
-// Even with another cent for each contract that took time, the true rate would be no more than the
-// target.
+// One contract's earnings and prepaid minutes are at least a cent short of paying for its time.
+pub spec fn is_underpaid(part: Totals, target: Price) -> Bool {
+  (part.earned.units + part.prepaid.units + 1) * 60 <= target.units * (part.worked + part.switching)
+}
+
+// Even with the worth of the prepaid minutes, and another cent for each contract that took time,
+// the true rate would be no more than the target.
 pub spec fn is_bad_month(parts: [Totals], target: Price) -> Bool {
   allowed = max(parts.count(part => part.worked + part.switching > 0), 1)
-  (parts.sum(part => part.earned.units) + allowed) * 60
+  (parts.sum(part => part.earned.units) + parts.sum(part => part.prepaid.units) + allowed) * 60
     <= target.units * (parts.sum(part => part.worked) + parts.sum(part => part.switching))
 }
 
