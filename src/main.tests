@@ -781,12 +781,38 @@ test "a client who falls short even with their prepaid hours is flagged" {
 
   with_server(() => {
     ann = ann_catching_up(terms)
-    if is_chased {
-      for month in last_four[1..] { log(ann, 1, "{month}-06 09:00", 30, billable: false) }
-    }
-
+    if is_chased { chase_for_three_months(ann, 30) }
     expect ann.get("/ranking").json_at("clients.0.true_rate") == true_rate
     expect flag(ann) == (3, "true")
+  })
+}
+
+const dear: Str = `{"kind":"hourly","rate":500}`
+
+fn chase_for_three_months(me: TestClient, minutes: Int) {
+  for month in last_four[1..] { log(me, 1, "{month}-06 09:00", minutes, billable: false) }
+}
+
+test "chasing an invoice after the contract has ended flags nobody, though its time counts" {
+  with_server(() => {
+    ann = ann_from("2026-11", dear + `,"last_month":"2026-11"`)
+    log(ann, 1, "2026-11-05 00:00", 1200)
+    chase_for_three_months(ann, 5)
+    expect ann.get("/ranking").json_at("clients.0.true_rate") == "493.83"
+    expect flag(ann) == (0, "false")
+    expect last_month(ann) == "0.00 8.33 false"
+
+    change(ann, "/contracts/1", `{"last_month":null}`)
+    expect flag(ann) == (3, "true")
+  })
+}
+
+test "chasing a contract before it begins flags nobody" {
+  with_server(() => {
+    ann = ann_from("2027-03", dear)
+    chase_for_three_months(ann, 5)
+    expect ann.get("/ranking").json_at("clients.0.true_rate") == "0.00"
+    expect flag(ann) == (0, "false")
   })
 }
 
