@@ -140,7 +140,7 @@ pub fn Books.standings(self, histories: [ContractHistory], client_id: Int) -> Li
 
   claim every month, standing in result {
     if standing is :below_target {
-      has_short_contract(histories, client_id, month, @profile.target_rate)
+      may_count_against(histories, client_id, month, @profile.target_rate)
     }
   }
 
@@ -242,7 +242,12 @@ spec fn parts_in(histories: [ContractHistory], client_id: Int, month: Int) -> [T
 
 // The client took no time and earned her nothing, though a contract of theirs covers the month.
 spec fn is_idle(histories: [ContractHistory], client_id: Int, month: Int) -> Bool {
-  underpaying.is_empty_month(parts_in(histories, client_id, month)) and any each in histories {
+  underpaying.is_empty_month(parts_in(histories, client_id, month))
+    and is_covered(histories, client_id, month)
+}
+
+spec fn is_covered(histories: [ContractHistory], client_id: Int, month: Int) -> Bool {
+  any each in histories {
     each.contract.client_id == client_id
       and calendar.number(each.contract.agreement.value.first_month) <= month
       and if each.contract.agreement.value.last_month is some(last) {
@@ -251,14 +256,15 @@ spec fn is_idle(histories: [ContractHistory], client_id: Int, month: Int) -> Boo
   }
 }
 
-// Whether one of the client's contracts, taken by itself, paid too little for its time that month.
-pub spec fn has_short_contract(
+// One of the client's contracts covers the month, and one of them, taken by itself, paid too little
+// for its time, even with its prepaid minutes.
+pub spec fn may_count_against(
   histories: [ContractHistory],
   client_id: Int,
   month: Int,
   target: Price,
 ) -> Bool {
-  any each in histories {
+  is_covered(histories, client_id, month) and any each in histories {
     each.contract.client_id == client_id
       and each.months.get(month) is some(part)
       and underpaying.is_underpaid(part, target)

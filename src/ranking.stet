@@ -71,16 +71,17 @@ pub fn ranking(loaded: Books, period: Period) -> Ranking {
     is_judged(line, loaded.standings(all, line.id), loaded, period)
   }
 
-  // No month counts against a client who paid the target rate on each contract in it.
+  // No month counts against a client who had no contract in it, or paid the target rate on each.
   claim every line in result.clients {
     every month, standing in loaded.standings(all, line.id) {
       if standing is :below_target {
-        books.has_short_contract(all, line.id, month, result.target_rate)
+        books.may_count_against(all, line.id, month, result.target_rate)
       }
     }
   }
 
-  // Nobody is flagged without falling short in enough finished months in a row.
+  // Nobody is flagged without falling short in enough finished months in a row, each under
+  // contract.
   claim every line in result.clients {
     if line.underpaying { fell_short_in_a_row(line.id, loaded, all, period) }
   } by {
@@ -309,7 +310,7 @@ spec fn falls_short_from(
   target: Price,
 ) -> Bool {
   every month in first..first + count {
-    books.has_short_contract(histories, client_id, month, target)
+    books.may_count_against(histories, client_id, month, target)
   }
 }
 

@@ -76,10 +76,11 @@ fn months_of(loaded: Books, client_id: Int, period: Period) -> Months {
     if line.below_target { line.figures.value.shortfall > 0 }
   }
 
-  // A client who paid the target rate on each contract isn't below it, however those were rounded.
+  // A client who had no contract isn't below the target rate. Nor is one who paid it on each,
+  // however those were rounded.
   claim every at, line in result.months {
     if line.below_target {
-      books.has_short_contract(histories, client_id, first + at, result.target_rate)
+      books.may_count_against(histories, client_id, first + at, result.target_rate)
     }
   }
 

@@ -202,7 +202,7 @@ class Books:
         own = self.of_client(client)
         took_time = {e.contract.id for e in self.entries if e.contract.client == client and e.month == month}
         allowed = sum(self.prepaid(c, month) for c in own) + max(len(took_time), 1)
-        return self.figures(own, [month])["shortfall"] >= money(allowed)
+        return any(c.covers(month) for c in own) and self.figures(own, [month])["shortfall"] >= money(allowed)
 
     def is_idle(self, client, month):
         own = self.of_client(client)

@@ -10,7 +10,7 @@ from collections import Counter
 from concurrent.futures import ThreadPoolExecutor
 
 sys.dont_write_bytecode = True
-from books import Books, Contract, Entry, name_of
+from books import Books, Contract, Entry, money, name_of
 from service import ADMIN, call, running
 
 MONTHS = 14  # The last of them is the present one.
@@ -193,14 +193,15 @@ def compare(seed, rng, me, books):
         met["trial that follows a change"] += any(month < first for month in contract.changes)
 
     for client in books.clients:
-        check(me, f"/clients/{client}/months?{query(everything)}", books.months(client, everything))
+        own = books.of_client(client)
+        report = check(me, f"/clients/{client}/months?{query(everything)}", books.months(client, everything))
         token = call(me, "POST", f"/clients/{client}/token")["token"]
-        for month in everything:
+        for month, shown in zip(everything, report["months"]):
             met["run that goes on after an idle month"] += month < books.now and "ib" in books.latest_run(client, month)
-            prepaid = sum(books.prepaid(contract, month) for contract in books.of_client(client))
-            is_short = prepaid > 0 and books.figures(books.of_client(client), [month])["shortfall"] > 1
-            met["shortfall that prepaid minutes cover"] += is_short and not books.is_below(client, month)
-            met["shortfall beyond the prepaid minutes"] += is_short and books.is_below(client, month)
+            prepaid = sum(books.prepaid(contract, month) for contract in own)
+            met["shortfall that prepaid minutes cover"] += 1 < shown["shortfall"] <= money(prepaid)
+            met["shortfall beyond the prepaid minutes"] += prepaid > 0 and shown["below_target"]
+            met["shortfall with no contract"] += shown["shortfall"] > 1 and not any(c.covers(month) for c in own)
             check(me, f"/clients/{client}/usage/{name_of(month)}", books.statement(client, month, True))
             statement = check(token, f"/usage/{name_of(month)}", books.statement(client, month, False))
             for line in statement["contracts"]:

@@ -121,7 +121,7 @@ proof fn flag_is_earned(
   require is_judged(line, months, loaded, period)
   require every month, standing in months {
     if standing is :below_target {
-      books.has_short_contract(histories, line.id, month, loaded.profile.target_rate)
+      books.may_count_against(histories, line.id, month, loaded.profile.target_rate)
     }
   }
 
