@@ -7,7 +7,7 @@
 2. A client never pays overage on a retainer while it has hours left, and no hour is used twice.
 3. Billing increments change what is charged, but never the minutes recorded as worked. Nor does a change of terms or a trial alter those. Within a month, work that's split at midnight is billed as the same minutes in one piece would be.
 4. Every minute that I spend and every cent that I earn is counted once in my true rate.
-5. A client is flagged as underpaying only after `months_to_flag` consecutive finished months below my target rate, with no idle month among them. Each has to fall short even with the worth of their prepaid minutes.
+5. A client is flagged as underpaying only after `months_to_flag` consecutive finished months below my target rate, with no idle month among them. Each has to be covered by one of their contracts, and fall short even with the worth of their prepaid minutes.
 6. A client sees only their own billable usage, and another freelancer sees nothing of mine. That covers what my records hold and whose they are, and not the count of rows in the whole service.
 7. Once a project's last month is over, its months' earnings add up to its fee, and they never exceed it.
 8. Adding, replacing or removing a change alters nothing in any earlier month's statement, so a client can't learn of a change before its month.

@@ -108,6 +108,8 @@ A trial's `actual` and `tried` have the figures below, for that contract alone, 
 
 A client isn't flagged for using hours that they've already paid for. A retainer's *prepaid* minutes in a month are any billed ones beyond that month's included minutes and its overage. They're worth that month's fee times their number, divided by its included minutes and rounded up to the cent, or nothing if it includes none. That's added to the earnings in judging `below_target`, and to no other figure, so a month can show a `shortfall` without being below the target.
 
+A month that none of a client's contracts covers is never below the target, so it ends a run. Its time still counts in every figure.
+
 Once a client is flagged, an idle month neither ends their run nor adds to it, so a holiday clears no flag. A month is idle if they took no time, earned you nothing, and have a contract that covers it.
 
 A rate is null if there was no time to divide by. NOTES.md has the finer rules.
@@ -133,7 +135,7 @@ The proofs begin with the rows that a request has read, and end with the stateme
 - The clients add up to `overall` too, and its minutes worked and switching are those of the period's entries [4]. This takes it that each entry has one contract, and each contract one client, which the database's keys enforce.
 - On every line, the true and billed rates are right to the nearest cent, the break-even rate is the least that reaches the target, and the shortfall is the whole cents that are missing. A break-even fee is the least that pays for the time at the target rate, as NOTES.md defines it.
 - A ranking has each client once. Its clients, their contracts and its kinds are in order of true rate, after any that earned something and took no time. Clients with neither time nor earnings are last.
-- A client's month is below the target exactly when their contracts together fall short by at least a cent for each one that took time, even with the worth of their prepaid minutes, as that's defined above [5]. So rounding a charge to the cent never puts them below it. Apart from those minutes, each month is judged by itself, however well the others paid.
+- A client's month is below the target exactly when one of their contracts covers it, and their contracts together fall short by at least a cent for each one that took time, even with the worth of their prepaid minutes, as that's defined above [5]. So rounding a charge to the cent never puts them below it. Apart from those minutes, each month is judged by itself, however well the others paid.
 - A client is flagged once `months_to_flag` finished months in a row are below the target, with no idle month among them [5]. The flag lasts until a finished month is neither idle nor below the target. `months_below_target` counts the latest run, without its idle months.
 - A trial's `actual` agrees with the ranking's line for that contract. Its `tried` has the figures of the same work, with the new terms in each of the period's months and the earlier months left alone. Both have the same minutes worked and spent [3].
 

@@ -131,7 +131,8 @@ pub fn Books.standings(self, histories: [ContractHistory], client_id: Int) -> Li
   claim result.size == calendar.number(@this_month) + 1
   claim every month, standing in result {
     (standing is :below_target)
-      == underpaying.is_bad_month(parts_in(histories, client_id, month), @profile.target_rate)
+      == (is_covered(histories, client_id, month)
+        and underpaying.is_bad_month(parts_in(histories, client_id, month), @profile.target_rate))
   }
 
   claim every month, standing in result {

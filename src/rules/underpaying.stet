@@ -41,12 +41,13 @@ pub type Standing = below_target | idle | clear
 
 // `is_covered` says whether any of the client's contracts covers the month.
 pub fn standing(parts: [Totals], is_covered: Bool, target: Price) -> Standing {
-  claim (result is :below_target) == is_bad_month(parts, target)
+  claim (result is :below_target) == (is_covered and is_bad_month(parts, target))
   claim (result is :idle) == (is_covered and is_empty_month(parts))
 
+  if not is_covered { return :clear }
   if is_below_target(parts, target) { return :below_target }
   sum = totals.add_up(parts)
-  if is_covered and sum.spent() == 0 and sum.earned == 0 { :idle } else { :clear }
+  if sum.spent() == 0 and sum.earned == 0 { :idle } else { :clear }
 }
 
 pub data Verdict { months_below_target: Size, is_underpaying: Bool }

@@ -59,7 +59,8 @@ test "a month is idle only if it's covered, took no time and earned nothing" {
   expect standing([idle], false, 100) is :clear
   expect standing([idle, fee_alone], true, 100) is :clear
   expect standing([idle, Totals { worked: 1 }], true, 0) is :clear
-  expect standing([idle, Totals { worked: 1 }], each(true, false), 100) is :below_target
+  expect standing([idle, Totals { worked: 1 }], true, 100) is :below_target
+  expect standing([idle, Totals { worked: 1 }], false, 100) is :clear
 }
 
 const bad = Totals { earned: 99.99, worked: 60 }
