@@ -1031,6 +1031,23 @@ test "a change with no rounding follows a correction to the month before's" {
   })
 }
 
+test "a change or a trial with only a direction keeps the increment, and follows its correction" {
+  with_server(() => {
+    ann = ann_from("2027-01", hourly + `,"rounding":{"increment_minutes":30}`)
+    log(ann, 1, "2027-02-05 09:00", 40)
+    expect charges(ann, ["2027-02"]) == "120.00"
+
+    to_nearest = hourly + `,"rounding":{"direction":"nearest"}`
+    expect try_terms(ann, to_nearest).json_at("tried.earned") == "60.00"
+    change_from(ann, "2027-02", to_nearest)
+    expect ann.get("/contracts/1").json_at("changes.0.rounding") == `{"direction":"nearest"}`
+    expect charges(ann, ["2027-02"]) == "60.00"
+
+    change(ann, "/contracts/1", `{"rounding":{"increment_minutes":15}}`)
+    expect charges(ann, ["2027-02"]) == "90.00"
+  })
+}
+
 const rolling: Str = `{"kind":"retainer","monthly_fee":1000,"included_minutes":600,"overage_rate":120,"rollover_months":2}`
 const raised: Str = `{"kind":"retainer","monthly_fee":1200,"included_minutes":600,"overage_rate":150,"rollover_months":2}`
 
