@@ -14,6 +14,7 @@ from books import Books, Contract, Entry, money, name_of
 from service import ADMIN, call, running
 
 MONTHS = 14  # The last of them is the present one.
+ROUNDING = {"increment": "increment_minutes", "direction": "direction"}  # Each field's name in JSON
 
 # How often each case that's easily missed was compared.
 met = Counter()
@@ -73,10 +74,12 @@ def contract_body(contract):
 def random_change(rng, contract, now):
     """The fields that a change sets, and its body."""
     other = random_contract(rng, contract.client, now, contract.kind)
-    names, members = ["price", "included", "overage_rate", "rollover", "cap"], ["terms"]
-    if rng.random() < 0.5:
-        names, members = names + ["increment", "direction"], members + ["rounding"]
-    return {name: getattr(other, name) for name in names}, {name: contract_body(other)[name] for name in members}
+    sent = [name for name in ROUNDING if rng.random() < 0.5]
+    new = {name: getattr(other, name) for name in ["price", "included", "overage_rate", "rollover", "cap", *sent]}
+    body = {"terms": contract_body(other)["terms"]}
+    if sent or rng.random() < 0.2:
+        body["rounding"] = {ROUNDING[name]: new[name] for name in sent}
+    return new, body
 
 
 def change_terms(rng, me, books):
@@ -93,6 +96,8 @@ def change_terms(rng, me, books):
             else:
                 contract.changes[month], body = random_change(rng, contract, books.now)
                 call(me, "PUT", path, body)
+                listed = {each["month"]: each for each in call(me, "GET", f"/contracts/{contract.id}")["changes"]}
+                assert listed[name_of(month)].get("rounding") == body.get("rounding"), (body, listed)
 
 
 def random_entry(rng, contracts, month, day, start):
@@ -228,11 +233,12 @@ def compare(seed, rng, me, books):
             is_project and contract.last == books.now and 0 < billed < contract.estimate
         )
         met["project that ended with no time"] += is_project and not is_open and billed == 0
-        met["rounding that goes on from a change"] += any(
-            contract.during(month).increment != contract.increment and books.billed(contract, [month])
-            for month, new in contract.changes.items()
-            if "increment" not in new
-        )
+        for name in ROUNDING:
+            met[f"{name} that goes on from a change"] += any(
+                getattr(contract.during(month), name) != getattr(contract, name) and books.billed(contract, [month])
+                for month, new in contract.changes.items()
+                if name not in new
+            )
         met["statement before a change of included minutes"] += contract.kind == "retainer" and any(
             contract.during(month).included != contract.during(month + 1).included for month in everything
         )
