@@ -26,7 +26,7 @@
 - A retainer's `next_month_minutes` is all that the statement's month carries forward, plus a month's included minutes on that same month's terms (rule 8). It's 0 in the retainer's last month.
 - A fixed fee is charged in the project's last month, and earned in step with its billable time. Until the project is finished, that's measured against its estimate.
 - Nothing is locked. A correction to an entry, a contract or a setting applies to past months too, so a new price goes in a change.
-- A change with no `rounding` follows the month before it, even if that month's rounding is corrected later.
+- Whatever a change leaves out of `rounding` follows the month before it, even if that month's rounding is corrected later. A change that was saved with both fields keeps both, even if it was sent only one.
 - A trial isn't held to the rules on a change's month or to the limit of 50 changes.
 - A client's statement has their contracts' titles, so a title isn't private. An entry's note is, and so is a contract's id, which counts the contracts before it.
 - Among clients, their contracts and the kinds, lines that earned something and took no time come first, then those with a rate, then those with neither time nor earnings. Lines within the first or last group are ties, whatever they earned.

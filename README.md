@@ -72,7 +72,7 @@ Defaults are in brackets. Amounts are in the freelancer's one currency, with up 
   - `hourly` has a `rate`.
   - `fixed` has a `fee` and `estimated_minutes`. The fee is charged in `last_month`. The project counts as finished once that month is over in your time zone, and until then its earnings and break-even fee go by the estimate. If you finish early, lower the estimate to the minutes billed to see the final figures at once. A project with no billed minutes has to wait.
   - `retainer` has a `monthly_fee`, `included_minutes`, an `overage_rate`, `rollover_months` (0), for how long unused minutes last, and `rollover_cap_minutes` (none), for how many of a month's can roll over.
-- **A change or a trial:** whole `terms`, and an optional `rounding`.
+- **A change or a trial:** whole `terms`, and an optional `rounding`, either of whose fields can be left out.
 - **An entry:** `contract_id`, `day`, `start`, `minutes`, `billable` (true) and a private `note`.
 
 Log a project's own work as billable, though its fee is fixed. The fee is earned in step with billable time, so a project whose time is all unbilled earns nothing until it's finished, and even a client who pays well can be flagged.
@@ -89,11 +89,11 @@ Each retainer's line in a statement has `next_month_minutes`: the minutes that i
 The included minutes are those of the statement's own month, because a change never alters an earlier statement. So if you change them from November, October's figure still counts the old number, even once November has begun. November's allowance has the new one.
 
 ## Changing a price
-A change applies from its month, past or future, until the next one. Without a `rounding`, the month before's goes on. A contract lists its `changes`, earliest first, and a PUT replaces any for that month. A PATCH corrects the contract's own terms and rounding, which apply until its first change, and can't set `changes`.
+A change applies from its month, past or future, until the next one. Whatever it leaves out of `rounding` goes on from the month before. A contract lists its `changes`, earliest first and with just the fields of `rounding` that each sets, and a PUT replaces any for that month. A PATCH corrects the contract's own terms and rounding, which apply until its first change, and can't set `changes`.
 
 Only hourly contracts and retainers take changes or trials, and only with terms of their own kind (400). A change has to stay after `first_month`, and no later than any `last_month` (409). Rolled-over hours survive it, with the expiry and the cap that they were granted with.
 
-A trial's `actual` and `tried` have the figures below, for that contract alone, but no `break_even_fee` or flag. `tried` has the new terms in all of the period's months, in place of any changes there. Without a `rounding`, each month keeps its own. Earlier months, and the hours that they rolled over, stay as they were. A trial saves nothing, and doesn't count as a write.
+A trial's `actual` and `tried` have the figures below, for that contract alone, but no `break_even_fee` or flag. `tried` has the new terms in all of the period's months, in place of any changes there. Each month keeps its own value for any field of `rounding` that the trial leaves out. Earlier months, and the hours that they rolled over, stay as they were. A trial saves nothing, and doesn't count as a write.
 
 ## The figures
 | Field | Meaning |
@@ -119,7 +119,7 @@ The proofs begin with the rows that a request has read, and end with the stateme
 
 **Proved of a statement**
 - It has one line for each of the client's contracts that covers the month, and its charge is their sum. A line's billed minutes are that contract's billable entries in the month, rounded as the contract says for that month. Entries that meet at midnight are rounded once, as their total, and no others are rounded together [3]. That takes it that they were read in order of time.
-- A month has the terms of the latest change that has begun, or else the contract's own. Its rounding is its own change's, or else the month before's.
+- A month has the terms of the latest change that has begun, or else the contract's own. Each field of its rounding is its own change's, or else the month before's.
 - An hourly month costs its billed minutes at the rate, to the nearest cent. A retainer's costs its fee, plus its overage at the overage rate. A fixed fee is charged once, in the last month.
 - A retainer's hours are used oldest first, never after they expire, and never twice. Unused ones roll over as the terms of the month that granted them say, and there's overage only when none are left [1, 2].
 - Only a retainer's line has `next_month_minutes`. It's 0 in the last month. Otherwise it's the minutes carried forward, none of them used or expiring [9], plus the included minutes of the statement's own month. If a change alters those from the next month, that month starts with a different number.

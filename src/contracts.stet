@@ -15,7 +15,7 @@ import ./clients
 import ./quota
 import ./rules/agreement { Agreement, Change, Title }
 import ./rules/calendar { Month }
-import ./rules/rounding { Rounding }
+import ./rules/rounding { PartialRounding, Rounding }
 import ./rules/terms { Terms }
 
 pub fn add_routes(edit router: http.Router<Text>) {
@@ -99,7 +99,7 @@ fn delete_contract(me: Freelancer, edit tx: Tx, id: Int) {
 
 // ## Changes
 
-pub data NewTerms is Json { terms: Terms, rounding: Rounding? = none }
+pub data NewTerms is Json { terms: Terms, rounding: PartialRounding? = none }
 
 pub fn NewTerms.check_fits(self, contract: Contract) {
   if not @terms.can_follow(contract.agreement.value.terms.value) {

@@ -2,6 +2,7 @@
 // clock starts on 2027-03-01, just after 09:00 UTC.
 import json
 import keys { FakeKeys }
+import sql
 import tasks
 import server/access_test { Customer }
 import server/db { Schema }
@@ -920,7 +921,7 @@ test "a contract is shown with its changes, earliest first, and they're deleted 
     expect shown.json_at("changes")
       == `[{"month":"2026-11","terms":{"kind":"hourly","rate":120.00}},`
         + `{"month":"2027-06","terms":{"kind":"hourly","rate":50.00},`
-        + `"rounding":{"increment_minutes":1,"direction":"up"}}]`
+        + `"rounding":{"increment_minutes":1}}]`
     expect ann.get("/contracts/1").body == shown.body
     expect ann.get("/clients/1/contracts").json_at("items.0") == shown.body
     expect ann.patch("/contracts/1", `{}`).body == shown.body
@@ -1045,6 +1046,33 @@ test "a change or a trial with only a direction keeps the increment, and follows
 
     change(ann, "/contracts/1", `{"rounding":{"increment_minutes":15}}`)
     expect charges(ann, ["2027-02"]) == "90.00"
+  })
+}
+
+const saved_with_both_fields: Sql = """
+  insert into freelancer values (1, 'Ann', 100, 15, 3, 'UTC', 'lost');
+  insert into client values (1, 1, 'Acme');
+  insert into contract values (1, 1, 1, 'Work', '\{"kind":"hourly","rate":120}', 30, 'up', '2027-01',
+    null, '[\{"month":"2027-02","terms":\{"kind":"hourly","rate":120},
+      "rounding":\{"direction":"nearest","increment_minutes":1}}]')
+  """
+
+test "a change that was saved with both fields of its rounding keeps them" {
+  test_db.run(main, database.Migrations.steps, inserts: [saved_with_both_fields], () => {
+    ann = with_token("ann", admin().post("/freelancers/1/token", "").text_at("token"))
+    log(ann, 1, "2027-02-05 09:00", 40)
+    expect charges(ann, ["2027-02"]) == "80.00"
+    expect ann.get("/contracts/1").json_at("changes.0.rounding")
+      == `{"increment_minutes":1,"direction":"nearest"}`
+  })
+}
+
+test "a field of a change's rounding can be left out, but can't be null or make no sense" {
+  with_server(() => {
+    ann = ann_with(hourly)
+    for bad in [`{"direction":null}`, `{"increment_minutes":null}`, `{"increment_minutes":0}`] {
+      expect put_change(ann, "2027-02", hourly + `,"rounding":` + bad).status() == 400
+    }
   })
 }
 

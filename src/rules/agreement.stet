@@ -3,14 +3,15 @@ import json { AsText, Json }
 import sql { Row }
 import time { YearMonth }
 import ./calendar { Month, Period }
-import ./rounding { Rounding }
+import ./rounding { PartialRounding, Rounding }
 import ./terms { Bill, Stage, Terms }
 import ./timesheet { Work }
 
 pub type Title = Text where 1 <= it.char_count() <= 200
 
-// Terms that apply from `month` until the next change. If it has no rounding, the last one goes on.
-pub data Change { month: Month, terms: Terms, rounding: Rounding? = none }
+// Terms that apply from `month` until the next change. Whatever it leaves out of the rounding goes
+// on from the month before.
+pub data Change { month: Month, terms: Terms, rounding: PartialRounding? = none }
 pub Change is Json { is_saved = true }
 
 pub type Changes = List<Change>
@@ -55,21 +56,25 @@ pub fn Agreement.without_change(self, month: Month) -> Agreement {
 }
 
 // The contract as it would have been up to the period's end, with `new` terms in all of the
-// period's months. With no rounding, each keeps its own. It may have changes that couldn't be
+// period's months. Each keeps whatever `rounding` leaves out. It may have changes that couldn't be
 // saved.
-pub fn Agreement.trying(self, new: Terms, rounding: Rounding?, period: Period) -> Agreement {
+pub fn Agreement.trying(self, new: Terms, rounding: PartialRounding?, period: Period) -> Agreement {
   require new.can_follow(@terms.value)
   claim is_same_before(self, result, calendar.number(period.from))
   claim every month in calendar.number(period.from)..=calendar.number(period.to) {
     result.terms_in(month) == new
-      and result.rounding_in(month) == (rounding else @rounding_in(month))
+      and sets_just(rounding, @rounding_in(month), result.rounding_in(month))
   }
 
   earlier = @changes.value.filter(change => change.month < period.from)
-  tried = period.months().map(month => Change {
-    month,
-    terms: new,
-    rounding: rounding else @rounding_in(calendar.number(month)),
+  tried = period.months().map(month => {
+    own = @rounding_in(calendar.number(month))
+    whole = PartialRounding {
+      increment_minutes: rounding?.increment_minutes else own.increment_minutes,
+      direction: rounding?.direction else own.direction,
+    }
+
+    Change { month, terms: new, rounding: whole }
   })
 
   spec (kept, added) = (earlier.size, tried)
@@ -77,7 +82,7 @@ pub fn Agreement.trying(self, new: Terms, rounding: Rounding?, period: Period) -
   spec first = calendar.number(period.from)
   prove every month in first..=calendar.number(period.to) {
     changed.terms_in(month) == new
-      and changed.rounding_in(month) == (rounding else @rounding_in(month))
+      and sets_just(rounding, @rounding_in(month), changed.rounding_in(month))
   } by {
     prove changed.changes.value[kept + month - first] == added[month - first]
     rounding_goes_on(changed, month)
@@ -99,10 +104,18 @@ pub fn Agreement.terms_in(self, month: Int) -> Terms {
 }
 
 pub fn Agreement.rounding_in(self, month: Int) -> Rounding {
-  latest = @changes.value.last_where(
-    change => calendar.number(change.month) <= month and change.rounding is not none
-  )
-  latest?.rounding else @rounding
+  with_increment = @changes.value.last_where(change => {
+    calendar.number(change.month) <= month and change.rounding?.increment_minutes is not none
+  })
+
+  with_direction = @changes.value.last_where(change => {
+    calendar.number(change.month) <= month and change.rounding?.direction is not none
+  })
+
+  Rounding {
+    increment_minutes: with_increment?.rounding?.increment_minutes else @rounding.increment_minutes,
+    direction: with_direction?.rounding?.direction else @rounding.direction,
+  }
 }
 
 pub fn Agreement.covers(self, month: YearMonth) -> Bool {
@@ -178,13 +191,13 @@ pub fn Agreement.bills(self, work: [Work], through: YearMonth) -> List<Bill> {
   terms.bills_for(@monthly_terms(through), @billed_minutes(work, through), @stage_in(through))
 }
 
-// A month has the rounding of its own change, or else that of the month before, back to the
+// Each field of a month's rounding is its own change's, or else the month before's, back to the
 // contract's own.
 pub proof fn rounding_goes_on(agreed: Agreement, month: Size) {
   claim agreed.rounding_in(-1) == agreed.rounding
   claim every change in agreed.changes.value {
     if calendar.number(change.month) == month {
-      agreed.rounding_in(month) == (change.rounding else agreed.rounding_in(month - 1))
+      sets_just(change.rounding, agreed.rounding_in(month - 1), agreed.rounding_in(month))
     }
   }
 
@@ -274,6 +287,12 @@ spec fn has_begun(change: Change, month: Int) -> Bool { calendar.number(change.m
 
 spec fn is_overtaken(agreed: Agreement, change: Change, month: Int) -> Bool {
   any next in agreed.changes.value { next.month > change.month and has_begun(next, month) }
+}
+
+// Each field that was sent is set, and any other is as it was.
+spec fn sets_just(sent: PartialRounding?, before: Rounding, after: Rounding) -> Bool {
+  after.increment_minutes == (sent?.increment_minutes else before.increment_minutes)
+    and after.direction == (sent?.direction else before.direction)
 }
 
 // The two differ only in their changes for `month` and later.

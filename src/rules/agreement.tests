@@ -7,7 +7,7 @@ fn at_rate(month: Int, rate: Price, increment: Length? = none) -> Change {
   Change {
     month: in_2026(month),
     terms: :hourly(Hourly { rate }),
-    rounding: increment.map(increment_minutes => Rounding { increment_minutes }),
+    rounding: increment.map(increment_minutes => PartialRounding { increment_minutes }),
   }
 }
 

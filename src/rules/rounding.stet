@@ -14,6 +14,20 @@ pub type Direction = up | nearest | down
 pub data Rounding is Json, Row { increment_minutes: Length = 1, direction: Direction = :up }
 pub Direction is Row
 
+// The fields of a Rounding that a change or a trial sets.
+pub data PartialRounding { increment_minutes: Length? = none, direction: Direction? = none }
+
+pub PartialRounding is Json {
+  null_is_none = false
+  version = 2
+
+  // A change that was saved with a whole Rounding keeps both fields. Its column has no versions,
+  // but both were always written, so it reads just as this says.
+  fn upgrade(take old: Rounding) -> PartialRounding {
+    PartialRounding { increment_minutes: old.increment_minutes, direction: old.direction }
+  }
+}
+
 pub fn Rounding.billed_minutes(self, worked: Span) -> Size {
   claim result % @increment_minutes == 0
   claim match @direction {
