@@ -118,6 +118,17 @@ test "only the admin replaces a freelancer's token, which ends the last one" {
   })
 }
 
+test "replacing a leaked token ends her clients' tokens too, and nobody else's" {
+  with_server(() => {
+    (ann, bo) = (add_freelancer("ann"), add_freelancer("bo"))
+    holders = [ann, bo, ann].map(me => as_client(me, add_client(me, "Acme")))
+    renewed = with_token("ann", admin().post("/freelancers/1/token", "").text_at("token"))
+    expect holders.map(client => client.get("/usage/2027-02").status()) == [401, 200, 401]
+    expect bo.get("/me").status() == 200
+    expect as_client(renewed, 1).get("/usage/2027-02").status() == 200
+  })
+}
+
 // ## Clients
 
 test "a freelancer adds, renames and deletes her own clients, and nobody else's" {
