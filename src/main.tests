@@ -129,6 +129,43 @@ test "replacing a leaked token ends her clients' tokens too, and nobody else's" 
   })
 }
 
+// Returns none if the thief has been shut out.
+fn unless_shut_out(take reply: Reply) -> Reply? {
+  expect reply.status() is 201 | 401
+  if reply.status() == 201 { reply } else { none }
+}
+
+// With no `client`, the thief adds one first.
+fn steal_token(thief: TestClient, client: Int?) -> TestClient? {
+  id = client else (try unless_shut_out(thief.post("/clients", `{"name":"Mine"}`))).int_at("id")
+  issued = try unless_shut_out(thief.post("/clients/{id}/token", `{}`))
+  with_token("thief", issued.text_at("token"))
+}
+
+test "no token outlives a replacement, however a thief's requests race with it" {
+  // A request is signed in as it begins, so a slow one can still be on its way afterwards.
+  delay = each(0s, 1s, 10s)
+  with_server(() => {
+    ann = ann_with(hourly)
+    (thief, acme) = (ann.with_slow_body(delay), as_client(ann, 1))
+    targets: List<Int?> = [1, add_client(ann, "Bolt"), none]
+    simulate(only: [], () => {
+      (stolen, replaced) = tasks.all(
+        () => tasks.map(targets, client => steal_token(thief, client)),
+        () => {
+          wait(delay / 2)
+          admin().post("/freelancers/1/token", "").status()
+        },
+      )
+
+      expect replaced == 201
+      for holder in [ann, acme] + stolen.filter_map(token => token) {
+        expect holder.get("/usage/2027-02").status() == 401
+      }
+    })
+  })
+}
+
 // ## Clients
 
 test "a freelancer adds, renames and deletes her own clients, and nobody else's" {
