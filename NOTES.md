@@ -12,6 +12,7 @@
 7. Once a project's last month is over, its months' earnings add up to its fee, and they never exceed it.
 8. Adding, replacing or removing a change alters nothing in any earlier month's statement, so a client can't learn of a change before its month.
 9. `next_month_minutes` never counts a minute that has been used, or that expires at the end of the statement's month. My client and I are shown the same figure.
+10. Once my token has been replaced, no token issued before then can sign in as me or as one of my clients.
 
 ## Other rules
 - A minute is logged once, so entries can't overlap, going by the clock's face. An entry can't run past midnight, or be on a day that hasn't come in the freelancer's time zone.
@@ -38,4 +39,5 @@
 - A ranking's flags are as of its last month, and look back before its first. The present month never counts toward a flag or against one.
 - There's no statement for a month until it has begun in some time zone. That's when a client can first see a change for that month, even if it hasn't yet begun in mine.
 - I can send 200,000 writes a day, unless WRITES_PER_DAY is set. Revoking a client's token counts as one, but works at the limit too.
+- A request that signed in just before my token was replaced may still finish, but it can't issue a token.
 - A revocation's Idempotency-Key is compared only with those of my other revocations.

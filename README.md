@@ -49,7 +49,7 @@ Every caller sends a bearer token, which is shown only when it's issued.
 | Caller | Route | What it does |
 |-|-|-|
 | Admin | `POST /freelancers` | Adds a freelancer from her settings, and returns her `id` and `token` |
-| Admin | `POST /freelancers/:id/token` | Replaces her token |
+| Admin | `POST /freelancers/:id/token` | Replaces her token, and ends all of her clients' |
 | Freelancer | `GET`, `PATCH /me` | Her settings |
 | Freelancer | `POST`, `GET /clients`; `PATCH`, `DELETE /clients/:id` | Her clients, each with a `name` |
 | Freelancer | `POST`, `DELETE /clients/:id/token` | Issues or revokes a client's token |
@@ -64,6 +64,8 @@ Every caller sends a bearer token, which is shown only when it's issued.
 | Anyone | `GET /healthz` | Whether it's up |
 
 The two reports and a trial take months as `from` and `to`, and by default cover the last twelve finished ones. Add `to=` the present month to include it. A list has `items`, and a `next` to pass as `after`. A PATCH changes just the fields that it sends. A write can be retried safely for a day with an `Idempotency-Key` header. A token is never sent twice, so a retry of a `POST` to a `/token` route issues another. Revoking when there's no token succeeds and stores nothing, not even its key, so a retry of that runs again. A retry of `POST /freelancers` gets 409 without the first one's id or token, so add her again under a new key.
+
+If your token leaks, have the admin replace it. That ends all of your clients' tokens too, including any that a thief issued, so issue each client a new one.
 
 Defaults are in brackets. Amounts are in the freelancer's one currency, with up to two decimal places.
 - **Settings:** `name`, `target_rate`, `switch_minutes` (15), `months_to_flag` (3) and `time_zone` (UTC).
@@ -142,7 +144,7 @@ The proofs begin with the rows that a request has read, and end with the stateme
 **Checked as it runs.** The database checks on every write that entries don't overlap, and that billable time and changes are within their contract's months. Arithmetic is checked for overflow.
 
 **Only tested**
-- The SQL: what's saved, which rows a caller's request reads, and that entries are read in order of time. So too are signing in, the quotas, the limit on writes and revoking a token at it, reading a request, and writing its JSON.
+- The SQL: what's saved, which rows a caller's request reads, and that entries are read in order of time. So too are signing in, that replacing a freelancer's token ends her clients' even as more are being issued [10], the quotas, the limit on writes and revoking a token at it, reading a request, and writing its JSON.
 - That a freelancer's routes send the report, trial or statement that she asked for, unchanged, and save just the change that she sent.
 - That she and her client are sent the same `next_month_minutes` [9], and that it's what the following month's statement has available, unless the included minutes change then.
 - Which month is the present one, which period a report covers, the order of ties, and the names and titles in a ranking.

@@ -22,58 +22,86 @@ pub type Role = client | freelancer | admin
 // A freelancer is known by her row's id, so this keeps a client from being taken for one.
 const client_prefix: Str = "client:"
 
+// Whose account a request signed in to, and with which stored token. The admin's isn't stored.
+pub data Identity { account: Text, token_hash: [u8; 32]? = none }
+
 data TokenOwner is Row { id: Int }
 
 // The admin's token is a setting. Every other is stored, as its hash.
-pub fn sign_in(request: http.SignInRequest, admin_token: keys.Key) -> auth.SignIn<Text> {
+pub fn sign_in(request: http.SignInRequest, admin_token: keys.Key) -> auth.SignIn<Identity> {
   proof = auth.verify_key("ADMIN_TOKEN", request.bearer(), admin_token) catch e {
     return auth.key_unavailable(e)
   }
 
   if proof is not none {
-    return auth.by_proof_lookup(proof, _ => :found("admin", Int(Role.admin)))
+    return auth.by_proof_lookup_with_id(
+      proof,
+      _ => :found(Identity { account: "admin" }, Int(Role.admin)),
+      caller => caller.account,
+    )
   }
 
-  auth.by_hash(request.bearer(), hash => {
-    if Freelancers.whole().find_by_token<TokenOwner>("token_hash", hash) is some(freelancer) {
-      return :found("{freelancer.id}", Int(Role.freelancer))
-    }
+  auth.by_hash_with_id(request.bearer(), holder_of, caller => caller.account)
+}
 
-    client = Clients.whole().find_by_token<TokenOwner>("token_hash", hash) else return :unknown
-    :found("{client_prefix}{client.id}", Int(Role.client))
-  })
+fn holder_of(take token_hash: [u8; 32]) -> auth.LookupResult<Identity> {
+  if Freelancers.whole().find_by_token<TokenOwner>("token_hash", token_hash) is some(freelancer) {
+    return :found(Identity { account: "{freelancer.id}", token_hash }, Int(Role.freelancer))
+  }
+
+  client = Clients.whole().find_by_token<TokenOwner>("token_hash", token_hash) else return :unknown
+  :found(Identity { account: "{client_prefix}{client.id}", token_hash }, Int(Role.client))
 }
 
 // A freelancer, who reaches all of her own rows. The admin isn't one.
 pub check Freelancer { owner: auth.Owner }
 
-pub Freelancer is verbs.Caller<Text> {
+pub Freelancer is verbs.Caller<Identity> {
   checks = ["freelancer"]
 
-  fn admit(take by: SignedIn<Text>, _given: (), edit _tx: verbs.NoDatabase) -> Freelancer {
+  fn admit(take by: SignedIn<Identity>, _given: (), edit _tx: verbs.NoDatabase) -> Freelancer {
     as_freelancer(by)
   }
 
-  fn enter(by: SignedIn<Text>, request: http.Request) {
-    if request.may_write() { quota.count_write(by.id) }
+  fn enter(by: SignedIn<Identity>, request: http.Request) {
+    if request.may_write() { quota.count_write(by.id.account) }
   }
+}
+
+// A freelancer who is issuing a token. Her own may have been replaced since the request signed in,
+// and the new one would outlive that, so hers is checked again in the same transaction.
+pub check Issuer { pub readonly freelancer: Freelancer }
+
+pub Issuer is verbs.Caller<Identity> {
+  checks = ["freelancer", "current token"]
+
+  fn admit(take by: SignedIn<Identity>, _given: (), edit tx: Tx) -> Issuer {
+    me = as_freelancer(by)
+    if tx.one<Int>("select id from {me.account()} where token_hash = {by.id.token_hash}") is none {
+      fail error.new(401, "That token has been replaced.")
+    }
+
+    Issuer { freelancer: me }
+  }
+
+  fn enter(by: SignedIn<Identity>, _request: http.Request) { quota.count_write(by.id.account) }
 }
 
 // A freelancer who is revoking a token. That counts as a write, but her limit never refuses it, so
 // the handler has to bound what it stores.
 pub check Revoker { pub readonly freelancer: Freelancer, pub readonly id: Text }
 
-pub Revoker is verbs.Caller<Text> {
+pub Revoker is verbs.Caller<Identity> {
   checks = ["freelancer"]
 
-  fn admit(take by: SignedIn<Text>, _given: (), edit _tx: verbs.NoDatabase) -> Revoker {
-    Revoker { freelancer: as_freelancer(by), id: by.id }
+  fn admit(take by: SignedIn<Identity>, _given: (), edit _tx: verbs.NoDatabase) -> Revoker {
+    Revoker { freelancer: as_freelancer(by), id: by.id.account }
   }
 
-  fn enter(by: SignedIn<Text>, _request: http.Request) { quota.count_revocation(by.id) }
+  fn enter(by: SignedIn<Identity>, _request: http.Request) { quota.count_revocation(by.id.account) }
 }
 
-fn as_freelancer(by: SignedIn<Text>) -> Freelancer {
+fn as_freelancer(by: SignedIn<Identity>) -> Freelancer {
   if by.role != Int(Role.freelancer) { fail error.forbidden() }
   Freelancer { owner: by.owner() }
 }
@@ -94,7 +122,7 @@ pub Freelancers is row_ids.Table {
 
 pub fn Freelancer.account(self) -> sql.Writable<Freelancers> { Freelancers.writable(@owner) }
 
-pub fn all_freelancers(admin: Staff<Text>) -> sql.Writable<Freelancers, sql.Everyone> {
+pub fn all_freelancers(admin: Staff<Identity>) -> sql.Writable<Freelancers, sql.Everyone> {
   Freelancers.whole().for_staff(admin)
 }
 
@@ -111,6 +139,10 @@ pub Clients is row_ids.Table {
 }
 
 pub fn Freelancer.clients(self) -> sql.Writable<Clients> { Clients.writable(@owner) }
+
+pub fn all_clients(admin: Staff<Identity>) -> sql.Writable<Clients, sql.Everyone> {
+  Clients.whole().for_staff(admin)
+}
 
 pub type Contracts {}
 
@@ -146,11 +178,11 @@ pub fn Freelancer.entries(self) -> sql.Writable<Entries> { Entries.writable(@own
 // Reaches one client's contracts and billable time, and can change nothing.
 pub check Viewer { client_id: Int }
 
-pub Viewer is verbs.Caller<Text> {
+pub Viewer is verbs.Caller<Identity> {
   checks = ["client"]
   may_write = false
-  fn admit(take by: SignedIn<Text>, _given: (), edit _tx: verbs.NoDatabase) -> Viewer {
-    id = by.id.strip_prefix(client_prefix) else fail error.forbidden()
+  fn admit(take by: SignedIn<Identity>, _given: (), edit _tx: verbs.NoDatabase) -> Viewer {
+    id = by.id.account.strip_prefix(client_prefix) else fail error.forbidden()
     Viewer { client_id: id.to_int() else panic("sign_in puts a number after the prefix") }
   }
 }

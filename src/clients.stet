@@ -10,11 +10,11 @@ import server/repeats
 import server/row
 import server/row_ids { Id }
 import server/verbs { Verbs }
-import ./access { Clients, Freelancer, Revoker }
+import ./access { Clients, Freelancer, Identity, Issuer, Revoker }
 import ./freelancers { Name }
 import ./quota
 
-pub fn add_routes(edit router: http.Router<Text>) {
+pub fn add_routes(edit router: http.Router<Identity>) {
   router.change("POST /clients", add_client)
   router.read("GET /clients", list_clients)
   router.change("PATCH /clients/:id", rename_client)
@@ -66,7 +66,8 @@ fn delete_client(me: Freelancer, edit tx: Tx, id: Int) {
 }
 
 // The token lets the client see their own usage. Their last one stops working.
-fn replace_token(me: Freelancer, edit tx: Tx, id: Int) -> http.Response {
+fn replace_token(caller: Issuer, edit tx: Tx, id: Int) -> http.Response {
+  me = caller.freelancer
   token = auth.new_token()
   tx.must_change("update {me.clients()} set token_hash = {token.hash} where id = {id}")
   http.json_with_token(201, "token", token)

@@ -10,7 +10,7 @@ import server/owned
 import server/row
 import server/row_ids { Id }
 import server/verbs { Verbs }
-import ./access { Contracts, Freelancer }
+import ./access { Contracts, Freelancer, Identity }
 import ./clients
 import ./quota
 import ./rules/agreement { Agreement, Change, Title }
@@ -18,7 +18,7 @@ import ./rules/calendar { Month }
 import ./rules/rounding { PartialRounding, Rounding }
 import ./rules/terms { Terms }
 
-pub fn add_routes(edit router: http.Router<Text>) {
+pub fn add_routes(edit router: http.Router<Identity>) {
   router.change("POST /clients/:id/contracts", add_contract)
   router.query("GET /clients/:id/contracts", list_contracts)
   router.query("GET /contracts/:id", find)

@@ -11,14 +11,14 @@ import server/owned
 import server/row
 import server/row_ids { Id }
 import server/verbs { Verbs }
-import ./access { Entries, Freelancer }
+import ./access { Entries, Freelancer, Identity }
 import ./contracts
 import ./freelancers
 import ./quota
 import ./rules/calendar { Day }
 import ./rules/rounding { Length, minutes_in_a_day }
 
-pub fn add_routes(edit router: http.Router<Text>) {
+pub fn add_routes(edit router: http.Router<Identity>) {
   router.change("POST /entries", add_entry)
   router.read("GET /entries", list_entries)
   router.change("PATCH /entries/:id", change_entry)

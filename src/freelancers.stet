@@ -10,10 +10,10 @@ import server/http { Staff }
 import server/row
 import server/row_ids { Id }
 import server/verbs { Verbs }
-import ./access { Freelancer, Freelancers }
+import ./access { Freelancer, Freelancers, Identity }
 import ./rules/money { Price }
 
-pub fn add_routes(edit router: http.Router<Text>) {
+pub fn add_routes(edit router: http.Router<Identity>) {
   router.change("POST /freelancers", add_freelancer)
   router.query("GET /me", show_account)
   router.change("PATCH /me", change_account)
@@ -44,7 +44,7 @@ pub fn profile(me: Freelancer, edit tx: Tx) -> Profile { show_account(me, edit t
 
 data Account is Json, Row { id: Id<Freelancers>, profile: Flat<Profile> }
 
-fn add_freelancer(admin: Staff<Text>, edit tx: Tx, new: Profile) -> http.Response {
+fn add_freelancer(admin: Staff<Identity>, edit tx: Tx, new: Profile) -> http.Response {
   token = auth.new_token()
   id = row.required(tx.execute_one<Int>("""
     insert into {access.all_freelancers(admin)}
@@ -56,12 +56,13 @@ fn add_freelancer(admin: Staff<Text>, edit tx: Tx, new: Profile) -> http.Respons
   http.json(201, json.object().put("id", id).finish()).with_token("token", token)
 }
 
-// The last token stops working.
-fn replace_token(admin: Staff<Text>, edit tx: Tx, id: Int) -> http.Response {
+// The last token stops working. It may have leaked, so her clients' tokens stop too.
+fn replace_token(admin: Staff<Identity>, edit tx: Tx, id: Int) -> http.Response {
   token = auth.new_token()
   tx.must_change(
     "update {access.all_freelancers(admin)} set token_hash = {token.hash} where id = {id}"
   )
+  tx.execute("update {access.all_clients(admin)} set token_hash = null where freelancer_id = {id}")
   http.json_with_token(201, "token", token)
 }
 

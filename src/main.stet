@@ -10,7 +10,7 @@ import system
 import server/config
 import server/db { Db }
 import server/http
-import ./access { Role }
+import ./access { Identity, Role }
 import ./clients
 import ./contracts
 import ./database
@@ -20,7 +20,7 @@ import ./quota
 import ./reports
 import ./usage
 
-fn add_routes(edit router: http.Router<Text>) {
+fn add_routes(edit router: http.Router<Identity>) {
   freelancers.add_routes(edit router)
   clients.add_routes(edit router)
   contracts.add_routes(edit router)

@@ -129,16 +129,19 @@ test "replacing a leaked token ends her clients' tokens too, and nobody else's" 
   })
 }
 
-// Returns none if the thief has been shut out.
-fn unless_shut_out(take reply: Reply) -> Reply? {
-  expect reply.status() is 201 | 401
-  if reply.status() == 201 { reply } else { none }
+// Returns none if the thief is shut out. The library times out a request that's held back for more
+// than a few seconds, before any handler sees it.
+fn post_as_thief(thief: TestClient, path: Str, body: Str) -> Reply? {
+  reply = thief.post(path, body)
+  if reply.status() == 201 { return reply }
+  expect reply.status() == if thief.send_duration >= 10s { 503 } else { 401 }
+  none
 }
 
 // With no `client`, the thief adds one first.
 fn steal_token(thief: TestClient, client: Int?) -> TestClient? {
-  id = client else (try unless_shut_out(thief.post("/clients", `{"name":"Mine"}`))).int_at("id")
-  issued = try unless_shut_out(thief.post("/clients/{id}/token", `{}`))
+  id = client else (try post_as_thief(thief, "/clients", `{"name":"Mine"}`)).int_at("id")
+  issued = try post_as_thief(thief, "/clients/{id}/token", `{}`)
   with_token("thief", issued.text_at("token"))
 }
 

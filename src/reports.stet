@@ -6,7 +6,7 @@ import time { YearMonth }
 import server/db
 import server/http
 import server/verbs { Verbs }
-import ./access { Freelancer }
+import ./access { Freelancer, Identity }
 import ./books { Books }
 import ./clients
 import ./contracts { Contract, NewTerms }
@@ -17,7 +17,7 @@ import ./rules/money { Money }
 import ./rules/totals { Measure }
 import ./rules/history
 
-pub fn add_routes(edit router: http.Router<Text>) {
+pub fn add_routes(edit router: http.Router<Identity>) {
   router.read("GET /ranking", show_ranking)
   router.read("GET /clients/:id/months", show_months)
   router.read("POST /contracts/:id/trial", show_trial)

@@ -6,7 +6,7 @@ import time { YearMonth }
 import server/db { Tx }
 import server/http
 import server/verbs { Verbs }
-import ./access { Freelancer, Viewer }
+import ./access { Freelancer, Identity, Viewer }
 import ./contracts { Contract }
 import ./rules/agreement { Agreement }
 import ./rules/calendar { Month }
@@ -16,7 +16,7 @@ import ./rules/rounding { Rounding }
 import ./rules/terms { Bill, Kind }
 import ./rules/timesheet { Work, billable, work_on }
 
-pub fn add_routes(edit router: http.Router<Text>) {
+pub fn add_routes(edit router: http.Router<Identity>) {
   router.read("GET /usage/:month", show_to_client)
   router.read("GET /clients/:id/usage/:month", show_to_freelancer)
 }
