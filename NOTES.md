@@ -1,7 +1,4 @@
 # Notes
-## Open questions
-- Should `next_month_minutes` show a change of included minutes that begins in the following month? The ticket asks for the minutes "that the following month brings", but then a change would alter the statement before it, and tell the client early. Rule 8 forbids that, and the ticket doesn't name it, so the rule is kept. With 100 minutes carried and a cut from 600 to 300, the month before the cut shows 700, even once it's past, though the next starts with 400. To show 400, rule 8 needs an exception, either always or only once the change's month has begun.
-
 ## Rules that must always hold
 1. Rolled-over hours are used oldest first, and never after the expiry that they were granted with.
 2. A client never pays overage on a retainer while it has hours left, and no hour is used twice.

@@ -85,6 +85,12 @@ Entries can't overlap, and that goes by the clock's face. So when the clocks go 
 
 An account holds up to 1,000 clients, 1,000 contracts with 50 changes each, and 100,000 entries, in the years 2000 to 2099. No price can be over 100,000,000. A freelancer can send WRITES_PER_DAY writes (200,000) in any 24 hours, and then gets 429, except that she can always revoke a client's token. Each copy of the server keeps its own count, from when it started.
 
+Some other limits:
+- Deleting a contract with no entries erases its past fees, so set `last_month` to end one.
+- A build from before changes of terms ignores them, so don't go back to one. Nor go back to one from before a change could set just part of its `rounding`, which would reset the rest.
+- At the limit of writes, even a retry of a saved write gets 429.
+- `/healthz` doesn't check the database, and an unknown name in a query is ignored.
+
 ## Next month's minutes
 Each retainer's line in a statement has `next_month_minutes`: the minutes that it starts the following month with, before any work then. That's all that the statement's month carries forward, plus a month's included minutes. It's 0 in the retainer's last month. In the present month it goes by the time logged so far, so it can fall. Hourly and fixed-fee lines don't have it, and there's no total.
 
