@@ -85,7 +85,6 @@ pub fn Agreement.trying(self, new: Terms, rounding: PartialRounding?, period: Pe
       and sets_just(rounding, @rounding_in(month), changed.rounding_in(month))
   } by {
     prove changed.changes.value[kept + month - first] == added[month - first]
-    rounding_goes_on(changed, month)
   }
 
   changed

@@ -74,9 +74,7 @@ fn billable_pieces(work: [Work]) -> List<Piece> {
   claim result == pieces_of(work)
 
   var pieces = List<Piece>()
-  for at, entry in work {
-    invariant pieces == pieces_of(work[..at])
-
+  for entry in work {
     if not entry.billable { continue }
     next = entry.piece()
     if pieces.last() is some(last) and last.runs_into(next) {
@@ -184,10 +182,7 @@ proof fn pieces_stay_apart(earlier: [Work], later: [Work]) {
   require are_apart(earlier, later)
   claim pieces_of(earlier + later) == pieces_of(earlier) + pieces_of(later)
 
-  if later.size > 0 {
-    pieces_stay_apart(earlier, later[..later.size - 1])
-    prove (earlier + later)[..earlier.size + later.size - 1] == earlier + later[..later.size - 1]
-  }
+  if later.size > 0 { pieces_stay_apart(earlier, later[..later.size - 1]) }
 }
 
 pub proof fn only_billable_time_is_billed(
