@@ -10,10 +10,14 @@ import server/request_search
 import server/scenarios { Reply, TestClient, anonymous, as_user, day, move_clock, wait }
 import server/test_db
 import server/two_worlds
+import ./scenes/helpers {
+  add_client, add_contract, add_freelancer, admin, admin_token, ann_from, ann_with,
+  ann_with_hours_left, ann_with_three_clients, ann_working, as_client, change, change_from, charges,
+  column, contract_json, fields, flag, half_rate, hourly, last_four, log, monthly, project,
+  put_change, raised, rolling, try_log, try_terms, with_token,
+}
 
 with scenarios
-
-const admin_token: Str = "the admin's token for tests"
 
 // The test database accepts any client, so its password is empty.
 with Keys, KeyChecks =
@@ -21,59 +25,9 @@ with Keys, KeyChecks =
 
 fn with_server(scene: fn()) { test_db.run(main, database.Migrations.steps, scene) }
 
-fn with_token(name: Str, token: Str) -> TestClient {
-  as_user(name).with_header("authorization", "Bearer {token}")
+fn with_write_limit(per_day: Int, scene: fn()) {
+  test_db.run(main, database.Migrations.steps, settings: ["WRITES_PER_DAY={per_day}"], scene)
 }
-
-fn admin() -> TestClient { with_token("admin", admin_token) }
-
-// Her target is 100 an hour, a switch costs 15 minutes, and three bad months flag a client.
-fn add_freelancer(name: Str) -> TestClient {
-  body = json.object().put("name", name).put("target_rate", 100).finish()
-  with_token(name, admin().post("/freelancers", body).text_at("token"))
-}
-
-fn add_client(me: TestClient, name: Str) -> Int {
-  me.post("/clients", json.object().put("name", name).finish()).int_at("id")
-}
-
-const hourly: Str = `{"kind":"hourly","rate":120}`
-const half_rate: Str = `{"kind":"hourly","rate":50}`
-const project: Str = `{"kind":"fixed","fee":900,"estimated_minutes":600}`
-
-// Ten hours a month, which roll over for one more.
-const monthly: Str = `{"kind":"retainer","monthly_fee":1000,"included_minutes":600,"overage_rate":90,"rollover_months":1}`
-
-fn contract_json(terms: Str, first_month: Str = "2026-10") -> Text {
-  `{"title":"Work","first_month":"` + first_month + `","terms":` + terms + "}"
-}
-
-fn add_contract(me: TestClient, client: Int, terms: Str, first_month: Str = "2026-10") -> Int {
-  me.post("/clients/{client}/contracts", contract_json(terms, first_month)).int_at("id")
-}
-
-// `at` is a day and a start, as in "2026-10-05 09:00".
-fn try_log(me: TestClient, contract: Int, at: Str, minutes: Int, billable: Bool = true) -> Reply {
-  entry = json.object().put("contract_id", contract).put("day", at[..10]).put("start", at[11..])
-  me.post("/entries", entry.put("minutes", minutes).put("billable", billable).finish())
-}
-
-fn log(me: TestClient, contract: Int, at: Str, minutes: Int, billable: Bool = true) {
-  expect try_log(me, contract, at, minutes, billable).status() == 201
-}
-
-// A freelancer who has one client, with one contract. All three have the id 1.
-fn ann_with(terms: Str) -> TestClient {
-  ann = add_freelancer("ann")
-  expect add_contract(ann, add_client(ann, "Acme"), terms) == 1
-  ann
-}
-
-fn as_client(me: TestClient, id: Int, name: Str = "client") -> TestClient {
-  with_token(name, me.post("/clients/{id}/token", "").text_at("token"))
-}
-
-fn change(me: TestClient, path: Str, body: Str) { expect me.patch(path, body).status() == 200 }
 
 // ## Freelancers
 
@@ -359,10 +313,6 @@ test "a retry gets the first reply, even if that was lost" {
   })
 }
 
-fn with_write_limit(per_day: Int, scene: fn()) {
-  test_db.run(main, database.Migrations.steps, settings: ["WRITES_PER_DAY={per_day}"], scene)
-}
-
 test "a freelancer's writes are limited, so the replies kept for retries can't fill the database" {
   with_write_limit(10, () => {
     (ann, bo) = (ann_with(hourly), add_freelancer("bo"))
@@ -541,9 +491,7 @@ test "a fixed fee is charged in the project's last month, beside the client's ot
     _ = add_contract(ann, 1, monthly)
     log(ann, 1, "2026-10-05 09:00", 60)
     change(ann, "/contracts/1", `{"last_month":"2026-11"}`)
-    charges =
-      ["10", "11", "12"].map(month => ann.get("/clients/1/usage/2026-{month}").json_at("charge"))
-    expect charges == ["1000.00", "1900.00", "1000.00"]
+    expect charges(ann, ["2026-10", "2026-11", "2026-12"]) == "1000.00 1900.00 1000.00"
   })
 }
 
@@ -607,20 +555,6 @@ test "work that passes two midnights is rounded once" {
 
 // ## Reports
 
-// Acme's retainer brings in the most, but Acme breaks up Bolt's days with calls that aren't billed.
-fn ann_with_three_clients() -> TestClient {
-  ann = ann_with(monthly)
-  bolt = add_contract(ann, add_client(ann, "Bolt"), hourly)
-  change(ann, "/contracts/{bolt}", `{"rounding":{"increment_minutes":30}}`)
-  _ = add_client(ann, "Idle")
-
-  log(ann, 1, "2026-10-05 08:00", 600)
-  log(ann, bolt, "2026-10-06 13:00", 55)  // It's logged first, but worked last.
-  log(ann, bolt, "2026-10-06 09:00", 50)
-  log(ann, 1, "2026-10-06 10:00", 135, billable: false)
-  ann
-}
-
 test "the largest client is ranked below one that pays more for each hour spent" {
   with_server(() => {
     ranking = ann_with_three_clients().get("/ranking?from=2026-10&to=2026-10")
@@ -635,13 +569,6 @@ test "the largest client is ranked below one that pays more for each hour spent"
     expect ranking.json_at("overall.earned") == "1240.00"
     expect ranking.int_at("overall.spent_minutes") == 870
   })
-}
-
-// One field of each line in a list, as JSON.
-fn column(ranking: Reply, list: Str, field: Str) -> Text {
-  List
-    .filled_by(ranking.int_at("{list}.size"), at => ranking.json_at("{list}.{at}.{field}"))
-    .join(" ")
 }
 
 test "clients, contracts and kinds that paid and took no time are ranked first" {
@@ -723,11 +650,6 @@ test "a retainer's break-even fee allows for its overage, and for only its own m
   })
 }
 
-fn flag(me: TestClient, query: Str = "") -> (Int, Text) {
-  ranking = me.get("/ranking{query}")
-  (ranking.int_at("clients.0.months_below_target"), ranking.json_at("clients.0.underpaying"))
-}
-
 test "a client is flagged once a third bad month is over, by the freelancer's own clock" {
   with_server(() => {
     ann = ann_with(monthly)
@@ -750,14 +672,6 @@ test "a client is flagged once a third bad month is over, by the freelancer's ow
     change(ann, "/me", `{"target_rate":99}`)
     expect flag(ann) == (0, "false")
   })
-}
-
-// Her one contract begins with the first of these months, and takes `minutes` in each.
-fn ann_working(terms: Str, minutes: Int, months: [Str]) -> TestClient {
-  ann = add_freelancer("ann")
-  contract = add_contract(ann, add_client(ann, "Acme"), terms, months[0])
-  for month in months { log(ann, contract, "{month}-05 09:00", minutes) }
-  ann
 }
 
 test "idle months neither clear a flag nor add to it" {
@@ -945,22 +859,7 @@ test "a client who pays the target rate on several contracts isn't flagged for t
 
 // ## Changes of terms
 
-fn put_change(me: TestClient, month: Str, terms: Str, contract: Int = 1) -> Reply {
-  me.put("/contracts/{contract}/changes/{month}", `{"terms":` + terms + "}")
-}
-
-fn change_from(me: TestClient, month: Str, terms: Str) {
-  expect put_change(me, month, terms).status() == 200
-}
-
 fn changed_months(me: TestClient) -> Text { column(me.get("/contracts/1"), "changes", "month") }
-
-// Her one contract begins in `first_month`.
-fn ann_from(first_month: Str, terms: Str) -> TestClient {
-  ann = add_freelancer("ann")
-  expect add_contract(ann, add_client(ann, "Acme"), terms, first_month) == 1
-  ann
-}
 
 const by_the_minute: Str = `,"rounding":{"increment_minutes":1}`
 
@@ -1034,17 +933,6 @@ test "a contract holds 50 changes, and any of them can still be replaced" {
     expect put_change(ann, "2027-02", monthly).int_at("changes.size") == 50
     expect try_terms(ann, raised).status() == 200
   })
-}
-
-const last_four: [Str] = ["2026-11", "2026-12", "2027-01", "2027-02"]
-
-fn charges(me: TestClient, months: [Str]) -> Text {
-  months.map(month => me.get("/clients/1/usage/{month}").json_at("charge")).join(" ")
-}
-
-// Some fields of one record in a reply, as JSON.
-fn fields(reply: Reply, record: Str, names: [Str]) -> Text {
-  names.map(name => reply.json_at("{record}.{name}")).join(" ")
 }
 
 test "a new rate applies from its month, and can be replaced or removed" {
@@ -1125,17 +1013,6 @@ test "a field of a change's rounding can be left out, but can't be null or make 
       expect put_change(ann, "2027-02", hourly + `,"rounding":` + bad).status() == 400
     }
   })
-}
-
-const rolling: Str = `{"kind":"retainer","monthly_fee":1000,"included_minutes":600,"overage_rate":120,"rollover_months":2}`
-const raised: Str = `{"kind":"retainer","monthly_fee":1200,"included_minutes":600,"overage_rate":150,"rollover_months":2}`
-
-// January leaves 300 minutes, and February needs 60 more than it then has.
-fn ann_with_hours_left() -> TestClient {
-  ann = ann_from("2027-01", rolling)
-  log(ann, 1, "2027-01-05 00:00", 300)
-  log(ann, 1, "2027-02-05 00:00", 960)
-  ann
 }
 
 // The minutes used, carried and expiring of each lot in a statement, oldest first.
@@ -1312,10 +1189,6 @@ test "each retainer has next month's minutes of its own, and no other line has a
 }
 
 // ## Trials
-
-fn try_terms(me: TestClient, terms: Str, query: Str = "", contract: Int = 1) -> Reply {
-  me.post("/contracts/{contract}/trial{query}", `{"terms":` + terms + "}")
-}
 
 // What was earned and the true rate, as they are and then as they'd have been.
 fn compared(trial: Reply) -> Text {
