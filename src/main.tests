@@ -11,10 +11,13 @@ import server/scenarios { Reply, TestClient, anonymous, as_user, day, move_clock
 import server/test_db
 import server/two_worlds
 import ./scenes/helpers {
-  add_client, add_contract, add_freelancer, admin, admin_token, ann_from, ann_with,
-  ann_with_hours_left, ann_with_three_clients, ann_working, as_client, change, change_from, charges,
-  column, contract_json, fields, flag, half_rate, hourly, last_four, log, monthly, project,
-  put_change, raised, rolling, try_log, try_terms, with_token,
+  add_client, add_contract, add_freelancer, admin, admin_token, ann_with, ann_with_hours_left,
+  ann_with_three_clients, as_client, change, change_from, charges, column, fields, flag, log,
+  log_monthly, post_contract, put_change, try_log, try_terms, with_token,
+}
+import ./scenes/samples {
+  Amount, Rounding, Terms, half_rate, hourly, in_steps_of, last_four, monthly, project, raised,
+  rolling,
 }
 
 with scenarios
@@ -164,13 +167,14 @@ test "terms that make no sense are refused" {
     ann = add_freelancer("ann")
     acme = add_client(ann, "Acme")
     for bad in [
-      contract_json(`{"kind":"barter"}`),
-      contract_json(`{"kind":"hourly","fee":100}`),
-      contract_json(`{"kind":"hourly","rate":100000000.01}`),
-      contract_json(hourly, "1999-12"),
+      Terms { kind: "barter" },
+      Terms { kind: "hourly", fee: 100 },
+      Terms { ..hourly, rate: 100_000_000.01 },
     ] {
-      expect ann.post("/clients/{acme}/contracts", bad).status() == 400
+      expect post_contract(ann, acme, bad).status() == 400
     }
+
+    expect post_contract(ann, acme, hourly, "1999-12").status() == 400
 
     id = add_contract(ann, acme, hourly)
     expect ann.patch("/contracts/{id}", `{"last_month":"2026-09"}`).status() == 400
@@ -181,7 +185,8 @@ test "terms that make no sense are refused" {
 test "a contract's kind can't be changed" {
   with_server(() => {
     ann = ann_with(hourly)
-    for terms in [project, monthly, project.replace("}", `,"rate":null}`)] {
+    clearing_the_rate: Text = `{"kind":"fixed","fee":900,"estimated_minutes":600,"rate":null}`
+    for terms in [json.encode(project), json.encode(monthly), clearing_the_rate] {
       expect ann.patch("/contracts/1", `{"terms":` + terms + "}").status() == 400
     }
   })
@@ -190,7 +195,9 @@ test "a contract's kind can't be changed" {
 test "neither a new contract nor a correction can set changes" {
   with_server(() => {
     ann = ann_with(hourly)
-    expect ann.post("/clients/1/contracts", contract_json(hourly + `,"changes":[]`)).status() == 400
+    new =
+      `{"title":"Work","first_month":"2026-10","terms":{"kind":"hourly","rate":120},"changes":[]}`
+    expect ann.post("/clients/1/contracts", new).status() == 400
     expect ann.patch("/contracts/1", `{"changes":[]}`).status() == 400
   })
 }
@@ -292,7 +299,7 @@ test "a delete that races with a new entry or contract leaves neither without it
         () => ann.delete("/contracts/1").status(),
       )
       contract = tasks.all(
-        () => ann.post("/clients/{bolt}/contracts", contract_json(monthly)).status(),
+        () => post_contract(ann, bolt, monthly).status(),
         () => ann.delete("/clients/{bolt}").status(),
       )
       expect entry is (201, 409) | (404, 204) and contract is (201, 409) | (404, 204)
@@ -509,13 +516,11 @@ test "there's no statement for a month until it has begun somewhere" {
 
 // ## Work that passes midnight
 
-const whole_hours: Str = `,"rounding":{"increment_minutes":60}`
-
 test "a call that's split at midnight is rounded once, whichever part is logged first" {
   (evening, morning) = ("2027-02-01 23:50", "2027-02-02 00:00")
   starts = each([evening, morning], [morning, evening])
   with_server(() => {
-    ann = ann_from("2027-01", hourly + whole_hours)
+    ann = ann_with(hourly, "2027-01", rounding: in_steps_of(60))
     for at in starts { log(ann, 1, at, 10) }
     statement = as_client(ann, 1).get("/usage/2027-02")
     expect fields(statement, "contracts.0", ["billed_minutes", "charge"]) == "60 120.00"
@@ -535,7 +540,7 @@ test "a gap, unbilled time or a new month keeps the parts apart" {
   )
 
   with_server(() => {
-    ann = ann_from("2027-01", hourly + whole_hours)
+    ann = ann_with(hourly, "2027-01", rounding: in_steps_of(60))
     log(ann, 1, evening, 10)
     log(ann, 1, morning, minutes, billable)
     expect charges(ann, ["2027-01", "2027-02"]) == charged
@@ -544,7 +549,7 @@ test "a gap, unbilled time or a new month keeps the parts apart" {
 
 test "work that passes two midnights is rounded once" {
   with_server(() => {
-    ann = ann_from("2027-01", hourly + whole_hours)
+    ann = ann_with(hourly, "2027-01", rounding: in_steps_of(60))
     log(ann, 1, "2027-02-01 23:50", 10)
     log(ann, 1, "2027-02-02 00:00", 1440)
     log(ann, 1, "2027-02-03 00:00", 10)
@@ -576,8 +581,8 @@ test "clients, contracts and kinds that paid and took no time are ranked first" 
     ann = add_freelancer("ann")
     for name in ["A", "B", "C", "D"] { _ = add_client(ann, name) }
     log(ann, add_contract(ann, 2, half_rate, "2027-02"), "2027-02-05 09:00", 60)
-    _ = add_contract(ann, 3, monthly.replace("1000", "500"), "2027-02")
-    _ = add_contract(ann, 4, monthly.replace("1000", "900"), "2027-02")
+    _ = add_contract(ann, 3, Terms { ..monthly, monthly_fee: 500 }, "2027-02")
+    _ = add_contract(ann, 4, Terms { ..monthly, monthly_fee: 900 }, "2027-02")
 
     ranking = ann.get("/ranking")
     expect column(ranking, "clients", "name") == `"C" "D" "B" "A"`
@@ -585,8 +590,8 @@ test "clients, contracts and kinds that paid and took no time are ranked first" 
     expect column(ranking, "kinds", "kind") == `"retainer" "hourly"`
 
     // These are B's contracts 4 and 5.
-    for fee in ["1", "2"] {
-      _ = add_contract(ann, 2, monthly.replace("1000", fee), "2027-02")
+    for fee in [1, 2] {
+      _ = add_contract(ann, 2, Terms { ..monthly, monthly_fee: Amount(fee) }, "2027-02")
     }
 
     expect column(ann.get("/ranking"), "clients.2.contracts", "id") == "4 5 1"
@@ -676,7 +681,8 @@ test "a client is flagged once a third bad month is over, by the freelancer's ow
 
 test "idle months neither clear a flag nor add to it" {
   with_server(() => {
-    ann = ann_working(half_rate, 60, ["2026-08", "2026-09", "2026-10", "2027-01"])
+    ann = ann_with(half_rate, "2026-08")
+    log_monthly(ann, ["2026-08", "2026-09", "2026-10", "2027-01"], 60)
     expect flag(ann, "?to=2026-12") == (3, "true")
     expect flag(ann) == (4, "true")
     expect flag(ann, "?from=2027-02") == (4, "true")
@@ -686,7 +692,8 @@ test "idle months neither clear a flag nor add to it" {
 
 test "an idle month ends a run that's too short to flag" {
   with_server(() => {
-    ann = ann_working(half_rate, 60, ["2026-10", "2026-11", "2027-01", "2027-02"])
+    ann = ann_with(half_rate, "2026-10")
+    log_monthly(ann, ["2026-10", "2026-11", "2027-01", "2027-02"], 60)
     expect flag(ann, "?to=2026-12") == (0, "false")
     expect flag(ann) == (2, "false")
   })
@@ -694,7 +701,8 @@ test "an idle month ends a run that's too short to flag" {
 
 test "a month that none of the client's own contracts covers clears a flag" {
   with_server(() => {
-    ann = ann_working(half_rate, 60, ["2026-11", "2026-12", "2027-01"])
+    ann = ann_with(half_rate, "2026-11")
+    log_monthly(ann, ["2026-11", "2026-12", "2027-01"], 60)
     change(ann, "/contracts/1", `{"last_month":"2027-01"}`)
     _ = add_contract(ann, add_client(ann, "Bolt"), hourly)
     next = add_contract(ann, 1, hourly, "2027-03")
@@ -708,18 +716,18 @@ test "a month that none of the client's own contracts covers clears a flag" {
 
 test "a month with a fee and no time clears a flag" {
   with_server(() => {
-    terms = `{"kind":"retainer","monthly_fee":500,"included_minutes":600,"overage_rate":90}`
-    ann = ann_working(terms, 600, ["2026-11", "2026-12", "2027-01"])
+    ann = ann_with(Terms { ..monthly, monthly_fee: 500, rollover_months: none }, "2026-11")
+    log_monthly(ann, ["2026-11", "2026-12", "2027-01"], 600)
     expect flag(ann, "?to=2027-01") == (3, "true")
     expect flag(ann) == (0, "false")
   })
 }
 
-const saving: Str = `{"kind":"retainer","monthly_fee":1000,"included_minutes":600,"overage_rate":120,"rollover_months":3}`
+const saving = Terms { ..rolling, rollover_months: 3 }
 
 // November takes no time, and each month since takes an hour more than it includes.
-fn ann_catching_up(terms: Str) -> TestClient {
-  ann = ann_from("2026-11", terms)
+fn ann_catching_up(terms: Terms) -> TestClient {
+  ann = ann_with(terms, "2026-11")
   for month in last_four[1..] { log(ann, 1, "{month}-05 09:00", 660) }
   ann
 }
@@ -740,9 +748,9 @@ test "a client isn't flagged for using prepaid hours" {
 
 test "a client who falls short even with their prepaid hours is flagged" {
   (terms, is_chased, true_rate) = each(
-    (saving.replace("1000", "700"), false, "84.85"),
-    ("{saving}", true, "115.94"),
-    (saving.replace("120", "50").replace(":3}", ":0}"), false, "125.76"),
+    (Terms { ..saving, monthly_fee: 700 }, false, "84.85"),
+    (saving, true, "115.94"),
+    (Terms { ..saving, overage_rate: 50, rollover_months: 0 }, false, "125.76"),
   )
 
   with_server(() => {
@@ -753,7 +761,7 @@ test "a client who falls short even with their prepaid hours is flagged" {
   })
 }
 
-const dear: Str = `{"kind":"hourly","rate":500}`
+const dear = Terms { ..hourly, rate: 500 }
 
 fn chase_for_three_months(me: TestClient, minutes: Int) {
   for month in last_four[1..] { log(me, 1, "{month}-06 09:00", minutes, billable: false) }
@@ -761,7 +769,7 @@ fn chase_for_three_months(me: TestClient, minutes: Int) {
 
 test "chasing an invoice after the contract has ended flags nobody, though its time counts" {
   with_server(() => {
-    ann = ann_from("2026-11", dear + `,"last_month":"2026-11"`)
+    ann = ann_with(dear, "2026-11", last_month: "2026-11")
     log(ann, 1, "2026-11-05 00:00", 1200)
     chase_for_three_months(ann, 5)
     expect ann.get("/ranking").json_at("clients.0.true_rate") == "493.83"
@@ -775,7 +783,7 @@ test "chasing an invoice after the contract has ended flags nobody, though its t
 
 test "chasing a contract before it begins flags nobody" {
   with_server(() => {
-    ann = ann_from("2027-03", dear)
+    ann = ann_with(dear, "2027-03")
     chase_for_three_months(ann, 5)
     expect ann.get("/ranking").json_at("clients.0.true_rate") == "0.00"
     expect flag(ann) == (0, "false")
@@ -784,7 +792,7 @@ test "chasing a contract before it begins flags nobody" {
 
 // It's a tenth done, at 50 an hour, and the present month is its last.
 fn ann_with_a_late_project() -> TestClient {
-  ann = ann_with(`{"kind":"fixed","fee":5000,"estimated_minutes":6000}`)
+  ann = ann_with(Terms { ..project, fee: 5000, estimated_minutes: 6000 })
   change(ann, "/contracts/1", `{"first_month":"2026-12","last_month":"2027-03"}`)
   for month in ["2026-12", "2027-01", "2027-02"] { log(ann, 1, "{month}-05 09:00", 200) }
   ann
@@ -831,7 +839,7 @@ test "a client's month is judged on all of their contracts, and nobody else's" {
     expect months.json_at("months.0.true_rate") == "80.00"
     expect [0, 1].map(at => months.json_at("months.{at}.below_target")) == ["true", "false"]
 
-    log(ann, add_contract(ann, 1, `{"kind":"hourly","rate":350}`), "2026-10-07 09:00", 60)
+    log(ann, add_contract(ann, 1, Terms { ..hourly, rate: 350 }), "2026-10-07 09:00", 60)
     expect ann.get("/clients/1/months?from=2026-10").json_at("months.0.below_target") == "false"
     expect ann.get("/clients/9/months").status() == 404
   })
@@ -839,7 +847,7 @@ test "a client's month is judged on all of their contracts, and nobody else's" {
 
 test "a client who pays the target rate on several contracts isn't flagged for their rounding" {
   with_server(() => {
-    at_target = `{"kind":"hourly","rate":100}`
+    at_target = Terms { ..hourly, rate: 100 }
     ann = ann_with(at_target)
     for _ in 0..2 { _ = add_contract(ann, 1, at_target) }
     for month in ["2026-12", "2027-01", "2027-02"] {
@@ -861,12 +869,10 @@ test "a client who pays the target rate on several contracts isn't flagged for t
 
 fn changed_months(me: TestClient) -> Text { column(me.get("/contracts/1"), "changes", "month") }
 
-const by_the_minute: Str = `,"rounding":{"increment_minutes":1}`
-
 test "a contract is shown with its changes, earliest first, and they're deleted with it" {
   with_server(() => {
     ann = ann_with(hourly)
-    change_from(ann, "2027-06", half_rate + by_the_minute)
+    change_from(ann, "2027-06", half_rate, in_steps_of(1))
     shown = put_change(ann, "2026-11", hourly)
     expect shown.json_at("changes")
       == `[{"month":"2026-11","terms":{"kind":"hourly","rate":120.00}},`
@@ -888,14 +894,17 @@ test "a contract is shown with its changes, earliest first, and they're deleted 
 test "a change or a trial has whole terms of its contract's kind, and a fixed fee has neither" {
   with_server(() => {
     ann = ann_with(monthly)
-    for bad in [hourly, project, `{"kind":"retainer","monthly_fee":1200}`, "null"] {
+    for bad in [hourly, project, Terms { kind: "retainer", monthly_fee: 1200 }] {
       expect put_change(ann, "2027-02", bad).status() == 400
       expect try_terms(ann, bad).status() == 400
     }
 
+    expect ann.put("/contracts/1/changes/2027-02", `{"terms":null}`).status() == 400
+    expect ann.post("/contracts/1/trial", `{"terms":null}`).status() == 400
+
     fixed = add_contract(ann, 1, project)
     for terms in [project, hourly] {
-      expect put_change(ann, "2027-02", terms, fixed).status() == 400
+      expect put_change(ann, "2027-02", terms, contract: fixed).status() == 400
       expect try_terms(ann, terms, contract: fixed).status() == 400
     }
   })
@@ -903,7 +912,7 @@ test "a change or a trial has whole terms of its contract's kind, and a fixed fe
 
 test "a change stays after its contract's first month, and no later than its last" {
   with_server(() => {
-    ann = ann_from("2027-01", monthly)
+    ann = ann_with(monthly, "2027-01")
     change(ann, "/contracts/1", `{"last_month":"2027-06"}`)
     for month in ["2026-12", "2027-01", "2027-07"] {
       expect put_change(ann, month, monthly).status() == 409
@@ -926,7 +935,7 @@ fn month_at(count: Int) -> Text {
 
 test "a contract holds 50 changes, and any of them can still be replaced" {
   with_server(() => {
-    ann = ann_from("2027-01", monthly)
+    ann = ann_with(monthly, "2027-01")
     for at in 0..50 { change_from(ann, month_at(at), monthly) }
     refused = put_change(ann, month_at(50), monthly)
     expect refused.status() == 409 and refused.text_at("code") == "over_quota"
@@ -937,17 +946,14 @@ test "a contract holds 50 changes, and any of them can still be replaced" {
 
 test "a new rate applies from its month, and can be replaced or removed" {
   with_server(() => {
-    ann = ann_working(
-      `{"kind":"hourly","rate":80},"rounding":{"increment_minutes":15}`,
-      50,
-      last_four,
-    )
+    ann = ann_with(Terms { ..hourly, rate: 80 }, "2026-11", rounding: in_steps_of(15))
+    log_monthly(ann, last_four, 50)
     change_from(ann, "2027-02", hourly)
     expect charges(ann, last_four) == "80.00 80.00 80.00 120.00"
     expect fields(ann.get("/ranking"), "overall", ["earned", "true_rate"]) == "360.00 108.00"
     expect flag(ann) == (0, "false") and flag(ann, "?to=2027-01") == (3, "true")
 
-    change_from(ann, "2027-02", `{"kind":"hourly","rate":90}` + by_the_minute)
+    change_from(ann, "2027-02", Terms { ..hourly, rate: 90 }, in_steps_of(1))
     expect changed_months(ann) == `"2027-02"`
     expect fields(ann.get("/clients/1/usage/2027-02"), "contracts.0", ["billed_minutes", "charge"])
       == "50 75.00"
@@ -962,24 +968,25 @@ test "a new rate applies from its month, and can be replaced or removed" {
 
 test "a change with no rounding follows a correction to the month before's" {
   with_server(() => {
-    ann = ann_working(hourly, 50, last_four)
+    ann = ann_with(hourly, "2026-11")
+    log_monthly(ann, last_four, 50)
     for month in ["2026-12", "2027-02"] { change_from(ann, month, hourly) }
     change(ann, "/contracts/1", `{"rounding":{"increment_minutes":15}}`)
     expect charges(ann, last_four) == "120.00 120.00 120.00 120.00"
-    change_from(ann, "2027-01", hourly + by_the_minute)
+    change_from(ann, "2027-01", hourly, in_steps_of(1))
     expect charges(ann, last_four) == "120.00 120.00 100.00 100.00"
   })
 }
 
 test "a change or a trial with only a direction keeps the increment, and follows its correction" {
   with_server(() => {
-    ann = ann_from("2027-01", hourly + `,"rounding":{"increment_minutes":30}`)
+    ann = ann_with(hourly, "2027-01", rounding: in_steps_of(30))
     log(ann, 1, "2027-02-05 09:00", 40)
     expect charges(ann, ["2027-02"]) == "120.00"
 
-    to_nearest = hourly + `,"rounding":{"direction":"nearest"}`
-    expect try_terms(ann, to_nearest).json_at("tried.earned") == "60.00"
-    change_from(ann, "2027-02", to_nearest)
+    to_nearest = Rounding { direction: "nearest" }
+    expect try_terms(ann, hourly, rounding: to_nearest).json_at("tried.earned") == "60.00"
+    change_from(ann, "2027-02", hourly, to_nearest)
     expect ann.get("/contracts/1").json_at("changes.0.rounding") == `{"direction":"nearest"}`
     expect charges(ann, ["2027-02"]) == "60.00"
 
@@ -1010,7 +1017,8 @@ test "a field of a change's rounding can be left out, but can't be null or make 
   with_server(() => {
     ann = ann_with(hourly)
     for bad in [`{"direction":null}`, `{"increment_minutes":null}`, `{"increment_minutes":0}`] {
-      expect put_change(ann, "2027-02", hourly + `,"rounding":` + bad).status() == 400
+      body = json.object().put("terms", hourly).raw("rounding", bad).finish()
+      expect ann.put("/contracts/1/changes/2027-02", body).status() == 400
     }
   })
 }
@@ -1042,9 +1050,15 @@ test "rolled-over hours survive a new price, and the contract stays one line" {
 
 test "a change doesn't shorten or cap the hours that were granted before it" {
   with_server(() => {
-    ann = ann_from("2026-11", rolling)
+    ann = ann_with(rolling, "2026-11")
     for at, minutes in [100, 100, 420, 410] { log(ann, 1, "{last_four[at]}-05 00:00", minutes) }
-    smaller = rolling.replace("600", "300").replace(":2}", `:1,"rollover_cap_minutes":50}`)
+    smaller = Terms {
+      ..rolling,
+      included_minutes: 300,
+      rollover_months: 1,
+      rollover_cap_minutes: 50,
+    }
+
     change_from(ann, "2026-12", smaller)
     expect lots(ann, "2026-11") == ["100 500 0"]
     expect lots(ann, "2026-12") == ["100 400 0", "0 50 250"]
@@ -1056,9 +1070,9 @@ test "a change doesn't shorten or cap the hours that were granted before it" {
 
 test "a change doesn't lengthen the life of earlier hours" {
   with_server(() => {
-    ann = ann_from("2026-12", rolling.replace(":2}", ":1}"))
+    ann = ann_with(Terms { ..rolling, rollover_months: 1 }, "2026-12")
     log(ann, 1, "2027-02-05 00:00", 1260)
-    change_from(ann, "2027-01", rolling.replace(":2}", ":6}"))
+    change_from(ann, "2027-01", Terms { ..rolling, rollover_months: 6 })
     expect lots(ann, "2027-01") == ["0 0 600", "0 600 0"]
     expect fields(ann.get("/clients/1/usage/2027-02"), "contracts.0", ["overage_minutes", "charge"])
       == "60 1120.00"
@@ -1075,7 +1089,7 @@ test "a future change alters nothing yet, and a correction stops at the first ch
     ]
     before = paths.map(path => ann.get(path).body)
 
-    change_from(ann, "2027-05", rolling.replace("1000", "2000").replace(":2}", ":0}"))
+    change_from(ann, "2027-05", Terms { ..rolling, monthly_fee: 2000, rollover_months: 0 })
     expect changed_months(ann) == `"2027-02" "2027-05"`
     expect paths.map(path => ann.get(path).body) == before
 
@@ -1139,14 +1153,16 @@ test "next month starts with what's carried and its own minutes, by the time log
 
 test "next month's minutes leave out those that expire" {
   with_server(() => {
-    ann = ann_working(rolling, 100, last_four[1..])
+    ann = ann_with(rolling, "2026-12")
+    log_monthly(ann, last_four[1..], 100)
     expect next_minutes(ann, last_four[1..]) == [1100, 1600, 1800]
   })
 }
 
 test "next month's minutes keep to the cap, and follow a correction" {
   with_server(() => {
-    ann = ann_working(rolling.replace("}", `,"rollover_cap_minutes":120}`), 100, ["2027-02"])
+    ann = ann_with(Terms { ..rolling, rollover_cap_minutes: 120 }, "2027-02")
+    log(ann, 1, "2027-02-05 09:00", 100)
     expect next_minutes(ann, ["2027-02"]) == [720]
     change(ann, "/contracts/1", `{"terms":{"rollover_months":0}}`)
     expect next_minutes(ann, ["2027-02"]) == [600]
@@ -1156,17 +1172,18 @@ test "next month's minutes keep to the cap, and follow a correction" {
 test "no minutes follow a retainer's last month" {
   with_server(() => {
     months = last_four[2..]
-    ann = ann_working(rolling + `,"last_month":"2027-02"`, 200, months)
+    ann = ann_with(rolling, "2027-01", last_month: "2027-02")
+    log_monthly(ann, months, 200)
     expect next_minutes(ann, months) == [1000, 0]
   })
 }
 
 test "next month's minutes follow a change from its own month on, and never before" {
   with_server(() => {
-    (ann, months) = (ann_from("2026-12", rolling), last_four[1..])
+    (ann, months) = (ann_with(rolling, "2026-12"), last_four[1..])
     for at, minutes in [500, 50, 100] { log(ann, 1, "{months[at]}-05 09:00", minutes) }
     expect next_minutes(ann, ["2026-12"]) == [700]
-    change_from(ann, "2027-01", rolling.replace("600", "300"))
+    change_from(ann, "2027-01", Terms { ..rolling, included_minutes: 300 })
     expect next_minutes(ann, months) == [700, 650, 850]
 
     expect next_minutes(ann, ["2027-03"]) == [900]
@@ -1177,7 +1194,8 @@ test "next month's minutes follow a change from its own month on, and never befo
 
 test "each retainer has next month's minutes of its own, and no other line has any" {
   with_server(() => {
-    ann = ann_working(rolling, 100, ["2027-02"])
+    ann = ann_with(rolling, "2027-02")
+    log(ann, 1, "2027-02-05 09:00", 100)
     for terms in [rolling, hourly, project] { _ = add_contract(ann, 1, terms, "2027-02") }
     log(ann, 2, "2027-02-06 09:00", 700)
     for seen in [as_client(ann, 1).get("/usage/2027-02"), ann.get("/clients/1/usage/2027-02")] {
@@ -1211,12 +1229,13 @@ test "a trial shows what new terms would have paid, and alters nothing" {
 
 test "a trial overrides the period's changes, but not their rounding unless it has one" {
   with_server(() => {
-    ann = ann_working(hourly + `,"rounding":{"increment_minutes":15}`, 50, last_four)
-    change_from(ann, "2027-01", half_rate + by_the_minute)
-    (terms, names) = (`{"kind":"hourly","rate":60}`, ["earned", "billed_minutes", "worked_minutes"])
+    ann = ann_with(hourly, "2026-11", rounding: in_steps_of(15))
+    log_monthly(ann, last_four, 50)
+    change_from(ann, "2027-01", half_rate, in_steps_of(1))
+    (terms, names) = (Terms { ..hourly, rate: 60 }, ["earned", "billed_minutes", "worked_minutes"])
     expect fields(try_terms(ann, terms), "tried", names) == "220.00 220 200"
     expect fields(try_terms(ann, terms, "?from=2027-01"), "tried", names) == "100.00 100 100"
-    expect fields(try_terms(ann, terms + `,"rounding":{"increment_minutes":40}`), "tried", names)
+    expect fields(try_terms(ann, terms, rounding: in_steps_of(40)), "tried", names)
       == "320.00 320 200"
   })
 }
@@ -1288,8 +1307,14 @@ fn do_private_things(ann: TestClient) -> Reply {
   change(ann, "/clients/1", `{"name":"The slow payer"}`)
 
   // Next month
-  halved = monthly.replace("600", "300")
-  change_from(ann, "2027-04", halved.replace(`"rollover_months":1`, `"rollover_cap_minutes":0`))
+  halved = Terms {
+    ..monthly,
+    included_minutes: 300,
+    rollover_months: none,
+    rollover_cap_minutes: 0,
+  }
+
+  change_from(ann, "2027-04", halved)
 
   bolt = add_contract(ann, add_client(ann, "Bolt"), monthly)
   log(ann, bolt, "2026-10-05 11:30", 20)  // Acme then bears a switch.
@@ -1315,7 +1340,7 @@ test "no reply or refusal tells a client anything that's private" {
   })
 }
 
-fn do_business(ann: TestClient, client: Str, terms: Str, at: Str, minutes: Int) -> Reply {
+fn do_business(ann: TestClient, client: Str, terms: Terms, at: Str, minutes: Int) -> Reply {
   id = add_client(ann, client)
   log(ann, add_contract(ann, id, terms), at, minutes)
   ann.patch(
@@ -1339,7 +1364,8 @@ test "no reply or refusal tells a freelancer what another's rows hold" {
 
     log(bo, add_contract(bo, add_client(bo, "Acme"), hourly), "2026-10-05 10:00", 60)
     expect bo.get("/ranking").json_at("overall.true_rate") == "120.00"
-    expect [1, 2].map(id => put_change(bo, "2026-11", half_rate, id).status()) == [404, 200]
+    expect [1, 2].map(id => put_change(bo, "2026-11", half_rate, contract: id).status())
+      == [404, 200]
   })
 }
 
@@ -1370,15 +1396,15 @@ fn set_up_freelancer(name: Str) -> Customer {
       + `'s retainer","last_month":"2027-12",`
       + `"rounding":{"increment_minutes":6,"direction":"nearest"}}`,
   )
-  rounded = monthly + `,"rounding":{"increment_minutes":15,"direction":"down"}`
-  expect put_change(me, "2026-11", rounded, contract).status() == 200
+  rounding = Rounding { increment_minutes: 15, direction: "down" }
+  expect put_change(me, "2026-11", monthly, rounding, contract).status() == 200
   by_the_hour = add_contract(me, client, hourly)
   for month in ["2026-11", "2026-12"] {
-    expect put_change(me, month, half_rate, by_the_hour).status() == 200
+    expect put_change(me, month, half_rate, contract: by_the_hour).status() == 200
   }
 
   expect me.delete("/contracts/{by_the_hour}/changes/2026-12").status() == 204
-  expect try_terms(me, rounded, "?from=2026-10&to=2026-12", contract).status() == 200
+  expect try_terms(me, monthly, "?from=2026-10&to=2026-12", rounding, contract).status() == 200
   expect try_terms(me, hourly, contract: by_the_hour).status() == 200
   entry = try_log(me, contract, "2026-10-05 09:00", 60).int_at("id")
   change(me, "/entries/{entry}", json.object().put("note", "{name}'s private note").finish())

@@ -1,6 +1,7 @@
 // What the server's tests share.
-import json
+import json { Json }
 import server/scenarios { Reply, TestClient, as_user }
+import ./samples { Rounding, Terms, hourly, monthly, rolling }
 
 // ## Callers
 
@@ -22,32 +23,41 @@ pub fn as_client(me: TestClient, id: Int, name: Str = "client") -> TestClient {
   with_token(name, me.post("/clients/{id}/token", "").text_at("token"))
 }
 
-// ## Samples
-
-pub const hourly: Str = `{"kind":"hourly","rate":120}`
-pub const half_rate: Str = `{"kind":"hourly","rate":50}`
-pub const project: Str = `{"kind":"fixed","fee":900,"estimated_minutes":600}`
-
-// Ten hours a month, which roll over for one more.
-pub const monthly: Str = `{"kind":"retainer","monthly_fee":1000,"included_minutes":600,"overage_rate":90,"rollover_months":1}`
-
-pub const rolling: Str = `{"kind":"retainer","monthly_fee":1000,"included_minutes":600,"overage_rate":120,"rollover_months":2}`
-pub const raised: Str = `{"kind":"retainer","monthly_fee":1200,"included_minutes":600,"overage_rate":150,"rollover_months":2}`
-
-pub const last_four: [Str] = ["2026-11", "2026-12", "2027-01", "2027-02"]
-
 // ## Requests
 
 pub fn add_client(me: TestClient, name: Str) -> Int {
   me.post("/clients", json.object().put("name", name).finish()).int_at("id")
 }
 
-pub fn contract_json(terms: Str, first_month: Str = "2026-10") -> Text {
-  `{"title":"Work","first_month":"` + first_month + `","terms":` + terms + "}"
+data NewContract is Json {
+  title: Text = "Work",
+  terms: Terms,
+  first_month: Text,
+  last_month: Text?,
+  rounding: Rounding?,
 }
 
-pub fn add_contract(me: TestClient, client: Int, terms: Str, first_month: Str = "2026-10") -> Int {
-  me.post("/clients/{client}/contracts", contract_json(terms, first_month)).int_at("id")
+pub fn post_contract(
+  me: TestClient,
+  client: Int,
+  terms: Terms,
+  first_month: Str = "2026-10",
+  last_month: Str? = none,
+  rounding: Rounding? = none,
+) -> Reply {
+  body = json.encode(NewContract { terms, first_month, last_month, rounding })
+  me.post("/clients/{client}/contracts", body)
+}
+
+pub fn add_contract(
+  me: TestClient,
+  client: Int,
+  terms: Terms,
+  first_month: Str = "2026-10",
+  last_month: Str? = none,
+  rounding: Rounding? = none,
+) -> Int {
+  post_contract(me, client, terms, first_month, last_month, rounding).int_at("id")
 }
 
 // `at` is a day and a start, as in "2026-10-05 09:00".
@@ -66,41 +76,50 @@ pub fn log(me: TestClient, contract: Int, at: Str, minutes: Int, billable: Bool 
   expect try_log(me, contract, at, minutes, billable).status() == 201
 }
 
+// Logs `minutes` on her first contract in each of the months.
+pub fn log_monthly(me: TestClient, months: [Str], minutes: Int) {
+  for month in months { log(me, 1, "{month}-05 09:00", minutes) }
+}
+
 pub fn change(me: TestClient, path: Str, body: Str) { expect me.patch(path, body).status() == 200 }
 
-pub fn put_change(me: TestClient, month: Str, terms: Str, contract: Int = 1) -> Reply {
-  me.put("/contracts/{contract}/changes/{month}", `{"terms":` + terms + "}")
+data NewTerms is Json { terms: Terms, rounding: Rounding? }
+
+pub fn put_change(
+  me: TestClient,
+  month: Str,
+  terms: Terms,
+  rounding: Rounding? = none,
+  contract: Int = 1,
+) -> Reply {
+  me.put("/contracts/{contract}/changes/{month}", json.encode(NewTerms { terms, rounding }))
 }
 
-pub fn change_from(me: TestClient, month: Str, terms: Str) {
-  expect put_change(me, month, terms).status() == 200
+pub fn change_from(me: TestClient, month: Str, terms: Terms, rounding: Rounding? = none) {
+  expect put_change(me, month, terms, rounding).status() == 200
 }
 
-pub fn try_terms(me: TestClient, terms: Str, query: Str = "", contract: Int = 1) -> Reply {
-  me.post("/contracts/{contract}/trial{query}", `{"terms":` + terms + "}")
+pub fn try_terms(
+  me: TestClient,
+  terms: Terms,
+  query: Str = "",
+  rounding: Rounding? = none,
+  contract: Int = 1,
+) -> Reply {
+  me.post("/contracts/{contract}/trial{query}", json.encode(NewTerms { terms, rounding }))
 }
 
 // ## Accounts to start from
 
 // A freelancer who has one client, with one contract. All three have the id 1.
-pub fn ann_with(terms: Str) -> TestClient {
+pub fn ann_with(
+  terms: Terms,
+  first_month: Str = "2026-10",
+  last_month: Str? = none,
+  rounding: Rounding? = none,
+) -> TestClient {
   ann = add_freelancer("ann")
-  expect add_contract(ann, add_client(ann, "Acme"), terms) == 1
-  ann
-}
-
-// Her one contract begins in `first_month`.
-pub fn ann_from(first_month: Str, terms: Str) -> TestClient {
-  ann = add_freelancer("ann")
-  expect add_contract(ann, add_client(ann, "Acme"), terms, first_month) == 1
-  ann
-}
-
-// Her one contract begins with the first of these months, and takes `minutes` in each.
-pub fn ann_working(terms: Str, minutes: Int, months: [Str]) -> TestClient {
-  ann = add_freelancer("ann")
-  contract = add_contract(ann, add_client(ann, "Acme"), terms, months[0])
-  for month in months { log(ann, contract, "{month}-05 09:00", minutes) }
+  expect add_contract(ann, add_client(ann, "Acme"), terms, first_month, last_month, rounding) == 1
   ann
 }
 
@@ -120,7 +139,7 @@ pub fn ann_with_three_clients() -> TestClient {
 
 // January leaves 300 minutes, and February needs 60 more than it then has.
 pub fn ann_with_hours_left() -> TestClient {
-  ann = ann_from("2027-01", rolling)
+  ann = ann_with(rolling, "2027-01")
   log(ann, 1, "2027-01-05 00:00", 300)
   log(ann, 1, "2027-02-05 00:00", 960)
   ann
@@ -134,16 +153,16 @@ pub fn fields(reply: Reply, record: Str, names: [Str]) -> Text {
 }
 
 // One field of each line in a list, as JSON.
-pub fn column(ranking: Reply, list: Str, field: Str) -> Text {
-  List
-    .filled_by(ranking.int_at("{list}.size"), at => ranking.json_at("{list}.{at}.{field}"))
-    .join(" ")
+pub fn column(reply: Reply, list: Str, field: Str) -> Text {
+  List.filled_by(reply.int_at("{list}.size"), at => reply.json_at("{list}.{at}.{field}")).join(" ")
 }
 
+// What her first client is charged in each month.
 pub fn charges(me: TestClient, months: [Str]) -> Text {
   months.map(month => me.get("/clients/1/usage/{month}").json_at("charge")).join(" ")
 }
 
+// The top client's `months_below_target` and `underpaying`.
 pub fn flag(me: TestClient, query: Str = "") -> (Int, Text) {
   ranking = me.get("/ranking{query}")
   (ranking.int_at("clients.0.months_below_target"), ranking.json_at("clients.0.underpaying"))
