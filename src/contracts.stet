@@ -1,5 +1,6 @@
-// What a freelancer has agreed with each client. Nothing is worked out from a contract in advance,
-// so a correction to its terms applies to past months too.
+// What a freelancer has agreed with each client. She can alter that in two ways. A correction
+// (PATCH) rewrites the contract itself, and applies to past months too, since nothing is worked out
+// in advance. A change (PUT) sets new terms from one month on, and leaves earlier months alone.
 import error
 import format { Flat }
 import json { AsText, Json }
@@ -22,7 +23,7 @@ pub fn add_routes(edit router: http.Router<Identity>) {
   router.change("POST /clients/:id/contracts", add_contract)
   router.query("GET /clients/:id/contracts", list_contracts)
   router.query("GET /contracts/:id", find)
-  router.change("PATCH /contracts/:id", change_contract)
+  router.change("PATCH /contracts/:id", correct_contract)
   router.change("DELETE /contracts/:id", delete_contract)
   router.change("PUT /contracts/:id/changes/:month", put_change)
   router.change("DELETE /contracts/:id/changes/:month", delete_change)
@@ -66,7 +67,7 @@ fn list_contracts(
   tx.page<Contract>(me.contracts().where("client_id = {client.id}"), "id", paging.page())
 }
 
-fn change_contract(me: Freelancer, edit tx: Tx, id: Int, patch: http.Patch<Draft>) -> Contract {
+fn correct_contract(me: Freelancer, edit tx: Tx, id: Int, patch: http.Patch<Draft>) -> Contract {
   contract = find(me, edit tx, id)
   Agreement { title, terms, rounding, first_month, last_month, changes } = contract.agreement.value
   new = patch.applied_to(Draft { title, terms, rounding, first_month, last_month })
@@ -84,9 +85,9 @@ fn change_contract(me: Freelancer, edit tx: Tx, id: Int, patch: http.Patch<Draft
 
 // The database itself refuses a change or billable time that's left outside the contract's months.
 fn save(me: Freelancer, edit tx: Tx, contract: Contract, agreed: Agreement) -> Contract {
-  changed = Contract { ..contract, agreement: Flat(agreed) }
-  tx.save(me.contracts(), contract, changed)
-  changed
+  saved = Contract { ..contract, agreement: Flat(agreed) }
+  tx.save(me.contracts(), contract, saved)
+  saved
 }
 
 fn delete_contract(me: Freelancer, edit tx: Tx, id: Int) {
@@ -97,7 +98,7 @@ fn delete_contract(me: Freelancer, edit tx: Tx, id: Int) {
   tx.must_change("delete from {me.contracts()} where id = {id}")
 }
 
-// ## Changes
+// ## Changes of terms
 
 pub data NewTerms is Json { terms: Terms, rounding: PartialRounding? = none }
 

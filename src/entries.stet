@@ -21,7 +21,7 @@ import ./rules/rounding { Length, minutes_in_a_day }
 pub fn add_routes(edit router: http.Router<Identity>) {
   router.change("POST /entries", add_entry)
   router.read("GET /entries", list_entries)
-  router.change("PATCH /entries/:id", change_entry)
+  router.change("PATCH /entries/:id", correct_entry)
   router.change("DELETE /entries/:id", delete_entry)
 }
 
@@ -70,12 +70,12 @@ fn list_entries(me: Freelancer, filter: Filter, paging: owned.Wanted<200>) -> Pa
   db.page<Entry>(rows, "day, start, id", paging.page())
 }
 
-fn change_entry(me: Freelancer, edit tx: Tx, id: Int, patch: http.Patch<Logged>) -> Entry {
+fn correct_entry(me: Freelancer, edit tx: Tx, id: Int, patch: http.Patch<Logged>) -> Entry {
   entry = error.found(tx.find<Entry>(me.entries(), id))
-  changed = Entry { id: entry.id, logged: Flat(patch.applied_to(entry.logged.value)) }
-  check(me, edit tx, changed.logged.value)
-  tx.save(me.entries(), entry, changed)
-  changed
+  corrected = Entry { id: entry.id, logged: Flat(patch.applied_to(entry.logged.value)) }
+  check(me, edit tx, corrected.logged.value)
+  tx.save(me.entries(), entry, corrected)
+  corrected
 }
 
 fn delete_entry(me: Freelancer, edit tx: Tx, id: Int) {

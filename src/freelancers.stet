@@ -16,7 +16,7 @@ import ./rules/money { Price }
 pub fn add_routes(edit router: http.Router<Identity>) {
   router.change("POST /freelancers", add_freelancer)
   router.query("GET /me", show_account)
-  router.change("PATCH /me", change_account)
+  router.change("PATCH /me", correct_account)
 
   // A token is never stored, so a retry can't be sent the same one. It gets a new one.
   router.change("POST /freelancers/:id/token", replace_token, key: :ignored)
@@ -70,9 +70,9 @@ fn show_account(me: Freelancer, edit tx: Tx) -> Account {
   row.required(tx.one<Account>("select * from {me.account()}"))
 }
 
-fn change_account(me: Freelancer, edit tx: Tx, patch: http.Patch<Profile>) -> Account {
+fn correct_account(me: Freelancer, edit tx: Tx, patch: http.Patch<Profile>) -> Account {
   account = show_account(me, edit tx)
-  changed = Account { id: account.id, profile: Flat(patch.applied_to(account.profile.value)) }
-  tx.save(me.account(), account, changed)
-  changed
+  corrected = Account { id: account.id, profile: Flat(patch.applied_to(account.profile.value)) }
+  tx.save(me.account(), account, corrected)
+  corrected
 }

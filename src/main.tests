@@ -12,8 +12,8 @@ import server/test_db
 import server/two_worlds
 import ./scenes/helpers {
   add_client, add_contract, add_freelancer, admin, admin_token, ann_with, ann_with_hours_left,
-  ann_with_three_clients, as_client, change, change_from, charges, column, fields, flag, log,
-  log_monthly, post_contract, put_change, try_log, try_terms, with_token,
+  ann_with_three_clients, as_client, change_terms, charges, column, correct, fields, flag, log,
+  log_monthly, post_contract, post_entry, post_trial, put_change, with_token,
 }
 import ./scenes/samples {
   Amount, Rounding, Terms, half_rate, hourly, in_steps_of, last_four, monthly, project, raised,
@@ -149,8 +149,8 @@ test "a contract of each kind is kept, and can be corrected or ended" {
     ann = add_freelancer("ann")
     acme = add_client(ann, "Acme")
     for terms in [hourly, project, monthly] { _ = add_contract(ann, acme, terms) }
-    change(ann, "/contracts/1", `{"rounding":{"increment_minutes":15},"terms":{"rate":125}}`)
-    change(ann, "/contracts/1", `{"last_month":"2026-10"}`)
+    correct(ann, "/contracts/1", `{"rounding":{"increment_minutes":15},"terms":{"rate":125}}`)
+    correct(ann, "/contracts/1", `{"last_month":"2026-10"}`)
 
     listed = ann.get("/clients/{acme}/contracts")
     expect listed.json_at("items.0")
@@ -222,7 +222,7 @@ test "entries are listed in order of time, and can be corrected or deleted" {
     log(ann, 1, "2026-10-06 09:00", 30)
     log(ann, 1, "2026-10-05 14:00", 45)
     log(ann, other, "2026-10-05 09:00", 60)
-    change(ann, "/entries/1", `{"start":"09:15","billable":false,"note":"A call"}`)
+    correct(ann, "/entries/1", `{"start":"09:15","billable":false,"note":"A call"}`)
     expect ann.get("/entries").json_at("items.2")
       == `{"id":1,"contract_id":1,"day":"2026-10-06",`
         + `"start":"09:15:00","minutes":30,"billable":false,"note":"A call"}`
@@ -244,31 +244,31 @@ test "a minute is logged once, within a day that has come" {
     ann = ann_with(hourly)
     log(ann, 1, "2026-10-05 09:00", 60)
     log(ann, 1, "2026-10-05 10:00", 840)
-    expect try_log(ann, 1, "2026-10-05 08:00", 61).text_at("code") == "overlap"
+    expect post_entry(ann, 1, "2026-10-05 08:00", 61).text_at("code") == "overlap"
     expect ann.patch("/entries/1", `{"minutes":61}`).text_at("code") == "overlap"
     expect ann.patch("/entries/2", `{"minutes":841}`).status() == 400
-    expect try_log(ann, 1, "2026-10-06 09:00:30", 1).status() == 400
+    expect post_entry(ann, 1, "2026-10-06 09:00:30", 1).status() == 400
 
-    expect try_log(ann, 1, "2027-03-02 09:00", 60).text_at("code") == "in_future"
+    expect post_entry(ann, 1, "2027-03-02 09:00", 60).text_at("code") == "in_future"
     log(ann, 1, "2027-03-01 08:00", 60)
-    change(ann, "/me", `{"time_zone":"Pacific/Honolulu"}`)  // It's still February there.
-    expect try_log(ann, 1, "2027-03-01 07:00", 60).text_at("code") == "in_future"
+    correct(ann, "/me", `{"time_zone":"Pacific/Honolulu"}`)  // It's still February there.
+    expect post_entry(ann, 1, "2027-03-01 07:00", 60).text_at("code") == "in_future"
   })
 }
 
 test "only unbilled time can be outside a contract's months" {
   with_server(() => {
     ann = ann_with(hourly)
-    expect try_log(ann, 1, "2026-09-30 09:00", 60).status() == 409
-    pitch = try_log(ann, 1, "2026-09-30 09:00", 60, billable: false).int_at("id")
+    expect post_entry(ann, 1, "2026-09-30 09:00", 60).status() == 409
+    pitch = post_entry(ann, 1, "2026-09-30 09:00", 60, billable: false).int_at("id")
     expect ann.patch("/entries/{pitch}", `{"billable":true}`).status() == 409
 
     log(ann, 1, "2026-10-01 09:00", 60)
     log(ann, 1, "2026-11-30 09:00", 60)
     expect ann.patch("/contracts/1", `{"first_month":"2026-11"}`).status() == 409
     expect ann.patch("/contracts/1", `{"last_month":"2026-10"}`).status() == 409
-    change(ann, "/contracts/1", `{"last_month":"2026-11"}`)
-    expect try_log(ann, 1, "2026-12-01 09:00", 60).status() == 409
+    correct(ann, "/contracts/1", `{"last_month":"2026-11"}`)
+    expect post_entry(ann, 1, "2026-12-01 09:00", 60).status() == 409
   })
 }
 
@@ -276,12 +276,12 @@ test "of requests that race for the same minutes, or with the contract's end, on
   with_server(() => {
     ann = ann_with(hourly)
     simulate(only: [], () => {
-      replies = tasks.map_index(3, i => try_log(ann, 1, "2026-10-05 09:0{i}", 60))
+      replies = tasks.map_index(3, i => post_entry(ann, 1, "2026-10-05 09:0{i}", 60))
       expect replies.map(reply => reply.status()).sorted() == [201, 409, 409]
       expect replies.all(reply => reply.status() == 201 or reply.text_at("code") == "overlap")
 
       outcome = tasks.all(
-        () => try_log(ann, 1, "2026-11-05 09:00", 60).status(),
+        () => post_entry(ann, 1, "2026-11-05 09:00", 60).status(),
         () => ann.patch("/contracts/1", `{"last_month":"2026-10"}`).status(),
       )
       expect outcome is (201, 409) | (409, 200)
@@ -295,7 +295,7 @@ test "a delete that races with a new entry or contract leaves neither without it
     bolt = add_client(ann, "Bolt")
     simulate(only: [], () => {
       entry = tasks.all(
-        () => try_log(ann, 1, "2026-10-05 09:00", 60).status(),
+        () => post_entry(ann, 1, "2026-10-05 09:00", 60).status(),
         () => ann.delete("/contracts/1").status(),
       )
       contract = tasks.all(
@@ -314,7 +314,7 @@ test "a delete that races with a new entry or contract leaves neither without it
 test "a retry gets the first reply, even if that was lost" {
   with_server(() => {
     ann = ann_with(hourly).with_header("idempotency-key", "k")
-    _ = simulate(only: [:lost_reply], () => try_log(ann, 1, "2026-10-05 09:00", 60))
+    _ = simulate(only: [:lost_reply], () => post_entry(ann, 1, "2026-10-05 09:00", 60))
     log(ann, 1, "2026-10-05 09:00", 60)
     expect ann.get("/entries").int_at("items.size") == 1
   })
@@ -334,13 +334,13 @@ test "a freelancer's writes are limited, so the replies kept for retries can't f
 
     expect statuses.sorted() == List.filled(6, 200) + List.filled(6, 429)
     expect test_db.rows("select key from acted_once").size == 6
-    expect try_log(ann, 1, "2026-10-06 09:00", 60).status() == 429
+    expect post_entry(ann, 1, "2026-10-06 09:00", 60).status() == 429
     expect ann.delete("/entries/1").status() == 429
 
     // She and her client can still read, and nobody else is held up.
     expect ann.get("/entries").int_at("items.size") == 1
     expect acme.get("/usage/2026-10").status() == 200
-    change(bo, "/me", `{"name":"Bo"}`)
+    correct(bo, "/me", `{"name":"Bo"}`)
 
     wait(25h)
     log(ann, 1, "2026-10-06 09:00", 60)
@@ -443,7 +443,7 @@ test "a revocation's key only clashes with her own other revocations" {
     (ann, bo) = (add_freelancer("ann"), add_freelancer("bo"))
     holders = [ann, ann, bo].map(me => as_client(me, add_client(me, "Acme")))
     (hers, his) = (ann.with_header("idempotency-key", "k"), bo.with_header("idempotency-key", "k"))
-    change(hers, "/me", `{}`)
+    correct(hers, "/me", `{}`)
     expect hers.delete("/clients/1/token").status() == 204
     expect hers.delete("/clients/2/token").text_at("code") == "key_reused"
     expect his.delete("/clients/3/token").status() == 204
@@ -468,7 +468,7 @@ test "a retainer's statement shows hours rolling over, expiring and running out"
     expect december.int_at("contracts.0.overage_minutes") == 60
     expect december.json_at("charge") == "1090.00"
 
-    change(ann, "/contracts/1", `{"last_month":"2027-01"}`)
+    correct(ann, "/contracts/1", `{"last_month":"2027-01"}`)
     expect ann.get("/clients/1/usage/2027-01").int_at("contracts.0.allowance.0.expiring_minutes")
       == 600
     for month in ["2026-09", "2027-02"] {
@@ -484,7 +484,7 @@ test "a billing increment changes the charge, and not the minutes recorded" {
     recorded = ann.get("/entries").body
     expect ann.get("/clients/1/usage/2026-10").json_at("charge") == "40.00"
 
-    change(ann, "/contracts/1", `{"rounding":{"increment_minutes":15}}`)
+    correct(ann, "/contracts/1", `{"rounding":{"increment_minutes":15}}`)
     expect ann.get("/clients/1/usage/2026-10").body
       == `{"month":"2026-10","charge":60.00,"contracts":[`
         + `{"contract_id":1,"title":"Work","kind":"hourly","billed_minutes":30,"charge":60.00}]}`
@@ -497,7 +497,7 @@ test "a fixed fee is charged in the project's last month, beside the client's ot
     ann = ann_with(project)
     _ = add_contract(ann, 1, monthly)
     log(ann, 1, "2026-10-05 09:00", 60)
-    change(ann, "/contracts/1", `{"last_month":"2026-11"}`)
+    correct(ann, "/contracts/1", `{"last_month":"2026-11"}`)
     expect charges(ann, ["2026-10", "2026-11", "2026-12"]) == "1000.00 1900.00 1000.00"
   })
 }
@@ -527,7 +527,7 @@ test "a call that's split at midnight is rounded once, whichever part is logged 
     expect fields(ann.get("/ranking"), "overall", ["worked_minutes", "true_rate"]) == "20 360.00"
     expect column(ann.get("/entries"), "items", "minutes") == "10 10"
 
-    change(ann, "/contracts/1", `{"rounding":{"increment_minutes":15,"direction":"down"}}`)
+    correct(ann, "/contracts/1", `{"rounding":{"increment_minutes":15,"direction":"down"}}`)
     expect charges(ann, ["2027-02"]) == "30.00"
   })
 }
@@ -631,12 +631,12 @@ test "kinds of contract are compared, and each has a price that would meet the t
     // 3 hours, and 8 to go
     expect ranking.json_at("clients.1.contracts.1.break_even_fee") == "1100.00"
 
-    change(ann, "/contracts/3", `{"last_month":"2026-10"}`)
+    correct(ann, "/contracts/3", `{"last_month":"2026-10"}`)
     finished = ann.get(october)  // The whole fee is now earned, which puts Acme first.
     expect finished.json_at("clients.0.contracts.0.break_even_fee") == "300.00"
 
     for (id, price) in [(1, `"monthly_fee":1250`), (2, `"rate":100`), (3, `"fee":300`)] {
-      change(ann, "/contracts/{id}", `{"terms":{` + price + "}}")
+      correct(ann, "/contracts/{id}", `{"terms":{` + price + "}}")
     }
 
     repriced = ann.get(october)
@@ -670,11 +670,11 @@ test "a client is flagged once a third bad month is over, by the freelancer's ow
     expect flag(ann, "?from=2027-04&to=2027-04") == (3, "true")
     expect flag(ann, "?to=2027-02") == (2, "false")
 
-    change(ann, "/me", `{"time_zone":"Pacific/Honolulu"}`)
+    correct(ann, "/me", `{"time_zone":"Pacific/Honolulu"}`)
     expect flag(ann) == (2, "false")
-    change(ann, "/me", `{"months_to_flag":2}`)
+    correct(ann, "/me", `{"months_to_flag":2}`)
     expect flag(ann) == (2, "true")
-    change(ann, "/me", `{"target_rate":99}`)
+    correct(ann, "/me", `{"target_rate":99}`)
     expect flag(ann) == (0, "false")
   })
 }
@@ -703,13 +703,13 @@ test "a month that none of the client's own contracts covers clears a flag" {
   with_server(() => {
     ann = ann_with(half_rate, "2026-11")
     log_monthly(ann, ["2026-11", "2026-12", "2027-01"], 60)
-    change(ann, "/contracts/1", `{"last_month":"2027-01"}`)
+    correct(ann, "/contracts/1", `{"last_month":"2027-01"}`)
     _ = add_contract(ann, add_client(ann, "Bolt"), hourly)
     next = add_contract(ann, 1, hourly, "2027-03")
     expect flag(ann, "?to=2027-01") == (3, "true")
     expect flag(ann) == (0, "false")
 
-    change(ann, "/contracts/{next}", `{"first_month":"2027-02"}`)
+    correct(ann, "/contracts/{next}", `{"first_month":"2027-02"}`)
     expect flag(ann) == (3, "true")
   })
 }
@@ -776,7 +776,7 @@ test "chasing an invoice after the contract has ended flags nobody, though its t
     expect flag(ann) == (0, "false")
     expect last_month(ann) == "0.00 8.33 false"
 
-    change(ann, "/contracts/1", `{"last_month":null}`)
+    correct(ann, "/contracts/1", `{"last_month":null}`)
     expect flag(ann) == (3, "true")
   })
 }
@@ -793,7 +793,7 @@ test "chasing a contract before it begins flags nobody" {
 // It's a tenth done, at 50 an hour, and the present month is its last.
 fn ann_with_a_late_project() -> TestClient {
   ann = ann_with(Terms { ..project, fee: 5000, estimated_minutes: 6000 })
-  change(ann, "/contracts/1", `{"first_month":"2026-12","last_month":"2027-03"}`)
+  correct(ann, "/contracts/1", `{"first_month":"2026-12","last_month":"2027-03"}`)
   for month in ["2026-12", "2027-01", "2027-02"] { log(ann, 1, "{month}-05 09:00", 200) }
   ann
 }
@@ -817,7 +817,7 @@ test "a project goes by its estimate until its last month is over, by the freela
 
     move_clock(day * 31)  // To 09:00 UTC on April 1
     expect project_figures(ann) == as_finished
-    change(ann, "/me", `{"time_zone":"Pacific/Honolulu"}`)
+    correct(ann, "/me", `{"time_zone":"Pacific/Honolulu"}`)
     expect project_figures(ann) == by_estimate
   })
 }
@@ -826,7 +826,7 @@ test "an earlier last month or a lower estimate shows a project's final figures 
   correction = each(`{"last_month":"2027-02"}`, `{"terms":{"estimated_minutes":600}}`)
   with_server(() => {
     ann = ann_with_a_late_project()
-    change(ann, "/contracts/1", correction)
+    correct(ann, "/contracts/1", correction)
     expect project_figures(ann) == as_finished
   })
 }
@@ -859,7 +859,7 @@ test "a client who pays the target rate on several contracts isn't flagged for t
     expect flag(ann) == (0, "false")
     expect ann.get("/clients/1/months?from=2027-02").json_at(below_target) == "false"
 
-    change(ann, "/me", `{"target_rate":100.01}`)
+    correct(ann, "/me", `{"target_rate":100.01}`)
     expect flag(ann) == (3, "true")
     expect ann.get("/clients/1/months?from=2027-02").json_at(below_target) == "true"
   })
@@ -872,7 +872,7 @@ fn changed_months(me: TestClient) -> Text { column(me.get("/contracts/1"), "chan
 test "a contract is shown with its changes, earliest first, and they're deleted with it" {
   with_server(() => {
     ann = ann_with(hourly)
-    change_from(ann, "2027-06", half_rate, in_steps_of(1))
+    change_terms(ann, "2027-06", half_rate, in_steps_of(1))
     shown = put_change(ann, "2026-11", hourly)
     expect shown.json_at("changes")
       == `[{"month":"2026-11","terms":{"kind":"hourly","rate":120.00}},`
@@ -896,7 +896,7 @@ test "a change or a trial has whole terms of its contract's kind, and a fixed fe
     ann = ann_with(monthly)
     for bad in [hourly, project, Terms { kind: "retainer", monthly_fee: 1200 }] {
       expect put_change(ann, "2027-02", bad).status() == 400
-      expect try_terms(ann, bad).status() == 400
+      expect post_trial(ann, bad).status() == 400
     }
 
     expect ann.put("/contracts/1/changes/2027-02", `{"terms":null}`).status() == 400
@@ -905,7 +905,7 @@ test "a change or a trial has whole terms of its contract's kind, and a fixed fe
     fixed = add_contract(ann, 1, project)
     for terms in [project, hourly] {
       expect put_change(ann, "2027-02", terms, contract: fixed).status() == 400
-      expect try_terms(ann, terms, contract: fixed).status() == 400
+      expect post_trial(ann, terms, contract: fixed).status() == 400
     }
   })
 }
@@ -913,17 +913,17 @@ test "a change or a trial has whole terms of its contract's kind, and a fixed fe
 test "a change stays after its contract's first month, and no later than its last" {
   with_server(() => {
     ann = ann_with(monthly, "2027-01")
-    change(ann, "/contracts/1", `{"last_month":"2027-06"}`)
+    correct(ann, "/contracts/1", `{"last_month":"2027-06"}`)
     for month in ["2026-12", "2027-01", "2027-07"] {
       expect put_change(ann, month, monthly).status() == 409
     }
 
-    for month in ["2027-02", "2027-06"] { change_from(ann, month, monthly) }
+    for month in ["2027-02", "2027-06"] { change_terms(ann, month, monthly) }
     for bad in [`{"first_month":"2027-02"}`, `{"last_month":"2027-05"}`] {
       expect ann.patch("/contracts/1", bad).status() == 409
     }
 
-    change(ann, "/contracts/1", `{"first_month":"2026-12","last_month":null}`)
+    correct(ann, "/contracts/1", `{"first_month":"2026-12","last_month":null}`)
     expect changed_months(ann) == `"2027-02" "2027-06"`
   })
 }
@@ -936,11 +936,11 @@ fn month_at(count: Int) -> Text {
 test "a contract holds 50 changes, and any of them can still be replaced" {
   with_server(() => {
     ann = ann_with(monthly, "2027-01")
-    for at in 0..50 { change_from(ann, month_at(at), monthly) }
+    for at in 0..50 { change_terms(ann, month_at(at), monthly) }
     refused = put_change(ann, month_at(50), monthly)
     expect refused.status() == 409 and refused.text_at("code") == "over_quota"
     expect put_change(ann, "2027-02", monthly).int_at("changes.size") == 50
-    expect try_terms(ann, raised).status() == 200
+    expect post_trial(ann, raised).status() == 200
   })
 }
 
@@ -948,12 +948,12 @@ test "a new rate applies from its month, and can be replaced or removed" {
   with_server(() => {
     ann = ann_with(Terms { ..hourly, rate: 80 }, "2026-11", rounding: in_steps_of(15))
     log_monthly(ann, last_four, 50)
-    change_from(ann, "2027-02", hourly)
+    change_terms(ann, "2027-02", hourly)
     expect charges(ann, last_four) == "80.00 80.00 80.00 120.00"
     expect fields(ann.get("/ranking"), "overall", ["earned", "true_rate"]) == "360.00 108.00"
     expect flag(ann) == (0, "false") and flag(ann, "?to=2027-01") == (3, "true")
 
-    change_from(ann, "2027-02", Terms { ..hourly, rate: 90 }, in_steps_of(1))
+    change_terms(ann, "2027-02", Terms { ..hourly, rate: 90 }, in_steps_of(1))
     expect changed_months(ann) == `"2027-02"`
     expect fields(ann.get("/clients/1/usage/2027-02"), "contracts.0", ["billed_minutes", "charge"])
       == "50 75.00"
@@ -970,10 +970,10 @@ test "a change with no rounding follows a correction to the month before's" {
   with_server(() => {
     ann = ann_with(hourly, "2026-11")
     log_monthly(ann, last_four, 50)
-    for month in ["2026-12", "2027-02"] { change_from(ann, month, hourly) }
-    change(ann, "/contracts/1", `{"rounding":{"increment_minutes":15}}`)
+    for month in ["2026-12", "2027-02"] { change_terms(ann, month, hourly) }
+    correct(ann, "/contracts/1", `{"rounding":{"increment_minutes":15}}`)
     expect charges(ann, last_four) == "120.00 120.00 120.00 120.00"
-    change_from(ann, "2027-01", hourly, in_steps_of(1))
+    change_terms(ann, "2027-01", hourly, in_steps_of(1))
     expect charges(ann, last_four) == "120.00 120.00 100.00 100.00"
   })
 }
@@ -985,12 +985,12 @@ test "a change or a trial with only a direction keeps the increment, and follows
     expect charges(ann, ["2027-02"]) == "120.00"
 
     to_nearest = Rounding { direction: "nearest" }
-    expect try_terms(ann, hourly, rounding: to_nearest).json_at("tried.earned") == "60.00"
-    change_from(ann, "2027-02", hourly, to_nearest)
+    expect post_trial(ann, hourly, rounding: to_nearest).json_at("tried.earned") == "60.00"
+    change_terms(ann, "2027-02", hourly, to_nearest)
     expect ann.get("/contracts/1").json_at("changes.0.rounding") == `{"direction":"nearest"}`
     expect charges(ann, ["2027-02"]) == "60.00"
 
-    change(ann, "/contracts/1", `{"rounding":{"increment_minutes":15}}`)
+    correct(ann, "/contracts/1", `{"rounding":{"increment_minutes":15}}`)
     expect charges(ann, ["2027-02"]) == "90.00"
   })
 }
@@ -1036,7 +1036,7 @@ fn lots(me: TestClient, month: Str) -> List<Text> {
 test "rolled-over hours survive a new price, and the contract stays one line" {
   with_server(() => {
     ann = ann_with_hours_left()
-    change_from(ann, "2027-02", raised)
+    change_terms(ann, "2027-02", raised)
     expect charges(ann, ["2027-01", "2027-02"]) == "1000.00 1350.00"
     expect lots(ann, "2027-01") == ["300 300 0"] and lots(ann, "2027-02") == ["300 0 0", "600 0 0"]
     expect ann.get("/clients/1/usage/2027-02").int_at("contracts.0.overage_minutes") == 60
@@ -1059,7 +1059,7 @@ test "a change doesn't shorten or cap the hours that were granted before it" {
       rollover_cap_minutes: 50,
     }
 
-    change_from(ann, "2026-12", smaller)
+    change_terms(ann, "2026-12", smaller)
     expect lots(ann, "2026-11") == ["100 500 0"]
     expect lots(ann, "2026-12") == ["100 400 0", "0 50 250"]
     expect lots(ann, "2027-01") == ["400 0 0", "20 0 30", "0 50 250"]
@@ -1072,7 +1072,7 @@ test "a change doesn't lengthen the life of earlier hours" {
   with_server(() => {
     ann = ann_with(Terms { ..rolling, rollover_months: 1 }, "2026-12")
     log(ann, 1, "2027-02-05 00:00", 1260)
-    change_from(ann, "2027-01", Terms { ..rolling, rollover_months: 6 })
+    change_terms(ann, "2027-01", Terms { ..rolling, rollover_months: 6 })
     expect lots(ann, "2027-01") == ["0 0 600", "0 600 0"]
     expect fields(ann.get("/clients/1/usage/2027-02"), "contracts.0", ["overage_minutes", "charge"])
       == "60 1120.00"
@@ -1082,19 +1082,19 @@ test "a change doesn't lengthen the life of earlier hours" {
 test "a future change alters nothing yet, and a correction stops at the first change" {
   with_server(() => {
     ann = ann_with_hours_left()
-    change_from(ann, "2027-02", raised)
+    change_terms(ann, "2027-02", raised)
     paths = [
       "/ranking", "/clients/1/usage/2027-01", "/clients/1/usage/2027-02",
       "/clients/1/usage/2027-03",
     ]
     before = paths.map(path => ann.get(path).body)
 
-    change_from(ann, "2027-05", Terms { ..rolling, monthly_fee: 2000, rollover_months: 0 })
+    change_terms(ann, "2027-05", Terms { ..rolling, monthly_fee: 2000, rollover_months: 0 })
     expect changed_months(ann) == `"2027-02" "2027-05"`
     expect paths.map(path => ann.get(path).body) == before
 
     expect ann.patch("/contracts/1", `{"last_month":"2027-04"}`).status() == 409
-    change(ann, "/contracts/1", `{"terms":{"monthly_fee":900}}`)
+    correct(ann, "/contracts/1", `{"terms":{"monthly_fee":900}}`)
     expect charges(ann, ["2027-01", "2027-02"]) == "900.00 1350.00"
   })
 }
@@ -1118,11 +1118,11 @@ test "changes that race are all kept, unless the contract's end gets there first
 test "only a contract's own freelancer sees its changes, makes them or tries terms" {
   with_server(() => {
     ann = ann_with(hourly)
-    change_from(ann, "2027-02", half_rate)
+    change_terms(ann, "2027-02", half_rate)
     for (other, status) in [(as_client(ann, 1), 403), (add_freelancer("bo"), 404)] {
       expect other.get("/contracts/1").status() == status
       expect put_change(other, "2027-01", monthly).status() == status
-      expect try_terms(other, monthly).status() == status
+      expect post_trial(other, monthly).status() == status
       expect other.delete("/contracts/1/changes/2027-02").status() == status
     }
   })
@@ -1164,7 +1164,7 @@ test "next month's minutes keep to the cap, and follow a correction" {
     ann = ann_with(Terms { ..rolling, rollover_cap_minutes: 120 }, "2027-02")
     log(ann, 1, "2027-02-05 09:00", 100)
     expect next_minutes(ann, ["2027-02"]) == [720]
-    change(ann, "/contracts/1", `{"terms":{"rollover_months":0}}`)
+    correct(ann, "/contracts/1", `{"terms":{"rollover_months":0}}`)
     expect next_minutes(ann, ["2027-02"]) == [600]
   })
 }
@@ -1183,11 +1183,11 @@ test "next month's minutes follow a change from its own month on, and never befo
     (ann, months) = (ann_with(rolling, "2026-12"), last_four[1..])
     for at, minutes in [500, 50, 100] { log(ann, 1, "{months[at]}-05 09:00", minutes) }
     expect next_minutes(ann, ["2026-12"]) == [700]
-    change_from(ann, "2027-01", Terms { ..rolling, included_minutes: 300 })
+    change_terms(ann, "2027-01", Terms { ..rolling, included_minutes: 300 })
     expect next_minutes(ann, months) == [700, 650, 850]
 
     expect next_minutes(ann, ["2027-03"]) == [900]
-    change_from(ann, "2027-04", rolling)
+    change_terms(ann, "2027-04", rolling)
     expect next_minutes(ann, ["2027-03"]) == [900]
   })
 }
@@ -1218,9 +1218,9 @@ test "a trial shows what new terms would have paid, and alters nothing" {
     ann = ann_with_hours_left()
     paths = ["/contracts/1", "/entries", "/ranking", "/clients/1/usage/2027-02"]
     before = paths.map(path => ann.get(path).body)
-    expect compared(try_terms(ann, raised, "?from=2027-02&to=2027-02"))
+    expect compared(post_trial(ann, raised, "?from=2027-02&to=2027-02"))
       == "1120.00 70.00 1350.00 84.38"
-    expect compared(try_terms(ann, raised, "?from=2027-01&to=2027-02"))
+    expect compared(post_trial(ann, raised, "?from=2027-01&to=2027-02"))
       == "2120.00 100.95 2550.00 121.43"
     expect paths.map(path => ann.get(path).body) == before
     expect changed_months(ann) == "" and charges(ann, ["2027-02"]) == "1120.00"
@@ -1231,11 +1231,11 @@ test "a trial overrides the period's changes, but not their rounding unless it h
   with_server(() => {
     ann = ann_with(hourly, "2026-11", rounding: in_steps_of(15))
     log_monthly(ann, last_four, 50)
-    change_from(ann, "2027-01", half_rate, in_steps_of(1))
+    change_terms(ann, "2027-01", half_rate, in_steps_of(1))
     (terms, names) = (Terms { ..hourly, rate: 60 }, ["earned", "billed_minutes", "worked_minutes"])
-    expect fields(try_terms(ann, terms), "tried", names) == "220.00 220 200"
-    expect fields(try_terms(ann, terms, "?from=2027-01"), "tried", names) == "100.00 100 100"
-    expect fields(try_terms(ann, terms, rounding: in_steps_of(40)), "tried", names)
+    expect fields(post_trial(ann, terms), "tried", names) == "220.00 220 200"
+    expect fields(post_trial(ann, terms, "?from=2027-01"), "tried", names) == "100.00 100 100"
+    expect fields(post_trial(ann, terms, rounding: in_steps_of(40)), "tried", names)
       == "320.00 320 200"
   })
 }
@@ -1243,20 +1243,20 @@ test "a trial overrides the period's changes, but not their rounding unless it h
 test "a trial has the ranking's period, and its figures for that contract alone" {
   with_server(() => {
     ann = ann_with_three_clients()
-    usual = try_terms(ann, raised)
+    usual = post_trial(ann, raised)
     expect (usual.text_at("from"), usual.text_at("to")) == ("2026-03", "2027-02")
     expect fields(usual, "actual", ["earned", "spent_minutes", "switches"]) == "5000.00 750 1"
 
     // The contract hadn't begun.
     nothing = ann.get("/ranking?to=2026-09").json_at("overall")
-    expect fields(try_terms(ann, raised, "?to=2026-09"), "actual", ["earned", "true_rate"])
+    expect fields(post_trial(ann, raised, "?to=2026-09"), "actual", ["earned", "true_rate"])
       == "0.00 null"
     for side in ["actual", "tried"] {
-      expect try_terms(ann, raised, "?to=2026-09").json_at(side) == nothing
+      expect post_trial(ann, raised, "?to=2026-09").json_at(side) == nothing
     }
 
     for query in ["to=2027-04", "from=2027-02&to=2027-01", "from=1999-12", "to=soon"] {
-      expect try_terms(ann, raised, "?{query}").status() == 400
+      expect post_trial(ann, raised, "?{query}").status() == 400
     }
   })
 }
@@ -1264,10 +1264,10 @@ test "a trial has the ranking's period, and its figures for that contract alone"
 test "a change counts as a write, and a trial doesn't" {
   with_write_limit(3, () => {
     ann = ann_with(hourly)
-    expect try_terms(ann, half_rate).status() == 200
-    change_from(ann, "2027-02", half_rate)
+    expect post_trial(ann, half_rate).status() == 200
+    change_terms(ann, "2027-02", half_rate)
     expect put_change(ann, "2027-01", half_rate).status() == 429
-    expect try_terms(ann, half_rate).status() == 200
+    expect post_trial(ann, half_rate).status() == 200
   })
 }
 
@@ -1290,8 +1290,8 @@ test "nothing that's private changes what a client sees" {
     }
 
     log(ann, add_contract(ann, add_client(ann, "Bolt"), hourly), "2026-10-05 11:30", 20)
-    change(ann, "/entries/1", `{"note":"Rude again"}`)
-    change(ann, "/me", `{"target_rate":500,"switch_minutes":60}`)
+    correct(ann, "/entries/1", `{"note":"Rude again"}`)
+    correct(ann, "/me", `{"target_rate":500,"switch_minutes":60}`)
     expect acme.get("/usage/2026-10").body == seen.body
   })
 }
@@ -1303,8 +1303,8 @@ fn do_private_things(ann: TestClient) -> Reply {
   }
 
   log(ann, 1, "2026-09-05 09:00", 60, billable: false)
-  change(ann, "/entries/1", `{"note":"Rude again"}`)
-  change(ann, "/clients/1", `{"name":"The slow payer"}`)
+  correct(ann, "/entries/1", `{"note":"Rude again"}`)
+  correct(ann, "/clients/1", `{"name":"The slow payer"}`)
 
   // Next month
   halved = Terms {
@@ -1314,11 +1314,11 @@ fn do_private_things(ann: TestClient) -> Reply {
     rollover_cap_minutes: 0,
   }
 
-  change_from(ann, "2027-04", halved)
+  change_terms(ann, "2027-04", halved)
 
   bolt = add_contract(ann, add_client(ann, "Bolt"), monthly)
   log(ann, bolt, "2026-10-05 11:30", 20)  // Acme then bears a switch.
-  change(ann, "/me", `{"target_rate":5000,"switch_minutes":60,"months_to_flag":1}`)
+  correct(ann, "/me", `{"target_rate":5000,"switch_minutes":60,"months_to_flag":1}`)
   ann.patch("/me", `{"time_zone":"Pacific/Honolulu"}`)  // It's still February there.
 }
 
@@ -1388,7 +1388,7 @@ fn set_up_freelancer(name: Str) -> Customer {
   me = add_freelancer(name)
   client = add_client(me, "{name}'s client")
   contract = add_contract(me, client, monthly)
-  change(
+  correct(
     me,
     "/contracts/{contract}",
     `{"title":"`
@@ -1404,10 +1404,10 @@ fn set_up_freelancer(name: Str) -> Customer {
   }
 
   expect me.delete("/contracts/{by_the_hour}/changes/2026-12").status() == 204
-  expect try_terms(me, monthly, "?from=2026-10&to=2026-12", rounding, contract).status() == 200
-  expect try_terms(me, hourly, contract: by_the_hour).status() == 200
-  entry = try_log(me, contract, "2026-10-05 09:00", 60).int_at("id")
-  change(me, "/entries/{entry}", json.object().put("note", "{name}'s private note").finish())
+  expect post_trial(me, monthly, "?from=2026-10&to=2026-12", rounding, contract).status() == 200
+  expect post_trial(me, hourly, contract: by_the_hour).status() == 200
+  entry = post_entry(me, contract, "2026-10-05 09:00", 60).int_at("id")
+  correct(me, "/entries/{entry}", json.object().put("note", "{name}'s private note").finish())
   _ = me.get("/clients/{client}/usage/2026-10")
   _ = me.get("/ranking?from=2026-10&to=2026-12")
   _ = me.get("/clients/{client}/months?from=2026-10&to=2026-12")

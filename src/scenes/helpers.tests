@@ -24,6 +24,7 @@ pub fn as_client(me: TestClient, id: Int, name: Str = "client") -> TestClient {
 }
 
 // ## Requests
+// Those that are named after a method return the reply. The rest expect to succeed.
 
 pub fn add_client(me: TestClient, name: Str) -> Int {
   me.post("/clients", json.object().put("name", name).finish()).int_at("id")
@@ -61,7 +62,7 @@ pub fn add_contract(
 }
 
 // `at` is a day and a start, as in "2026-10-05 09:00".
-pub fn try_log(
+pub fn post_entry(
   me: TestClient,
   contract: Int,
   at: Str,
@@ -73,7 +74,7 @@ pub fn try_log(
 }
 
 pub fn log(me: TestClient, contract: Int, at: Str, minutes: Int, billable: Bool = true) {
-  expect try_log(me, contract, at, minutes, billable).status() == 201
+  expect post_entry(me, contract, at, minutes, billable).status() == 201
 }
 
 // Logs `minutes` on her first contract in each of the months.
@@ -81,7 +82,7 @@ pub fn log_monthly(me: TestClient, months: [Str], minutes: Int) {
   for month in months { log(me, 1, "{month}-05 09:00", minutes) }
 }
 
-pub fn change(me: TestClient, path: Str, body: Str) { expect me.patch(path, body).status() == 200 }
+pub fn correct(me: TestClient, path: Str, body: Str) { expect me.patch(path, body).status() == 200 }
 
 data NewTerms is Json { terms: Terms, rounding: Rounding? }
 
@@ -95,11 +96,11 @@ pub fn put_change(
   me.put("/contracts/{contract}/changes/{month}", json.encode(NewTerms { terms, rounding }))
 }
 
-pub fn change_from(me: TestClient, month: Str, terms: Terms, rounding: Rounding? = none) {
+pub fn change_terms(me: TestClient, month: Str, terms: Terms, rounding: Rounding? = none) {
   expect put_change(me, month, terms, rounding).status() == 200
 }
 
-pub fn try_terms(
+pub fn post_trial(
   me: TestClient,
   terms: Terms,
   query: Str = "",
@@ -127,7 +128,7 @@ pub fn ann_with(
 pub fn ann_with_three_clients() -> TestClient {
   ann = ann_with(monthly)
   bolt = add_contract(ann, add_client(ann, "Bolt"), hourly)
-  change(ann, "/contracts/{bolt}", `{"rounding":{"increment_minutes":30}}`)
+  correct(ann, "/contracts/{bolt}", `{"rounding":{"increment_minutes":30}}`)
   _ = add_client(ann, "Idle")
 
   log(ann, 1, "2026-10-05 08:00", 600)
