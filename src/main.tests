@@ -7,13 +7,13 @@ import tasks
 import server/access_test { Customer }
 import server/db { Schema }
 import server/request_search
-import server/scenarios { Reply, TestClient, anonymous, as_user, day, move_clock, wait }
+import server/scenarios { Reply, TestClient, anonymous, day, move_clock }
 import server/test_db
 import server/two_worlds
 import ./scenes/helpers {
   add_client, add_contract, add_freelancer, admin, admin_token, ann_with, ann_with_hours_left,
   ann_with_three_clients, as_client, change_terms, charges, column, correct, fields, flag, log,
-  log_monthly, post_contract, post_entry, post_trial, put_change, with_token,
+  log_monthly, post_entry, post_trial, put_change, with_token,
 }
 import ./scenes/samples {
   Amount, Rounding, Terms, half_rate, hourly, in_steps_of, last_four, monthly, project, raised,
@@ -22,433 +22,19 @@ import ./scenes/samples {
 
 with scenarios
 
-// The test database accepts any client, so its password is empty.
-with Keys, KeyChecks =
-  FakeKeys.with_keys([("DATABASE_URL", "".bytes), ("ADMIN_TOKEN", admin_token.bytes)])
-
-fn with_server(scene: fn()) { test_db.run(main, database.Migrations.steps, scene) }
-
-fn with_write_limit(per_day: Int, scene: fn()) {
-  test_db.run(main, database.Migrations.steps, settings: ["WRITES_PER_DAY={per_day}"], scene)
+// `inserts` are rows that the database has before the server starts.
+pub fn run_server(settings: [Str] = [], inserts: [Sql] = [], scene: fn()) {
+  // The test database accepts any client, so its password is empty.
+  with Keys, KeyChecks =
+      FakeKeys.with_keys([("DATABASE_URL", "".bytes), ("ADMIN_TOKEN", admin_token.bytes)]) {
+    test_db.run(main, database.Migrations.steps, settings: settings, inserts: inserts, scene)
+  }
 }
 
-// ## Freelancers
+pub fn with_server(scene: fn()) { run_server(scene) }
 
-test "only the admin adds a freelancer, whose settings have to make sense" {
-  with_server(() => {
-    body = `{"name":"Ann","target_rate":80}`
-    expect anonymous().post("/freelancers", body).status() == 401
-    expect admin().post("/freelancers", body).status() == 201
-    for bad in [
-      `{"name":"Ann"}`,
-      `{"name":"Ann","target_rate":-1}`,
-      `{"name":"Ann","target_rate":80.001}`,
-      `{"name":"Ann","target_rate":80,"months_to_flag":0}`,
-      `{"name":"Ann","target_rate":80,"time_zone":"Mars/Olympus"}`,
-    ] {
-      expect admin().post("/freelancers", bad).status() == 400
-    }
-  })
-}
-
-test "a freelancer changes just the settings that she sends" {
-  with_server(() => {
-    (ann, bo) = (add_freelancer("ann"), add_freelancer("bo"))
-    expect ann.patch("/me", `{"target_rate":95.5,"time_zone":"Asia/Tokyo"}`).status() == 200
-    expect ann.patch("/me", `{"switch_minutes":-1}`).status() == 400
-    expect ann.get("/me").body
-      == `{"id":1,"name":"ann","target_rate":95.50,"switch_minutes":15,`
-        + `"months_to_flag":3,"time_zone":"Asia/Tokyo"}`
-    expect bo.get("/me").json_at("target_rate") == "100.00"
-    expect admin().get("/me").status() == 403
-  })
-}
-
-test "only the admin replaces a freelancer's token, which ends the last one" {
-  with_server(() => {
-    ann = add_freelancer("ann")
-    expect ann.post("/freelancers/1/token", "").status() == 403
-    expect admin().post("/freelancers/2/token", "").status() == 404
-    token = admin().post("/freelancers/1/token", "").text_at("token")
-    expect ann.get("/me").status() == 401
-    expect with_token("ann", token).get("/me").status() == 200
-  })
-}
-
-test "replacing a leaked token ends her clients' tokens too, and nobody else's" {
-  with_server(() => {
-    (ann, bo) = (add_freelancer("ann"), add_freelancer("bo"))
-    holders = [ann, bo, ann].map(me => as_client(me, add_client(me, "Acme")))
-    renewed = with_token("ann", admin().post("/freelancers/1/token", "").text_at("token"))
-    expect holders.map(client => client.get("/usage/2027-02").status()) == [401, 200, 401]
-    expect bo.get("/me").status() == 200
-    expect as_client(renewed, 1).get("/usage/2027-02").status() == 200
-  })
-}
-
-// Returns none if the thief is shut out. The library times out a request that's held back for more
-// than a few seconds, before any handler sees it.
-fn post_as_thief(thief: TestClient, path: Str, body: Str) -> Reply? {
-  reply = thief.post(path, body)
-  if reply.status() == 201 { return reply }
-  expect reply.status() == if thief.send_duration >= 10s { 503 } else { 401 }
-  none
-}
-
-// With no `client`, the thief adds one first.
-fn steal_token(thief: TestClient, client: Int?) -> TestClient? {
-  id = client else (try post_as_thief(thief, "/clients", `{"name":"Mine"}`)).int_at("id")
-  issued = try post_as_thief(thief, "/clients/{id}/token", `{}`)
-  with_token("thief", issued.text_at("token"))
-}
-
-test "no token outlives a replacement, however a thief's requests race with it" {
-  // A request is signed in as it begins, so a slow one can still be on its way afterwards.
-  delay = each(0s, 1s, 10s)
-  with_server(() => {
-    ann = ann_with(hourly)
-    (thief, acme) = (ann.with_slow_body(delay), as_client(ann, 1))
-    targets: List<Int?> = [1, add_client(ann, "Bolt"), none]
-    simulate(only: [], () => {
-      (stolen, replaced) = tasks.all(
-        () => tasks.map(targets, client => steal_token(thief, client)),
-        () => {
-          wait(delay / 2)
-          admin().post("/freelancers/1/token", "").status()
-        },
-      )
-
-      expect replaced == 201
-      for holder in [ann, acme] + stolen.filter_map(token => token) {
-        expect holder.get("/usage/2027-02").status() == 401
-      }
-    })
-  })
-}
-
-// ## Clients
-
-test "a freelancer adds, renames and deletes her own clients, and nobody else's" {
-  with_server(() => {
-    (ann, bo) = (add_freelancer("ann"), add_freelancer("bo"))
-    id = add_client(ann, "Acme")
-    expect ann.patch("/clients/{id}", `{"name":"Acme Ltd"}`).status() == 200
-    expect bo.patch("/clients/{id}", `{"name":"Mine"}`).status() == 404
-    expect bo.delete("/clients/{id}").status() == 404
-    expect bo.get("/clients").int_at("items.size") == 0
-    expect ann.get("/clients").text_at("items.0.name") == "Acme Ltd"
-    expect ann.delete("/clients/{id}").status() == 204
-    expect ann.get("/clients").int_at("items.size") == 0
-  })
-}
-
-// ## Contracts
-
-test "a contract of each kind is kept, and can be corrected or ended" {
-  with_server(() => {
-    ann = add_freelancer("ann")
-    acme = add_client(ann, "Acme")
-    for terms in [hourly, project, monthly] { _ = add_contract(ann, acme, terms) }
-    correct(ann, "/contracts/1", `{"rounding":{"increment_minutes":15},"terms":{"rate":125}}`)
-    correct(ann, "/contracts/1", `{"last_month":"2026-10"}`)
-
-    listed = ann.get("/clients/{acme}/contracts")
-    expect listed.json_at("items.0")
-      == `{"id":1,"client_id":1,"title":"Work",`
-        + `"terms":{"kind":"hourly","rate":125.00},"rounding":{"increment_minutes":15,"direction":"up"},`
-        + `"first_month":"2026-10","last_month":"2026-10","changes":[]}`
-    expect listed.text_at("items.1.terms.kind") == "fixed"
-    expect listed.int_at("items.2.terms.rollover_months") == 1
-  })
-}
-
-test "terms that make no sense are refused" {
-  with_server(() => {
-    ann = add_freelancer("ann")
-    acme = add_client(ann, "Acme")
-    for bad in [
-      Terms { kind: "barter" },
-      Terms { kind: "hourly", fee: 100 },
-      Terms { ..hourly, rate: 100_000_000.01 },
-    ] {
-      expect post_contract(ann, acme, bad).status() == 400
-    }
-
-    expect post_contract(ann, acme, hourly, "1999-12").status() == 400
-
-    id = add_contract(ann, acme, hourly)
-    expect ann.patch("/contracts/{id}", `{"last_month":"2026-09"}`).status() == 400
-    expect ann.patch("/contracts/{id}", `{"rounding":{"increment_minutes":0}}`).status() == 400
-  })
-}
-
-test "a contract's kind can't be changed" {
-  with_server(() => {
-    ann = ann_with(hourly)
-    clearing_the_rate: Text = `{"kind":"fixed","fee":900,"estimated_minutes":600,"rate":null}`
-    for terms in [json.encode(project), json.encode(monthly), clearing_the_rate] {
-      expect ann.patch("/contracts/1", `{"terms":` + terms + "}").status() == 400
-    }
-  })
-}
-
-test "neither a new contract nor a correction can set changes" {
-  with_server(() => {
-    ann = ann_with(hourly)
-    new =
-      `{"title":"Work","first_month":"2026-10","terms":{"kind":"hourly","rate":120},"changes":[]}`
-    expect ann.post("/clients/1/contracts", new).status() == 400
-    expect ann.patch("/contracts/1", `{"changes":[]}`).status() == 400
-  })
-}
-
-test "a client can't be deleted before their contracts" {
-  with_server(() => {
-    ann = add_freelancer("ann")
-    acme = add_client(ann, "Acme")
-    id = add_contract(ann, acme, hourly)
-    expect ann.delete("/clients/{acme}").text_at("code") == "in_use"
-    expect ann.delete("/contracts/{id}").status() == 204
-    expect ann.delete("/clients/{acme}").status() == 204
-  })
-}
-
-// ## Entries
-
-test "entries are listed in order of time, and can be corrected or deleted" {
-  with_server(() => {
-    ann = ann_with(hourly)
-    other = add_contract(ann, 1, project)
-    log(ann, 1, "2026-10-06 09:00", 30)
-    log(ann, 1, "2026-10-05 14:00", 45)
-    log(ann, other, "2026-10-05 09:00", 60)
-    correct(ann, "/entries/1", `{"start":"09:15","billable":false,"note":"A call"}`)
-    expect ann.get("/entries").json_at("items.2")
-      == `{"id":1,"contract_id":1,"day":"2026-10-06",`
-        + `"start":"09:15:00","minutes":30,"billable":false,"note":"A call"}`
-    expect ann.get("/entries?to=2026-10-05").int_at("items.size") == 2
-    expect ann.get("/entries?from=2026-10-06").int_at("items.size") == 1
-    expect ann.get("/entries?contract_id={other}").int_at("items.size") == 1
-    expect ann.get("/entries?after={ann.get("/entries?limit=1").text_at("next")}")
-        .int_at("items.0.id")
-      == 2
-
-    expect ann.delete("/contracts/{other}").text_at("code") == "in_use"
-    expect ann.delete("/entries/3").status() == 204
-    expect ann.delete("/contracts/{other}").status() == 204
-  })
-}
-
-test "a minute is logged once, within a day that has come" {
-  with_server(() => {
-    ann = ann_with(hourly)
-    log(ann, 1, "2026-10-05 09:00", 60)
-    log(ann, 1, "2026-10-05 10:00", 840)
-    expect post_entry(ann, 1, "2026-10-05 08:00", 61).text_at("code") == "overlap"
-    expect ann.patch("/entries/1", `{"minutes":61}`).text_at("code") == "overlap"
-    expect ann.patch("/entries/2", `{"minutes":841}`).status() == 400
-    expect post_entry(ann, 1, "2026-10-06 09:00:30", 1).status() == 400
-
-    expect post_entry(ann, 1, "2027-03-02 09:00", 60).text_at("code") == "in_future"
-    log(ann, 1, "2027-03-01 08:00", 60)
-    correct(ann, "/me", `{"time_zone":"Pacific/Honolulu"}`)  // It's still February there.
-    expect post_entry(ann, 1, "2027-03-01 07:00", 60).text_at("code") == "in_future"
-  })
-}
-
-test "only unbilled time can be outside a contract's months" {
-  with_server(() => {
-    ann = ann_with(hourly)
-    expect post_entry(ann, 1, "2026-09-30 09:00", 60).status() == 409
-    pitch = post_entry(ann, 1, "2026-09-30 09:00", 60, billable: false).int_at("id")
-    expect ann.patch("/entries/{pitch}", `{"billable":true}`).status() == 409
-
-    log(ann, 1, "2026-10-01 09:00", 60)
-    log(ann, 1, "2026-11-30 09:00", 60)
-    expect ann.patch("/contracts/1", `{"first_month":"2026-11"}`).status() == 409
-    expect ann.patch("/contracts/1", `{"last_month":"2026-10"}`).status() == 409
-    correct(ann, "/contracts/1", `{"last_month":"2026-11"}`)
-    expect post_entry(ann, 1, "2026-12-01 09:00", 60).status() == 409
-  })
-}
-
-test "of requests that race for the same minutes, or with the contract's end, only one wins" {
-  with_server(() => {
-    ann = ann_with(hourly)
-    simulate(only: [], () => {
-      replies = tasks.map_index(3, i => post_entry(ann, 1, "2026-10-05 09:0{i}", 60))
-      expect replies.map(reply => reply.status()).sorted() == [201, 409, 409]
-      expect replies.all(reply => reply.status() == 201 or reply.text_at("code") == "overlap")
-
-      outcome = tasks.all(
-        () => post_entry(ann, 1, "2026-11-05 09:00", 60).status(),
-        () => ann.patch("/contracts/1", `{"last_month":"2026-10"}`).status(),
-      )
-      expect outcome is (201, 409) | (409, 200)
-    })
-  })
-}
-
-test "a delete that races with a new entry or contract leaves neither without its parent" {
-  with_server(() => {
-    ann = ann_with(hourly)
-    bolt = add_client(ann, "Bolt")
-    simulate(only: [], () => {
-      entry = tasks.all(
-        () => post_entry(ann, 1, "2026-10-05 09:00", 60).status(),
-        () => ann.delete("/contracts/1").status(),
-      )
-      contract = tasks.all(
-        () => post_contract(ann, bolt, monthly).status(),
-        () => ann.delete("/clients/{bolt}").status(),
-      )
-      expect entry is (201, 409) | (404, 204) and contract is (201, 409) | (404, 204)
-
-      ranking = ann.get("/ranking?from=2026-10&to=2026-10")
-      expect ranking.int_at("overall.worked_minutes") == if entry.0 == 201 { 60 } else { 0 }
-      expect ranking.int_at("clients.size") == if contract.0 == 201 { 2 } else { 1 }
-    })
-  })
-}
-
-test "a retry gets the first reply, even if that was lost" {
-  with_server(() => {
-    ann = ann_with(hourly).with_header("idempotency-key", "k")
-    _ = simulate(only: [:lost_reply], () => post_entry(ann, 1, "2026-10-05 09:00", 60))
-    log(ann, 1, "2026-10-05 09:00", 60)
-    expect ann.get("/entries").int_at("items.size") == 1
-  })
-}
-
-test "a freelancer's writes are limited, so the replies kept for retries can't fill the database" {
-  with_write_limit(10, () => {
-    (ann, bo) = (ann_with(hourly), add_freelancer("bo"))
-    log(ann, 1, "2026-10-05 09:00", 60)
-    acme = as_client(ann, 1)  // That's her fourth write.
-
-    // These add no row of hers, and several come at once.
-    paths = ["/me", "/contracts/1", "/entries/1"]
-    statuses = tasks.map_index(12, i => {
-      ann.with_header("idempotency-key", "k{i}").patch(paths[i % 3], `{}`).status()
-    })
-
-    expect statuses.sorted() == List.filled(6, 200) + List.filled(6, 429)
-    expect test_db.rows("select key from acted_once").size == 6
-    expect post_entry(ann, 1, "2026-10-06 09:00", 60).status() == 429
-    expect ann.delete("/entries/1").status() == 429
-
-    // She and her client can still read, and nobody else is held up.
-    expect ann.get("/entries").int_at("items.size") == 1
-    expect acme.get("/usage/2026-10").status() == 200
-    correct(bo, "/me", `{"name":"Bo"}`)
-
-    wait(25h)
-    log(ann, 1, "2026-10-06 09:00", 60)
-  })
-}
-
-test "a client's token can be revoked at the limit of writes" {
-  with_write_limit(2, () => {
-    (ann, bo) = (add_freelancer("ann"), add_freelancer("bo"))
-    acme = as_client(ann, add_client(ann, "Acme"))
-    expect ann.post("/clients", `{"name":"Bolt"}`).status() == 429
-    expect [bo, acme, admin()].map(other => other.delete("/clients/1/token").status())
-      == [404, 403, 403]
-    expect acme.get("/usage/2026-10").status() == 200
-
-    expect ann.delete("/clients/1/token").status() == 204
-    expect acme.get("/usage/2026-10").status() == 401
-    expect ann.delete("/clients/2/token").status() == 404
-    expect ann.post("/clients/1/token", "").status() == 429
-    expect ann.delete("/clients/1").status() == 429
-  })
-}
-
-test "of many revocations at once past the limit, only the one that ends the token stores anything" {
-  with_write_limit(2, () => {
-    ann = add_freelancer("ann")
-    acme = as_client(ann, add_client(ann, "Acme"))
-    simulate(only: [], () => {
-      statuses = tasks.map_index(6, i => {
-        revoked = ann.with_header("idempotency-key", "k{i}").delete("/clients/1/token")
-        (revoked.status(), acme.get("/usage/2026-10").status())
-      })
-
-      expect statuses.all(pair => pair == (204, 401))
-    })
-
-    expect test_db.rows("select key from acted_once").size == 1
-  })
-}
-
-type OneOfTwo = Int where 1 <= it <= 2
-type Write = issue(OneOfTwo) | revoke(OneOfTwo) | rename(OneOfTwo)
-type Writes = List<Write> where it.size <= 12
-type Spare = Int where 0 <= it <= 4
-
-test "whatever she has written, she can shut out any client, and can't fill the database by it" (
-  spare: Spare,
-  writes: Writes,
-) {
-  set_time_limit(5m)
-  with_write_limit(4 + spare, () => {
-    ann = add_freelancer("ann")
-    var holders = ["Acme", "Bolt"].map(name => as_client(ann, add_client(ann, name)))
-    for at, write in writes {
-      me = ann.with_header("idempotency-key", "k{at}")
-      match write {
-        :issue(id) if at < spare => holders[id - 1] = as_client(me, id)
-        :issue(id) => expect me.post("/clients/{id}/token", "").status() == 429
-        :rename(id) => {
-          reply = me.patch("/clients/{id}", `{"name":"New"}`)
-          expect reply.status() == if at < spare { 200 } else { 429 }
-        }
-        :revoke(id) => {
-          expect me.delete("/clients/{id}/token").status() == 204
-          expect holders[id - 1].get("/usage/2026-10").status() == 401
-        }
-      }
-    }
-
-    // One for each write that she had left, and one for each token that was out already.
-    expect test_db.rows("select key from acted_once").size <= spare + 2
-  })
-}
-
-test "a late retry of a revocation leaves the client's next token alone" {
-  with_write_limit(each(5, 100), () => {
-    ann = ann_with(hourly)
-    retrying = ann.with_header("idempotency-key", "k")
-    _ = as_client(ann, 1)
-    expect retrying.delete("/clients/1/token").status() == 204
-    acme = as_client(ann, 1)
-    expect retrying.delete("/clients/1/token").status() == 204
-    expect acme.get("/usage/2026-10").status() == 200
-  })
-}
-
-test "an empty key doesn't make one revocation a retry of another" {
-  with_server(() => {
-    ann = ann_with(hourly)
-    for _ in 0..2 {
-      acme = as_client(ann, 1)
-      expect ann.with_header("idempotency-key", "").delete("/clients/1/token").status() == 204
-      expect acme.get("/usage/2026-10").status() == 401
-    }
-  })
-}
-
-test "a revocation's key only clashes with her own other revocations" {
-  with_server(() => {
-    (ann, bo) = (add_freelancer("ann"), add_freelancer("bo"))
-    holders = [ann, ann, bo].map(me => as_client(me, add_client(me, "Acme")))
-    (hers, his) = (ann.with_header("idempotency-key", "k"), bo.with_header("idempotency-key", "k"))
-    correct(hers, "/me", `{}`)
-    expect hers.delete("/clients/1/token").status() == 204
-    expect hers.delete("/clients/2/token").text_at("code") == "key_reused"
-    expect his.delete("/clients/3/token").status() == 204
-    expect holders.map(client => client.get("/usage/2026-10").status()) == [401, 200, 401]
-  })
+pub fn with_write_limit(per_day: Int, scene: fn()) {
+  run_server(settings: ["WRITES_PER_DAY={per_day}"], scene)
 }
 
 // ## Usage
@@ -1004,7 +590,7 @@ const saved_with_both_fields: Sql = """
   """
 
 test "a change that was saved with both fields of its rounding keeps them" {
-  test_db.run(main, database.Migrations.steps, inserts: [saved_with_both_fields], () => {
+  run_server(inserts: [saved_with_both_fields], () => {
     ann = with_token("ann", admin().post("/freelancers/1/token", "").text_at("token"))
     log(ann, 1, "2027-02-05 09:00", 40)
     expect charges(ann, ["2027-02"]) == "80.00"
@@ -1366,21 +952,6 @@ test "no reply or refusal tells a freelancer what another's rows hold" {
     expect bo.get("/ranking").json_at("overall.true_rate") == "120.00"
     expect [1, 2].map(id => put_change(bo, "2026-11", half_rate, contract: id).status())
       == [404, 200]
-  })
-}
-
-test "a client's token isn't a freelancer's, and stops working when it's replaced or revoked" {
-  with_server(() => {
-    ann = ann_with(hourly)
-    first = as_client(ann, 1)
-    expect first.get("/me").status() == 403 and first.get("/entries").status() == 403
-    expect ann.get("/usage/2026-10").status() == 403
-
-    second = as_client(ann, 1)
-    expect first.get("/usage/2026-10").status() == 401
-    expect second.get("/usage/2026-10").status() == 200
-    expect ann.delete("/clients/1/token").status() == 204
-    expect second.get("/usage/2026-10").status() == 401
   })
 }
 
