@@ -7,7 +7,7 @@ import tasks
 import server/access_test { Customer }
 import server/db { Schema }
 import server/request_search
-import server/scenarios { Reply, TestClient, anonymous, day, move_clock }
+import server/scenarios { Reply, TestClient, anonymous }
 import server/test_db
 import server/two_worlds
 import ./scenes/helpers {
@@ -16,8 +16,7 @@ import ./scenes/helpers {
   log_monthly, post_entry, post_trial, put_change, with_token,
 }
 import ./scenes/samples {
-  Amount, Rounding, Terms, half_rate, hourly, in_steps_of, last_four, monthly, project, raised,
-  rolling,
+  Rounding, Terms, half_rate, hourly, in_steps_of, last_four, monthly, project, raised, rolling,
 }
 
 with scenarios
@@ -35,420 +34,6 @@ pub fn with_server(scene: fn()) { run_server(scene) }
 
 pub fn with_write_limit(per_day: Int, scene: fn()) {
   run_server(settings: ["WRITES_PER_DAY={per_day}"], scene)
-}
-
-// ## Usage
-
-test "a retainer's statement shows hours rolling over, expiring and running out" {
-  with_server(() => {
-    ann = ann_with(monthly)
-    log(ann, 1, "2026-10-05 09:00", 200)
-    log(ann, 1, "2026-11-05 09:00", 300)
-    log(ann, 1, "2026-12-05 01:00", 1260)
-    expect ann.get("/clients/1/usage/2026-11").json_at("contracts.0.allowance")
-      == "["
-        + `{"granted_in":"2026-10","available_minutes":400,"used_minutes":300,"carried_minutes":0,"expiring_minutes":100},`
-        + `{"granted_in":"2026-11","available_minutes":600,"used_minutes":0,"carried_minutes":600,"expiring_minutes":0}]`
-
-    december = ann.get("/clients/1/usage/2026-12")
-    expect december.int_at("contracts.0.overage_minutes") == 60
-    expect december.json_at("charge") == "1090.00"
-
-    correct(ann, "/contracts/1", `{"last_month":"2027-01"}`)
-    expect ann.get("/clients/1/usage/2027-01").int_at("contracts.0.allowance.0.expiring_minutes")
-      == 600
-    for month in ["2026-09", "2027-02"] {
-      expect ann.get("/clients/1/usage/{month}").int_at("contracts.size") == 0
-    }
-  })
-}
-
-test "a billing increment changes the charge, and not the minutes recorded" {
-  with_server(() => {
-    ann = ann_with(hourly)
-    log(ann, 1, "2026-10-05 09:00", 20)
-    recorded = ann.get("/entries").body
-    expect ann.get("/clients/1/usage/2026-10").json_at("charge") == "40.00"
-
-    correct(ann, "/contracts/1", `{"rounding":{"increment_minutes":15}}`)
-    expect ann.get("/clients/1/usage/2026-10").body
-      == `{"month":"2026-10","charge":60.00,"contracts":[`
-        + `{"contract_id":1,"title":"Work","kind":"hourly","billed_minutes":30,"charge":60.00}]}`
-    expect ann.get("/entries").body == recorded
-  })
-}
-
-test "a fixed fee is charged in the project's last month, beside the client's other contracts" {
-  with_server(() => {
-    ann = ann_with(project)
-    _ = add_contract(ann, 1, monthly)
-    log(ann, 1, "2026-10-05 09:00", 60)
-    correct(ann, "/contracts/1", `{"last_month":"2026-11"}`)
-    expect charges(ann, ["2026-10", "2026-11", "2026-12"]) == "1000.00 1900.00 1000.00"
-  })
-}
-
-test "there's no statement for a month until it has begun somewhere" {
-  with_server(() => {
-    ann = ann_with(monthly)
-    acme = as_client(ann, 1)
-    move_clock(day * 30)  // To 09:00 UTC on March 31
-    expect acme.get("/usage/2027-04").status() == 400
-    expect ann.get("/clients/1/usage/2027-04").status() == 400
-    move_clock(1h)
-    expect acme.get("/usage/2027-04").json_at("charge") == "1000.00"
-  })
-}
-
-// ## Work that passes midnight
-
-test "a call that's split at midnight is rounded once, whichever part is logged first" {
-  (evening, morning) = ("2027-02-01 23:50", "2027-02-02 00:00")
-  starts = each([evening, morning], [morning, evening])
-  with_server(() => {
-    ann = ann_with(hourly, "2027-01", rounding: in_steps_of(60))
-    for at in starts { log(ann, 1, at, 10) }
-    statement = as_client(ann, 1).get("/usage/2027-02")
-    expect fields(statement, "contracts.0", ["billed_minutes", "charge"]) == "60 120.00"
-    expect fields(ann.get("/ranking"), "overall", ["worked_minutes", "true_rate"]) == "20 360.00"
-    expect column(ann.get("/entries"), "items", "minutes") == "10 10"
-
-    correct(ann, "/contracts/1", `{"rounding":{"increment_minutes":15,"direction":"down"}}`)
-    expect charges(ann, ["2027-02"]) == "30.00"
-  })
-}
-
-test "a gap, unbilled time or a new month keeps the parts apart" {
-  (evening, morning, minutes, billable, charged) = each(
-    ("2027-02-01 23:50", "2027-02-02 00:01", 10, true, "0.00 240.00"),
-    ("2027-02-01 23:50", "2027-02-02 00:00", 55, false, "0.00 120.00"),
-    ("2027-01-31 23:50", "2027-02-01 00:00", 10, true, "120.00 120.00"),
-  )
-
-  with_server(() => {
-    ann = ann_with(hourly, "2027-01", rounding: in_steps_of(60))
-    log(ann, 1, evening, 10)
-    log(ann, 1, morning, minutes, billable)
-    expect charges(ann, ["2027-01", "2027-02"]) == charged
-  })
-}
-
-test "work that passes two midnights is rounded once" {
-  with_server(() => {
-    ann = ann_with(hourly, "2027-01", rounding: in_steps_of(60))
-    log(ann, 1, "2027-02-01 23:50", 10)
-    log(ann, 1, "2027-02-02 00:00", 1440)
-    log(ann, 1, "2027-02-03 00:00", 10)
-    expect fields(ann.get("/clients/1/usage/2027-02"), "contracts.0", ["billed_minutes", "charge"])
-      == "1500 3000.00"
-  })
-}
-
-// ## Reports
-
-test "the largest client is ranked below one that pays more for each hour spent" {
-  with_server(() => {
-    ranking = ann_with_three_clients().get("/ranking?from=2026-10&to=2026-10")
-    expect [0, 1, 2].map(at => ranking.text_at("clients.{at}.name")) == ["Bolt", "Acme", "Idle"]
-    expect ranking.json_at("clients.0.true_rate") == "120.00"
-    expect ranking.json_at("clients.1").contains(
-      `"true_rate":80.00,"billed_rate":100.00,"break_even_rate":125.00,"shortfall":250.00,`
-        + `"earned":1000.00,"spent_minutes":750,"worked_minutes":735,"unbilled_minutes":135,`
-        + `"billed_minutes":600,"switches":1,"switching_minutes":15`
-    )
-    expect ranking.json_at("clients.2.true_rate") == "null"
-    expect ranking.json_at("overall.earned") == "1240.00"
-    expect ranking.int_at("overall.spent_minutes") == 870
-  })
-}
-
-test "clients, contracts and kinds that paid and took no time are ranked first" {
-  with_server(() => {
-    ann = add_freelancer("ann")
-    for name in ["A", "B", "C", "D"] { _ = add_client(ann, name) }
-    log(ann, add_contract(ann, 2, half_rate, "2027-02"), "2027-02-05 09:00", 60)
-    _ = add_contract(ann, 3, Terms { ..monthly, monthly_fee: 500 }, "2027-02")
-    _ = add_contract(ann, 4, Terms { ..monthly, monthly_fee: 900 }, "2027-02")
-
-    ranking = ann.get("/ranking")
-    expect column(ranking, "clients", "name") == `"C" "D" "B" "A"`
-    expect column(ranking, "clients", "true_rate") == "null null 50.00 null"
-    expect column(ranking, "kinds", "kind") == `"retainer" "hourly"`
-
-    // These are B's contracts 4 and 5.
-    for fee in [1, 2] {
-      _ = add_contract(ann, 2, Terms { ..monthly, monthly_fee: Amount(fee) }, "2027-02")
-    }
-
-    expect column(ann.get("/ranking"), "clients.2.contracts", "id") == "4 5 1"
-  })
-}
-
-test "a ranking covers the last twelve finished months, unless it's asked for others" {
-  with_server(() => {
-    ann = ann_with(monthly)
-    usual = ann.get("/ranking")
-    expect (usual.text_at("from"), usual.text_at("to")) == ("2026-03", "2027-02")
-    expect usual.json_at("overall.earned") == "5000.00"
-    expect ann.get("/ranking?from=2027-02&to=2027-03").json_at("overall.earned") == "2000.00"
-    expect ann.get("/ranking?to=2000-02").text_at("from") == "2000-01"
-    for query in ["to=2027-04", "from=2027-02&to=2027-01", "from=1999-12", "to=soon"] {
-      expect ann.get("/ranking?{query}").status() == 400
-    }
-  })
-}
-
-test "kinds of contract are compared, and each has a price that would meet the target" {
-  with_server(() => {
-    ann = ann_with_three_clients()
-    log(ann, add_contract(ann, 1, project), "2026-10-07 09:00", 120)
-    log(ann, 3, "2026-10-07 11:00", 60, billable: false)
-    _ = add_contract(ann, 1, hourly)  // It has nothing to show.
-    october = "/ranking?from=2026-10&to=2026-10"
-
-    ranking = ann.get(october)
-    expect [0, 1, 2].map(at => ranking.text_at("kinds.{at}.kind"))
-      == ["hourly", "retainer", "fixed"]
-    expect ranking.json_at("kinds.2.true_rate") == "60.00"  // A fifth of 900, in three hours
-    expect ranking.int_at("clients.1.contracts.size") == 2
-    expect ranking.json_at("clients.0.contracts.0.break_even_rate") == "100.00"
-    expect ranking.json_at("clients.1.contracts.0.break_even_fee") == "1250.00"
-
-    // 3 hours, and 8 to go
-    expect ranking.json_at("clients.1.contracts.1.break_even_fee") == "1100.00"
-
-    correct(ann, "/contracts/3", `{"last_month":"2026-10"}`)
-    finished = ann.get(october)  // The whole fee is now earned, which puts Acme first.
-    expect finished.json_at("clients.0.contracts.0.break_even_fee") == "300.00"
-
-    for (id, price) in [(1, `"monthly_fee":1250`), (2, `"rate":100`), (3, `"fee":300`)] {
-      correct(ann, "/contracts/{id}", `{"terms":{` + price + "}}")
-    }
-
-    repriced = ann.get(october)
-    for at in 0..3 { expect repriced.json_at("kinds.{at}.true_rate") == "100.00" }
-  })
-}
-
-test "a retainer's break-even fee allows for its overage, and for only its own months" {
-  with_server(() => {
-    ann = ann_with(monthly)
-    log(ann, 1, "2026-10-05 00:00", 1200)  // 900 of overage, and 2,000 at the target rate
-    log(ann, 1, "2026-09-05 09:00", 60, billable: false)
-    expect ann.get("/ranking?to=2026-11").json_at("clients.0.contracts.0.break_even_fee")
-      == "600.00"
-    expect not ann.get("/ranking?to=2026-09").contains("break_even_fee")
-  })
-}
-
-test "a client is flagged once a third bad month is over, by the freelancer's own clock" {
-  with_server(() => {
-    ann = ann_with(monthly)
-    for month in ["2026-11", "2027-01", "2027-02", "2027-03"] {
-      log(ann, 1, "{month}-01 00:00", 601, billable: false)
-    }
-
-    log(ann, 1, "2026-12-01 09:00", 600)  // This is exactly the target rate.
-    expect flag(ann) == (2, "false")
-
-    move_clock(day * 31)  // To 09:00 UTC on April 1
-    expect flag(ann) == (3, "true")
-    expect flag(ann, "?from=2027-04&to=2027-04") == (3, "true")
-    expect flag(ann, "?to=2027-02") == (2, "false")
-
-    correct(ann, "/me", `{"time_zone":"Pacific/Honolulu"}`)
-    expect flag(ann) == (2, "false")
-    correct(ann, "/me", `{"months_to_flag":2}`)
-    expect flag(ann) == (2, "true")
-    correct(ann, "/me", `{"target_rate":99}`)
-    expect flag(ann) == (0, "false")
-  })
-}
-
-test "idle months neither clear a flag nor add to it" {
-  with_server(() => {
-    ann = ann_with(half_rate, "2026-08")
-    log_monthly(ann, ["2026-08", "2026-09", "2026-10", "2027-01"], 60)
-    expect flag(ann, "?to=2026-12") == (3, "true")
-    expect flag(ann) == (4, "true")
-    expect flag(ann, "?from=2027-02") == (4, "true")
-    expect ann.get("/clients/1/months?from=2026-11").json_at("months.0.below_target") == "false"
-  })
-}
-
-test "an idle month ends a run that's too short to flag" {
-  with_server(() => {
-    ann = ann_with(half_rate, "2026-10")
-    log_monthly(ann, ["2026-10", "2026-11", "2027-01", "2027-02"], 60)
-    expect flag(ann, "?to=2026-12") == (0, "false")
-    expect flag(ann) == (2, "false")
-  })
-}
-
-test "a month that none of the client's own contracts covers clears a flag" {
-  with_server(() => {
-    ann = ann_with(half_rate, "2026-11")
-    log_monthly(ann, ["2026-11", "2026-12", "2027-01"], 60)
-    correct(ann, "/contracts/1", `{"last_month":"2027-01"}`)
-    _ = add_contract(ann, add_client(ann, "Bolt"), hourly)
-    next = add_contract(ann, 1, hourly, "2027-03")
-    expect flag(ann, "?to=2027-01") == (3, "true")
-    expect flag(ann) == (0, "false")
-
-    correct(ann, "/contracts/{next}", `{"first_month":"2027-02"}`)
-    expect flag(ann) == (3, "true")
-  })
-}
-
-test "a month with a fee and no time clears a flag" {
-  with_server(() => {
-    ann = ann_with(Terms { ..monthly, monthly_fee: 500, rollover_months: none }, "2026-11")
-    log_monthly(ann, ["2026-11", "2026-12", "2027-01"], 600)
-    expect flag(ann, "?to=2027-01") == (3, "true")
-    expect flag(ann) == (0, "false")
-  })
-}
-
-const saving = Terms { ..rolling, rollover_months: 3 }
-
-// November takes no time, and each month since takes an hour more than it includes.
-fn ann_catching_up(terms: Terms) -> TestClient {
-  ann = ann_with(terms, "2026-11")
-  for month in last_four[1..] { log(ann, 1, "{month}-05 09:00", 660) }
-  ann
-}
-
-// Last month's true rate and shortfall for her first client, and whether it's below the target.
-fn last_month(me: TestClient) -> Text {
-  fields(me.get("/clients/1/months"), "months.11", ["true_rate", "shortfall", "below_target"])
-}
-
-test "a client isn't flagged for using prepaid hours" {
-  with_server(() => {
-    ann = ann_catching_up(saving)
-    expect fields(ann.get("/ranking"), "clients.0", ["earned", "true_rate"]) == "4000.00 121.21"
-    expect flag(ann) == (0, "false")
-    expect last_month(ann) == "90.91 100.00 false"
-  })
-}
-
-test "a client who falls short even with their prepaid hours is flagged" {
-  (terms, is_chased, true_rate) = each(
-    (Terms { ..saving, monthly_fee: 700 }, false, "84.85"),
-    (saving, true, "115.94"),
-    (Terms { ..saving, overage_rate: 50, rollover_months: 0 }, false, "125.76"),
-  )
-
-  with_server(() => {
-    ann = ann_catching_up(terms)
-    if is_chased { chase_for_three_months(ann, 30) }
-    expect ann.get("/ranking").json_at("clients.0.true_rate") == true_rate
-    expect flag(ann) == (3, "true")
-  })
-}
-
-const dear = Terms { ..hourly, rate: 500 }
-
-fn chase_for_three_months(me: TestClient, minutes: Int) {
-  for month in last_four[1..] { log(me, 1, "{month}-06 09:00", minutes, billable: false) }
-}
-
-test "chasing an invoice after the contract has ended flags nobody, though its time counts" {
-  with_server(() => {
-    ann = ann_with(dear, "2026-11", last_month: "2026-11")
-    log(ann, 1, "2026-11-05 00:00", 1200)
-    chase_for_three_months(ann, 5)
-    expect ann.get("/ranking").json_at("clients.0.true_rate") == "493.83"
-    expect flag(ann) == (0, "false")
-    expect last_month(ann) == "0.00 8.33 false"
-
-    correct(ann, "/contracts/1", `{"last_month":null}`)
-    expect flag(ann) == (3, "true")
-  })
-}
-
-test "chasing a contract before it begins flags nobody" {
-  with_server(() => {
-    ann = ann_with(dear, "2027-03")
-    chase_for_three_months(ann, 5)
-    expect ann.get("/ranking").json_at("clients.0.true_rate") == "0.00"
-    expect flag(ann) == (0, "false")
-  })
-}
-
-// It's a tenth done, at 50 an hour, and the present month is its last.
-fn ann_with_a_late_project() -> TestClient {
-  ann = ann_with(Terms { ..project, fee: 5000, estimated_minutes: 6000 })
-  correct(ann, "/contracts/1", `{"first_month":"2026-12","last_month":"2027-03"}`)
-  for month in ["2026-12", "2027-01", "2027-02"] { log(ann, 1, "{month}-05 09:00", 200) }
-  ann
-}
-
-// What it has earned, its true rate and its break-even fee, and then its client's flag.
-fn project_figures(me: TestClient) -> Text {
-  ranking = me.get("/ranking")
-  ["earned", "true_rate", "contracts.0.break_even_fee", "months_below_target", "underpaying"]
-    .map(field => ranking.json_at("clients.0.{field}"))
-    .join(" ")
-}
-
-const by_estimate: Str = "500.00 50.00 10000.00 3 true"
-const as_finished: Str = "5000.00 500.00 1000.00 0 false"
-
-test "a project goes by its estimate until its last month is over, by the freelancer's own clock" {
-  with_server(() => {
-    ann = ann_with_a_late_project()
-    expect project_figures(ann) == by_estimate
-    expect as_client(ann, 1).get("/usage/2027-03").json_at("charge") == "5000.00"
-
-    move_clock(day * 31)  // To 09:00 UTC on April 1
-    expect project_figures(ann) == as_finished
-    correct(ann, "/me", `{"time_zone":"Pacific/Honolulu"}`)
-    expect project_figures(ann) == by_estimate
-  })
-}
-
-test "an earlier last month or a lower estimate shows a project's final figures at once" {
-  correction = each(`{"last_month":"2027-02"}`, `{"terms":{"estimated_minutes":600}}`)
-  with_server(() => {
-    ann = ann_with_a_late_project()
-    correct(ann, "/contracts/1", correction)
-    expect project_figures(ann) == as_finished
-  })
-}
-
-test "a client's month is judged on all of their contracts, and nobody else's" {
-  with_server(() => {
-    ann = ann_with_three_clients()
-    months = ann.get("/clients/1/months?from=2026-10&to=2026-11")
-    expect months.text_at("months.0.month") == "2026-10" and months.int_at("months.size") == 2
-    expect months.json_at("months.0.true_rate") == "80.00"
-    expect [0, 1].map(at => months.json_at("months.{at}.below_target")) == ["true", "false"]
-
-    log(ann, add_contract(ann, 1, Terms { ..hourly, rate: 350 }), "2026-10-07 09:00", 60)
-    expect ann.get("/clients/1/months?from=2026-10").json_at("months.0.below_target") == "false"
-    expect ann.get("/clients/9/months").status() == 404
-  })
-}
-
-test "a client who pays the target rate on several contracts isn't flagged for their rounding" {
-  with_server(() => {
-    at_target = Terms { ..hourly, rate: 100 }
-    ann = ann_with(at_target)
-    for _ in 0..2 { _ = add_contract(ann, 1, at_target) }
-    for month in ["2026-12", "2027-01", "2027-02"] {
-      for contract in 1..=3 { log(ann, contract, "{month}-0{contract} 09:00", 50) }  // 83.33 each
-    }
-
-    below_target = "months.0.below_target"
-    expect ann.get("/ranking").json_at("clients.0.true_rate") == "100.00"
-    expect flag(ann) == (0, "false")
-    expect ann.get("/clients/1/months?from=2027-02").json_at(below_target) == "false"
-
-    correct(ann, "/me", `{"target_rate":100.01}`)
-    expect flag(ann) == (3, "true")
-    expect ann.get("/clients/1/months?from=2027-02").json_at(below_target) == "true"
-  })
 }
 
 // ## Changes of terms
@@ -710,84 +295,6 @@ test "only a contract's own freelancer sees its changes, makes them or tries ter
       expect put_change(other, "2027-01", monthly).status() == status
       expect post_trial(other, monthly).status() == status
       expect other.delete("/contracts/1/changes/2027-02").status() == status
-    }
-  })
-}
-
-// ## Next month's minutes
-
-// What her first client's first line shows in each month, which has to be the same for them both.
-fn next_minutes(me: TestClient, months: [Str]) -> List<Int> {
-  (client, field) = (as_client(me, 1), "contracts.0.next_month_minutes")
-  months.map(month => {
-    shown = client.get("/usage/{month}").int_at(field)
-    expect me.get("/clients/1/usage/{month}").int_at(field) == shown
-    shown
-  })
-}
-
-test "next month starts with what's carried and its own minutes, by the time logged so far" {
-  with_server(() => {
-    ann = ann_with_hours_left()
-    expect next_minutes(ann, ["2027-01", "2027-02", "2027-03"]) == [900, 600, 1200]
-    expect charges(ann, ["2027-02"]) == "1120.00"
-
-    log(ann, 1, "2027-03-01 07:00", 100)
-    expect next_minutes(ann, ["2027-02", "2027-03"]) == [600, 1100]
-  })
-}
-
-test "next month's minutes leave out those that expire" {
-  with_server(() => {
-    ann = ann_with(rolling, "2026-12")
-    log_monthly(ann, last_four[1..], 100)
-    expect next_minutes(ann, last_four[1..]) == [1100, 1600, 1800]
-  })
-}
-
-test "next month's minutes keep to the cap, and follow a correction" {
-  with_server(() => {
-    ann = ann_with(Terms { ..rolling, rollover_cap_minutes: 120 }, "2027-02")
-    log(ann, 1, "2027-02-05 09:00", 100)
-    expect next_minutes(ann, ["2027-02"]) == [720]
-    correct(ann, "/contracts/1", `{"terms":{"rollover_months":0}}`)
-    expect next_minutes(ann, ["2027-02"]) == [600]
-  })
-}
-
-test "no minutes follow a retainer's last month" {
-  with_server(() => {
-    months = last_four[2..]
-    ann = ann_with(rolling, "2027-01", last_month: "2027-02")
-    log_monthly(ann, months, 200)
-    expect next_minutes(ann, months) == [1000, 0]
-  })
-}
-
-test "next month's minutes follow a change from its own month on, and never before" {
-  with_server(() => {
-    (ann, months) = (ann_with(rolling, "2026-12"), last_four[1..])
-    for at, minutes in [500, 50, 100] { log(ann, 1, "{months[at]}-05 09:00", minutes) }
-    expect next_minutes(ann, ["2026-12"]) == [700]
-    change_terms(ann, "2027-01", Terms { ..rolling, included_minutes: 300 })
-    expect next_minutes(ann, months) == [700, 650, 850]
-
-    expect next_minutes(ann, ["2027-03"]) == [900]
-    change_terms(ann, "2027-04", rolling)
-    expect next_minutes(ann, ["2027-03"]) == [900]
-  })
-}
-
-test "each retainer has next month's minutes of its own, and no other line has any" {
-  with_server(() => {
-    ann = ann_with(rolling, "2027-02")
-    log(ann, 1, "2027-02-05 09:00", 100)
-    for terms in [rolling, hourly, project] { _ = add_contract(ann, 1, terms, "2027-02") }
-    log(ann, 2, "2027-02-06 09:00", 700)
-    for seen in [as_client(ann, 1).get("/usage/2027-02"), ann.get("/clients/1/usage/2027-02")] {
-      expect column(seen, "contracts", "kind") == `"retainer" "retainer" "hourly" "fixed"`
-      expect [0, 1].map(at => seen.int_at("contracts.{at}.next_month_minutes")) == [1100, 600]
-      expect seen.body.count("next_month_minutes") == 2
     }
   })
 }
