@@ -4,9 +4,10 @@ import server/scenarios { wait }
 import server/test_db
 import ../main { with_server, with_write_limit }
 import ./helpers {
-  add_client, add_freelancer, admin, ann_with, as_client, correct, log, post_entry,
+  add_client, add_freelancer, admin, ann_with, as_client, change_terms, correct, log, post_entry,
+  post_trial, put_change,
 }
-import ./samples { hourly }
+import ./samples { half_rate, hourly }
 
 with scenarios
 
@@ -43,6 +44,16 @@ test "a freelancer's writes are limited, so the replies kept for retries can't f
 
     wait(25h)
     log(ann, 1, "2026-10-06 09:00", 60)
+  })
+}
+
+test "a change counts as a write, and a trial doesn't" {
+  with_write_limit(3, () => {
+    ann = ann_with(hourly)
+    expect post_trial(ann, half_rate).status() == 200
+    change_terms(ann, "2027-02", half_rate)
+    expect put_change(ann, "2027-01", half_rate).status() == 429
+    expect post_trial(ann, half_rate).status() == 200
   })
 }
 
