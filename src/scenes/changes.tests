@@ -162,6 +162,17 @@ test "a change or a trial with only a direction keeps the increment, and follows
   })
 }
 
+test "a change with an empty rounding is listed with it, and keeps both fields as they were" {
+  with_server(() => {
+    down = Rounding { increment_minutes: 30, direction: "down" }
+    ann = ann_with(hourly, "2026-09", rounding: down)
+    log(ann, 1, "2026-10-05 09:00", 40)
+    change_terms(ann, "2026-10", Terms { ..hourly, rate: 150 }, Rounding {})
+    expect ann.get("/contracts/1").json_at("changes.0.rounding") == `{}`
+    expect charges(ann, ["2026-10"]) == "75.00"
+  })
+}
+
 const saved_with_both_fields: Sql = """
   insert into freelancer values (1, 'Ann', 100, 15, 3, 'UTC', 'lost');
   insert into client values (1, 1, 'Acme');

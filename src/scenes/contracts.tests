@@ -2,7 +2,9 @@
 import json
 import server/scenarios
 import ../main { with_server }
-import ./helpers { add_client, add_contract, add_freelancer, ann_with, correct, post_contract }
+import ./helpers {
+  add_client, add_contract, add_freelancer, ann_with, as_client, correct, post_contract,
+}
 import ./samples { Terms, hourly, monthly, project }
 
 with scenarios
@@ -73,5 +75,23 @@ test "a client can't be deleted before their contracts" {
     expect ann.delete("/clients/{acme}").text_at("code") == "in_use"
     expect ann.delete("/contracts/{id}").status() == 204
     expect ann.delete("/clients/{acme}").status() == 204
+  })
+}
+
+test "deleting a retainer erases its fees, and deleting its client ends their token" {
+  with_server(() => {
+    ann = ann_with(Terms { ..monthly, monthly_fee: 1200, overage_rate: 120 }, "2026-09")
+    october = "/ranking?from=2026-10&to=2026-10"
+    expect ann.get(october).json_at("overall.earned") == "1200.00"
+    expect ann.get("{october}&colour=red").body == ann.get(october).body
+
+    expect ann.delete("/contracts/1").status() == 204
+    expect ann.get(october).json_at("overall.earned") == "0.00"
+    expect ann.get("/clients/1/usage/2026-10").int_at("contracts.size") == 0
+
+    acme = as_client(ann, 1)
+    expect acme.get("/usage/2026-10").status() == 200
+    expect ann.delete("/clients/1").status() == 204
+    expect acme.get("/usage/2026-10").status() == 401
   })
 }

@@ -159,6 +159,17 @@ test "a client who falls short even with their prepaid hours is flagged" {
   })
 }
 
+test "one contract's prepaid minutes make up for another's unbilled time, as far as they go" {
+  (unbilled, judged) = each((132, "120.00 false"), (133, "121.66 true"))
+  with_server(() => {
+    ann = ann_with(Terms { ..monthly, monthly_fee: 1200, overage_rate: 120 }, "2026-09")
+    log(ann, 1, "2026-10-01 09:00", 660)
+    log(ann, add_contract(ann, 1, hourly, "2026-09"), "2026-10-02 09:00", unbilled, billable: false)
+    months = ann.get("/clients/1/months?from=2026-10&to=2026-10")
+    expect fields(months, "months.0", ["shortfall", "below_target"]) == judged
+  })
+}
+
 // ## Months with no contract
 
 const dear = Terms { ..hourly, rate: 500 }

@@ -116,6 +116,34 @@ test "work that passes two midnights is rounded once" {
   })
 }
 
+test "parts are rounded together only on one contract, and only where they meet at midnight" {
+  with_server(() => {
+    ann = ann_with(hourly, "2026-09", rounding: in_steps_of(60))
+    other = add_contract(ann, 1, hourly, "2026-09", rounding: in_steps_of(60))
+    log(ann, 1, "2026-10-01 23:50", 10)
+    log(ann, other, "2026-10-02 00:00", 10)
+    expect charges(ann, ["2026-10"]) == "240.00"
+
+    correct(ann, "/entries/2", `{"contract_id":1}`)
+    expect charges(ann, ["2026-10"]) == "120.00"
+
+    log(ann, 1, "2026-10-02 00:10", 10)
+    expect charges(ann, ["2026-10"]) == "240.00"
+  })
+}
+
+test "a whole month without a break is rounded once, and a day off splits it in two" {
+  with_server(() => {
+    ann = ann_with(hourly, "2026-09", rounding: in_steps_of(1000))
+    for date in 1..=31 { log(ann, 1, "2026-10-{date.zero_pad(2)} 00:00", 1440) }
+    (october, names) = ("/clients/1/usage/2026-10", ["billed_minutes", "charge"])
+    expect fields(ann.get(october), "contracts.0", names) == "45000 90000.00"
+
+    expect ann.delete("/entries/16").status() == 204
+    expect fields(ann.get(october), "contracts.0", names) == "44000 88000.00"
+  })
+}
+
 // ## Next month's minutes
 
 // What her first client's first line shows in each month, which has to be the same for them both.

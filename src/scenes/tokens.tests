@@ -100,6 +100,24 @@ test "a late retry of a revocation leaves the client's next token alone" {
   })
 }
 
+test "issuing a token runs again on a retry, and so does a revocation that found none" {
+  with_server(() => {
+    ann = add_freelancer("ann")
+    id = add_client(ann, "Acme")
+    revoking = ann.with_header("idempotency-key", "r")
+    issuing = ann.with_header("idempotency-key", "t")
+    expect revoking.delete("/clients/{id}/token").status() == 204
+
+    first = as_client(issuing, id)
+    second = as_client(issuing, id)
+    expect first.headers != second.headers
+    expect [first, second].map(client => client.get("/usage/2026-10").status()) == [401, 200]
+
+    expect revoking.delete("/clients/{id}/token").status() == 204
+    expect second.get("/usage/2026-10").status() == 401
+  })
+}
+
 test "an empty key doesn't make one revocation a retry of another" {
   with_server(() => {
     ann = ann_with(hourly)

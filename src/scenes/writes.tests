@@ -20,6 +20,30 @@ test "a retry gets the first reply, even if that was lost" {
   })
 }
 
+test "a retry of adding a freelancer is refused, without her id or her token" {
+  with_server(() => {
+    retrying = admin().with_header("idempotency-key", "k")
+    body = `{"name":"Ann","target_rate":100}`
+    first = retrying.post("/freelancers", body)
+    second = retrying.post("/freelancers", body)
+    expect (first.status(), second.status()) == (201, 409)
+    expect not second.body.contains(`"id":`) and not second.body.contains(`"token":`)
+    expect not second.contains(first.text_at("token"))
+  })
+}
+
+test "at the limit of writes, even a retry of a saved one is refused" {
+  with_write_limit(2, () => {
+    ann = add_freelancer("ann")
+    for (key, status) in [("a", 201), ("b", 201), ("a", 429)] {
+      reply = ann.with_header("idempotency-key", key).post("/clients", `{"name":"Acme"}`)
+      expect reply.status() == status
+    }
+
+    expect ann.get("/clients").int_at("items.size") == 2
+  })
+}
+
 test "a freelancer's writes are limited, so the replies kept for retries can't fill the database" {
   with_write_limit(10, () => {
     (ann, bo) = (ann_with(hourly), add_freelancer("bo"))
