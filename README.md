@@ -157,4 +157,4 @@ The proofs begin with the rows that a request has read, and end with the stateme
 - That a ranking leaves out the contracts and kinds with neither time nor earnings in its period.
 - The rest of rule 6: that a client sees only their own usage, and another freelancer sees nothing of yours. One test tries a freelancer's and a client's tokens on another's data, on every route but the admin's two. Two more play a scene with different secrets, call every route as an outsider, and compare each reply and refusal. A client can't tell that there's any unbilled time, note, change of settings, change for a later month or other client. Another freelancer can't tell what the rows hold, but her ids do tell her how many have been added, since clients, contracts and entries are each numbered across the whole service. Nothing checks how long a reply takes.
 
-The tests run the server on a real Postgres, with races, lost replies and generated requests. test/model.py compares the whole of each report, trial and statement from the built server with a plain model, before and after changes and corrections. test/largest.py runs it on a full account, where a report takes up to a few seconds. test/revoking.py checks that a flood of revocations takes no disk.
+The tests run the server on a real Postgres, with races, lost replies and generated requests. test/compare.py compares the whole of each report, trial and statement from the built server with a plain model, before and after changes and corrections. test/largest.py runs it on a full account, where a report takes up to a few seconds. test/revoking.py checks that a flood of revocations takes no disk.
