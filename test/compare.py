@@ -1,6 +1,6 @@
 #!/usr/bin/env python3
 """Logs random work through the built server, several requests at a time, and compares the whole of
-each report, trial and statement with the plain model in books.py. It compares again after
+each report, trial and statement with the plain model in model.py. It compares again after
 changing some terms, and after correcting some records."""
 import calendar
 import datetime
@@ -10,7 +10,7 @@ from collections import Counter
 from concurrent.futures import ThreadPoolExecutor
 
 sys.dont_write_bytecode = True
-from books import Books, Contract, Entry, money, name_of
+from model import Books, Contract, Entry, money, name_of
 from service import ADMIN, call, running
 
 MONTHS = 14  # The last of them is the present one.
