@@ -6,18 +6,19 @@ import calendar
 import datetime
 import random
 import sys
-from collections import Counter
+from collections import Counter, namedtuple
 from concurrent.futures import ThreadPoolExecutor
 
 sys.dont_write_bytecode = True
-from model import Books, Contract, Entry, money, name_of
+import rare_cases
+from model import Books, Contract, Entry, name_of
 from service import ADMIN, call, running
 
 MONTHS = 14  # The last of them is the present one.
 ROUNDING = {"increment": "increment_minutes", "direction": "direction"}  # Each field's name in JSON
 
-# How often each case that's easily missed was compared.
-met = Counter()
+# What the server answered: a list of rankings, and each month's line and statement by (client, month).
+Replies = namedtuple("Replies", "rankings months statements")
 
 
 def present():
@@ -175,78 +176,56 @@ def correct(rng, me, books):
     call(me, "PATCH", "/me", {"target_rate": books.target / 100, "switch_minutes": books.switch_minutes})
 
 
-def compare(seed, rng, me, books):
+def report_months(books):
+    return range(books.now - MONTHS, books.now + 1)
+
+
+def random_periods(rng, books):
+    """One that ends with each month."""
+    everything = report_months(books)
+    return [range(max(to - rng.randrange(6), everything[0]), to + 1) for to in everything]
+
+
+def random_trials(rng, books):
+    """Three for each contract that takes them, as (contract, period, the fields that it sets, body)."""
+    trials = []
+    for contract in [c for c in books.contracts if c.kind != "fixed"] * 3:
+        first, last = sorted(rng.choices(report_months(books), k=2))
+        trials.append((contract, range(first, last + 1), *random_change(rng, contract, books.now)))
+    return trials
+
+
+def query(period):
+    return f"from={name_of(period[0])}&to={name_of(period[-1])}"
+
+
+def compare(seed, me, books, periods, trials):
     def check(token, path, expected, body=None):
         found = call(token, "POST" if body else "GET", path, body)
         assert found == expected, (seed, path, body, found, expected)
         return found
 
-    everything = range(books.now - MONTHS, books.now + 1)
-    query = lambda months: f"from={name_of(months[0])}&to={name_of(months[-1])}"
     check(me, "/ranking", books.ranking(range(books.now - 12, books.now)))
-    for to in everything:
-        months = range(max(to - rng.randrange(6), everything[0]), to + 1)
-        ranking = check(me, f"/ranking?{query(months)}", books.ranking(months))
-        met["fee and no time"] += any(line["earned"] and not line["spent_minutes"] for line in ranking["clients"])
-        met["flag"] += any(line["underpaying"] for line in ranking["clients"])
+    rankings = [check(me, f"/ranking?{query(period)}", books.ranking(period)) for period in periods]
 
-    for contract in [c for c in books.contracts if c.kind != "fixed"] * 3:
-        first, last = sorted(rng.choices(everything, k=2))
-        months, (new, body) = range(first, last + 1), random_change(rng, contract, books.now)
-        check(me, f"/contracts/{contract.id}/trial?{query(months)}", books.trial(contract, new, months), body)
-        met["trial that overrides a change"] += any(month in months for month in contract.changes)
-        met["trial that follows a change"] += any(month < first for month in contract.changes)
+    for contract, period, new, body in trials:
+        check(me, f"/contracts/{contract.id}/trial?{query(period)}", books.trial(contract, new, period), body)
 
+    everything, months, statements = report_months(books), {}, {}
     for client in books.clients:
-        own = books.of_client(client)
         report = check(me, f"/clients/{client}/months?{query(everything)}", books.months(client, everything))
         token = call(me, "POST", f"/clients/{client}/token")["token"]
-        for month, shown in zip(everything, report["months"]):
-            met["run that goes on after an idle month"] += month < books.now and "ib" in books.latest_run(client, month)
-            prepaid = sum(books.prepaid(contract, month) for contract in own)
-            met["shortfall that prepaid minutes cover"] += 1 < shown["shortfall"] <= money(prepaid)
-            met["shortfall beyond the prepaid minutes"] += prepaid > 0 and shown["below_target"]
-            met["shortfall with no contract"] += shown["shortfall"] > 1 and not any(c.covers(month) for c in own)
-            check(me, f"/clients/{client}/usage/{name_of(month)}", books.statement(client, month, True))
-            statement = check(token, f"/usage/{name_of(month)}", books.statement(client, month, False))
-            for line in statement["contracts"]:
-                lots = line.get("allowance", [])
-                older = lots[:-1]
-                met["overage after rollover"] += bool(older and line["overage_minutes"])
-                met["older hours that outlast newer ones"] += any(
-                    one["carried_minutes"] and newer["expiring_minutes"] and not newer["carried_minutes"]
-                    for one, newer in zip(lots, lots[1:])
-                )
-                met["rollover that expires"] += any(lot["expiring_minutes"] for lot in older)
+        for month, line in zip(everything, report["months"]):
+            path = f"/usage/{name_of(month)}"
+            check(me, f"/clients/{client}{path}", books.statement(client, month, with_ids=True))
+            statements[client, month] = check(token, path, books.statement(client, month, with_ids=False))
+            months[client, month] = line
 
-    for contract in books.contracts:
-        billed, is_open = books.billed(contract, everything), not books.is_finished(contract)
-        is_project = contract.kind == "fixed"
-        parts = [len(chain) for month in everything for chain in books.chains(contract, month)]
-        met[f"{contract.kind} work that passes midnight"] += 2 in parts
-        met["work that passes two midnights"] += 3 in parts
-        met["open retainer"] += contract.kind == "retainer" and is_open and billed > 0
-        met["project within its estimate"] += is_project and is_open and 0 < billed < contract.estimate
-        met["project past its estimate"] += is_project and is_open and billed > contract.estimate
-        met["project that ends this month"] += is_project and contract.last == books.now
-        met["project within its estimate in its last month"] += (
-            is_project and contract.last == books.now and 0 < billed < contract.estimate
-        )
-        met["project that ended with no time"] += is_project and not is_open and billed == 0
-        for name in ROUNDING:
-            met[f"{name} that goes on from a change"] += any(
-                getattr(contract.during(month), name) != getattr(contract, name) and books.billed(contract, [month])
-                for month, new in contract.changes.items()
-                if name not in new
-            )
-        met["statement before a change of included minutes"] += contract.kind == "retainer" and any(
-            contract.during(month).included != contract.during(month + 1).included for month in everything
-        )
-        met["work this month"] += books.billed(contract, [books.now]) > 0
-        met["contract that hasn't begun"] += contract.first > books.now
+    return Replies(rankings, months, statements)
 
 
 def run(seed):
+    """Compares one account at three stages. Yields each rare case, and whether it was met."""
     rng = random.Random(seed)
     zone, now = present()
     books = Books(now, rng.randrange(60_00, 140_00), rng.randrange(30), rng.randrange(1, 4))
@@ -257,18 +236,19 @@ def run(seed):
         "months_to_flag": books.months_to_flag,
         "time_zone": zone,
     })["token"]
-    fill(rng, me, books)
-    compare(seed, rng, me, books)
-    change_terms(rng, me, books)
-    compare(seed, rng, me, books)
-    correct(rng, me, books)
-    change_terms(rng, me, books)
-    compare(seed, rng, me, books)
+    for stage in [[fill], [change_terms], [correct, change_terms]]:
+        for step in stage:
+            step(rng, me, books)
+        periods, trials = random_periods(rng, books), random_trials(rng, books)
+        replies = compare(seed, me, books, periods, trials)
+        yield from rare_cases.among(books, trials, replies)
 
 
+met = Counter()
 with running():
     for seed in range(16):
-        run(seed)
+        for case, is_met in run(seed):
+            met[case] += is_met
 
 print(dict(met))
 assert all(met.values()), "the seeds no longer reach every case"
