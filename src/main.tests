@@ -16,20 +16,21 @@ import ./scenes/helpers {
 import ./scenes/samples { Rounding, half_rate, hourly, monthly }
 
 with scenarios
+with Keys, KeyChecks = fake_keys()
 
-// `inserts` are rows that the database has before the server starts.
-pub fn run_server(settings: [Str] = [], inserts: [Sql] = [], scene: fn()) {
-  // The test database accepts any client, so its password is empty.
-  with Keys, KeyChecks =
-      FakeKeys.with_keys([("DATABASE_URL", "".bytes), ("ADMIN_TOKEN", admin_token.bytes)]) {
-    test_db.run(main, database.Migrations.steps, settings: settings, inserts: inserts, scene)
-  }
+// The test database accepts any client, so its password is empty.
+pub fn fake_keys() -> FakeKeys {
+  FakeKeys.with_keys([("DATABASE_URL", "".bytes), ("ADMIN_TOKEN", admin_token.bytes)])
 }
 
-pub fn with_server(scene: fn()) { run_server(scene) }
+pub fn with_server(scene: fn()) { test_db.run(main, database.Migrations.steps, scene) }
 
 pub fn with_write_limit(per_day: Int, scene: fn()) {
-  run_server(settings: ["WRITES_PER_DAY={per_day}"], scene)
+  test_db.run(main, database.Migrations.steps, settings: ["WRITES_PER_DAY={per_day}"], scene)
+}
+
+pub fn with_saved_rows(inserts: Sql, scene: fn()) {
+  test_db.run(main, database.Migrations.steps, inserts: [inserts], scene)
 }
 
 // ## Every route

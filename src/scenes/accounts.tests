@@ -1,9 +1,11 @@
 // A freelancer's settings, and her list of clients.
+import keys
 import server/scenarios { anonymous }
-import ../main { with_server }
+import ../main { fake_keys, with_server }
 import ./helpers { add_client, add_freelancer, admin }
 
 with scenarios
+with Keys, keys.KeyChecks = fake_keys()
 
 test "only the admin adds a freelancer, whose settings have to make sense" {
   with_server(() => {

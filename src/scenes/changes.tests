@@ -1,9 +1,10 @@
 // Changes of terms, which apply from a month on.
 import json
+import keys
 import sql
 import tasks
 import server/scenarios { TestClient }
-import ../main { run_server, with_server }
+import ../main { fake_keys, with_saved_rows, with_server }
 import ./helpers {
   add_contract, admin, ann_with, ann_with_hours_left, change_terms, charges, column, correct,
   fields, flag, log, log_monthly, post_trial, put_change, with_token,
@@ -13,6 +14,7 @@ import ./samples {
 }
 
 with scenarios
+with Keys, keys.KeyChecks = fake_keys()
 
 // ## Saving changes
 
@@ -182,7 +184,7 @@ const saved_with_both_fields: Sql = """
   """
 
 test "a change that was saved with both fields of its rounding keeps them" {
-  run_server(inserts: [saved_with_both_fields], () => {
+  with_saved_rows(saved_with_both_fields, () => {
     ann = with_token("ann", admin().post("/freelancers/1/token", "").text_at("token"))
     log(ann, 1, "2027-02-05 09:00", 40)
     expect charges(ann, ["2027-02"]) == "80.00"

@@ -1,13 +1,15 @@
 // Adding, correcting and deleting contracts.
 import json
+import keys
 import server/scenarios
-import ../main { with_server }
+import ../main { fake_keys, with_server }
 import ./helpers {
   add_client, add_contract, add_freelancer, ann_with, as_client, correct, post_contract,
 }
 import ./samples { Terms, hourly, monthly, project }
 
 with scenarios
+with Keys, keys.KeyChecks = fake_keys()
 
 test "a contract of each kind is kept, and can be corrected or ended" {
   with_server(() => {

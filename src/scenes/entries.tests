@@ -1,11 +1,13 @@
 // Logging time.
+import keys
 import tasks
 import server/scenarios
-import ../main { with_server }
+import ../main { fake_keys, with_server }
 import ./helpers { add_client, add_contract, ann_with, correct, log, post_contract, post_entry }
 import ./samples { hourly, monthly, project }
 
 with scenarios
+with Keys, keys.KeyChecks = fake_keys()
 
 test "entries are listed in order of time, and can be corrected or deleted" {
   with_server(() => {

@@ -1,6 +1,7 @@
 // When a client's month is below the target, and when they're flagged as underpaying.
+import keys
 import server/scenarios { TestClient, day, move_clock }
-import ../main { with_server }
+import ../main { fake_keys, with_server }
 import ./helpers {
   add_client, add_contract, ann_with, ann_with_three_clients, correct, fields, flag, log,
   log_monthly,
@@ -8,6 +9,7 @@ import ./helpers {
 import ./samples { Terms, half_rate, hourly, last_four, monthly, rolling }
 
 with scenarios
+with Keys, keys.KeyChecks = fake_keys()
 
 // February's true rate and shortfall for her first client, and whether it's below the target.
 fn february(me: TestClient) -> Text {

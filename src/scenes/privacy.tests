@@ -1,8 +1,9 @@
 // What a client, or another freelancer, can't learn (NOTES.md, rule 6).
 import json
+import keys
 import server/scenarios { Reply, TestClient, anonymous }
 import server/two_worlds
-import ../main { with_server }
+import ../main { fake_keys, with_server }
 import ./helpers {
   add_client, add_contract, add_freelancer, ann_with, as_client, change_terms, correct, log,
   post_trial, put_change,
@@ -10,6 +11,7 @@ import ./helpers {
 import ./samples { Terms, half_rate, hourly, monthly, project }
 
 with scenarios
+with Keys, keys.KeyChecks = fake_keys()
 
 test "only a contract's own freelancer sees its changes, makes them or tries terms" {
   with_server(() => {

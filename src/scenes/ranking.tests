@@ -1,6 +1,7 @@
 // A ranking's order, period and figures.
+import keys
 import server/scenarios { TestClient, day, move_clock }
-import ../main { with_server }
+import ../main { fake_keys, with_server }
 import ./helpers {
   add_client, add_contract, add_freelancer, ann_with, ann_with_three_clients, as_client, column,
   correct, log,
@@ -8,6 +9,7 @@ import ./helpers {
 import ./samples { Amount, Terms, half_rate, hourly, monthly, project }
 
 with scenarios
+with Keys, keys.KeyChecks = fake_keys()
 
 test "the largest client is ranked below one that pays more for each hour spent" {
   with_server(() => {

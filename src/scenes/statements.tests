@@ -1,6 +1,7 @@
 // A month's statement, as a client or their freelancer reads it.
+import keys
 import server/scenarios { TestClient, day, move_clock }
-import ../main { with_server }
+import ../main { fake_keys, with_server }
 import ./helpers {
   add_contract, ann_with, ann_with_hours_left, as_client, change_terms, charges, column, correct,
   fields, log, log_monthly,
@@ -8,6 +9,7 @@ import ./helpers {
 import ./samples { Terms, hourly, in_steps_of, last_four, monthly, project, rolling }
 
 with scenarios
+with Keys, keys.KeyChecks = fake_keys()
 
 // ## Charges and hours
 

@@ -1,11 +1,13 @@
 // Issuing, replacing and revoking tokens.
+import keys
 import tasks
 import server/scenarios { Reply, TestClient, wait }
-import ../main { with_server, with_write_limit }
+import ../main { fake_keys, with_server, with_write_limit }
 import ./helpers { add_client, add_freelancer, admin, ann_with, as_client, correct, with_token }
 import ./samples { hourly }
 
 with scenarios
+with Keys, keys.KeyChecks = fake_keys()
 
 // ## A freelancer's token
 

@@ -1,6 +1,7 @@
 // Trying other terms on past work.
+import keys
 import server/scenarios { Reply }
-import ../main { with_server }
+import ../main { fake_keys, with_server }
 import ./helpers {
   ann_with, ann_with_hours_left, ann_with_three_clients, change_terms, charges, fields, log_monthly,
   post_trial,
@@ -8,6 +9,7 @@ import ./helpers {
 import ./samples { Terms, half_rate, hourly, in_steps_of, last_four, raised }
 
 with scenarios
+with Keys, keys.KeyChecks = fake_keys()
 
 // What was earned and the true rate, as they are and then as they'd have been.
 fn compared(trial: Reply) -> Text {

@@ -1,8 +1,9 @@
 // Retrying a write, and the limit on a day's writes.
+import keys
 import tasks
 import server/scenarios { wait }
 import server/test_db
-import ../main { with_server, with_write_limit }
+import ../main { fake_keys, with_server, with_write_limit }
 import ./helpers {
   add_client, add_freelancer, admin, ann_with, as_client, change_terms, correct, log, post_entry,
   post_trial, put_change,
@@ -10,6 +11,7 @@ import ./helpers {
 import ./samples { half_rate, hourly }
 
 with scenarios
+with Keys, keys.KeyChecks = fake_keys()
 
 test "a retry gets the first reply, even if that was lost" {
   with_server(() => {
