@@ -6,7 +6,7 @@ import ./clients { Client }
 import ./contracts { Contract }
 import ./freelancers { Profile }
 import ./rules/agreement { Agreement }
-import ./rules/calendar { Month, Period }
+import ./rules/calendar { Month, MonthNumber, Period }
 import ./rules/history { History, amount_during, amount_in, time_during }
 import ./rules/money { Price }
 import ./rules/sums
@@ -115,9 +115,9 @@ pub fn Books.totals_under(self, agreed: Agreement, contract_id: Int, period: Per
 pub fn Books.client_history(self, histories: [ContractHistory], client_id: Int) -> History {
   proved require every each in histories { each.months.size == calendar.number(@this_month) + 1 }
   claim result.size == calendar.number(@this_month) + 1
-  claim every month, sum in result {
+  claim every month_number, sum in result {
     every measure: Measure {
-      amount(sum, measure) == client_amount_in(histories, client_id, month, measure)
+      amount(sum, measure) == client_amount_in(histories, client_id, month_number, measure)
     }
   }
 
@@ -129,19 +129,22 @@ pub fn Books.client_history(self, histories: [ContractHistory], client_id: Int) 
 pub fn Books.standings(self, histories: [ContractHistory], client_id: Int) -> List<Standing> {
   proved require every each in histories { each.months.size == calendar.number(@this_month) + 1 }
   claim result.size == calendar.number(@this_month) + 1
-  claim every month, standing in result {
+  claim every month_number, standing in result {
     (standing is :below_target)
-      == (is_covered(histories, client_id, month)
-        and underpaying.is_bad_month(parts_in(histories, client_id, month), @profile.target_rate))
+      == (is_covered(histories, client_id, month_number)
+        and underpaying.is_bad_month(
+          parts_in(histories, client_id, month_number),
+          @profile.target_rate,
+        ))
   }
 
-  claim every month, standing in result {
-    (standing is :idle) == is_idle(histories, client_id, month)
+  claim every month_number, standing in result {
+    (standing is :idle) == is_idle(histories, client_id, month_number)
   }
 
-  claim every month, standing in result {
+  claim every month_number, standing in result {
     if standing is :below_target {
-      may_count_against(histories, client_id, month, @profile.target_rate)
+      may_count_against(histories, client_id, month_number, @profile.target_rate)
     }
   }
 
@@ -229,30 +232,39 @@ pub spec fn have_time_of(books: Books, histories: [ContractHistory], marked: [Wo
 }
 
 // What each of the client's contracts came to in the month.
-spec fn parts_in(histories: [ContractHistory], client_id: Int, month: Int) -> [Totals] {
+spec fn parts_in(
+  histories: [ContractHistory],
+  client_id: Int,
+  month_number: MonthNumber,
+) -> [Totals] {
   claim result.sum(part => part.earned.units)
-    == client_amount_in(histories, client_id, month, :earned)
-  claim result.sum(part => part.worked) == client_amount_in(histories, client_id, month, :worked)
+    == client_amount_in(histories, client_id, month_number, :earned)
+  claim result.sum(part => part.worked)
+    == client_amount_in(histories, client_id, month_number, :worked)
   claim result.sum(part => part.switching)
-    == client_amount_in(histories, client_id, month, :switching)
+    == client_amount_in(histories, client_id, month_number, :switching)
 
   histories
     .filter(each => each.contract.client_id == client_id)
-    .map(each => each.months.get(month) else Totals {})
+    .map(each => each.months.get(month_number) else Totals {})
 }
 
 // The client took no time and earned her nothing, though a contract of theirs covers the month.
-spec fn is_idle(histories: [ContractHistory], client_id: Int, month: Int) -> Bool {
-  underpaying.is_empty_month(parts_in(histories, client_id, month))
-    and is_covered(histories, client_id, month)
+spec fn is_idle(histories: [ContractHistory], client_id: Int, month_number: MonthNumber) -> Bool {
+  underpaying.is_empty_month(parts_in(histories, client_id, month_number))
+    and is_covered(histories, client_id, month_number)
 }
 
-spec fn is_covered(histories: [ContractHistory], client_id: Int, month: Int) -> Bool {
+spec fn is_covered(
+  histories: [ContractHistory],
+  client_id: Int,
+  month_number: MonthNumber,
+) -> Bool {
   any each in histories {
     each.contract.client_id == client_id
-      and calendar.number(each.contract.agreement.value.first_month) <= month
+      and calendar.number(each.contract.agreement.value.first_month) <= month_number
       and if each.contract.agreement.value.last_month is some(last) {
-        month <= calendar.number(last)
+        month_number <= calendar.number(last)
       }
   }
 }
@@ -262,12 +274,12 @@ spec fn is_covered(histories: [ContractHistory], client_id: Int, month: Int) -> 
 pub spec fn may_count_against(
   histories: [ContractHistory],
   client_id: Int,
-  month: Int,
+  month_number: MonthNumber,
   target: Price,
 ) -> Bool {
-  is_covered(histories, client_id, month) and any each in histories {
+  is_covered(histories, client_id, month_number) and any each in histories {
     each.contract.client_id == client_id
-      and each.months.get(month) is some(part)
+      and each.months.get(month_number) is some(part)
       and underpaying.is_underpaid(part, target)
   }
 }
@@ -275,11 +287,11 @@ pub spec fn may_count_against(
 pub spec fn client_amount_in(
   histories: [ContractHistory],
   client_id: Int,
-  month: Int,
+  month_number: MonthNumber,
   measure: Measure,
 ) -> Int {
   histories.sum(each => if each.contract.client_id == client_id {
-    amount_in(each.months, month, measure)
+    amount_in(each.months, month_number, measure)
   } else {
     0
   })

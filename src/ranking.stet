@@ -8,7 +8,7 @@ import ./books { Books, ContractHistory }
 import ./clients { Client }
 import ./figures { Figures, figures, has_right_rates, is_best_first, rank, shown }
 import ./rules/break_even
-import ./rules/calendar { Period }
+import ./rules/calendar { MonthNumber, Period }
 import ./rules/history { amount_during }
 import ./rules/money { Money, Price }
 import ./rules/sums
@@ -73,9 +73,9 @@ pub fn ranking(loaded: Books, period: Period) -> Ranking {
 
   // No month counts against a client who had no contract in it, or paid the target rate on each.
   claim every line in result.clients {
-    every month, standing in loaded.standings(all, line.id) {
+    every month_number, standing in loaded.standings(all, line.id) {
       if standing is :below_target {
-        books.may_count_against(all, line.id, month, result.target_rate)
+        books.may_count_against(all, line.id, month_number, result.target_rate)
       }
     }
   }
@@ -303,14 +303,14 @@ spec fn fell_short_in_a_row(
 }
 
 spec fn falls_short_from(
-  first: Int,
+  first: MonthNumber,
   count: Int,
   histories: [ContractHistory],
   client_id: Int,
   target: Price,
 ) -> Bool {
-  every month in first..first + count {
-    books.may_count_against(histories, client_id, month, target)
+  every month_number in first..first + count {
+    books.may_count_against(histories, client_id, month_number, target)
   }
 }
 

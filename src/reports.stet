@@ -66,7 +66,7 @@ fn months_of(loaded: Books, client_id: Int, period: Period) -> Months {
   claim result.target_rate == loaded.profile.target_rate
   claim result.months.size == calendar.number(period.to) - first + 1
   claim every at, line in result.months {
-    calendar.first_month.months_until(line.month) == first + at
+    calendar.number(line.month) == first + at
       and has_right_rates(line.figures.value, result.target_rate)
       and line.below_target == (loaded.standings(histories, client_id)[first + at] is :below_target)
   }

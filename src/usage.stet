@@ -12,7 +12,6 @@ import ./rules/agreement { Agreement }
 import ./rules/calendar { Month }
 import ./rules/money { Money, is_cost_of }
 import ./rules/retainer { Lot }
-import ./rules/rounding { Rounding }
 import ./rules/terms { Bill, Kind }
 import ./rules/timesheet { Work, billable, work_on }
 
@@ -105,11 +104,10 @@ fn statement(records: Records, month: Month) -> Statement {
 
   claim every at, each in result.contracts {
     keeps_terms(each, current[at].agreement.value, month)
-      and each.billed_minutes == timesheet.billed_in(
+      and each.billed_minutes == agreement.billed_in(
+        current[at].agreement.value,
         work_on(records.work, current[at].id.value),
-        rounding_of(current[at], month),
-        month,
-        0,
+        calendar.number(month),
       )
   }
 
@@ -124,7 +122,8 @@ fn statement(records: Records, month: Month) -> Statement {
 fn line(contract: Contract, work: [Work], month: Month) -> Line {
   require contract.agreement.value.covers(month)
   claim result.contract_id == contract.id.value and result.title == contract.agreement.value.title
-  claim result.billed_minutes == timesheet.billed_in(work, rounding_of(contract, month), month, 0)
+  claim result.billed_minutes
+    == agreement.billed_in(contract.agreement.value, work, calendar.number(month))
   claim keeps_terms(result, contract.agreement.value, month)
   claim shows_next_month(result, contract.agreement.value, month)
   claim promises_no_lost_minute(result, contract.agreement.value, month)
@@ -340,19 +339,15 @@ spec fn promises_no_lost_minute(shown: Line, agreed: Agreement, month: Month) ->
 }
 
 spec fn usable_after(lot: LotLine, agreed: Agreement, month: Month) -> Int {
-  lasts = agreed.terms_in(calendar.first_month.months_until(lot.granted_in)) is :retainer(then)
+  lasts = agreed.terms_in(calendar.number(lot.granted_in)) is :retainer(then)
     and lot.granted_in.months_until(month) < then.rollover_months
   if lasts { lot.available_minutes - lot.used_minutes } else { 0 }
 }
 
 // Hours last for as long as the terms of the month that granted them say.
 spec fn is_unexpired(lot: LotLine, agreed: Agreement, month: Month) -> Bool {
-  agreed.terms_in(calendar.first_month.months_until(lot.granted_in)) is :retainer(then)
+  agreed.terms_in(calendar.number(lot.granted_in)) is :retainer(then)
     and 0 <= lot.granted_in.months_until(month) <= then.rollover_months
-}
-
-spec fn rounding_of(contract: Contract, month: Month) -> Rounding {
-  contract.agreement.value.rounding_in(calendar.number(month))
 }
 
 spec fn is_oldest_first(lots: [LotLine]) -> Bool {

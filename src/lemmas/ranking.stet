@@ -119,9 +119,9 @@ proof fn flag_is_earned(
   period: Period,
 ) {
   require is_judged(line, months, loaded, period)
-  require every month, standing in months {
+  require every month_number, standing in months {
     if standing is :below_target {
-      books.may_count_against(histories, line.id, month, loaded.profile.target_rate)
+      books.may_count_against(histories, line.id, month_number, loaded.profile.target_rate)
     }
   }
 

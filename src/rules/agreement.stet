@@ -2,7 +2,7 @@
 import json { AsText, Json }
 import sql { Row }
 import time { YearMonth }
-import ./calendar { Month, Period }
+import ./calendar { Month, MonthNumber, MonthOffset, Period }
 import ./rounding { PartialRounding, Rounding }
 import ./terms { Bill, Stage, Terms }
 import ./timesheet { Work }
@@ -61,9 +61,9 @@ pub fn Agreement.without_change(self, month: Month) -> Agreement {
 pub fn Agreement.trying(self, new: Terms, rounding: PartialRounding?, period: Period) -> Agreement {
   require new.can_follow(@terms.value)
   claim is_same_before(self, result, calendar.number(period.from))
-  claim every month in calendar.number(period.from)..=calendar.number(period.to) {
-    result.terms_in(month) == new
-      and sets_just(rounding, @rounding_in(month), result.rounding_in(month))
+  claim every month_number in calendar.number(period.from)..=calendar.number(period.to) {
+    result.terms_in(month_number) == new
+      and sets_just(rounding, @rounding_in(month_number), result.rounding_in(month_number))
   }
 
   earlier = @changes.value.filter(change => change.month < period.from)
@@ -80,35 +80,39 @@ pub fn Agreement.trying(self, new: Terms, rounding: PartialRounding?, period: Pe
   spec (kept, added) = (earlier.size, tried)
   changed = Agreement { ..self, changes: AsText(earlier + tried) }
   spec first = calendar.number(period.from)
-  prove every month in first..=calendar.number(period.to) {
-    changed.terms_in(month) == new
-      and sets_just(rounding, @rounding_in(month), changed.rounding_in(month))
+  prove every month_number in first..=calendar.number(period.to) {
+    changed.terms_in(month_number) == new
+      and sets_just(rounding, @rounding_in(month_number), changed.rounding_in(month_number))
   } by {
-    prove changed.changes.value[kept + month - first] == added[month - first]
+    prove changed.changes.value[kept + month_number - first] == added[month_number - first]
   }
 
   changed
 }
 
-// The terms that apply in a month, which is given as its `calendar.number`.
-pub fn Agreement.terms_in(self, month: Int) -> Terms {
+pub fn Agreement.terms_in(self, month_number: MonthNumber) -> Terms {
   claim result == @terms.value or result.can_follow(@terms.value)
-  claim if @changes.value.all(change => not has_begun(change, month)) { result == @terms.value }
-  claim every change in @changes.value {
-    if has_begun(change, month) and not is_overtaken(self, change, month) { result == change.terms }
+  claim if @changes.value.all(change => not has_begun(change, month_number)) {
+    result == @terms.value
   }
 
-  latest = @changes.value.last_where(change => calendar.number(change.month) <= month)
+  claim every change in @changes.value {
+    if has_begun(change, month_number) and not is_overtaken(self, change, month_number) {
+      result == change.terms
+    }
+  }
+
+  latest = @changes.value.last_where(change => calendar.number(change.month) <= month_number)
   latest?.terms else @terms.value
 }
 
-pub fn Agreement.rounding_in(self, month: Int) -> Rounding {
+pub fn Agreement.rounding_in(self, month_number: MonthNumber) -> Rounding {
   with_increment = @changes.value.last_where(change => {
-    calendar.number(change.month) <= month and change.rounding?.increment_minutes is not none
+    calendar.number(change.month) <= month_number and change.rounding?.increment_minutes is not none
   })
 
   with_direction = @changes.value.last_where(change => {
-    calendar.number(change.month) <= month and change.rounding?.direction is not none
+    calendar.number(change.month) <= month_number and change.rounding?.direction is not none
   })
 
   Rounding {
@@ -118,14 +122,14 @@ pub fn Agreement.rounding_in(self, month: Int) -> Rounding {
 }
 
 pub fn Agreement.covers(self, month: YearMonth) -> Bool {
-  claim result == (0 <= months_in(self, month) < months_through(self, month))
+  claim result == (0 <= offset_of(self, month) < months_through(self, month))
 
   @first_month <= month <= (@last_month else month)
 }
 
 // How many of the period's months the contract covers.
 pub fn Agreement.months_during(self, period: Period) -> Size {
-  claim result == max(months_through(self, period.to) - max(months_in(self, period.from), 0), 0)
+  claim result == max(months_through(self, period.to) - max(offset_of(self, period.from), 0), 0)
 
   last = min(@last_month else period.to, period.to)
   max(max(@first_month, period.from).months_until(last) + 1, 0)
@@ -142,27 +146,24 @@ pub fn Agreement.stage_in(self, month: YearMonth) -> Stage {
 // The minutes billed in each of the contract's months, up to and including `through`.
 pub fn Agreement.billed_minutes(self, work: [Work], through: YearMonth) -> List<Size> {
   claim result.size == months_through(self, through)
-  claim every month, minutes in result {
-    minutes == timesheet.billed_in(
-      work,
-      @rounding_in(calendar.number(@first_month) + month),
-      @first_month,
-      month,
-    )
+  claim every offset, minutes in result {
+    minutes == billed_in(self, work, calendar.number(@first_month) + offset)
   }
 
-  start = calendar.number(@first_month)
-  roundings = List.filled_by(@month_count(through), month => @rounding_in(start + month))
-  timesheet.by_month(work, roundings, @first_month).map(tally => tally.billed)
+  roundings = List.filled_by(@month_count(through), offset => @rounding_in(@month_number(offset)))
+  timesheet.by_month(work, roundings, calendar.number(@first_month)).map(tally => tally.billed)
 }
 
 // The terms of each of those months.
 pub fn Agreement.monthly_terms(self, through: YearMonth) -> List<Terms> {
   claim result.size == months_through(self, through)
-  claim every month, each in result { each == @terms_in(calendar.number(@first_month) + month) }
+  claim every offset, each in result { each == @terms_in(calendar.number(@first_month) + offset) }
 
-  start = calendar.number(@first_month)
-  List.filled_by(@month_count(through), month => @terms_in(start + month))
+  List.filled_by(@month_count(through), offset => @terms_in(@month_number(offset)))
+}
+
+fn Agreement.month_number(self, offset: MonthOffset) -> MonthNumber {
+  calendar.number(@first_month) + offset
 }
 
 fn Agreement.month_count(self, through: YearMonth) -> Size {
@@ -192,16 +193,21 @@ pub fn Agreement.bills(self, work: [Work], through: YearMonth) -> List<Bill> {
 
 // Each field of a month's rounding is its own change's, or else the month before's, back to the
 // contract's own.
-pub proof fn rounding_goes_on(agreed: Agreement, month: Size) {
+pub proof fn rounding_goes_on(agreed: Agreement, month_number: MonthNumber) {
+  require month_number >= 0
   claim agreed.rounding_in(-1) == agreed.rounding
   claim every change in agreed.changes.value {
-    if calendar.number(change.month) == month {
-      sets_just(change.rounding, agreed.rounding_in(month - 1), agreed.rounding_in(month))
+    if calendar.number(change.month) == month_number {
+      sets_just(
+        change.rounding,
+        agreed.rounding_in(month_number - 1),
+        agreed.rounding_in(month_number),
+      )
     }
   }
 
-  claim if agreed.changes.value.all(change => calendar.number(change.month) != month) {
-    agreed.rounding_in(month) == agreed.rounding_in(month - 1)
+  claim if agreed.changes.value.all(change => calendar.number(change.month) != month_number) {
+    agreed.rounding_in(month_number) == agreed.rounding_in(month_number - 1)
   }
 }
 
@@ -222,9 +228,9 @@ pub proof fn later_changes_alter_no_bill(
     first == second
   }
 
-  prove every month in 0..=calendar.number(through) {
-    one.terms_in(month) == other.terms_in(month)
-      and one.rounding_in(month) == other.rounding_in(month)
+  prove every month_number in 0..=calendar.number(through) {
+    one.terms_in(month_number) == other.terms_in(month_number)
+      and one.rounding_in(month_number) == other.rounding_in(month_number)
   }
 }
 
@@ -271,21 +277,23 @@ pub proof fn only_billable_time_is_billed(
     first == second
   }
 
-  prove every month: Int, rounding: Rounding {
-    timesheet.billed_in(one, rounding, agreed.first_month, month)
-      == timesheet.billed_in(other, rounding, agreed.first_month, month)
+  prove every month_number: MonthNumber, rounding: Rounding {
+    timesheet.billed_in(one, rounding, month_number)
+      == timesheet.billed_in(other, rounding, month_number)
   } by {
-    timesheet.only_billable_time_is_billed(one, rounding, agreed.first_month, month)
-    timesheet.only_billable_time_is_billed(other, rounding, agreed.first_month, month)
+    timesheet.only_billable_time_is_billed(one, rounding, month_number)
+    timesheet.only_billable_time_is_billed(other, rounding, month_number)
   }
 }
 
 // ## The terms of the claims
 
-spec fn has_begun(change: Change, month: Int) -> Bool { calendar.number(change.month) <= month }
+spec fn has_begun(change: Change, month_number: MonthNumber) -> Bool {
+  calendar.number(change.month) <= month_number
+}
 
-spec fn is_overtaken(agreed: Agreement, change: Change, month: Int) -> Bool {
-  any next in agreed.changes.value { next.month > change.month and has_begun(next, month) }
+spec fn is_overtaken(agreed: Agreement, change: Change, month_number: MonthNumber) -> Bool {
+  any next in agreed.changes.value { next.month > change.month and has_begun(next, month_number) }
 }
 
 // Each field that was sent is set, and any other is as it was.
@@ -294,33 +302,37 @@ spec fn sets_just(sent: PartialRounding?, before: Rounding, after: Rounding) -> 
     and after.direction == (sent?.direction else before.direction)
 }
 
-// The two differ only in their changes for `month` and later.
-pub spec fn is_same_before(one: Agreement, other: Agreement, month: Int) -> Bool {
+// The two differ only in their changes for that month and later.
+pub spec fn is_same_before(one: Agreement, other: Agreement, month_number: MonthNumber) -> Bool {
   Agreement { title, terms, rounding, first_month, last_month, changes } = one
   (title, terms, rounding, first_month, last_month)
       == (other.title, other.terms, other.rounding, other.first_month, other.last_month)
     and (every change in changes.value {
-      not has_begun(change, month - 1) or other.changes.value.has(change)
+      not has_begun(change, month_number - 1) or other.changes.value.has(change)
     })
     and (every change in other.changes.value {
-      not has_begun(change, month - 1) or changes.value.has(change)
+      not has_begun(change, month_number - 1) or changes.value.has(change)
     })
 }
 
-// Where a month stands in the contract, whose first is 0.
-pub spec fn months_in(agreed: Agreement, month: YearMonth) -> Int {
+// The minutes that a month's work is billed as, by that month's rounding.
+pub spec fn billed_in(agreed: Agreement, work: [Work], month_number: MonthNumber) -> Int {
+  timesheet.billed_in(work, agreed.rounding_in(month_number), month_number)
+}
+
+pub spec fn offset_of(agreed: Agreement, month: YearMonth) -> MonthOffset {
   (month.year - agreed.first_month.year) * 12 + month.month - agreed.first_month.month
 }
 
 // How many of the contract's months there are, up to and including `through`.
 pub spec fn months_through(agreed: Agreement, through: YearMonth) -> Int {
-  begun = max(months_in(agreed, through) + 1, 0)
-  if agreed.last_month is some(last) { min(begun, months_in(agreed, last) + 1) } else { begun }
+  begun = max(offset_of(agreed, through) + 1, 0)
+  if agreed.last_month is some(last) { min(begun, offset_of(agreed, last) + 1) } else { begun }
 }
 
 // Whether the contract's last month came before `month`.
 pub spec fn is_over(agreed: Agreement, month: YearMonth) -> Bool {
-  agreed.last_month is some(last) and months_in(agreed, last) < months_in(agreed, month)
+  agreed.last_month is some(last) and offset_of(agreed, last) < offset_of(agreed, month)
 }
 
 // A project never earns more than its fee, and has earned all of it once its last month is over.

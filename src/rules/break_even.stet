@@ -1,7 +1,7 @@
 // The fee at which a contract would meet the target rate, if nothing else changed. An hourly
 // contract has no fee, and its answer is the break-even rate of its totals.
 import ./agreement { Agreement }
-import ./calendar { Month, Period }
+import ./calendar { Month, MonthNumber, Period }
 import ./fixed_fee
 import ./history { amount_during }
 import ./money { Money, Price }
@@ -82,7 +82,7 @@ pub spec fn is_break_even_fee(
     }
     :retainer(_) => {
       fees = agreement.months_through(agreed, period.to)
-        - max(agreement.months_in(agreed, period.from), 0)
+        - max(agreement.offset_of(agreed, period.from), 0)
       least = shown else return fees <= 0
       spent = amount_during(months, period, :worked) + amount_during(months, period, :switching)
       overage = amount_during(months, period, :earned) - fees_during(agreed, period)
@@ -93,13 +93,13 @@ pub spec fn is_break_even_fee(
 
 spec fn fees_during(agreed: Agreement, period: Period) -> Int {
   range_list(calendar.number(period.from), calendar.number(period.to) + 1)
-    .sum(month => fee_in(agreed, month))
+    .sum(month_number => fee_in(agreed, month_number))
 }
 
-spec fn fee_in(agreed: Agreement, month: Int) -> Int {
-  if month < calendar.number(agreed.first_month) { return 0 }
-  if agreed.last_month is some(last) and month > calendar.number(last) { return 0 }
-  if agreed.terms_in(month) is :retainer(retainer) { retainer.monthly_fee.units } else { 0 }
+spec fn fee_in(agreed: Agreement, month_number: MonthNumber) -> Int {
+  if month_number < calendar.number(agreed.first_month) { return 0 }
+  if agreed.last_month is some(last) and month_number > calendar.number(last) { return 0 }
+  if agreed.terms_in(month_number) is :retainer(retainer) { retainer.monthly_fee.units } else { 0 }
 }
 
 spec fn is_least_fee(

@@ -7,8 +7,12 @@ pub type Day = Date where 2000 <= it.year <= 2099, "must be in the years 2000 to
 
 pub const first_month = YearMonth { year: 2000, month: 1 }
 
-// Months are numbered from `first_month`, which is 0.
-pub fn number(month: Month) -> Size {
+// The arithmetic counts months in two ways. A `month_number` counts from the calendar's first
+// month, and an `offset` from a contract's. Both begin at 0, and `Agreement.month_number` converts.
+pub type MonthNumber = Int
+pub type MonthOffset = Int
+
+pub fn number(month: YearMonth) -> MonthNumber {
   claim result == (month.year - 2000) * 12 + month.month - 1
 
   first_month.months_until(month)

@@ -1,4 +1,5 @@
 // When a project's fixed fee counts as earned.
+import ./calendar { MonthOffset }
 import ./money { Money, Price }
 
 // The billed minutes that the whole fee pays for. Until the project is finished, that's at least
@@ -15,7 +16,9 @@ pub fn earnings(fee: Price, billed: [Size], estimate: Size, is_finished: Bool) -
   claim result.sum(share => share.units) <= fee.units
   claim if is_finished and billed.size > 0 { result.sum(share => share.units) == fee.units }
 
-  claim every month, share in result { is_share(share, month, fee, billed, estimate, is_finished) }
+  claim every offset, share in result {
+    is_share(share, offset, fee, billed, estimate, is_finished)
+  }
 
   covered = minutes_covered(billed.sum(), estimate, is_finished)
   if covered == 0 {
@@ -26,10 +29,10 @@ pub fn earnings(fee: Price, billed: [Size], estimate: Size, is_finished: Bool) -
 
   // The part of a cent that one month leaves goes on to the next, so that none is lost.
   var shares = List<Money>(), remainder = 0
-  for month, minutes in billed {
-    invariant shares.size == month and 0 <= remainder < covered
+  for offset, minutes in billed {
+    invariant shares.size == offset and 0 <= remainder < covered
     invariant shares.sum(share => share.units) * covered + remainder
-      == fee.units * billed[..month].sum()
+      == fee.units * billed[..offset].sum()
 
     due = fee.units * minutes + remainder
     shares.push(Money.units(due / covered))
@@ -43,7 +46,7 @@ pub fn earnings(fee: Price, billed: [Size], estimate: Size, is_finished: Bool) -
 // until the project's last month.
 pub spec fn is_share(
   share: Money,
-  month: Int,
+  offset: MonthOffset,
   fee: Price,
   billed: [Size],
   estimate: Int,
@@ -51,8 +54,8 @@ pub spec fn is_share(
 ) -> Bool {
   whole = if is_finished { billed.sum() } else { max(billed.sum(), estimate) }
   if whole == 0 {
-    return share == if is_finished and month == billed.size - 1 { fee } else { 0 }
+    return share == if is_finished and offset == billed.size - 1 { fee } else { 0 }
   }
 
-  billed.get(month) is some(minutes) and -whole < share.units * whole - fee.units * minutes < whole
+  billed.get(offset) is some(minutes) and -whole < share.units * whole - fee.units * minutes < whole
 }

@@ -1,11 +1,11 @@
 // What was earned and spent in each month, from the calendar's first to the present one.
 import ./agreement { Agreement }
-import ./calendar { Month, Period }
+import ./calendar { Month, MonthNumber, Period }
 import ./terms { Bill }
-import ./timesheet { Work, switches_in, worked_in }
+import ./timesheet { Work, month_number_of, switches_in, worked_in }
 import ./totals { Measure, Totals, amount }
 
-// Indexed by `calendar.number`.
+// Indexed by MonthNumber.
 pub type History = List<Totals>
 
 pub fn of_contract(
@@ -17,9 +17,9 @@ pub fn of_contract(
   claim result.size == calendar.number(this_month) + 1
 
   // A month's time is what was logged in it, whatever the terms are, and a share for each switch.
-  claim every month, each in result {
-    each.worked == worked_in(work, calendar.first_month, month)
-      and each.switching == switches_in(work, calendar.first_month, month) * switch_minutes
+  claim every month_number, each in result {
+    each.worked == worked_in(work, month_number)
+      and each.switching == switches_in(work, month_number) * switch_minutes
   }
 
   claim has_time_of(result, work, agreed, switch_minutes)
@@ -32,25 +32,29 @@ pub fn of_contract(
 
   bills = agreed.bills(work, this_month)
   start = calendar.number(agreed.first_month)
-  roundings = List.filled_by(calendar.number(this_month) + 1, month => agreed.rounding_in(month))
-  tallies = timesheet.by_month(work, roundings, calendar.first_month)
-  months = List.filled_by(tallies.size, month => Totals {
-    earned: if bills.get(month - start) is some(bill) { bill.earned } else { 0 },
-    worked: tallies[month].worked,
-    unbilled: tallies[month].unbilled,
-    billed: tallies[month].billed,
-    switches: tallies[month].switches,
-    switching: tallies[month].switches * switch_minutes,
-    prepaid: if bills.get(month - start) is some(bill) { bill.prepaid } else { 0 },
+  roundings = List.filled_by(
+    calendar.number(this_month) + 1,
+    month_number => agreed.rounding_in(month_number),
+  )
+  tallies = timesheet.by_month(work, roundings, first: 0)
+  months = List.filled_by(tallies.size, month_number => Totals {
+    earned: if bills.get(month_number - start) is some(bill) { bill.earned } else { 0 },
+    worked: tallies[month_number].worked,
+    unbilled: tallies[month_number].unbilled,
+    billed: tallies[month_number].billed,
+    switches: tallies[month_number].switches,
+    switching: tallies[month_number].switches * switch_minutes,
+    prepaid: if bills.get(month_number - start) is some(bill) { bill.prepaid } else { 0 },
   })
 
-  prove every month in 0..months.size {
+  prove every month_number in 0..months.size {
     every measure: Measure {
       measure is :earned | :billed
-        or amount(months[month], measure) == time_in(work, month, switch_minutes, measure)
+        or amount(months[month_number], measure)
+          == time_in(work, month_number, switch_minutes, measure)
     }
   } by {
-    time_in_month(work, month, switch_minutes)
+    time_in_month(work, month_number, switch_minutes)
   }
 
   // The bills are a run of the months, from `start` on.
@@ -66,15 +70,15 @@ pub fn of_contract(
 pub fn combined(histories: [History], this_month: Month) -> History {
   require every each in histories { each.size == calendar.number(this_month) + 1 }
   claim result.size == calendar.number(this_month) + 1
-  claim every month, sum in result {
+  claim every month_number, sum in result {
     every measure: Measure {
-      amount(sum, measure) == histories.sum(each => amount_in(each, month, measure))
+      amount(sum, measure) == histories.sum(each => amount_in(each, month_number, measure))
     }
   }
 
   List.filled_by(
     calendar.number(this_month) + 1,
-    month => totals.add_up(histories.map(each => each[month])),
+    month_number => totals.add_up(histories.map(each => each[month_number])),
   )
 }
 
@@ -105,11 +109,18 @@ pub proof fn time_is_counted_once(
   months_add_up(work, from, to + 1, switch_minutes, measure)
 }
 
-proof fn months_add_up(work: [Work], from: Int, end: Int, switch_minutes: Int, measure: Measure) {
+proof fn months_add_up(
+  work: [Work],
+  from: MonthNumber,
+  end: MonthNumber,
+  switch_minutes: Int,
+  measure: Measure,
+) {
   require from <= end
   decreases end - from
-  claim range_list(from, end).sum(month => time_in(work, month, switch_minutes, measure))
-    == work.sum(entry => if from <= month_of(entry) < end {
+  claim range_list(from, end)
+      .sum(month_number => time_in(work, month_number, switch_minutes, measure))
+    == work.sum(entry => if from <= month_number_of(entry) < end {
       time_of(entry, switch_minutes, measure)
     } else {
       0
@@ -126,29 +137,29 @@ pub proof fn time_spent_during(work: [Work], period: Period, switch_minutes: Int
     == switches_during(work, period) * switch_minutes
 }
 
-proof fn time_in_month(work: [Work], month: Int, switch_minutes: Int) {
-  spec first = calendar.first_month
-  claim time_in(work, month, switch_minutes, :worked) == worked_in(work, first, month)
-  claim time_in(work, month, switch_minutes, :unbilled) == timesheet.unbilled_in(work, first, month)
-  claim time_in(work, month, switch_minutes, :switches) == switches_in(work, first, month)
-  claim time_in(work, month, switch_minutes, :switching)
-    == switches_in(work, first, month) * switch_minutes
+proof fn time_in_month(work: [Work], month_number: MonthNumber, switch_minutes: Int) {
+  claim time_in(work, month_number, switch_minutes, :worked) == worked_in(work, month_number)
+  claim time_in(work, month_number, switch_minutes, :unbilled)
+    == timesheet.unbilled_in(work, month_number)
+  claim time_in(work, month_number, switch_minutes, :switches) == switches_in(work, month_number)
+  claim time_in(work, month_number, switch_minutes, :switching)
+    == switches_in(work, month_number) * switch_minutes
 }
 
 // ## The terms of the claims
 
-pub spec fn amount_in(history: [Totals], month: Int, measure: Measure) -> Int {
-  if history.get(month) is some(sum) { amount(sum, measure) } else { 0 }
+pub spec fn amount_in(history: [Totals], month_number: MonthNumber, measure: Measure) -> Int {
+  if history.get(month_number) is some(sum) { amount(sum, measure) } else { 0 }
 }
 
 pub spec fn amount_during(history: [Totals], period: Period, measure: Measure) -> Int {
   range_list(calendar.number(period.from), calendar.number(period.to) + 1)
-    .sum(month => amount_in(history, month, measure))
+    .sum(month_number => amount_in(history, month_number, measure))
 }
 
 pub spec fn has_earnings_of(history: [Totals], bills: [Bill], first_month: Month) -> Bool {
-  every month, each in history {
-    match bills.get(month - calendar.number(first_month)) {
+  every month_number, each in history {
+    match bills.get(month_number - calendar.number(first_month)) {
       some(bill) => each.earned == bill.earned and each.prepaid == bill.prepaid
       none => each.earned == 0 and each.prepaid == 0
     }
@@ -161,17 +172,21 @@ pub spec fn has_time_of(
   agreed: Agreement,
   switch_minutes: Int,
 ) -> Bool {
-  every month, each in history {
-    each.billed == timesheet.billed_in(work, agreed.rounding_in(month), calendar.first_month, month)
-      and every measure: Measure {
-        measure is :earned | :billed
-          or amount(each, measure) == time_in(work, month, switch_minutes, measure)
-      }
+  every month_number, each in history {
+    each.billed == agreement.billed_in(agreed, work, month_number) and every measure: Measure {
+      measure is :earned | :billed
+        or amount(each, measure) == time_in(work, month_number, switch_minutes, measure)
+    }
   }
 }
 
-spec fn time_in(work: [Work], month: Int, switch_minutes: Int, measure: Measure) -> Int {
-  work.sum(entry => if month_of(entry) == month {
+spec fn time_in(
+  work: [Work],
+  month_number: MonthNumber,
+  switch_minutes: Int,
+  measure: Measure,
+) -> Int {
+  work.sum(entry => if month_number_of(entry) == month_number {
     time_of(entry, switch_minutes, measure)
   } else {
     0
@@ -187,7 +202,7 @@ pub spec fn switches_during(work: [Work], period: Period) -> Int {
 }
 
 spec fn is_in(entry: Work, period: Period) -> Bool {
-  calendar.number(period.from) <= month_of(entry) <= calendar.number(period.to)
+  calendar.number(period.from) <= month_number_of(entry) <= calendar.number(period.to)
 }
 
 pub spec fn time_during(entry: Work, period: Period, switch_minutes: Int, measure: Measure) -> Int {
@@ -205,5 +220,3 @@ spec fn time_of(entry: Work, switch_minutes: Int, measure: Measure) -> Int {
     :switching => if entry.is_switch { switch_minutes } else { 0 }
   }
 }
-
-spec fn month_of(entry: Work) -> Int { (entry.day.year - 2000) * 12 + entry.day.month - 1 }

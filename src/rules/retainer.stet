@@ -1,15 +1,16 @@
 // The hours that a retainer covers. Each month grants a lot of minutes, which that month's work may
-// use, and so may later months' until it expires. Months are numbered from the retainer's first.
+// use, and so may later months' until it expires. Lists of months are indexed by MonthOffset.
+import ./calendar { MonthOffset }
 
 // What one month grants. Its lot keeps these terms, whatever later months have.
 pub data Allowance {
   included_minutes: Size,
   rollover_months: Size,        // How many months after its own a lot can still be used.
-  rollover_cap_minutes: Size?,  // The most that can roll over out of one month's lot.
+  rollover_cap_minutes: Size?,  // The most that can roll over out of one offset's lot.
 }
 
 // What one month did with one lot. Whatever it neither used nor carried forward has expired.
-pub data Lot { granted_in: Size, available: Size, used: Size, carried: Size }
+pub data Lot { granted_in: MonthOffset, available: Size, used: Size, carried: Size }
   where used + carried <= available
 
 pub fn Lot.expired(self) -> Size { @available - @used - @carried }
@@ -18,7 +19,7 @@ pub fn Lot.expired(self) -> Size { @available - @used - @carried }
 pub data Usage { lots: List<Lot>, overage: Size }
 
 // What's left of a lot as a month begins.
-data Balance { granted_in: Size, minutes: Size }
+data Balance { granted_in: MonthOffset, minutes: Size }
 
 // Settles each month in turn, given its allowance and the minutes billed in it. If the retainer
 // `ends` with the last of them, nothing is carried out of that one.
@@ -28,14 +29,14 @@ pub fn settle(allowances: [Allowance], billed: [Size], ends: Bool) -> List<Usage
 
   // No minute is used twice, and a client who keeps within the monthly hours never pays overage.
   claim result.sum(usage => used(usage)) <= granted(allowances)
-  claim every month, usage in result {
-    usage.overage <= max(billed[month] - allowances[month].included_minutes, 0)
+  claim every offset, usage in result {
+    usage.overage <= max(billed[offset] - allowances[offset].included_minutes, 0)
   }
 
   var months = List<Usage>(), balances = List<Balance>()
-  for month, minutes in billed {
-    invariant months.size == month
-    invariant balances == left_over(months, month)
+  for offset, minutes in billed {
+    invariant months.size == offset
+    invariant balances == left_over(months, offset)
     invariant every at, usage in months {
       is_spent_from(opening(allowances, months, at), usage, billed[at])
     }
@@ -45,15 +46,15 @@ pub fn settle(allowances: [Allowance], billed: [Size], ends: Bool) -> List<Usage
     }
 
     invariant every balance in balances {
-      has_source(allowances, months, month, balance.granted_in, balance.minutes)
+      has_source(allowances, months, offset, balance.granted_in, balance.minutes)
     }
 
-    invariant balances.sum(balance => balance.minutes) == carried_into(months, month)
-    invariant months.sum(usage => used(usage)) + carried_into(months, month)
-      <= granted(allowances[..month])
+    invariant balances.sum(balance => balance.minutes) == carried_into(months, offset)
+    invariant months.sum(usage => used(usage)) + carried_into(months, offset)
+      <= granted(allowances[..offset])
 
-    balances.push(Balance { granted_in: month, minutes: allowances[month].included_minutes })
-    usage = spend(allowances, balances, month, ends and month == billed.size - 1, minutes)
+    balances.push(Balance { granted_in: offset, minutes: allowances[offset].included_minutes })
+    usage = spend(allowances, balances, offset, ends and offset == billed.size - 1, minutes)
     prove used(usage) + carried(usage) <= available(usage)
     balances = carried_forward(usage.lots)
     months.push(usage)
@@ -65,13 +66,13 @@ pub fn settle(allowances: [Allowance], billed: [Size], ends: Bool) -> List<Usage
 fn spend(
   allowances: [Allowance],
   balances: [Balance],
-  month: Size,
+  offset: MonthOffset,
   is_last: Bool,
   billed: Size,
 ) -> Usage {
   proved require is_in_order(balances)
-  proved require every balance in balances { is_unexpired(allowances, balance.granted_in, month) }
-  claim is_settled(allowances, result, month, is_last, billed)
+  proved require every balance in balances { is_unexpired(allowances, balance.granted_in, offset) }
+  claim is_settled(allowances, result, offset, is_last, billed)
   claim is_spent_from(balances, result, billed)
   claim result.lots.size == balances.size
   claim every at, lot in result.lots {
@@ -96,7 +97,7 @@ fn spend(
     left -= taken
     unused = balance.minutes - taken
     own = allowances[balance.granted_in]
-    expires = is_last or month - balance.granted_in >= own.rollover_months
+    expires = is_last or offset - balance.granted_in >= own.rollover_months
     lots.push(Lot {
       granted_in: balance.granted_in,
       available: balance.minutes,
@@ -146,7 +147,7 @@ pub proof fn settled_months_stand(
   require is_settlement(later_allowances, later, later_billed, ends)
   require earlier_allowances.is_prefix_of(later_allowances)
   require earlier_billed.is_prefix_of(later_billed) and earlier.size < later.size
-  claim every month in 0..earlier.size { earlier[month] == later[month] }
+  claim every offset in 0..earlier.size { earlier[offset] == later[offset] }
 }
 
 // ## The terms of the claims
@@ -160,21 +161,21 @@ pub spec fn is_settlement(
 ) -> Bool {
   months.size == billed.size
     and allowances.size == billed.size
-    and (every month, usage in months {
-      is_settled(allowances, usage, month, ends and month == billed.size - 1, billed[month])
+    and (every offset, usage in months {
+      is_settled(allowances, usage, offset, ends and offset == billed.size - 1, billed[offset])
     })
     // A month has exactly its own minutes and those that were carried into it.
-    and (every month, usage in months {
-      available(usage) == included_in(allowances, month) + carried_into(months, month)
+    and (every offset, usage in months {
+      available(usage) == included_in(allowances, offset) + carried_into(months, offset)
     })
     // Each lot that was carried in is there, and they're spent in turn.
-    and (every month, usage in months {
-      is_spent_from(opening(allowances, months, month), usage, billed[month])
+    and (every offset, usage in months {
+      is_spent_from(opening(allowances, months, offset), usage, billed[offset])
     })
     // Minutes keep the month that granted them, so they can't be made to look younger.
-    and (every month, usage in months {
+    and (every offset, usage in months {
       every lot in usage.lots {
-        has_source(allowances, months, month, lot.granted_in, lot.available)
+        has_source(allowances, months, offset, lot.granted_in, lot.available)
       }
     })
 }
@@ -182,13 +183,13 @@ pub spec fn is_settlement(
 spec fn is_settled(
   allowances: [Allowance],
   usage: Usage,
-  month: Int,
+  offset: MonthOffset,
   is_last: Bool,
   billed: Int,
 ) -> Bool {
   is_oldest_first(usage.lots)
-    and (every lot in usage.lots { is_unexpired(allowances, lot.granted_in, month) })
-    and (every lot in usage.lots { rolls_over(allowances, lot, month, is_last) })
+    and (every lot in usage.lots { is_unexpired(allowances, lot.granted_in, offset) })
+    and (every lot in usage.lots { rolls_over(allowances, lot, offset, is_last) })
     and used(usage) + usage.overage == billed
     and (usage.overage == 0 or every lot in usage.lots { lot.used == lot.available })
 }
@@ -202,14 +203,18 @@ spec fn is_oldest_first(lots: [Lot]) -> Bool {
   }
 }
 
-spec fn is_unexpired(allowances: [Allowance], granted_in: Int, month: Int) -> Bool {
+spec fn is_unexpired(
+  allowances: [Allowance],
+  granted_in: MonthOffset,
+  offset: MonthOffset,
+) -> Bool {
   allowances.get(granted_in) is some(own)
-    and granted_in <= month <= granted_in + own.rollover_months
+    and granted_in <= offset <= granted_in + own.rollover_months
 }
 
 // Unused minutes are carried, up to their own month's cap, exactly if they can be used next month.
-spec fn rolls_over(allowances: [Allowance], lot: Lot, month: Int, is_last: Bool) -> Bool {
-  if is_last or not is_unexpired(allowances, lot.granted_in, month + 1) { return lot.carried == 0 }
+spec fn rolls_over(allowances: [Allowance], lot: Lot, offset: MonthOffset, is_last: Bool) -> Bool {
+  if is_last or not is_unexpired(allowances, lot.granted_in, offset + 1) { return lot.carried == 0 }
   match allowances[lot.granted_in].rollover_cap_minutes {
     some(cap) => lot.carried == min(lot.available - lot.used, cap)
     none => lot.carried == lot.available - lot.used
@@ -220,12 +225,12 @@ spec fn rolls_over(allowances: [Allowance], lot: Lot, month: Int, is_last: Bool)
 spec fn has_source(
   allowances: [Allowance],
   months: [Usage],
-  month: Int,
-  granted_in: Int,
+  offset: MonthOffset,
+  granted_in: MonthOffset,
   minutes: Int,
 ) -> Bool {
-  if granted_in == month { return minutes == included_in(allowances, month) }
-  0 < month <= months.size and any lot in months[month - 1].lots {
+  if granted_in == offset { return minutes == included_in(allowances, offset) }
+  0 < offset <= months.size and any lot in months[offset - 1].lots {
     lot.granted_in == granted_in and lot.carried == minutes
   }
 }
@@ -236,8 +241,8 @@ spec fn is_in_order(balances: [Balance]) -> Bool {
   }
 }
 
-spec fn included_in(allowances: [Allowance], month: Int) -> Size {
-  if allowances.get(month) is some(own) { own.included_minutes } else { 0 }
+spec fn included_in(allowances: [Allowance], offset: MonthOffset) -> Size {
+  if allowances.get(offset) is some(own) { own.included_minutes } else { 0 }
 }
 
 spec fn granted(allowances: [Allowance]) -> Int { allowances.sum(each => each.included_minutes) }
@@ -245,18 +250,18 @@ spec fn available(usage: Usage) -> Int { usage.lots.sum(lot => lot.available) }
 spec fn used(usage: Usage) -> Int { usage.lots.sum(lot => lot.used) }
 spec fn carried(usage: Usage) -> Int { usage.lots.sum(lot => lot.carried) }
 
-spec fn carried_into(months: [Usage], month: Int) -> Int {
-  if 0 < month <= months.size { carried(months[month - 1]) } else { 0 }
+spec fn carried_into(months: [Usage], offset: MonthOffset) -> Int {
+  if 0 < offset <= months.size { carried(months[offset - 1]) } else { 0 }
 }
 
 // A month begins with what the one before it carried, and then its own minutes.
-spec fn opening(allowances: [Allowance], months: [Usage], month: Size) -> [Balance] {
-  left_over(months, month)
-    + [Balance { granted_in: month, minutes: included_in(allowances, month) }]
+spec fn opening(allowances: [Allowance], months: [Usage], offset: MonthOffset) -> [Balance] {
+  left_over(months, offset)
+    + [Balance { granted_in: offset, minutes: included_in(allowances, offset) }]
 }
 
-spec fn left_over(months: [Usage], month: Int) -> [Balance] {
-  if 0 < month <= months.size { balances_of(months[month - 1].lots) } else { [] }
+spec fn left_over(months: [Usage], offset: MonthOffset) -> [Balance] {
+  if 0 < offset <= months.size { balances_of(months[offset - 1].lots) } else { [] }
 }
 
 spec fn balances_of(lots: [Lot]) -> [Balance] {

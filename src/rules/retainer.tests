@@ -57,20 +57,20 @@ test "a retainer agrees with a bag of tokens" (first: Small, steps: List<(Few, S
 
   months = settle(allowances, steps.map(step => Size(step.0)), false)
   var tokens = List<Int>()
-  for month, (minutes, _) in steps {
-    tokens.grow_by(terms[month].included, month)
+  for offset, (minutes, _) in steps {
+    tokens.grow_by(terms[offset].included, offset)
     var spent = List<Int>()
     while spent.size < minutes and not tokens.is_empty() { spent.push(tokens.remove(0)) }
 
-    while terms[month].cap is some(most) and tokens.count(token => token == month) > most {
+    while terms[offset].cap is some(most) and tokens.count(token => token == offset) > most {
       _ = tokens.pop()
     }
 
-    tokens.retain(token => token + terms[token].rollover > month)
+    tokens.retain(token => token + terms[token].rollover > offset)
 
-    lots = months[month].lots
-    expect months[month].overage == minutes - spent.size
-    expect lots.flat_map(lot => List.filled(lot.used, Int(lot.granted_in))) == spent
-    expect lots.flat_map(lot => List.filled(lot.carried, Int(lot.granted_in))) == tokens
+    lots = months[offset].lots
+    expect months[offset].overage == minutes - spent.size
+    expect lots.flat_map(lot => List.filled(lot.used, lot.granted_in)) == spent
+    expect lots.flat_map(lot => List.filled(lot.carried, lot.granted_in)) == tokens
   }
 }

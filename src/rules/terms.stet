@@ -77,9 +77,9 @@ pub fn bills_for(terms: [Terms], billed: [Size], stage: Stage) -> List<Bill> {
 fn hourly_bills(terms: [Terms], billed: [Size]) -> List<Bill> {
   claim are_hourly_bills(terms, result, billed)
 
-  List.filled_by(billed.size, month => {
-    :hourly(hourly) = terms[month] else panic("a contract keeps its kind")
-    charge = charge_for(billed[month], hourly.rate)
+  List.filled_by(billed.size, offset => {
+    :hourly(hourly) = terms[offset] else panic("a contract keeps its kind")
+    charge = charge_for(billed[offset], hourly.rate)
     Bill { charge, earned: charge }
   })
 }
@@ -101,8 +101,8 @@ fn retainer_bills(terms: [Terms], billed: [Size], ends: Bool) -> List<Bill> {
   claim are_retainer_bills(terms, result, billed, ends)
 
   // A client who keeps within the monthly hours pays just the fee.
-  claim every month, bill in result {
-    if terms[month] is :retainer(monthly) and billed[month] <= monthly.included_minutes {
+  claim every offset, bill in result {
+    if terms[offset] is :retainer(monthly) and billed[offset] <= monthly.included_minutes {
       bill.charge == monthly.monthly_fee
     }
   }
@@ -119,10 +119,10 @@ fn retainer_bills(terms: [Terms], billed: [Size], ends: Bool) -> List<Bill> {
   })
 
   var bills = List<Bill>()
-  for month, usage in take retainer.settle(allowances, billed, ends) {
-    monthly = retainers[month]
+  for offset, usage in take retainer.settle(allowances, billed, ends) {
+    monthly = retainers[offset]
     charge = monthly.monthly_fee + charge_for(usage.overage, monthly.overage_rate)
-    prepaid = monthly.prepaid_worth(billed[month], usage.overage)
+    prepaid = monthly.prepaid_worth(billed[offset], usage.overage)
     bills.push(Bill { charge, earned: charge, usage, prepaid })
   }
 
@@ -153,8 +153,8 @@ pub proof fn charges_stand(
   require are_bills_for(later_terms, later, later_billed, stage)
   require earlier_terms.is_prefix_of(later_terms)
   require earlier_billed.is_prefix_of(later_billed) and earlier.size < later.size
-  claim every month, bill in earlier {
-    bill.charge == later[month].charge and bill.usage == later[month].usage
+  claim every offset, bill in earlier {
+    bill.charge == later[offset].charge and bill.usage == later[offset].usage
   }
 
   if earlier_terms.first() is some(:retainer(_)) {
@@ -183,9 +183,9 @@ pub spec fn are_bills_for(terms: [Terms], bills: [Bill], billed: [Size], stage: 
 }
 
 spec fn are_hourly_bills(terms: [Terms], bills: [Bill], billed: [Size]) -> Bool {
-  bills.size == billed.size and every month, bill in bills {
-    terms.get(month) is some(:hourly(hourly))
-      and is_cost_of(bill.charge.units, billed[month], hourly.rate)
+  bills.size == billed.size and every offset, bill in bills {
+    terms.get(offset) is some(:hourly(hourly))
+      and is_cost_of(bill.charge.units, billed[offset], hourly.rate)
       and bill.earned == bill.charge
       and bill.usage is none
       and bill.prepaid == 0
@@ -193,11 +193,11 @@ spec fn are_hourly_bills(terms: [Terms], bills: [Bill], billed: [Size]) -> Bool 
 }
 
 spec fn are_fixed_bills(fixed: Fixed, bills: [Bill], billed: [Size], stage: Stage) -> Bool {
-  bills.size == billed.size and every month, bill in bills {
-    bill.charge == (if stage is not :running and month == bills.size - 1 { fixed.fee } else { 0 })
+  bills.size == billed.size and every offset, bill in bills {
+    bill.charge == (if stage is not :running and offset == bills.size - 1 { fixed.fee } else { 0 })
       and fixed_fee.is_share(
         bill.earned,
-        month,
+        offset,
         fixed.fee,
         billed,
         fixed.estimated_minutes,
@@ -211,8 +211,8 @@ spec fn are_fixed_bills(fixed: Fixed, bills: [Bill], billed: [Size], stage: Stag
 // The hours are settled by this retainer's own terms, and each month costs its fee and its overage.
 spec fn are_retainer_bills(terms: [Terms], bills: [Bill], billed: [Size], ends: Bool) -> Bool {
   retainer.is_settlement(allowances_of(terms), usages(bills), billed, ends)
-    and every month, bill in bills {
-      terms.get(month) is some(:retainer(monthly))
+    and every offset, bill in bills {
+      terms.get(offset) is some(:retainer(monthly))
         and bill.usage is some(usage)
         and is_cost_of(
           bill.charge.units - monthly.monthly_fee.units,
@@ -220,7 +220,7 @@ spec fn are_retainer_bills(terms: [Terms], bills: [Bill], billed: [Size], ends: 
           monthly.overage_rate,
         )
         and bill.earned == bill.charge
-        and is_prepaid_worth(bill.prepaid.units, monthly, billed[month], usage.overage)
+        and is_prepaid_worth(bill.prepaid.units, monthly, billed[offset], usage.overage)
     }
 }
 

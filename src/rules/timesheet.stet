@@ -1,6 +1,7 @@
 // Finds the switches between clients, and adds up logged time by month.
 import sql { Row }
-import time { Date, TimeOfDay, YearMonth }
+import time { Date, TimeOfDay }
+import ./calendar { MonthNumber }
 import ./rounding { Length, Rounding, Span, minutes_in_a_day }
 
 // All that the arithmetic needs of an entry.
@@ -52,12 +53,12 @@ pub fn with_switches(timeline: [ClientWork]) -> List<Work> {
 
 // Billable work that's rounded as one: an entry, and those that carry it on past each midnight.
 // Its `start` is in minutes from the beginning of its month.
-data Piece { contract_id: Int, month: YearMonth, start: Size, minutes: Span }
+data Piece { contract_id: Int, month_number: MonthNumber, start: Size, minutes: Span }
 
 fn Work.piece(self) -> Piece {
   Piece {
     contract_id: @contract_id,
-    month: @day.year_month(),
+    month_number: calendar.number(@day.year_month()),
     start: (@day.day - 1) * minutes_in_a_day + @start.hour * 60 + @start.minute,
     minutes: @minutes,
   }
@@ -65,7 +66,7 @@ fn Work.piece(self) -> Piece {
 
 fn Piece.runs_into(self, next: Piece) -> Bool {
   @contract_id == next.contract_id
-    and @month == next.month
+    and @month_number == next.month_number
     and @start + @minutes == next.start
     and next.start % minutes_in_a_day == 0
 }
@@ -92,45 +93,42 @@ pub data Tally { worked: Size = 0, unbilled: Size = 0, billed: Size = 0, switche
 
 // A tally for each month that has a rounding, beginning with `first`. Work in other months is left
 // out. `work` is in order of time.
-pub fn by_month(work: [Work], roundings: [Rounding], first: YearMonth) -> List<Tally> {
+pub fn by_month(work: [Work], roundings: [Rounding], first: MonthNumber) -> List<Tally> {
   claim result.size == roundings.size
 
   // Rounding has no part in the minutes worked.
-  claim every month, tally in result { tally.worked == worked_in(work, first, month) }
-  claim every month, tally in result { tally.unbilled == unbilled_in(work, first, month) }
-  claim every month, tally in result {
-    tally.billed == billed_in(work, roundings[month], first, month)
-  }
-
-  claim every month, tally in result { tally.switches == switches_in(work, first, month) }
+  claim every at, tally in result { tally.worked == worked_in(work, first + at) }
+  claim every at, tally in result { tally.unbilled == unbilled_in(work, first + at) }
+  claim every at, tally in result { tally.billed == billed_in(work, roundings[at], first + at) }
+  claim every at, tally in result { tally.switches == switches_in(work, first + at) }
 
   var months = List.filled(roundings.size, Tally {})
-  for at, entry in work {
-    invariant every month, tally in months {
-      tally.worked == worked_in(work[..at], first, month)
-        and tally.unbilled == unbilled_in(work[..at], first, month)
+  for done, entry in work {
+    invariant every at, tally in months {
+      tally.worked == worked_in(work[..done], first + at)
+        and tally.unbilled == unbilled_in(work[..done], first + at)
         and tally.billed == 0
-        and tally.switches == switches_in(work[..at], first, month)
+        and tally.switches == switches_in(work[..done], first + at)
     }
 
-    edit tally = months.get(first.months_until(entry.day.year_month())) else continue
+    edit tally = months.get(calendar.number(entry.day.year_month()) - first) else continue
     tally.worked += entry.minutes
     if entry.is_switch { tally.switches += 1 }
     if not entry.billable { tally.unbilled += entry.minutes }
   }
 
   pieces = billable_pieces(work)
-  for at, piece in pieces {
-    invariant every month, tally in months {
-      tally.worked == worked_in(work, first, month)
-        and tally.unbilled == unbilled_in(work, first, month)
-        and tally.billed == billed_for(pieces[..at], roundings[month], first, month)
-        and tally.switches == switches_in(work, first, month)
+  for done, piece in pieces {
+    invariant every at, tally in months {
+      tally.worked == worked_in(work, first + at)
+        and tally.unbilled == unbilled_in(work, first + at)
+        and tally.billed == billed_for(pieces[..done], roundings[at], first + at)
+        and tally.switches == switches_in(work, first + at)
     }
 
-    month = first.months_until(piece.month)
-    edit tally = months.get(month) else continue
-    tally.billed += roundings[month].billed_minutes(piece.minutes)
+    at = piece.month_number - first
+    edit tally = months.get(at) else continue
+    tally.billed += roundings[at].billed_minutes(piece.minutes)
   }
 
   months
@@ -142,13 +140,12 @@ pub proof fn split_work_is_rounded_once(
   parts: [Work],
   whole: Span,
   rounding: Rounding,
-  first: YearMonth,
-  month: Int,
+  month_number: MonthNumber,
 ) {
-  require every part in parts { part.billable and is_in(part, first, month) }
+  require every part in parts { part.billable and month_number_of(part) == month_number }
   require every at in 1..parts.size { meet_at_midnight(parts[at - 1], parts[at]) }
   require whole == parts.sum(part => part.minutes)
-  claim billed_in(parts, rounding, first, month) == rounding.billed_minutes(whole)
+  claim billed_in(parts, rounding, month_number) == rounding.billed_minutes(whole)
 
   parts_make_one_piece(parts)
 }
@@ -168,12 +165,11 @@ pub proof fn other_work_is_rounded_apart(
   earlier: [Work],
   later: [Work],
   rounding: Rounding,
-  first: YearMonth,
-  month: Int,
+  month_number: MonthNumber,
 ) {
   require are_apart(earlier, later)
-  claim billed_in(earlier + later, rounding, first, month)
-    == billed_in(earlier, rounding, first, month) + billed_in(later, rounding, first, month)
+  claim billed_in(earlier + later, rounding, month_number)
+    == billed_in(earlier, rounding, month_number) + billed_in(later, rounding, month_number)
 
   pieces_stay_apart(earlier, later)
 }
@@ -188,10 +184,9 @@ proof fn pieces_stay_apart(earlier: [Work], later: [Work]) {
 pub proof fn only_billable_time_is_billed(
   work: [Work],
   rounding: Rounding,
-  first: YearMonth,
-  month: Int,
+  month_number: MonthNumber,
 ) {
-  claim billed_in(work, rounding, first, month) == billed_in(billable(work), rounding, first, month)
+  claim billed_in(work, rounding, month_number) == billed_in(billable(work), rounding, month_number)
 
   only_billable_time_makes_pieces(work)
 }
@@ -213,8 +208,8 @@ pub spec fn work_on(work: [Work], contract_id: Int) -> [Work] {
   work.filter(entry => entry.contract_id == contract_id)
 }
 
-spec fn is_in(entry: Work, first: YearMonth, month: Int) -> Bool {
-  entry.day.year * 12 + entry.day.month == first.year * 12 + first.month + month
+pub spec fn month_number_of(entry: Work) -> MonthNumber {
+  (entry.day.year - 2000) * 12 + entry.day.month - 1
 }
 
 // One ends at midnight, and the other starts then, on the same contract and in the same month.
@@ -236,24 +231,28 @@ spec fn are_apart(earlier: [Work], later: [Work]) -> Bool {
   }
 }
 
-pub spec fn worked_in(work: [Work], first: YearMonth, month: Int) -> Int {
-  work.sum(entry => if is_in(entry, first, month) { entry.minutes } else { 0 })
+pub spec fn worked_in(work: [Work], month_number: MonthNumber) -> Int {
+  work.sum(entry => if month_number_of(entry) == month_number { entry.minutes } else { 0 })
 }
 
-pub spec fn unbilled_in(work: [Work], first: YearMonth, month: Int) -> Int {
-  work.sum(entry => if is_in(entry, first, month) and not entry.billable {
+pub spec fn unbilled_in(work: [Work], month_number: MonthNumber) -> Int {
+  work.sum(entry => if month_number_of(entry) == month_number and not entry.billable {
     entry.minutes
   } else {
     0
   })
 }
 
-pub spec fn billed_in(work: [Work], rounding: Rounding, first: YearMonth, month: Int) -> Int {
-  billed_for(pieces_of(work), rounding, first, month)
+pub spec fn switches_in(work: [Work], month_number: MonthNumber) -> Int {
+  work.count(entry => month_number_of(entry) == month_number and entry.is_switch)
 }
 
-spec fn billed_for(pieces: [Piece], rounding: Rounding, first: YearMonth, month: Int) -> Int {
-  pieces.sum(piece => if first.months_until(piece.month) == month {
+pub spec fn billed_in(work: [Work], rounding: Rounding, month_number: MonthNumber) -> Int {
+  billed_for(pieces_of(work), rounding, month_number)
+}
+
+spec fn billed_for(pieces: [Piece], rounding: Rounding, month_number: MonthNumber) -> Int {
+  pieces.sum(piece => if piece.month_number == month_number {
     rounding.billed_minutes(piece.minutes)
   } else {
     0
@@ -278,10 +277,6 @@ spec fn pieces_of(work: [Work]) -> [Piece] {
 spec fn ends_with(piece: Piece, entry: Work) -> Bool {
   entry.billable
     and piece.contract_id == entry.contract_id
-    and piece.month == entry.day.year_month()
+    and piece.month_number == month_number_of(entry)
     and piece.start + piece.minutes == entry.piece().start + entry.minutes
-}
-
-pub spec fn switches_in(work: [Work], first: YearMonth, month: Int) -> Int {
-  work.count(entry => is_in(entry, first, month) and entry.is_switch)
 }

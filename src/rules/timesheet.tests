@@ -1,4 +1,4 @@
-const december = YearMonth { year: 2026, month: 12 }
+const december = calendar.number(time.YearMonth { year: 2026, month: 12 })
 
 fn work(day: Str, minutes: Length, billable: Bool = true) -> Work {
   start = TimeOfDay.from_ms_since_midnight(0)

@@ -1,5 +1,5 @@
 // When a client's month is below the target, and when they're flagged as underpaying.
-import ./calendar { Month }
+import ./calendar { Month, MonthNumber }
 import ./money { Price }
 import ./totals { Totals }
 
@@ -116,7 +116,12 @@ pub spec fn months_judged(as_of: Month, this_month: Month) -> Int {
 
 // Enough consecutive months from `first` are below the target, and every judged month since is
 // either that or idle.
-pub spec fn flags_from(first: Int, months: [Standing], judged: Int, months_to_flag: Int) -> Bool {
+pub spec fn flags_from(
+  first: MonthNumber,
+  months: [Standing],
+  judged: Int,
+  months_to_flag: Int,
+) -> Bool {
   0 <= first < first + months_to_flag <= judged <= months.size
     and (every at in first..first + months_to_flag { months[at] is :below_target })
     and every at in first..judged { months[at] is not :clear }
@@ -139,6 +144,6 @@ pub spec fn is_latest_run(run: Int, months: [Standing], judged: Int, months_to_f
     and every first in 0..judged { not flags_from(first, months, judged, months_to_flag) }
 }
 
-spec fn count_below(months: [Standing], from: Int, to: Int) -> Int {
+spec fn count_below(months: [Standing], from: MonthNumber, to: MonthNumber) -> Int {
   range_list(from, to).count(at => months.get(at) is some(:below_target))
 }
