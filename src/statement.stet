@@ -1,5 +1,5 @@
 // A month's billable usage, which is all that a client may know.
-part lemmas/later_changes, lemmas/private_work
+part lemmas/allowance, lemmas/later_changes, lemmas/private_work
 
 import json { Json }
 import time { YearMonth }
@@ -8,7 +8,7 @@ import ./rules/agreement { Agreement }
 import ./rules/calendar { Month }
 import ./rules/money { Money, is_cost_of }
 import ./rules/retainer { Lot }
-import ./rules/terms { Bill, Kind }
+import ./rules/terms { Bill, Kind, Terms }
 import ./rules/timesheet { Work, billable, work_on }
 
 pub data Statement is Json { month: YearMonth, charge: Money, contracts: List<Line> }
@@ -79,45 +79,21 @@ fn line(contract: Contract, work: [Work], month: Month) -> Line {
     and shows(result, bill, contract.agreement.value.first_month)
 
   agreed = contract.agreement.value
-  at = agreed.first_month.months_until(month)
-  bills = agreed.bills(work, month)
-  spec terms_by_month = agreed.monthly_terms(month)
-  prove terms_by_month[at] == agreed.terms_in(calendar.number(month))
-  prove if bills[at].usage is some(usage) {
-    every lot in usage.lots {
-      lot.granted_in <= at
-        and terms_by_month[lot.granted_in] is :retainer(then)
-        and at <= lot.granted_in + then.rollover_months
-        and (lot.carried == 0 or at < lot.granted_in + then.rollover_months)
-    }
-  }
+  offset = agreed.first_month.months_until(month)
+  (bills, billed) = (agreed.bills(work, month), agreed.billed_minutes(work, month))
+  bill = bills[offset]
+  allowance = bill.usage.map(usage => usage.lots.map(lot => lot_line(lot, agreed.first_month)))
 
-  allowance = bills[at].usage.map(usage => usage.lots.map(lot => lot_line(lot, agreed.first_month)))
-  spec billed = agreed.billed_minutes(work, month)
-  prove if allowance is some(lots) and bills[at].usage is some(usage) {
-    lots.sum(lot => lot.used_minutes) + usage.overage == billed[at]
-  }
-
-  prove if allowance is some(lots) { is_oldest_first(lots) }
-  prove if allowance is some(lots) {
-    every lot in lots { is_unexpired(lot, agreed, month) }
-  }
-
-  prove if allowance is some(lots) {
-    every lot in lots { lot.carried_minutes <= usable_after(lot, agreed, month) }
-  }
-
-  prove if allowance is some(lots) {
-    lots.sum(lot => lot.carried_minutes) <= lots.sum(lot => usable_after(lot, agreed, month))
-  }
+  // This carries the rules about a retainer's hours over from its bills.
+  proof allowance_keeps_terms(allowance, agreed, agreed.monthly_terms(month), bills, billed, month)
 
   Line {
     contract_id: contract.id.value,
     title: agreed.title,
     kind: agreed.terms.value.kind(),
-    billed_minutes: agreed.billed_minutes(work, month)[at],
-    charge: bills[at].charge,
-    overage_minutes: bills[at].usage?.overage,
+    billed_minutes: billed[offset],
+    charge: bill.charge,
+    overage_minutes: bill.usage?.overage,
     next_month_minutes: allowance.map(lots => next_month_minutes(agreed, lots, month)),
     allowance,
   }
@@ -169,11 +145,22 @@ spec fn keeps_terms(shown: Line, agreed: Agreement, month: Month) -> Bool {
       and shown.allowance is some(lots)
       and shown.overage_minutes is some(overage)
       and is_cost_of(shown.charge.units - monthly.monthly_fee.units, overage, monthly.overage_rate)
-      and lots.sum(lot => lot.used_minutes) + overage == shown.billed_minutes
-      and (overage == 0 or every lot in lots { lot.used_minutes == lot.available_minutes })
-      and (every lot in lots { is_unexpired(lot, agreed, month) })
-      and is_oldest_first(lots)
+      and uses_hours_rightly(lots, shown.billed_minutes, overage, agreed, month)
   }
+}
+
+// Each billed minute comes from the oldest unexpired lot, and is overage only if none is left.
+spec fn uses_hours_rightly(
+  lots: [LotLine],
+  billed: Int,
+  overage: Int,
+  agreed: Agreement,
+  month: Month,
+) -> Bool {
+  lots.sum(lot => lot.used_minutes) + overage == billed
+    and (overage == 0 or every lot in lots { lot.used_minutes == lot.available_minutes })
+    and (every lot in lots { is_unexpired(lot, agreed, month) })
+    and is_oldest_first(lots)
 }
 
 // Only a retainer has the figure: what it carries and its monthly minutes, unless it ends here.
@@ -221,8 +208,11 @@ spec fn shows(shown: Line, bill: Bill, first_month: YearMonth) -> Bool {
   usage = bill.usage else return shown.overage_minutes is none and shown.allowance is none
   shown.overage_minutes == usage.overage
     and shown.allowance is some(lots)
-    and lots.size == usage.lots.size
-    and every at, lot in lots { shows_lot(lot, usage.lots[at], first_month) }
+    and shows_lots(lots, usage.lots, first_month)
+}
+
+spec fn shows_lots(shown: [LotLine], lots: [Lot], first_month: YearMonth) -> Bool {
+  shown.size == lots.size and every at, lot in shown { shows_lot(lot, lots[at], first_month) }
 }
 
 spec fn shows_lot(shown: LotLine, lot: Lot, first_month: YearMonth) -> Bool {
