@@ -11,7 +11,7 @@ import ./rules/history { History, amount_during, amount_in, time_during }
 import ./rules/money { Price }
 import ./rules/sums
 import ./rules/timesheet { ClientWork, Work, work_on }
-import ./rules/totals { Measure, Totals, amount }
+import ./rules/totals { Measure, TimeMeasure, Totals, amount }
 import ./rules/underpaying { Standing }
 
 pub data Books {
@@ -83,10 +83,9 @@ pub fn Books.totals_under(self, agreed: Agreement, contract_id: Int, period: Per
   spec work = work_on(timesheet.with_switches(@timeline), contract_id)
 
   // The time spent has nothing to do with the terms.
-  claim every measure: Measure {
-    measure is :earned | :billed
-      or amount(result, measure)
-        == work.sum(entry => time_during(entry, period, @profile.switch_minutes, measure))
+  claim every measure: TimeMeasure {
+    amount(result, :time(measure))
+      == work.sum(entry => time_during(entry, period, @profile.switch_minutes, measure))
   }
 
   claim every measure: Measure {
@@ -99,14 +98,11 @@ pub fn Books.totals_under(self, agreed: Agreement, contract_id: Int, period: Per
 
   own = timesheet.with_switches(@timeline).filter(entry => entry.contract_id == contract_id)
   months = history.of_contract(agreed, own, @profile.switch_minutes, @this_month)
-  prove every measure: Measure {
-    measure is :earned | :billed
-      or amount_during(months, period, measure)
-        == own.sum(entry => time_during(entry, period, @profile.switch_minutes, measure))
+  prove every measure: TimeMeasure {
+    amount_during(months, period, :time(measure))
+      == own.sum(entry => time_during(entry, period, @profile.switch_minutes, measure))
   } by {
-    if measure is not :earned {
-      history.time_is_counted_once(months, own, agreed, @profile.switch_minutes, period, measure)
-    }
+    history.time_is_counted_once(months, own, agreed, @profile.switch_minutes, period, measure)
   }
 
   history.during(months, period)
@@ -164,21 +160,21 @@ pub proof fn time_is_counted_once(
   histories: [ContractHistory],
   marked: [Work],
   period: Period,
-  measure: Measure,
+  measure: TimeMeasure,
 ) {
   require have_time_of(books, histories, marked)
   require every entry in marked {
     books.contracts.count(contract => contract.id.value == entry.contract_id) == 1
   }
 
-  require period.to <= books.this_month and measure is not :earned | :billed
+  require period.to <= books.this_month
 
   spec switch_minutes = books.profile.switch_minutes
-  claim histories.sum(each => amount_during(each.months, period, measure))
+  claim histories.sum(each => amount_during(each.months, period, :time(measure)))
     == marked.sum(entry => time_during(entry, period, switch_minutes, measure))
 
   prove every each in histories {
-    amount_during(each.months, period, measure)
+    amount_during(each.months, period, :time(measure))
       == marked.sum(entry => if entry.contract_id == each.contract.id.value {
         time_during(entry, period, switch_minutes, measure)
       } else {
@@ -200,7 +196,7 @@ pub proof fn time_is_counted_once(
     marked,
     each => each.contract.id.value,
     entry => entry.contract_id,
-    each => amount_during(each.months, period, measure),
+    each => amount_during(each.months, period, :time(measure)),
     entry => time_during(entry, period, switch_minutes, measure),
   )
 }
@@ -240,9 +236,9 @@ spec fn parts_in(
   claim result.sum(part => part.earned.units)
     == client_amount_in(histories, client_id, month_number, :earned)
   claim result.sum(part => part.worked)
-    == client_amount_in(histories, client_id, month_number, :worked)
+    == client_amount_in(histories, client_id, month_number, :time(:worked))
   claim result.sum(part => part.switching)
-    == client_amount_in(histories, client_id, month_number, :switching)
+    == client_amount_in(histories, client_id, month_number, :time(:switching))
 
   histories
     .filter(each => each.contract.client_id == client_id)

@@ -61,11 +61,11 @@ fn Figures.place(self) -> (Int, Int) {
 pub spec fn shown(line: Figures, measure: Measure) -> Int {
   match measure {
     :earned => line.earned.units
-    :worked => line.worked_minutes
-    :unbilled => line.unbilled_minutes
     :billed => line.billed_minutes
-    :switches => line.switches
-    :switching => line.switching_minutes
+    :time(:worked) => line.worked_minutes
+    :time(:unbilled) => line.unbilled_minutes
+    :time(:switches) => line.switches
+    :time(:switching) => line.switching_minutes
   }
 }
 

@@ -112,9 +112,7 @@ pub fn ranking(loaded: Books, period: Period) -> Ranking {
       and result.overall.switching_minutes
         == history.switches_during(marked, period) * loaded.profile.switch_minutes
   } by {
-    books.time_is_counted_once(loaded, all, marked, period, :worked)
-    books.time_is_counted_once(loaded, all, marked, period, :switching)
-    history.time_spent_during(marked, period, loaded.profile.switch_minutes)
+    overall_time_is_as_logged(result.overall, loaded, all, marked, period)
   }
 
   target = loaded.profile.target_rate

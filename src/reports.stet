@@ -13,9 +13,9 @@ import ./contracts { Contract, NewTerms }
 import ./figures { Figures, figures, has_right_rates, shown }
 import ./ranking { Ranking, ranking }
 import ./rules/calendar { Month, Period }
-import ./rules/money { Money }
-import ./rules/totals { Measure }
 import ./rules/history
+import ./rules/money { Money }
+import ./rules/totals { Measure, TimeMeasure }
 
 pub fn add_routes(edit router: http.Router<Identity>) {
   router.read("GET /ranking", show_ranking)
@@ -149,8 +149,8 @@ fn trial(loaded: Books, contract: Contract, new: NewTerms, period: Period) -> Tr
   }
 
   // Whatever terms are tried, the time spent is what it was.
-  claim every measure: Measure {
-    measure is :earned | :billed or shown(result.tried, measure) == shown(result.actual, measure)
+  claim every measure: TimeMeasure {
+    shown(result.tried, :time(measure)) == shown(result.actual, :time(measure))
   }
 
   (id, target) = (contract.id.value, loaded.profile.target_rate)

@@ -111,6 +111,32 @@ proof fn clients_add_up(
   }
 }
 
+proof fn overall_time_is_as_logged(
+  overall: Figures,
+  loaded: Books,
+  histories: [ContractHistory],
+  marked: [timesheet.Work],
+  period: Period,
+) {
+  require books.have_time_of(loaded, histories, marked) and period.to <= loaded.this_month
+  require every entry in marked {
+    loaded.contracts.count(contract => contract.id.value == entry.contract_id) == 1
+  }
+
+  require every measure: Measure {
+    shown(overall, measure) == histories.sum(each => amount_during(each.months, period, measure))
+  }
+
+  spec switch_minutes = loaded.profile.switch_minutes
+  claim shown(overall, :time(:worked)) == history.worked_during(marked, period)
+  claim shown(overall, :time(:switching))
+    == history.switches_during(marked, period) * switch_minutes
+
+  books.time_is_counted_once(loaded, histories, marked, period, :worked)
+  books.time_is_counted_once(loaded, histories, marked, period, :switching)
+  history.time_spent_during(marked, period, switch_minutes)
+}
+
 proof fn flag_is_earned(
   line: ClientLine,
   months: [Standing],

@@ -84,7 +84,8 @@ pub spec fn is_break_even_fee(
       fees = agreement.months_through(agreed, period.to)
         - max(agreement.offset_of(agreed, period.from), 0)
       least = shown else return fees <= 0
-      spent = amount_during(months, period, :worked) + amount_during(months, period, :switching)
+      spent = amount_during(months, period, :time(:worked))
+        + amount_during(months, period, :time(:switching))
       overage = amount_during(months, period, :earned) - fees_during(agreed, period)
       fees > 0 and is_least_fee(least, spent, target, fees, overage)
     }

@@ -3,7 +3,7 @@ import ./agreement { Agreement }
 import ./calendar { Month, MonthNumber, Period }
 import ./terms { Bill }
 import ./timesheet { Work, month_number_of, switches_in, worked_in }
-import ./totals { Measure, Totals, amount }
+import ./totals { Measure, TimeMeasure, Totals, amount }
 
 // Indexed by MonthNumber.
 pub type History = List<Totals>
@@ -17,11 +17,6 @@ pub fn of_contract(
   claim result.size == calendar.number(this_month) + 1
 
   // A month's time is what was logged in it, whatever the terms are, and a share for each switch.
-  claim every month_number, each in result {
-    each.worked == worked_in(work, month_number)
-      and each.switching == switches_in(work, month_number) * switch_minutes
-  }
-
   claim has_time_of(result, work, agreed, switch_minutes)
 
   // A month earns what its bill says, and no bill falls outside the history.
@@ -48,10 +43,9 @@ pub fn of_contract(
   })
 
   prove every month_number in 0..months.size {
-    every measure: Measure {
-      measure is :earned | :billed
-        or amount(months[month_number], measure)
-          == time_in(work, month_number, switch_minutes, measure)
+    every measure: TimeMeasure {
+      amount(months[month_number], :time(measure))
+        == time_in(work, month_number, switch_minutes, measure)
     }
   } by {
     time_in_month(work, month_number, switch_minutes)
@@ -98,11 +92,11 @@ pub proof fn time_is_counted_once(
   agreed: Agreement,
   switch_minutes: Int,
   period: Period,
-  measure: Measure,
+  measure: TimeMeasure,
 ) {
   require has_time_of(history, work, agreed, switch_minutes)
-  require calendar.number(period.to) < history.size and measure is not :earned | :billed
-  claim amount_during(history, period, measure)
+  require calendar.number(period.to) < history.size
+  claim amount_during(history, period, :time(measure))
     == work.sum(entry => time_during(entry, period, switch_minutes, measure))
 
   spec (from, to) = (calendar.number(period.from), calendar.number(period.to))
@@ -114,7 +108,7 @@ proof fn months_add_up(
   from: MonthNumber,
   end: MonthNumber,
   switch_minutes: Int,
-  measure: Measure,
+  measure: TimeMeasure,
 ) {
   require from <= end
   decreases end - from
@@ -173,9 +167,8 @@ pub spec fn has_time_of(
   switch_minutes: Int,
 ) -> Bool {
   every month_number, each in history {
-    each.billed == agreement.billed_in(agreed, work, month_number) and every measure: Measure {
-      measure is :earned | :billed
-        or amount(each, measure) == time_in(work, month_number, switch_minutes, measure)
+    each.billed == agreement.billed_in(agreed, work, month_number) and every measure: TimeMeasure {
+      amount(each, :time(measure)) == time_in(work, month_number, switch_minutes, measure)
     }
   }
 }
@@ -184,7 +177,7 @@ spec fn time_in(
   work: [Work],
   month_number: MonthNumber,
   switch_minutes: Int,
-  measure: Measure,
+  measure: TimeMeasure,
 ) -> Int {
   work.sum(entry => if month_number_of(entry) == month_number {
     time_of(entry, switch_minutes, measure)
@@ -205,15 +198,18 @@ spec fn is_in(entry: Work, period: Period) -> Bool {
   calendar.number(period.from) <= month_number_of(entry) <= calendar.number(period.to)
 }
 
-pub spec fn time_during(entry: Work, period: Period, switch_minutes: Int, measure: Measure) -> Int {
+pub spec fn time_during(
+  entry: Work,
+  period: Period,
+  switch_minutes: Int,
+  measure: TimeMeasure,
+) -> Int {
   if is_in(entry, period) { time_of(entry, switch_minutes, measure) } else { 0 }
 }
 
-// What one entry adds to each measure of time. Billed minutes aren't counted by the entry, since
-// several may be rounded together.
-spec fn time_of(entry: Work, switch_minutes: Int, measure: Measure) -> Int {
+// What one entry adds to each measure of time.
+spec fn time_of(entry: Work, switch_minutes: Int, measure: TimeMeasure) -> Int {
   match measure {
-    :earned | :billed => 0
     :worked => entry.minutes
     :unbilled => if entry.billable { 0 } else { entry.minutes }
     :switches => if entry.is_switch { 1 } else { 0 }

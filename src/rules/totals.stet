@@ -74,18 +74,22 @@ pub fn Totals.shortfall(self, target: Price) -> Money {
 // ## The terms of the claims
 
 // A field of Totals that reports show, so that one claim can speak of them all.
-pub type Measure = earned | worked | unbilled | billed | switches | switching
+pub type Measure = earned | billed | time(TimeMeasure)
+
+// The measures of the time spent. Each is a sum over the entries, whatever a contract's terms are.
+// Billed minutes aren't, since several entries may be rounded together.
+pub type TimeMeasure = worked | unbilled | switches | switching
 
 pub spec fn amount(totals: Totals, measure: Measure) -> Int {
   // A new field won't compile until it's listed here, and if it's shown it needs a Measure too.
   Totals { earned, worked, unbilled, billed, switches, switching, prepaid: _ } = totals
   match measure {
     :earned => earned.units
-    :worked => worked
-    :unbilled => unbilled
     :billed => billed
-    :switches => switches
-    :switching => switching
+    :time(:worked) => worked
+    :time(:unbilled) => unbilled
+    :time(:switches) => switches
+    :time(:switching) => switching
   }
 }
 
