@@ -190,7 +190,7 @@ class Books:
     def of_client(self, client):
         return [c for c in self.contracts if c.client == client]
 
-    def prepaid(self, contract, month):
+    def prepaid_worth(self, contract, month):
         """The worth of a retainer's prepaid minutes."""
         terms = contract.during(month)
         if contract.kind != "retainer" or not contract.covers(month) or terms.included == 0:
@@ -201,7 +201,7 @@ class Books:
     def is_below(self, client, month):
         own = self.of_client(client)
         took_time = {e.contract.id for e in self.entries if e.contract.client == client and e.month == month}
-        allowed = sum(self.prepaid(c, month) for c in own) + max(len(took_time), 1)
+        allowed = sum(self.prepaid_worth(c, month) for c in own) + max(len(took_time), 1)
         return any(c.covers(month) for c in own) and self.figures(own, [month])["shortfall"] >= money(allowed)
 
     def is_idle(self, client, month):

@@ -30,7 +30,7 @@ def in_trial(contract, period):
 
 def in_month(books, client, month, line):
     own = books.of_client(client)
-    prepaid_worth = sum(books.prepaid(contract, month) for contract in own)
+    prepaid_worth = sum(books.prepaid_worth(contract, month) for contract in own)
     yield "run that goes on after an idle month", month < books.now and "ib" in books.latest_run(client, month)
     yield "shortfall that prepaid minutes cover", 1 < line["shortfall"] <= money(prepaid_worth)
     yield "shortfall beyond the prepaid minutes", prepaid_worth > 0 and line["below_target"]

@@ -39,7 +39,11 @@ pub fn of_contract(
     billed: tallies[month_number].billed,
     switches: tallies[month_number].switches,
     switching: tallies[month_number].switches * switch_minutes,
-    prepaid: if bills.get(month_number - start) is some(bill) { bill.prepaid } else { 0 },
+    prepaid_worth: if bills.get(month_number - start) is some(bill) {
+      bill.prepaid_worth
+    } else {
+      0
+    },
   })
 
   prove every month_number in 0..months.size {
@@ -154,8 +158,8 @@ pub spec fn amount_during(history: [Totals], period: Period, measure: Measure) -
 pub spec fn has_earnings_of(history: [Totals], bills: [Bill], first_month: Month) -> Bool {
   every month_number, each in history {
     match bills.get(month_number - calendar.number(first_month)) {
-      some(bill) => each.earned == bill.earned and each.prepaid == bill.prepaid
-      none => each.earned == 0 and each.prepaid == 0
+      some(bill) => each.earned == bill.earned and each.prepaid_worth == bill.prepaid_worth
+      none => each.earned == 0 and each.prepaid_worth == 0
     }
   }
 }

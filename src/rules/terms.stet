@@ -46,7 +46,7 @@ pub data Bill {
   charge: Money,
   earned: Money,
   usage: Usage? = none,
-  prepaid: Worth = 0,  // Of the billed minutes that a retainer's earlier fees paid for
+  prepaid_worth: Worth = 0,  // Of the billed minutes that a retainer's earlier fees paid for
 }
 
 // Whether a contract's last month is still to come, has begun, or is over.
@@ -122,8 +122,8 @@ fn retainer_bills(terms: [Terms], billed: [Size], ends: Bool) -> List<Bill> {
   for offset, usage in take retainer.settle(allowances, billed, ends) {
     monthly = retainers[offset]
     charge = monthly.monthly_fee + charge_for(usage.overage, monthly.overage_rate)
-    prepaid = monthly.prepaid_worth(billed[offset], usage.overage)
-    bills.push(Bill { charge, earned: charge, usage, prepaid })
+    prepaid_worth = monthly.prepaid_worth(billed[offset], usage.overage)
+    bills.push(Bill { charge, earned: charge, usage, prepaid_worth })
   }
 
   bills
@@ -188,7 +188,7 @@ spec fn are_hourly_bills(terms: [Terms], bills: [Bill], billed: [Size]) -> Bool 
       and is_cost_of(bill.charge.units, billed[offset], hourly.rate)
       and bill.earned == bill.charge
       and bill.usage is none
-      and bill.prepaid == 0
+      and bill.prepaid_worth == 0
   }
 }
 
@@ -204,7 +204,7 @@ spec fn are_fixed_bills(fixed: Fixed, bills: [Bill], billed: [Size], stage: Stag
         stage is :finished,
       )
       and bill.usage is none
-      and bill.prepaid == 0
+      and bill.prepaid_worth == 0
   }
 }
 
@@ -220,7 +220,7 @@ spec fn are_retainer_bills(terms: [Terms], bills: [Bill], billed: [Size], ends: 
           monthly.overage_rate,
         )
         and bill.earned == bill.charge
-        and is_prepaid_worth(bill.prepaid.units, monthly, billed[offset], usage.overage)
+        and is_prepaid_worth(bill.prepaid_worth.units, monthly, billed[offset], usage.overage)
     }
 }
 

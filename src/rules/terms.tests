@@ -45,7 +45,7 @@ test "prepaid minutes are worth their share of the fee in the month that uses th
     each((300, 200, 0), (300, 300, 0), (300, 301, 334), (300, 500, 33_334), (0, 100, 0))
   after = Retainer { ..before, monthly_fee: 1000, included_minutes }
   bills = bills_for([:retainer(before), :retainer(after)], [0, billed], :running)
-  expect bills.map(bill => bill.prepaid.units) == [0, worth]
+  expect bills.map(bill => bill.prepaid_worth.units) == [0, worth]
 }
 
 test "the dearest prepaid minutes don't overflow" {

@@ -1,7 +1,7 @@
 // What some work earned and what time it took, and the rates that follow from those.
 import ./money { Money, Price, Worth }
 
-// All but `earned`, `prepaid` and `switches` are minutes. `worked` includes `unbilled`.
+// All but `earned`, `prepaid_worth` and `switches` are minutes. `worked` includes `unbilled`.
 pub data Totals {
   earned: Money = 0,
   worked: Size = 0,
@@ -9,7 +9,7 @@ pub data Totals {
   billed: Size = 0,
   switches: Size = 0,
   switching: Size = 0,
-  prepaid: Worth = 0,  // It was earned earlier, so it's in no figure, and only bears on a flag.
+  prepaid_worth: Worth = 0,  // This was earned earlier, so it only bears on `below_target`.
 }
 
 pub fn add_up(parts: [Totals]) -> Totals {
@@ -17,7 +17,7 @@ pub fn add_up(parts: [Totals]) -> Totals {
     amount(result, measure) == parts.sum(part => amount(part, measure))
   }
 
-  claim result.prepaid.units == parts.sum(part => part.prepaid.units)
+  claim result.prepaid_worth.units == parts.sum(part => part.prepaid_worth.units)
 
   Totals {
     earned: Money.units(parts.sum(part => part.earned.units)),
@@ -26,7 +26,7 @@ pub fn add_up(parts: [Totals]) -> Totals {
     billed: parts.sum(part => part.billed),
     switches: parts.sum(part => part.switches),
     switching: parts.sum(part => part.switching),
-    prepaid: Money.units(parts.sum(part => part.prepaid.units)),
+    prepaid_worth: Money.units(parts.sum(part => part.prepaid_worth.units)),
   }
 }
 
@@ -82,7 +82,7 @@ pub type TimeMeasure = worked | unbilled | switches | switching
 
 pub spec fn amount(totals: Totals, measure: Measure) -> Int {
   // A new field won't compile until it's listed here, and if it's shown it needs a Measure too.
-  Totals { earned, worked, unbilled, billed, switches, switching, prepaid: _ } = totals
+  Totals { earned, worked, unbilled, billed, switches, switching, prepaid_worth: _ } = totals
   match measure {
     :earned => earned.units
     :billed => billed

@@ -18,7 +18,7 @@ pub fn is_below_target(parts: [Totals], target: Price) -> Bool {
 
   rounded = parts.count(part => part.spent() > 0)
   sum = totals.add_up(parts)
-  (sum.shortfall(target) - sum.prepaid).units >= max(rounded, 1)
+  (sum.shortfall(target) - sum.prepaid_worth).units >= max(rounded, 1)
 }
 
 proof fn allowance_covers_rounding(parts: [Totals], target: Price) {
@@ -31,7 +31,7 @@ proof fn allowance_covers_rounding(parts: [Totals], target: Price) {
     // all.
     prove parts.sum(part => target.units * (part.worked + part.switching))
       <= 60 * parts.sum(part => part.earned.units)
-        + 60 * parts.sum(part => part.prepaid.units)
+        + 60 * parts.sum(part => part.prepaid_worth.units)
         + 59 * parts.count(part => part.worked + part.switching > 0)
   }
 }
@@ -93,14 +93,16 @@ pub fn judge(months: [Standing], as_of: Month, this_month: Month, months_to_flag
 
 // One contract's earnings and prepaid minutes are at least a cent short of paying for its time.
 pub spec fn is_underpaid(part: Totals, target: Price) -> Bool {
-  (part.earned.units + part.prepaid.units + 1) * 60 <= target.units * (part.worked + part.switching)
+  (part.earned.units + part.prepaid_worth.units + 1) * 60
+    <= target.units * (part.worked + part.switching)
 }
 
 // Even with the worth of the prepaid minutes, and another cent for each contract that took time,
 // the true rate would be no more than the target.
 pub spec fn is_bad_month(parts: [Totals], target: Price) -> Bool {
   allowed = max(parts.count(part => part.worked + part.switching > 0), 1)
-  (parts.sum(part => part.earned.units) + parts.sum(part => part.prepaid.units) + allowed) * 60
+  (parts.sum(part => part.earned.units) + parts.sum(part => part.prepaid_worth.units) + allowed)
+      * 60
     <= target.units * (parts.sum(part => part.worked) + parts.sum(part => part.switching))
 }
 
