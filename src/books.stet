@@ -128,7 +128,7 @@ pub fn Books.standings(self, histories: [ContractHistory], client_id: Int) -> Li
   claim every month_number, standing in result {
     (standing is :below_target)
       == (is_covered(histories, client_id, month_number)
-        and underpaying.is_bad_month(
+        and underpaying.are_below_target_together(
           parts_in(histories, client_id, month_number),
           @profile.target_rate,
         ))
@@ -140,7 +140,7 @@ pub fn Books.standings(self, histories: [ContractHistory], client_id: Int) -> Li
 
   claim every month_number, standing in result {
     if standing is :below_target {
-      may_count_against(histories, client_id, month_number, @profile.target_rate)
+      has_contract_below_target(histories, client_id, month_number, @profile.target_rate)
     }
   }
 
@@ -267,7 +267,7 @@ spec fn is_covered(
 
 // One of the client's contracts covers the month, and one of them, taken by itself, paid too little
 // for its time, even with its prepaid minutes.
-pub spec fn may_count_against(
+pub spec fn has_contract_below_target(
   histories: [ContractHistory],
   client_id: Int,
   month_number: MonthNumber,
@@ -276,7 +276,7 @@ pub spec fn may_count_against(
   is_covered(histories, client_id, month_number) and any each in histories {
     each.contract.client_id == client_id
       and each.months.get(month_number) is some(part)
-      and underpaying.is_underpaid(part, target)
+      and underpaying.is_below_target_alone(part, target)
   }
 }
 

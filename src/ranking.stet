@@ -75,15 +75,14 @@ pub fn ranking(loaded: Books, period: Period) -> Ranking {
   claim every line in result.clients {
     every month_number, standing in loaded.standings(all, line.id) {
       if standing is :below_target {
-        books.may_count_against(all, line.id, month_number, result.target_rate)
+        books.has_contract_below_target(all, line.id, month_number, result.target_rate)
       }
     }
   }
 
-  // Nobody is flagged without falling short in enough finished months in a row, each under
-  // contract.
+  // Nobody is flagged without a contract below the target in enough finished months in a row.
   claim every line in result.clients {
-    if line.underpaying { fell_short_in_a_row(line.id, loaded, all, period) }
+    if line.underpaying { has_run_below_target(line.id, loaded, all, period) }
   } by {
     flag_is_earned(line, loaded.standings(all, line.id), loaded, all, period)
   }
@@ -288,7 +287,9 @@ spec fn is_judged(line: ClientLine, months: [Standing], loaded: Books, period: P
     and line.underpaying == (line.months_below_target >= loaded.profile.months_to_flag)
 }
 
-spec fn fell_short_in_a_row(
+// The client has a contract below the target in each of enough finished months in a row. A flag
+// needs that and more, since their other contracts may make up for it.
+spec fn has_run_below_target(
   client_id: Int,
   loaded: Books,
   histories: [ContractHistory],
@@ -296,11 +297,11 @@ spec fn fell_short_in_a_row(
 ) -> Bool {
   enough = loaded.profile.months_to_flag
   any first in 0..=underpaying.months_judged(period.to, loaded.this_month) - enough {
-    falls_short_from(first, enough, histories, client_id, loaded.profile.target_rate)
+    has_run_below_target_from(first, enough, histories, client_id, loaded.profile.target_rate)
   }
 }
 
-spec fn falls_short_from(
+spec fn has_run_below_target_from(
   first: MonthNumber,
   count: Int,
   histories: [ContractHistory],
@@ -308,7 +309,7 @@ spec fn falls_short_from(
   target: Price,
 ) -> Bool {
   every month_number in first..first + count {
-    books.may_count_against(histories, client_id, month_number, target)
+    books.has_contract_below_target(histories, client_id, month_number, target)
   }
 }
 

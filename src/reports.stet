@@ -80,7 +80,7 @@ fn months_of(loaded: Books, client_id: Int, period: Period) -> Months {
   // however those were rounded.
   claim every at, line in result.months {
     if line.below_target {
-      books.may_count_against(histories, client_id, first + at, result.target_rate)
+      books.has_contract_below_target(histories, client_id, first + at, result.target_rate)
     }
   }
 

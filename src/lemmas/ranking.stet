@@ -147,9 +147,9 @@ proof fn flag_is_earned(
   require is_judged(line, months, loaded, period)
   require every month_number, standing in months {
     if standing is :below_target {
-      books.may_count_against(histories, line.id, month_number, loaded.profile.target_rate)
+      books.has_contract_below_target(histories, line.id, month_number, loaded.profile.target_rate)
     }
   }
 
-  claim if line.underpaying { fell_short_in_a_row(line.id, loaded, histories, period) }
+  claim if line.underpaying { has_run_below_target(line.id, loaded, histories, period) }
 }

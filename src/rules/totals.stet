@@ -63,7 +63,7 @@ pub fn Totals.break_even_rate(self, target: Price) -> Money? {
 // if a part of one counted, a contract that pays exactly the target rate could be short.
 pub fn Totals.shortfall(self, target: Price) -> Money {
   claim is_shortfall(result, @earned.units, @worked + @switching, target)
-  claim (result > 0) == falls_short(self, target)
+  claim (result > 0) == has_shortfall(self, target)
 
   // Paying the target rate for all the time spent is always enough.
   claim if @earned >= money.charge_for(@spent(), target) { result == 0 }
@@ -111,7 +111,8 @@ pub spec fn is_shortfall(shown: Money, cents: Int, spent: Int, target: Price) ->
     and (shown == 0 or (cents + shown.units) * 60 <= target.units * spent)
 }
 
-// Even with another cent, the true rate would be no more than the target.
-pub spec fn falls_short(totals: Totals, target: Price) -> Bool {
+// Even with another cent, the true rate would be no more than the target. Prepaid minutes don't
+// count here.
+pub spec fn has_shortfall(totals: Totals, target: Price) -> Bool {
   (totals.earned.units + 1) * 60 <= target.units * (totals.worked + totals.switching)
 }

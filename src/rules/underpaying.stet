@@ -1,4 +1,8 @@
-// When a client's month is below the target, and when they're flagged as underpaying.
+// When a client's month is below the target, and when they're flagged as underpaying. Names use
+// these words as the reports do:
+// - A *shortfall* compares the time spent with the earnings alone.
+// - *Below the target* is about one month, and also counts the worth of its prepaid minutes.
+// - *Underpaying* is a client's flag, for a run of months below the target.
 import ./calendar { Month, MonthNumber }
 import ./money { Price }
 import ./totals { Totals }
@@ -7,11 +11,11 @@ import ./totals { Totals }
 // earnings rounded by themselves, and may have lost part of a cent, so a month is only below the
 // target if it's short by a cent for each of those, even with the worth of its prepaid minutes.
 pub fn is_below_target(parts: [Totals], target: Price) -> Bool {
-  claim result == is_bad_month(parts, target)
+  claim result == are_below_target_together(parts, target)
 
   // Rounding alone never puts a client below the target.
   claim if result {
-    any part in parts { is_underpaid(part, target) }
+    any part in parts { is_below_target_alone(part, target) }
   } by {
     allowance_covers_rounding(parts, target)
   }
@@ -22,11 +26,11 @@ pub fn is_below_target(parts: [Totals], target: Price) -> Bool {
 }
 
 proof fn allowance_covers_rounding(parts: [Totals], target: Price) {
-  claim if every part in parts { not is_underpaid(part, target) } {
-    not is_bad_month(parts, target)
+  claim if every part in parts { not is_below_target_alone(part, target) } {
+    not are_below_target_together(parts, target)
   }
 
-  if every part in parts { not is_underpaid(part, target) } {
+  if every part in parts { not is_below_target_alone(part, target) } {
     // In sixtieths of a cent, each part that took time is at most 59 short, and the rest not at
     // all.
     prove parts.sum(part => target.units * (part.worked + part.switching))
@@ -41,7 +45,7 @@ pub type Standing = below_target | idle | clear
 
 // `is_covered` says whether any of the client's contracts covers the month.
 pub fn standing(parts: [Totals], is_covered: Bool, target: Price) -> Standing {
-  claim (result is :below_target) == (is_covered and is_bad_month(parts, target))
+  claim (result is :below_target) == (is_covered and are_below_target_together(parts, target))
   claim (result is :idle) == (is_covered and is_empty_month(parts))
 
   if not is_covered { return :clear }
@@ -92,14 +96,14 @@ pub fn judge(months: [Standing], as_of: Month, this_month: Month, months_to_flag
 // ## The terms of the claims
 
 // One contract's earnings and prepaid minutes are at least a cent short of paying for its time.
-pub spec fn is_underpaid(part: Totals, target: Price) -> Bool {
+pub spec fn is_below_target_alone(part: Totals, target: Price) -> Bool {
   (part.earned.units + part.prepaid_worth.units + 1) * 60
     <= target.units * (part.worked + part.switching)
 }
 
 // Even with the worth of the prepaid minutes, and another cent for each contract that took time,
 // the true rate would be no more than the target.
-pub spec fn is_bad_month(parts: [Totals], target: Price) -> Bool {
+pub spec fn are_below_target_together(parts: [Totals], target: Price) -> Bool {
   allowed = max(parts.count(part => part.worked + part.switching > 0), 1)
   (parts.sum(part => part.earned.units) + parts.sum(part => part.prepaid_worth.units) + allowed)
       * 60
