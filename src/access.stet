@@ -56,54 +56,21 @@ fn holder_of(take token_hash: [u8; 32]) -> auth.LookupResult<Identity> {
 // A freelancer, who reaches all of her own rows. The admin isn't one.
 pub check Freelancer { owner: auth.Owner }
 
+pub fn Freelancer.new(by: SignedIn<Identity>) -> Freelancer {
+  if by.role != Int(Role.freelancer) { fail error.forbidden() }
+  Freelancer { owner: by.owner() }
+}
+
 pub Freelancer is verbs.Caller<Identity> {
   checks = ["freelancer"]
 
   fn admit(take by: SignedIn<Identity>, _given: (), edit _tx: verbs.NoDatabase) -> Freelancer {
-    as_freelancer(by)
+    Freelancer(by)
   }
 
   fn enter(by: SignedIn<Identity>, request: http.Request) {
     if request.may_write() { quota.count_write(by.id.account) }
   }
-}
-
-// A freelancer who is issuing a token. Her own may have been replaced since the request signed in,
-// and the new one would outlive that, so hers is checked again in the same transaction.
-pub check Issuer { pub readonly freelancer: Freelancer }
-
-pub Issuer is verbs.Caller<Identity> {
-  checks = ["freelancer", "current token"]
-
-  fn admit(take by: SignedIn<Identity>, _given: (), edit tx: Tx) -> Issuer {
-    me = as_freelancer(by)
-    if tx.one<Int>("select id from {me.account()} where token_hash = {by.id.token_hash}") is none {
-      fail error.new(401, "That token has been replaced.")
-    }
-
-    Issuer { freelancer: me }
-  }
-
-  fn enter(by: SignedIn<Identity>, _request: http.Request) { quota.count_write(by.id.account) }
-}
-
-// A freelancer who is revoking a token. That counts as a write, but her limit never refuses it, so
-// the handler has to bound what it stores.
-pub check Revoker { pub readonly freelancer: Freelancer, pub readonly id: Text }
-
-pub Revoker is verbs.Caller<Identity> {
-  checks = ["freelancer"]
-
-  fn admit(take by: SignedIn<Identity>, _given: (), edit _tx: verbs.NoDatabase) -> Revoker {
-    Revoker { freelancer: as_freelancer(by), id: by.id.account }
-  }
-
-  fn enter(by: SignedIn<Identity>, _request: http.Request) { quota.count_revocation(by.id.account) }
-}
-
-fn as_freelancer(by: SignedIn<Identity>) -> Freelancer {
-  if by.role != Int(Role.freelancer) { fail error.forbidden() }
-  Freelancer { owner: by.owner() }
 }
 
 // ## Tables

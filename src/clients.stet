@@ -2,15 +2,13 @@
 import error
 import json { Json }
 import sql { Row }
-import server/auth
 import server/db { Page, Tx }
 import server/http { Created }
 import server/owned
-import server/repeats
 import server/row
 import server/row_ids { Id }
 import server/verbs { Verbs }
-import ./access { Clients, Freelancer, Identity, Issuer, Revoker }
+import ./access { Clients, Freelancer, Identity }
 import ./freelancers { Name }
 import ./quota
 
@@ -19,10 +17,6 @@ pub fn add_routes(edit router: http.Router<Identity>) {
   router.read("GET /clients", list_clients)
   router.change("PATCH /clients/:id", rename_client)
   router.change("DELETE /clients/:id", delete_client)
-  router.change("POST /clients/:id/token", replace_token, key: :ignored)
-
-  // This one takes its key itself, and only if there's a token to revoke.
-  router.change("DELETE /clients/:id/token", revoke_token, key: :ignored)
 }
 
 pub data Client is Json, Row { id: Id<Clients>, name: Text }
@@ -63,37 +57,4 @@ fn delete_client(me: Freelancer, edit tx: Tx, id: Int) {
   }
 
   tx.must_change("delete from {me.clients()} where id = {id}")
-}
-
-// The token lets the client see their own usage. Their last one stops working.
-fn replace_token(caller: Issuer, edit tx: Tx, id: Int) -> http.Response {
-  me = caller.freelancer
-  token = auth.new_token()
-  tx.must_change("update {me.clients()} set token_hash = {token.hash} where id = {id}")
-  http.json_with_token(201, "token", token)
-}
-
-// If there's no token, nothing is written, not even the idempotency key. So each key that's kept
-// took a token, and issuing those is limited.
-fn revoke_token(caller: Revoker, edit tx: Tx, request: http.Request, id: Int) {
-  me = caller.freelancer
-  has_token = tx.one<Bool>("select token_hash is not null from {me.clients()} where id = {id}")
-  if not error.found(has_token) { return }
-
-  match tx.claim_key(revocation_key(caller, request)) {
-    :first | :lapsed => {}
-    :same(_) => return
-    :different(refusal) => fail refusal
-    :running => fail repeats.still_running()
-    :unsettled => fail repeats.unsettled()
-  }
-
-  tx.must_change("update {me.clients()} set token_hash = null where id = {id}")
-  tx.remember("")
-}
-
-fn revocation_key(caller: Revoker, request: http.Request) -> repeats.Key? {
-  text = try request.header("idempotency-key")
-  if text.is_empty() { return none }
-  repeats.key(request, caller.id, text, compared: "")
 }

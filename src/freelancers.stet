@@ -17,9 +17,6 @@ pub fn add_routes(edit router: http.Router<Identity>) {
   router.change("POST /freelancers", add_freelancer)
   router.query("GET /me", show_account)
   router.change("PATCH /me", correct_account)
-
-  // A token is never stored, so a retry can't be sent the same one. It gets a new one.
-  router.change("POST /freelancers/:id/token", replace_token, key: :ignored)
 }
 
 pub type Name = Text where 1 <= it.char_count() <= 200
@@ -54,16 +51,6 @@ fn add_freelancer(admin: Staff<Identity>, edit tx: Tx, new: Profile) -> http.Res
     returning id
     """))
   http.json(201, json.object().put("id", id).finish()).with_token("token", token)
-}
-
-// The last token stops working. It may have leaked, so her clients' tokens stop too.
-fn replace_token(admin: Staff<Identity>, edit tx: Tx, id: Int) -> http.Response {
-  token = auth.new_token()
-  tx.must_change(
-    "update {access.all_freelancers(admin)} set token_hash = {token.hash} where id = {id}"
-  )
-  tx.execute("update {access.all_clients(admin)} set token_hash = null where freelancer_id = {id}")
-  http.json_with_token(201, "token", token)
 }
 
 fn show_account(me: Freelancer, edit tx: Tx) -> Account {

@@ -18,11 +18,13 @@ import ./entries
 import ./freelancers
 import ./quota
 import ./reports
+import ./tokens
 import ./usage
 
 fn add_routes(edit router: http.Router<Identity>) {
   freelancers.add_routes(edit router)
   clients.add_routes(edit router)
+  tokens.add_routes(edit router)
   contracts.add_routes(edit router)
   entries.add_routes(edit router)
   usage.add_routes(edit router)
