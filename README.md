@@ -1,19 +1,23 @@
 # What Each Client Really Pays
-An HTTP service, on Postgres, that ranks a freelancer's clients by what an hour spent on each really earns. She logs time against hourly jobs, fixed-price projects and retainers. The service applies each contract's rounding, rollover and overage, and divides the earnings by all the time spent, including unbilled time and an allowance for switching between clients. Clients can see their own billable usage, and nothing else.
+This is an HTTP service that ranks a freelancer's clients by what an hour spent on each really earns. You log time against hourly jobs, fixed-price projects and retainers, which are monthly fees that cover a set number of hours. The service applies each contract's rounding, rollover and overage, and keeps its data in Postgres.
 
-## Running it
-Postgres 14 or later has to be installed.
+It gives you two rates for each client. The **billed rate** is what they seem to pay: what you earn from them for each hour that you bill. The **true rate** divides the same earnings by all the time that they take, including unbilled time and an allowance for switching between clients. A client who stays below your **target rate** for months is flagged as underpaying. Clients can see their own billable usage, and nothing else.
 
-    export ADMIN_TOKEN=$(openssl rand -hex 16)
-    stet run    # builds it, and serves http://127.0.0.1:8080 on a development database
+## Trying it
+You need Stet, and Postgres 14 or later. The example also uses bash, jq, and curl 7.82 or later.
 
-For production, `stet release` builds it in out/. It reads ADMIN_TOKEN and DATABASE_URL, and optionally HOST, PORT, HOSTS (the names that it answers to) and WRITES_PER_DAY.
-
-With the same ADMIN_TOKEN in another shell, on an empty database:
+This builds the service, and serves it at http://127.0.0.1:8080 on a development database:
 
 ```sh
+ADMIN_TOKEN=only-for-trying-it-out stet run
+```
+
+Run the rest in another shell. Its ids assume that the database starts empty.
+
+```sh
+# api TOKEN PATH [BODY [METHOD]]
 api() { curl -s "127.0.0.1:8080$2" -H "Authorization: Bearer $1" ${3:+--json} ${3:+"$3"} ${4:+-X$4}; echo; }
-ANN=$(api $ADMIN_TOKEN /freelancers '{"name": "Ann", "target_rate": 100}' | jq -r .token)
+ANN=$(api only-for-trying-it-out /freelancers '{"name": "Ann", "target_rate": 100}' | jq -r .token)
 
 api $ANN /clients '{"name": "Acme"}'
 api $ANN /clients/1/contracts '{"title": "Support", "first_month": "2026-10", "terms": {"kind": "retainer",
@@ -43,8 +47,31 @@ api $ANN /contracts/1/changes/2026-11 "$NEW" PUT
 api $ACME /usage/2026-11
 ```
 
+## The figures
+There are two reports: the ranking, and one client's months. Amounts are in your one currency, with up to two decimal places. A rate is null if there was no time to divide by.
+
+| Field | Meaning |
+|-|-|
+| `spent_minutes` | `worked_minutes`, which include `unbilled_minutes`, plus `switching_minutes` |
+| `switching_minutes` | Your `switch_minutes` for each of the client's entries that follows another client's on the same day |
+| `billed_minutes` | The billable minutes, after rounding |
+| `true_rate` | `earned` for each hour spent |
+| `billed_rate` | `earned` for each hour billed |
+| `shortfall` | How much more the time spent would have earned at the target rate |
+| `break_even_rate` | What each billed hour has to earn for the true rate to reach the target |
+| `break_even_fee` | The monthly or fixed fee at which a contract would reach it |
+| `below_target` | Whether a client's contracts together earned too little in a month for the time that they took |
+| `underpaying` | Whether `months_below_target`, the latest run of finished months, has reached your `months_to_flag` |
+
+### When a client is flagged
+A month that isn't below the target ends a run, with one exception. Once a client is flagged, an *idle* month neither ends their run nor adds to it, so a holiday clears no flag. A month is idle if they took no time, earned you nothing, and have a contract that covers it.
+
+A month that none of a client's contracts covers is never below the target. Its time still counts in every figure.
+
+A client isn't flagged for using hours that they've already paid for. A retainer's *prepaid* minutes in a month are any billed ones beyond that month's included minutes and its overage. They're worth that month's fee times their number, divided by its included minutes and rounded up to the cent, or nothing if it includes none. That's added to the earnings in judging `below_target`, and to no other figure, so a month can show a `shortfall` without being below the target.
+
 ## Routes
-Every caller sends a bearer token, which is shown only when it's issued.
+Every route but `/healthz` needs a bearer token, which is shown only when it's issued.
 
 | Caller | Route | What it does |
 |-|-|-|
@@ -59,102 +86,101 @@ Every caller sends a bearer token, which is shown only when it's issued.
 | Freelancer | `POST`, `GET /entries`; `PATCH`, `DELETE /entries/:id` | Her time. The list can take `contract_id`, `from` and `to` |
 | Freelancer | `GET /ranking` | Clients, their contracts and the kinds of contract, best first, with flags |
 | Freelancer | `GET /clients/:id/months` | One client's figures for each month |
-| Freelancer | `GET /clients/:id/usage/:month` | What that client sees, with each line's `contract_id` |
-| Client | `GET /usage/:month` | Each contract's billed minutes and charge, and a retainer's allowance, overage and `next_month_minutes` |
-| Anyone | `GET /healthz` | Whether it's up |
+| Freelancer | `GET /clients/:id/usage/:month` | That client's statement, with each line's `contract_id` |
+| Client | `GET /usage/:month` | Their statement for the month |
+| Anyone | `GET /healthz` | Whether the server is up. It doesn't check the database |
 
-The two reports and a trial take months as `from` and `to`, and by default cover the last twelve finished ones. Add `to=` the present month to include it. A list has `items`, and a `next` to pass as `after`. A PATCH changes just the fields that it sends. A write can be retried safely for a day with an `Idempotency-Key` header. A token is never sent twice, so a retry of a `POST` to a `/token` route issues another. Revoking when there's no token succeeds and stores nothing, not even its key, so a retry of that runs again. A retry of `POST /freelancers` gets 409 without the first one's id or token, so add her again under a new key.
+The reports and a trial take months as `from` and `to`, and by default cover the last twelve finished ones. Add `to=` the present month to include it. An unknown name in a query is ignored. A list has `items`, and a `next` to pass as `after`. A PATCH corrects just the fields that it sends.
 
-If your token leaks, have the admin replace it. That ends all of your clients' tokens too, including any that a thief issued, so issue each client a new one.
+## Using it
+Defaults are in brackets. Your settings are `name`, `target_rate`, `switch_minutes` (15), `months_to_flag` (3) and `time_zone` (UTC).
 
-Defaults are in brackets. Amounts are in the freelancer's one currency, with up to two decimal places.
-- **Settings:** `name`, `target_rate`, `switch_minutes` (15), `months_to_flag` (3) and `time_zone` (UTC).
-- **A contract:** `title`, `terms`, `first_month`, `last_month` (none), and `rounding`, which has `increment_minutes` (1) and a `direction` of `up`, `nearest` or `down` (up).
-- **Its terms** have a `kind`, which can't be changed later:
-  - `hourly` has a `rate`.
-  - `fixed` has a `fee` and `estimated_minutes`. The fee is charged in `last_month`. The project counts as finished once that month is over in your time zone, and until then its earnings and break-even fee go by the estimate. If you finish early, lower the estimate to the minutes billed to see the final figures at once. A project with no billed minutes has to wait.
-  - `retainer` has a `monthly_fee`, `included_minutes`, an `overage_rate`, `rollover_months` (0), for how long unused minutes last, and `rollover_cap_minutes` (none), for how many of a month's can roll over.
-- **A change or a trial:** whole `terms`, and an optional `rounding`, either of whose fields can be left out.
-- **An entry:** `contract_id`, `day`, `start`, `minutes`, `billable` (true) and a private `note`.
+### Contracts
+A contract has a `title`, `terms`, a `first_month`, a `last_month` (none) and a `rounding`, which has `increment_minutes` (1) and a `direction` of `up`, `nearest` or `down` (up). Its charge for a month is rounded to the nearest cent. Its terms have a `kind`, which can't be altered later:
+- `hourly` has a `rate`.
+- `fixed` has a `fee` and `estimated_minutes`.
+- `retainer` has a `monthly_fee`, `included_minutes`, an `overage_rate`, `rollover_months` (0), for how long unused minutes last, and `rollover_cap_minutes` (none), for how many of a month's can roll over.
 
-Log a project's own work as billable, though its fee is fixed. The fee is earned in step with billable time, so a project whose time is all unbilled earns nothing until it's finished, and even a client who pays well can be flagged.
+To end a contract, set its `last_month`. Deleting one erases its past fees.
 
-An entry can't run past midnight, so log the rest from 00:00 the next day. Billable parts that meet at midnight on one contract are rounded once, as their total, however many there are. Parts in different months are still rounded separately, as is every other billable entry.
+A fixed fee is charged in `last_month`, but earned in step with billable time. So log a project's own work as billable, or it earns nothing until it's finished, and even a client who pays well can be flagged. It counts as finished once its last month is over in your time zone, and until then its earnings and break-even fee go by the estimate. If you finish early, lower the estimate to the minutes billed to see the final figures at once. A project with no billed minutes has to wait.
+
+### Logging time
+An entry has a `contract_id`, a `day`, a `start`, `minutes`, `billable` (true) and a private `note`. Billable time has to be within its contract's months. Unbilled time, such as a pitch or chasing an invoice, can be outside them.
+
+An entry can't run past midnight, so log the rest from 00:00 the next day. Billable parts that meet at midnight on one contract are rounded once, as their total, however many there are. Parts in different months are rounded separately, as is every other billable entry.
 
 Entries can't overlap, and that goes by the clock's face. So when the clocks go back, work in the repeated hour can be refused as logged already, and has to be given another start.
 
-An account holds up to 1,000 clients, 1,000 contracts with 50 changes each, and 100,000 entries, in the years 2000 to 2099. No price can be over 100,000,000. A freelancer can send WRITES_PER_DAY writes (200,000) in any 24 hours, and then gets 429, except that she can always revoke a client's token. Each copy of the server keeps its own count, from when it started.
-
-Some other limits:
-- Deleting a contract with no entries erases its past fees, so set `last_month` to end one.
-- A build from before changes of terms ignores them, so don't go back to one. Nor go back to one from before a change could set just part of its `rounding`, which would reset the rest.
-- At the limit of writes, even a retry of a saved write gets 429.
-- `/healthz` doesn't check the database, and an unknown name in a query is ignored.
-
-## Next month's minutes
-Each retainer's line in a statement has `next_month_minutes`: the minutes that it starts the following month with, before any work then. That's all that the statement's month carries forward, plus a month's included minutes. It's 0 in the retainer's last month. In the present month it goes by the time logged so far, so it can fall. Hourly and fixed-fee lines don't have it, and there's no total.
+### Statements
+A statement has a line for each contract that covers the month, with its billed minutes and its charge. A retainer's line also has its allowance, its overage and `next_month_minutes`, which is what it starts the following month with. That's all that the statement's month carries forward, plus a month's included minutes, or 0 in the retainer's last month. In the present month it goes by the time logged so far, so it can fall. It isn't totaled across retainers.
 
 The included minutes are those of the statement's own month, because a change never alters an earlier statement. So if you change them from November, October's figure still counts the old number, even once November has begun. November's allowance has the new one.
 
-## Changing a price
-A change applies from its month, past or future, until the next one. Whatever it leaves out of `rounding` goes on from the month before. A contract lists its `changes`, earliest first and with just the fields of `rounding` that each sets, and a PUT replaces any for that month. A PATCH corrects the contract's own terms and rounding, which apply until its first change, and can't set `changes`.
+### Changing a price
+A *correction*, which is a PATCH to an entry, a contract or a setting, applies to past months too. So a new price goes in a *change*, which applies from its month, past or future, until the next one. The contract's own terms and rounding apply until its first change.
 
-Only hourly contracts and retainers take changes or trials, and only with terms of their own kind (400). A change has to stay after `first_month`, and no later than any `last_month` (409). Rolled-over hours survive it, with the expiry and the cap that they were granted with.
+A change has whole `terms` and an optional `rounding`. Whatever it leaves out of `rounding` goes on from the month before, even if that's corrected later. Rolled-over hours survive it, with the expiry and the cap that they were granted with. A contract lists its `changes`, earliest first and with just the fields of `rounding` that each sets. A PUT replaces any for that month, and a PATCH can't set them.
 
-A trial's `actual` and `tried` have the figures below, for that contract alone, but no `break_even_fee` or flag. `tried` has the new terms in all of the period's months, in place of any changes there. Each month keeps its own value for any field of `rounding` that the trial leaves out. Earlier months, and the hours that they rolled over, stay as they were. A trial saves nothing, and doesn't count as a write.
+Only hourly contracts and retainers take changes or trials, and only with terms of their own kind (400). A change has to stay after `first_month`, and no later than any `last_month` (409).
 
-## The figures
-| Field | Meaning |
-|-|-|
-| `spent_minutes` | `worked_minutes`, which include `unbilled_minutes`, plus `switching_minutes` |
-| `true_rate` | `earned` for each hour spent |
-| `billed_rate` | `earned` for each hour billed, which is what the work seems to pay |
-| `break_even_rate` | What each billed hour has to earn for the true rate to reach the target |
-| `break_even_fee` | The monthly or fixed fee at which that contract would reach it |
-| `shortfall` | How much more the time spent would have earned at the target rate |
-| `underpaying` | Whether `months_below_target`, the latest run of finished months, has reached `months_to_flag` |
+### Trying a price
+A *trial* takes the same body as a change, but saves nothing and doesn't count as a write. Its `actual` and `tried` have the figures for that contract alone, with no `break_even_fee` or flag. `tried` has the new terms in all of the period's months, in place of any changes there. Each month keeps its own value for any field of `rounding` that the trial leaves out. Earlier months, and the hours that they rolled over, stay as they were.
 
-A client isn't flagged for using hours that they've already paid for. A retainer's *prepaid* minutes in a month are any billed ones beyond that month's included minutes and its overage. They're worth that month's fee times their number, divided by its included minutes and rounded up to the cent, or nothing if it includes none. That's added to the earnings in judging `below_target`, and to no other figure, so a month can show a `shortfall` without being below the target.
+### If your token leaks
+Have the admin replace it. That ends all of your clients' tokens too, including any that a thief issued, so issue each client a new one.
 
-A month that none of a client's contracts covers is never below the target, so it ends a run. Its time still counts in every figure.
+### Retrying a write
+A write can be retried safely for a day with an `Idempotency-Key` header. There are three exceptions:
+- A token is never sent twice, so a retry of a `POST` to a `/token` route issues another.
+- A retry of `POST /freelancers` gets 409 without the first one's id or token, so add her again under a new key.
+- Revoking when there's no token succeeds and stores nothing, not even its key, so a retry of that runs again.
 
-Once a client is flagged, an idle month neither ends their run nor adds to it, so a holiday clears no flag. A month is idle if they took no time, earned you nothing, and have a contract that covers it.
+### Limits
+An account holds up to 1,000 clients, 1,000 contracts with 50 changes each, and 100,000 entries, in the years 2000 to 2099. On a full one, a report takes up to a few seconds. No price can be over 100,000,000.
 
-A rate is null if there was no time to divide by. NOTES.md has the finer rules.
+You can send WRITES_PER_DAY writes (200,000) in any 24 hours. After that you get 429, even for a retry of a saved write. Revoking a client's token counts as a write, but works at the limit too. Each copy of the server keeps its own count, from when it started.
+
+## Running it in production
+`stet release` builds it in out/. It reads DATABASE_URL and ADMIN_TOKEN, which should be random and has to have at least 16 bytes. It also takes HOST, PORT, HOSTS (the names that it answers to) and WRITES_PER_DAY.
+
+Don't go back to a build from before changes of terms, which would ignore them. Nor go back to one from before a change could set just part of its `rounding`, which would reset the rest.
 
 ## What's proved, and what's tested
-The proofs begin with the rows that a request has read, and end with the statement or report that's made from them. They say that an answer is right, and not that every request gets one. The numbers in brackets are NOTES.md's rules.
+The arithmetic is proved, from the rows that a request has read to the statement or report that's made from them. The proofs say that an answer is right, and not that every request gets one. The numbers in brackets are the rules in NOTES.md, which also has the finer points.
 
-**Proved of a statement**
-- It has one line for each of the client's contracts that covers the month, and its charge is their sum. A line's billed minutes are that contract's billable entries in the month, rounded as the contract says for that month. Entries that meet at midnight are rounded once, as their total, and no others are rounded together [3]. That takes it that they were read in order of time.
-- A month has the terms of the latest change that has begun, or else the contract's own. Each field of its rounding is its own change's, or else the month before's.
-- An hourly month costs its billed minutes at the rate, to the nearest cent. A retainer's costs its fee, plus its overage at the overage rate. A fixed fee is charged once, in the last month.
-- A retainer's hours are used oldest first, never after they expire, and never twice. Unused ones roll over as the terms of the month that granted them say, and there's overage only when none are left [1, 2].
-- Only a retainer's line has `next_month_minutes`. It's 0 in the last month. Otherwise it's the minutes carried forward, none of them used or expiring [9], plus the included minutes of the statement's own month. If a change alters those from the next month, that month starts with a different number.
-- Adding, replacing or removing a change leaves the contract's other changes alone, and makes no difference to any earlier month's statement [8].
-- A month's charge and hours are the same in its statement as in the bills that a report is made from.
-- Unbilled time, switches and work for other clients make no difference to a statement. A client is sent it with nothing added and no contract's id [6].
+### Proved
+| Subject | What's proved |
+|-|-|
+| Charges | A statement has each contract that covers the month once, and totals them. Each is rounded and charged by that month's terms, and work that's split at midnight is rounded once [3]. Reports use the same charges and hours. |
+| Retainers | Hours are used oldest first, never twice and never after they expire. They roll over as they were granted, and there's overage only when none are left [1, 2]. `next_month_minutes` is as described above [9]. |
+| Changes | A change applies until the next. Adding, replacing or removing one alters no other change, and no earlier statement [8]. |
+| Privacy | Unbilled time, switches and other clients' work make no difference to a statement. A client is sent it with nothing added and no contract's id [6]. |
+| Earnings | A month earns what it's charged, unless its fee is fixed. That's shared by billed minutes, to within a cent. The shares never exceed the fee, and add up to it once the project is finished [7]. |
+| Totals | Each minute, switch and cent is counted once, for its own contract and month. Contracts add up to their client, and clients and kinds each add up to `overall` [3, 4]. |
+| Figures | Rates, shortfalls and break-even prices are right to the cent. A ranking has each client once, and its lists are best first. |
+| Flags | `below_target`, `months_below_target` and `underpaying` follow their rules exactly [5]. Rounding a charge to the cent never puts a month below the target. |
+| Trials | `actual` agrees with the ranking. `tried` is the same work on the new terms, with the same time spent [3]. |
 
-**Proved of the reports**
-- A contract's month has each minute logged in it once, whatever the rounding and the changes, and an allowance for each switch. It earns what it's charged, unless its fee is fixed [3, 4].
-- A fixed fee is shared among the project's months by their billed minutes, to within a cent. Those are measured against the estimate until the project overruns it or is finished. The shares never exceed the fee, and add up to it once the project is finished [7].
-- A switch is counted exactly when an entry follows another client's on the same day, and goes to the later entry's contract.
-- Each line for a contract, a client, a kind or a client's month has the earnings and the time of just its own contracts and months. A client's contracts add up to the client, and the kinds add up to `overall` [4].
-- The clients add up to `overall` too, and its minutes worked and switching are those of the period's entries [4]. This takes it that each entry has one contract, and each contract one client, which the database's keys enforce.
-- On every line, the true and billed rates are right to the nearest cent, the break-even rate is the least that reaches the target, and the shortfall is the whole cents that are missing. A break-even fee is the least that pays for the time at the target rate, as NOTES.md defines it.
-- A ranking has each client once. Its clients, their contracts and its kinds are in order of true rate, after any that earned something and took no time. Clients with neither time nor earnings are last.
-- A client's month is below the target exactly when one of their contracts covers it, and their contracts together fall short by at least a cent for each one that took time, even with the worth of their prepaid minutes, as that's defined above [5]. So rounding a charge to the cent never puts them below it. Apart from those minutes, each month is judged by itself, however well the others paid.
-- A client is flagged once `months_to_flag` finished months in a row are below the target, with no idle month among them [5]. The flag lasts until a finished month is neither idle nor below the target. `months_below_target` counts the latest run, without its idle months.
-- A trial's `actual` agrees with the ranking's line for that contract. Its `tried` has the figures of the same work, with the new terms in each of the period's months and the earlier months left alone. Both have the same minutes worked and spent [3].
+### What the proofs assume or leave out
+- They assume that entries were read in order of time, which is tested.
+- The clients' total and `overall`'s minutes assume that each entry has one contract, and each contract one client. The database's keys enforce that.
+- If a change alters a retainer's included minutes, its month doesn't start with the `next_month_minutes` of the month before.
+- Apart from prepaid minutes, each month is judged by itself, however well the others paid.
 
-**Checked as it runs.** The database checks on every write that entries don't overlap, and that billable time and changes are within their contract's months. Arithmetic is checked for overflow.
+### Checked as it runs
+The database checks on every write that entries don't overlap, and that billable time and changes are within their contract's months. Arithmetic is checked for overflow.
 
-**Only tested**
-- The SQL: what's saved, which rows a caller's request reads, and that entries are read in order of time. So too are signing in, that replacing a freelancer's token ends her clients' even as more are being issued [10], the quotas, the limit on writes and revoking a token at it, reading a request, and writing its JSON.
-- That a freelancer's routes send the report, trial or statement that she asked for, unchanged, and save just the change that she sent.
-- That she and her client are sent the same `next_month_minutes` [9], and that it's what the following month's statement has available, unless the included minutes change then.
-- Which month is the present one, which period a report covers, the order of ties, and the names and titles in a ranking.
-- That a ranking leaves out the contracts and kinds with neither time nor earnings in its period.
-- The rest of rule 6: that a client sees only their own usage, and another freelancer sees nothing of yours. One test tries a freelancer's and a client's tokens on another's data, on every route but the admin's two. Two more play a scene with different secrets, call every route as an outsider, and compare each reply and refusal. A client can't tell that there's any unbilled time, note, change of settings, change for a later month or other client. Another freelancer can't tell what the rows hold, but her ids do tell her how many have been added, since clients, contracts and entries are each numbered across the whole service. Nothing checks how long a reply takes.
+### Only tested
+- **Storage and requests.** Tests cover what's saved, which rows a request reads, the quotas, the limit on writes, reading a request and writing its JSON.
+- **Tokens.** They cover signing in, revoking at the limit of writes, and that replacing your token ends your clients', even as more are being issued [10].
+- **Your routes.** They check that you're sent the report, trial or statement that you asked for, unchanged, and that just the change that you sent is saved.
+- **Next month's minutes.** They check that you and your client see the same figure [9], and that the following month has that many available, unless its included minutes change.
+- **A report's details.** They cover the present month, the period, names, titles, the order of ties, and leaving out contracts and kinds with neither time nor earnings.
+- **Who sees what [6].** They call every route as an outsider, and try tokens on another's data on all but the admin's two. A client can't detect unbilled time, notes, your settings, later changes or other clients. Another freelancer can't tell what your rows hold, but her ids do tell her how many the whole service has added. Nothing checks how long a reply takes.
 
-The tests run the server on a real Postgres, with races, lost replies and generated requests. test/compare.py compares the whole of each report, trial and statement from the built server with a plain model, before and after changes and corrections. test/largest.py runs it on a full account, where a report takes up to a few seconds. test/revoking.py checks that a flood of revocations takes no disk.
+### Running the checks
+Run `stet prove`, and then `stet test --scripts`. The tests run the server on a real Postgres, with races, lost replies and generated requests. The scripts also need psql, and Python 3.10 or later:
+- test/compare.py compares the whole of each report, trial and statement with the plain model in test/model.py, before and after changes and corrections.
+- test/largest.py runs a full account.
+- test/revoking.py checks that a flood of revocations takes no disk.
