@@ -13,8 +13,6 @@ proof fn empty_outcomes_add_nothing(
   spec kept = all.filter(each => each.totals != Totals {})
   prove every measure: Measure {
     sum_of(kept, measure) == histories.sum(each => amount_during(each.months, period, measure))
-  } by {
-    chosen_outcomes_add_up(all, histories, period, measure, _ => true, _ => true)
   }
 
   prove every id: Int {
