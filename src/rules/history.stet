@@ -32,18 +32,18 @@ pub fn of_contract(
     month_number => agreed.rounding_in(month_number),
   )
   tallies = timesheet.by_month(work, roundings, first: 0)
-  months = List.filled_by(tallies.size, month_number => Totals {
-    earned: if bills.get(month_number - start) is some(bill) { bill.earned } else { 0 },
-    worked: tallies[month_number].worked,
-    unbilled: tallies[month_number].unbilled,
-    billed: tallies[month_number].billed,
-    switches: tallies[month_number].switches,
-    switching: tallies[month_number].switches * switch_minutes,
-    prepaid_worth: if bills.get(month_number - start) is some(bill) {
-      bill.prepaid_worth
-    } else {
-      0
-    },
+  months = List.filled_by(tallies.size, month_number => {
+    tally = tallies[month_number]
+    bill = bills.get(month_number - start)
+    Totals {
+      earned: bill?.earned else 0,
+      worked: tally.worked,
+      unbilled: tally.unbilled,
+      billed: tally.billed,
+      switches: tally.switches,
+      switching: tally.switches * switch_minutes,
+      prepaid_worth: bill?.prepaid_worth else 0,
+    }
   })
 
   prove every month_number in 0..months.size {

@@ -6,7 +6,7 @@ import ./calendar { MonthOffset }
 pub data Allowance {
   included_minutes: Size,
   rollover_months: Size,        // How many months after its own a lot can still be used.
-  rollover_cap_minutes: Size?,  // The most that can roll over out of one offset's lot.
+  rollover_cap_minutes: Size?,  // The most that can roll over out of one month's lot.
 }
 
 // What one month did with one lot. Whatever it neither used nor carried forward has expired.
