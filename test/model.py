@@ -143,10 +143,10 @@ class Books:
     def earned(self, contract, month):
         if not contract.covers(month):
             return 0
-        by_end_of = lambda m: self.billed(contract, range(contract.first, m + 1))
-        whole = max(by_end_of(self.now), 0 if self.is_finished(contract) else contract.estimate)
         if contract.kind != "fixed":
             return self.charge(contract, month)
+        by_end_of = lambda m: self.billed(contract, range(contract.first, m + 1))
+        whole = max(by_end_of(self.now), 0 if self.is_finished(contract) else contract.estimate)
         if whole == 0:
             return self.charge(contract, month) if self.is_finished(contract) else 0
         return contract.price * by_end_of(month) // whole - contract.price * by_end_of(month - 1) // whole
