@@ -7,7 +7,7 @@ import datetime
 import random
 import sys
 from collections import Counter, namedtuple
-from concurrent.futures import ThreadPoolExecutor
+from concurrent.futures import ProcessPoolExecutor, ThreadPoolExecutor
 
 sys.dont_write_bytecode = True
 import rare_cases
@@ -225,7 +225,8 @@ def compare(seed, me, books, periods, trials):
 
 
 def run(seed):
-    """Compares one account at three stages. Yields each rare case, and whether it was met."""
+    """Compares one account at three stages. Returns how often it met each rare case."""
+    met = Counter()
     rng = random.Random(seed)
     zone, now = present()
     books = Books(now, rng.randrange(60_00, 140_00), rng.randrange(30), rng.randrange(1, 4))
@@ -241,14 +242,16 @@ def run(seed):
             step(rng, me, books)
         periods, trials = random_periods(rng, books), random_trials(rng, books)
         replies = compare(seed, me, books, periods, trials)
-        yield from rare_cases.among(books, trials, replies)
-
-
-met = Counter()
-with running():
-    for seed in range(16):
-        for case, is_met in run(seed):
+        for case, is_met in rare_cases.among(books, trials, replies):
             met[case] += is_met
+    return met
 
-print(dict(met))
-assert all(met.values()), "the seeds no longer reach every case"
+
+if __name__ == "__main__":
+    total = Counter()
+    with running(), ProcessPoolExecutor(2) as pool:  # The model takes most of the time.
+        for met in pool.map(run, range(16)):
+            total.update(met)
+
+    print(dict(total))
+    assert all(total.values()), "the seeds no longer reach every case"
